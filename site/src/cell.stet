@@ -1,0 +1,120 @@
+// One cell of the journal, as the bits that flash holds.
+//
+// Erased flash is all ones, and writing turns some of them to zeros. So a write that's cut short
+// can only leave too few zeros. Each cell ends with a count of the zeros before it (a Berger code).
+// A cut makes the real count smaller or the written one larger, and the two never agree again. A
+// CRC would let a few torn records through by chance.
+
+pub const max_settings = 8
+pub const cell_size = 10
+
+const commit_tag: u8 = 0xC0
+const close_tag: u8 = 0xD0
+const erased_byte: u8 = 0xFF
+const erased_word: u32 = 0xFFFF_FFFF
+
+// A setting's position in storage.
+pub type Setting = Int where 0 <= it < max_settings
+
+// What an update does to one setting. Either value is enough to put the setting right.
+pub data Entry { setting: Setting, before: u32, after: u32 }
+
+// A commit mark says that an update is to be kept, and a close mark that it needs no more work.
+pub type Record = entry(Entry) | commit | close
+
+pub data Cell { tag: u8, before: u32, after: u32, check: u8 }
+
+pub const erased = Cell {
+  tag: erased_byte,
+  before: erased_word,
+  after: erased_word,
+  check: erased_byte,
+}
+
+// The bits that a cut halfway through a write never reaches.
+const second_half = Cell { tag: 0, before: 0, after: erased_word, check: erased_byte }
+
+pub fn Cell.of(record: Record) -> Cell {
+  claim result.read() == record
+
+  (tag, before, after) = match record {
+    :entry(entry) => (u8(entry.setting), entry.before, entry.after)
+    :commit => (commit_tag, u32(0), u32(0))
+    :close => (close_tag, u32(0), u32(0))
+  }
+
+  Cell { tag, before, after, check: u8(count_zeros(tag, before, after)) }
+}
+
+// What's left of a record when the power goes halfway through writing it.
+pub fn Cell.torn(record: Record) -> Cell {
+  claim result.read() is none
+
+  Cell.of(record).with_unwritten(second_half)
+}
+
+// The only way to get a record from a cell. It's none if the cell is erased or half-written.
+pub fn Cell.read(self) -> Record? {
+  if @check != count_zeros(@tag, @before, @after) { return none }
+  if @tag == commit_tag { return :commit }
+  if @tag == close_tag { return :close }
+  :entry(Entry { setting: try Setting.of(@tag), before: @before, after: @after })
+}
+
+pub fn Cell.is_torn(self) -> Bool { self != erased and @read() is none }
+
+// The bytes in the order that they're written, with each number's low byte first.
+pub fn Cell.bytes(self) -> List<u8> {
+  var bytes: List<u8> = [@tag]
+  bytes.put_le32(@before)
+  bytes.put_le32(@after)
+  bytes.push(@check)
+  bytes
+}
+
+// Leaves a one wherever `unwritten` has one.
+fn Cell.with_unwritten(self, unwritten: Cell) -> Cell {
+  Cell {
+    tag: @tag | unwritten.tag,
+    before: @before | unwritten.before,
+    after: @after | unwritten.after,
+    check: @check | unwritten.check,
+  }
+}
+
+fn count_zeros(tag: u8, before: u32, after: u32) -> Int {
+  zeros_in_byte(tag) + zeros_in_word(before) + zeros_in_word(after)
+}
+
+fn zeros_in_word(word: u32) -> Int {
+  zeros_in_byte(u8.wrap(word))
+    + zeros_in_byte(u8.wrap(word >> 8))
+    + zeros_in_byte(u8.wrap(word >> 16))
+    + zeros_in_byte(u8.wrap(word >> 24))
+}
+
+fn zeros_in_byte(byte: u8) -> Int { 8 - Int(byte.count_ones()) }
+
+// A half-written record is never trusted, whichever of its bits were left unwritten.
+pub proof fn torn_records_are_refused(record: Record, unwritten: Cell) {
+  spec whole = Cell.of(record)
+  spec left = whole.with_unwritten(unwritten)
+  claim left == whole or left.read() is none
+
+  byte_loses_zeros(whole.tag, unwritten.tag)
+  word_loses_zeros(whole.before, unwritten.before)
+  word_loses_zeros(whole.after, unwritten.after)
+}
+
+proof fn word_loses_zeros(word: u32, unwritten: u32) {
+  claim (word | unwritten) == word or zeros_in_word(word | unwritten) < zeros_in_word(word)
+
+  byte_loses_zeros(u8.wrap(word), u8.wrap(unwritten))
+  byte_loses_zeros(u8.wrap(word >> 8), u8.wrap(unwritten >> 8))
+  byte_loses_zeros(u8.wrap(word >> 16), u8.wrap(unwritten >> 16))
+  byte_loses_zeros(u8.wrap(word >> 24), u8.wrap(unwritten >> 24))
+}
+
+proof fn byte_loses_zeros(byte: u8, unwritten: u8) {
+  claim (byte | unwritten) == byte or zeros_in_byte(byte | unwritten) < zeros_in_byte(byte)
+}
