@@ -1,0 +1,139 @@
+// Reads a script from text such as this, where # starts a comment.
+//
+//     key_slot = 1
+//     key_check = 4021
+//
+//     update Rotate the PIN key
+//       key_slot = 2
+//       key_check = 7733
+import ./cell { Setting, max_settings }
+import ./script { Change, Script, Update, Values, max_changes, max_updates }
+
+// No value has its top two bytes all ones, so a torn one can't be mistaken for a real one.
+pub const max_value = 999_999_999
+const max_name_size = 16
+const max_title_length = 40
+
+// `line` counts from 1.
+pub data Mistake { line: Size, message: Text }
+
+type Reader {
+  names: List<Text> = [],
+  initial: Values = [0; max_settings],
+  updates: List<Update> = [],
+  line: Size = 1,
+  // Where the latest update began.
+  update_line: Size = 1,
+}
+
+pub fn parse(text: Str) -> Script fails Mistake {
+  var reader = Reader {}
+  for index, line in text.lines() {
+    statement = line.cut('#').0.trim()
+    if statement.is_empty() { continue }
+    reader.line = index + 1
+    if title_in(statement) is some(title) {
+      reader.begin_update(title)
+    } else {
+      reader.assign(statement)
+    }
+  }
+
+  reader.finish()
+}
+
+// A line such as "update = 3" is about a setting, and has no title.
+fn title_in(statement: Str) -> Str? {
+  rest = try statement.strip_prefix("update")
+  if not rest.is_empty() and not rest[0].is_space() { return none }
+  if rest.trim().starts_with("=") { none } else { rest.trim() }
+}
+
+fn Reader.begin_update(edit self, title: Str) fails Mistake {
+  @end_update()
+  if @names.is_empty() {
+    fail @mistake("List the settings first, as in “key_slot = 1”.")
+  }
+
+  if @updates.size == max_updates {
+    fail @mistake("The journal has room for {max_updates} updates.")
+  }
+
+  if title.is_empty() {
+    fail @mistake("Give the update a title, as in “update Rotate the key”.")
+  }
+
+  if title.char_count() > max_title_length {
+    fail @mistake("Keep the title to {max_title_length} characters.")
+  }
+
+  @updates.push(Update(title))
+  @update_line = @line
+}
+
+fn Reader.end_update(self) fails Mistake {
+  if @updates.last() is some(update) and update.changes.is_empty() {
+    fail Mistake { line: @update_line, message: "“{update.title}” doesn't change any setting." }
+  }
+}
+
+fn Reader.assign(edit self, statement: Str) fails Mistake {
+  (name, some(digits)) =
+    statement.cut('=') else fail @mistake("Write “name = number”, or “update” and a title.")
+
+  if not is_name(name.trim()) {
+    fail @mistake("A name is 1 to {max_name_size} letters, digits or underscores.")
+  }
+
+  value = parse_value(digits.trim())
+    else fail @mistake("A value is a whole number from 0 to {max_value}.")
+
+  if @updates.is_empty() { @declare(name.trim(), value) } else { @change(name.trim(), value) }
+}
+
+fn Reader.declare(edit self, name: Str, value: u32) fails Mistake {
+  if @position_of(name) is not none { fail @mistake("{name} is listed twice.") }
+  if @names.size == max_settings {
+    fail @mistake("Storage has room for {max_settings} settings.")
+  }
+
+  @initial[@names.size] = value
+  @names.push(name)
+}
+
+fn Reader.change(edit self, name: Str, value: u32) fails Mistake {
+  setting = @position_of(name) else fail @mistake("{name} isn't one of the settings at the top.")
+
+  latest = @updates.size - 1
+  @updates[latest].add(Change { setting, value }) catch refusal {
+    fail @mistake(match refusal {
+      :changed_twice => "This update already changes {name}."
+      :too_many_changes => "A journal page has room for {max_changes} changes."
+    })
+  }
+}
+
+fn Reader.finish(self) -> Script fails Mistake {
+  @end_update()
+  if @updates.is_empty() {
+    fail @mistake("Add an update, as in “update Rotate the key”.")
+  }
+
+  Script(@names, @initial, @updates)
+}
+
+fn Reader.position_of(self, name: Str) -> Setting? {
+  Setting.of(try @names.find_where(other => other == name))
+}
+
+fn Reader.mistake(self, message: Str) -> Mistake { Mistake { line: @line, message } }
+
+fn is_name(text: Str) -> Bool {
+  1 <= text.size <= max_name_size
+    and text.bytes.all(byte => byte is 'a'..='z' | 'A'..='Z' | '0'..='9' | '_')
+}
+
+fn parse_value(digits: Str) -> u32? {
+  number = try digits.parse_digits(10)
+  if number <= max_value { u32.of(number) } else { none }
+}

@@ -1,0 +1,66 @@
+import ./examples { Example }
+
+fn complaint(text: Str) -> Text {
+  _ = parse(text) catch mistake { return "{mistake.line}: {mistake.message}" }
+  "none"
+}
+
+test "each state builds on the one before" {
+  script = Example.morning.script()
+  expect script.names == ["key_slot", "key_check", "currency", "floor_limit", "tap_limit"]
+  expect script.updates.map(update => update.title)
+    == ["Rotate the PIN key", "Switch to yen", "Lower the limits"]
+  expect script.states == [
+    [1, 4021, 826, 50, 100, 0, 0, 0],
+    [2, 7733, 826, 50, 100, 0, 0, 0],
+    [2, 7733, 392, 9000, 15000, 0, 0, 0],
+    [2, 7733, 392, 0, 10000, 0, 0, 0],
+  ]
+}
+
+test "every example can be read" { expect complaint(each(Example.all).text) == "none" }
+
+test "spacing, comments and Windows line ends don't matter" {
+  script = parse("a=1 # one\r\n\r\nupdate\tGo # now\r\n\ta   =999999999\r\n")
+  expect script.updates[0].title == "Go" and script.states[1][0] == 999_999_999
+}
+
+test "a setting's name may begin with update" {
+  expect parse("update = 1\nupdates = 2\nupdate Go\nupdate = 3").names == ["update", "updates"]
+}
+
+test "a mistake is reported on its own line" {
+  expect complaint("") == "1: Add an update, as in “update Rotate the key”."
+  expect complaint("update Go") == "1: List the settings first, as in “key_slot = 1”."
+  expect complaint("a = 1\nwhat") == "2: Write “name = number”, or “update” and a title."
+  expect complaint("a b = 1") == "1: A name is 1 to 16 letters, digits or underscores."
+  expect complaint("a = 1\n\na = 2") == "3: a is listed twice."
+  expect complaint("a = 1\nupdate") == "2: Give the update a title, as in “update Rotate the key”."
+  expect complaint("a = 1\nupdate {"é".repeat(41)}") == "2: Keep the title to 40 characters."
+  expect complaint("a = 1\nupdate Go\nb = 2") == "3: b isn't one of the settings at the top."
+  expect complaint("a = 1\nupdate Go\na = 2\na = 3") == "4: This update already changes a."
+  expect complaint("a = 1\nupdate Go\n\nupdate On\na = 2") == "2: “Go” doesn't change any setting."
+  expect complaint("a = 1\nupdate Go") == "2: “Go” doesn't change any setting."
+}
+
+test "a value has to be a whole number that fits" {
+  value = each("", "-1", "1.5", "ten", "1000000000", "99999999999999999999999")
+  expect complaint("a = {value}") == "1: A value is a whole number from 0 to 999999999."
+}
+
+test "the limits are exact" {
+  settings = List.filled_by(8, at => "s{at} = 0\n").join("")
+  four_changes = "update Go\ns0 = 1\ns1 = 1\ns2 = 1\ns7 = 1\n"
+  expect complaint(settings + four_changes.repeat(5)) == "none"
+  expect complaint(settings + "more = 0") == "9: Storage has room for 8 settings."
+  expect complaint(settings + four_changes + "s4 = 1")
+    == "14: A journal page has room for 4 changes."
+  expect complaint(settings + four_changes.repeat(6)) == "34: The journal has room for 5 updates."
+}
+
+test "any text gives a script or a mistake on one of its lines" (text: Text) {
+  _ = parse(text) catch mistake {
+    expect 1 <= mistake.line <= max(text.lines().size, 1)
+    return
+  }
+}
