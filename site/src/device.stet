@@ -1,0 +1,74 @@
+// The hardware: flash that outlasts a power cut, behind a write cache that doesn't.
+import ./cell { Cell, Record, Setting, erased }
+import ./script { Values, max_changes }
+
+// Each update has a journal page, with a slot for each change and then two for its marks.
+pub const commit_slot = max_changes
+pub const close_slot = max_changes + 1
+pub const page_size = max_changes + 2
+
+// A cut halfway through writing a setting leaves its top two bytes erased.
+const unwritten_half: u32 = 0xFFFF_0000
+
+pub type Slot = Int where 0 <= it < page_size
+
+pub data Page { cells: [Cell; page_size] = [erased; page_size] }
+
+pub fn Page.is_committed(self) -> Bool { @cells[commit_slot].read() is some(:commit) }
+
+pub fn Page.is_closed(self) -> Bool { @cells[close_slot].read() is some(:close) }
+
+pub fn Page.is_blank(self) -> Bool { @cells.all(cell => cell == erased) }
+
+pub type Write =
+  | setting(setting: Setting, value: u32)
+  | journal(page: Size, slot: Slot, record: Record)
+
+// The chip works through its cache in any order that it likes, so each write has a fate of its own.
+pub type Fate = lost | torn | landed
+
+pub data Flash { settings: Values, journal: List<Page> }
+
+fn Flash.receive(edit self, write: Write, fate: Fate) {
+  match (write, fate) {
+    (_, :lost) => {}
+    (:setting(setting, value), :torn) => @settings[setting] = value | unwritten_half
+    (:setting(setting, value), :landed) => @settings[setting] = value
+    (:journal(page, slot, record), :torn) => @journal[page].cells[slot] = Cell.torn(record)
+    (:journal(page, slot, record), :landed) => @journal[page].cells[slot] = Cell.of(record)
+  }
+}
+
+// Whether a setting's value can only be the remains of a torn write.
+pub fn is_garbage(value: u32) -> Bool { (value & unwritten_half) == unwritten_half }
+
+pub data Device { flash: Flash, cache: List<Write> = [] }
+
+pub fn Device.new(settings: Values, pages: Size) -> Device {
+  Device { flash: Flash { settings, journal: List.filled(pages, Page {}) } }
+}
+
+// The firmware reads through the cache, so it can't tell whether a write has reached flash.
+pub fn Device.read(self, wanted: Setting) -> u32 {
+  claim if @cache.is_empty() { result == @flash.settings[wanted] }
+
+  for write in reverse @cache {
+    if write is :setting(setting, value) and setting == wanted { return value }
+  }
+
+  @flash.settings[wanted]
+}
+
+pub fn Device.write(edit self, write: Write) { @cache.push(write) }
+
+// Waits until every write in the cache has landed.
+pub fn Device.flush(edit self) {
+  for write in @cache { @flash.receive(write, :landed) }
+  @cache.clear()
+}
+
+// `fates` has one for each write in the cache. Any that it leaves out are lost.
+pub fn Device.lose_power(edit self, fates: [Fate]) {
+  for at, write in @cache { @flash.receive(write, fates.get(at) else :lost) }
+  @cache.clear()
+}
