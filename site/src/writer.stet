@@ -1,0 +1,86 @@
+// The firmware that carries out an update, one step at a time.
+import ./cell { Entry }
+import ./device { Device, Slot, close_slot, commit_slot }
+import ./procedure { Flush, Order, Procedure }
+import ./script { Update }
+
+pub type Step =
+  | receive
+  | log(change: Slot)
+  | commit
+  | acknowledge
+  | store(change: Slot)
+  | close
+  | flush(Flush)
+
+// All of this is in RAM. `next` is none once the update is finished.
+pub data Writer { entries: List<Entry> = [], next: Step? = :receive }
+
+// The whole procedure, as the step that follows each one.
+fn step_after(step: Step, change_count: Size, order: Order) -> Step? {
+  match (step, order) {
+    (:receive, _) => log_from(0, change_count)
+    (:log(change), _) => log_from(change + 1, change_count)
+    (:flush(:records), :mark_first) => :commit
+    (:flush(:records), :store_first) => store_from(0, change_count)
+    (:commit, _) => :flush(:commit)
+    (:flush(:commit), _) => :acknowledge
+    (:acknowledge, :mark_first) => store_from(0, change_count)
+    (:acknowledge, :store_first) => :close
+    (:store(change), _) => store_from(change + 1, change_count)
+    (:flush(:settings), :mark_first) => :close
+    (:flush(:settings), :store_first) => :commit
+    (:close, _) => :flush(:close)
+    (:flush(:close | :restored), _) => none
+  }
+}
+
+fn log_from(change: Size, change_count: Size) -> Step {
+  if change < change_count { :log(change) } else { :flush(:records) }
+}
+
+fn store_from(change: Size, change_count: Size) -> Step {
+  if change < change_count { :store(change) } else { :flush(:settings) }
+}
+
+// Every step of one update, in order. A flush that's skipped still counts as a step.
+pub fn steps_of(update: Update, order: Order) -> List<Step> {
+  var steps = List<Step>(), next: Step? = :receive
+  while next is some(step) {
+    steps.push(step)
+    next = step_after(step, update.changes.size, order)
+  }
+
+  steps
+}
+
+// Takes the next step of `update`, whose journal page is `page`.
+pub fn Writer.step(
+  edit self,
+  edit device: Device,
+  update: Update,
+  page: Size,
+  procedure: Procedure,
+) {
+  step = @next else return
+  match step {
+    :receive => @entries = entries_for(update, device)
+    :log(change) => device.write(:journal(page, change, :entry(@entries[change])))
+    :commit => device.write(:journal(page, commit_slot, :commit))
+    :acknowledge => {}
+    :store(change) => device.write(:setting(@entries[change].setting, @entries[change].after))
+    :close => device.write(:journal(page, close_slot, :close))
+    :flush(flush) => if not procedure.skips(flush) { device.flush() }
+  }
+
+  @next = step_after(step, update.changes.size, procedure.order)
+  if @next is none { @entries.clear() }
+}
+
+fn entries_for(update: Update, device: Device) -> List<Entry> {
+  update.changes.map(change => Entry {
+    setting: change.setting,
+    before: device.read(change.setting),
+    after: change.value,
+  })
+}
