@@ -1,5 +1,8 @@
 // The hardware: flash that outlasts a power cut, behind a write cache that doesn't.
 import ./cell { Cell, Record, Setting, erased }
+import ./proofs/hardware { has_landed, may_follow }
+import ./proofs/safety { Goal, is_safe, keeps_promise }
+import ./proofs/stages { stays_recoverable }
 import ./script { Values, max_changes }
 
 // Each update has a journal page, with a slot for each change and then two for its marks.
@@ -63,12 +66,38 @@ pub fn Device.write(edit self, write: Write) { @cache.push(write) }
 
 // Waits until every write in the cache has landed.
 pub fn Device.flush(edit self) {
-  for write in @cache { @flash.receive(write, :landed) }
+  claim @cache.is_empty() and may_follow(old @flash, old @cache, @flash)
+  claim has_landed(old @cache, @flash)
+  claim every goal: Goal {
+    if is_safe(goal, old self) { keeps_promise(goal, old @flash, @flash) }
+  } by {
+    stays_recoverable(goal, old self, @flash)
+  }
+
+  for at, write in @cache {
+    invariant may_follow(old @flash, @cache[..at], @flash) and has_landed(@cache[..at], @flash)
+
+    @flash.receive(write, :landed)
+  }
+
   @cache.clear()
 }
 
 // `fates` has one for each write in the cache. Any that it leaves out are lost.
 pub fn Device.lose_power(edit self, fates: [Fate]) {
-  for at, write in @cache { @flash.receive(write, fates.get(at) else :lost) }
+  claim every goal: Goal {
+    if is_safe(goal, old self) { keeps_promise(goal, old @flash, @flash) }
+  } by {
+    stays_recoverable(goal, old self, @flash)
+  }
+
+  claim @cache.is_empty() and may_follow(old @flash, old @cache, @flash)
+
+  for at, write in @cache {
+    invariant may_follow(old @flash, @cache[..at], @flash)
+
+    @flash.receive(write, fates.get(at) else :lost)
+  }
+
   @cache.clear()
 }

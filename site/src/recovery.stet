@@ -3,6 +3,12 @@
 import ./cell { Entry }
 import ./device { Device, Page, close_slot }
 import ./procedure { Procedure }
+import ./proofs/recovering {
+  closing_finishes_the_page, is_idle, leaves_no_work, recovery_is_on_track, recovery_is_safe,
+  restoring_finishes_the_update, were_read,
+}
+import ./proofs/safety { Goal, keeps_promise }
+import ./script { max_changes }
 
 pub type Remedy = redo | undo
 
@@ -24,6 +30,31 @@ pub data Recovery {
 }
 
 pub fn Recovery.step(edit self, edit device: Device, procedure: Procedure) {
+  claim device.flash.journal.size == old device.flash.journal.size
+  claim if leaves_no_work(old self, old device) { leaves_no_work(self, device) } by {
+    if old @next is some(:flush_close) {
+      closing_finishes_the_page(old self, old device, device.flash)
+    }
+
+    cases old @next
+  }
+
+  claim every goal: Goal {
+    if procedure.is_full() and recovery_is_on_track(goal, old self, old device) {
+      recovery_is_on_track(goal, self, device)
+        and keeps_promise(goal, old device.flash, device.flash)
+    }
+  } by {
+    recovery_is_safe(goal, old self, old device)
+    if old @next is some(:flush_restored) {
+      restoring_finishes_the_update(goal, old self, old device, device.flash)
+    }
+
+    cases old @next
+  }
+
+  claim if is_idle(old self, old device) { device == old device and is_idle(self, device) }
+
   step = @next else return
   match step {
     :inspect => if needs_work(device.flash.journal[@page]) {
@@ -61,8 +92,16 @@ pub fn Recovery.step(edit self, edit device: Device, procedure: Procedure) {
 
 // Runs a whole recovery, with no cut.
 pub fn recover(edit device: Device, procedure: Procedure) {
+  claim if is_idle(Recovery {}, old device) { device == old device }
+
   var recovery = Recovery {}
-  while recovery.next is not none { recovery.step(edit device, procedure) }
+  while recovery.next is not none {
+    invariant if is_idle(Recovery {}, old device) {
+      device == old device and is_idle(recovery, device)
+    }
+
+    recovery.step(edit device, procedure)
+  }
 }
 
 pub fn needs_work(page: Page) -> Bool { not page.is_closed() and not page.is_blank() }
@@ -77,9 +116,11 @@ pub fn restored_value(entry: Entry, is_redo: Bool) -> u32 {
 
 // The entries whose check holds.
 pub fn trusted_entries(page: Page) -> List<Entry> {
+  claim were_read(page, result)
+
   var entries = List<Entry>()
-  for cell in page.cells {
-    if cell.read() is some(:entry(entry)) { entries.push(entry) }
+  for slot in 0..max_changes {
+    if page.cells[slot].read() is some(:entry(entry)) { entries.push(entry) }
   }
 
   entries

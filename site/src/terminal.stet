@@ -1,8 +1,11 @@
 // A terminal that works through a script, and whose plug can be pulled at any moment.
 import ./device { Device, Fate }
 import ./procedure { Procedure }
-import ./recovery { Recovery }
-import ./script { Script }
+import ./proofs/recovering { leaves_no_work }
+import ./proofs/running { any_moment_is_safe, goal_of, is_on_track }
+import ./proofs/safety { page_of }
+import ./recovery { Recovery, recover }
+import ./script { Script, Values }
 import ./writer { Writer }
 
 // What's running, with all that it has in RAM.
@@ -18,6 +21,21 @@ pub type Terminal {
   pub readonly current: Size,
   pub readonly acknowledged: Size,
 }
+  claim @current < @script.updates.size and @acknowledged <= @current + 1
+  // With the full procedure, however many cuts there have been, recovery leaves storage as it
+  // should be after some whole number of updates, which include all that were acknowledged.
+  claim if @procedure.is_full() and @memory is :recovering(recovery) and recovery.next is none {
+    @device.flash.settings == @script.states[@current + 1]
+      or (@device.flash.settings == @script.states[@current] and @acknowledged <= @current)
+  }
+  // The rest are what the proof of that needs from one step to the next.
+  claim @device.flash.journal.size == @script.updates.size
+  claim if @memory is :recovering(recovery) { leaves_no_work(recovery, @device) }
+  claim if @procedure.is_full() {
+    goal = goal_of(@script, @current)
+    (@acknowledged <= @current or page_of(goal, @device.flash).is_committed())
+      and is_on_track(goal, @memory, @device, @procedure.order)
+  }
 
 pub fn Terminal.new(script: Script, procedure: Procedure) -> Terminal {
   device = Device(script.states[0], script.updates.size)
@@ -41,6 +59,7 @@ pub fn Terminal.step(edit self) {
 
 // `fates` says what becomes of each write that's waiting in the cache.
 pub fn Terminal.pull_plug(edit self, fates: [Fate]) {
+  proof any_moment_is_safe(goal_of(@script, @current), @memory, @device, @procedure.order)
   @device.lose_power(fates)
   @memory = :recovering(Recovery {})
 }
@@ -54,4 +73,16 @@ pub fn Terminal.has_next_step(self) -> Bool {
 
 pub fn Terminal.is_recovered(self) -> Bool {
   @memory is :recovering(recovery) and recovery.next is none
+}
+
+// What storage would hold if the power were cut now, and a whole recovery ran.
+pub fn Terminal.after_another_recovery(self) -> Values {
+  // Running recovery twice leaves the same values as running it once, whichever flushes are
+  // skipped.
+  claim if @is_recovered() { result == @device.flash.settings }
+
+  var device = copy @device
+  device.lose_power([])
+  recover(edit device, @procedure)
+  device.flash.settings
 }

@@ -2,7 +2,9 @@
 import ./cell { Entry }
 import ./device { Device, Slot, close_slot, commit_slot }
 import ./procedure { Flush, Order, Procedure }
-import ./script { Update }
+import ./proofs/safety { Goal, keeps_promise }
+import ./proofs/writing { describes, flush_does_its_job, writer_is_on_track }
+import ./script { Update, is_wholly_applied }
 
 pub type Step =
   | receive
@@ -62,6 +64,23 @@ pub fn Writer.step(
   page: Size,
   procedure: Procedure,
 ) {
+  claim device.flash.journal.size == old device.flash.journal.size
+  claim every goal: Goal {
+    if procedure.is_full()
+        and goal.page == page
+        and is_wholly_applied(update, goal.before, goal.after)
+        and writer_is_on_track(goal, old self, old device, procedure.order) {
+      writer_is_on_track(goal, self, device, procedure.order)
+        and keeps_promise(goal, old device.flash, device.flash)
+    }
+  } by {
+    if old @next is some(:flush(_)) {
+      flush_does_its_job(goal, old self, old device, procedure.order, device.flash)
+    }
+
+    cases old @next
+  }
+
   step = @next else return
   match step {
     :receive => @entries = entries_for(update, device)
@@ -73,11 +92,19 @@ pub fn Writer.step(
     :flush(flush) => if not procedure.skips(flush) { device.flush() }
   }
 
-  @next = step_after(step, update.changes.size, procedure.order)
+  @next = step_after(step, @entries.size, procedure.order)
   if @next is none { @entries.clear() }
 }
 
 fn entries_for(update: Update, device: Device) -> List<Entry> {
+  claim every goal: Goal {
+    if device.cache.is_empty()
+        and device.flash.settings == goal.before
+        and is_wholly_applied(update, goal.before, goal.after) {
+      describes(goal, result)
+    }
+  }
+
   update.changes.map(change => Entry {
     setting: change.setting,
     before: device.read(change.setting),

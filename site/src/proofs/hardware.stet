@@ -1,0 +1,75 @@
+// All that the proofs know of what a flush or a cut does to flash.
+import ../cell { Cell, Entry, max_settings }
+import ../device { Device, Flash, Write, page_size }
+import ../script { Values }
+
+// Only the places that `writes` name have changed. Such a setting may now hold anything, and such a
+// journal cell holds its record or nothing that can be read.
+pub spec fn may_follow(was: Flash, writes: [Write], now: Flash) -> Bool {
+  now.journal.size == was.journal.size
+    and (every setting in 0..max_settings {
+      now.settings[setting] == was.settings[setting]
+        or any write in writes { write is :setting(written, _) and written == setting }
+    })
+    and every page in 0..now.journal.size {
+      every slot in 0..page_size {
+        now.journal[page].cells[slot] == was.journal[page].cells[slot]
+          or any write in writes { may_leave(write, page, slot, now.journal[page].cells[slot]) }
+      }
+    }
+}
+
+spec fn may_leave(write: Write, page: Int, slot: Int, cell: Cell) -> Bool {
+  write is :journal(its_page, its_slot, record)
+    and its_page == page
+    and its_slot == slot
+    and (cell.read() is none or cell.read() == record)
+}
+
+// Flash holds each write whole, unless a later one went to the same place.
+pub spec fn has_landed(writes: [Write], flash: Flash) -> Bool {
+  every at in 0..writes.size {
+    holds(flash, writes[at]) or any later in at + 1..writes.size {
+      is_same_place(writes[at], writes[later]) and holds(flash, writes[later])
+    }
+  }
+}
+
+pub spec fn holds(flash: Flash, write: Write) -> Bool {
+  match write {
+    :setting(setting, value) => flash.settings[setting] == value
+    :journal(page, slot, record) =>
+      page < flash.journal.size and flash.journal[page].cells[slot].read() == record
+  }
+}
+
+pub spec fn is_same_place(a: Write, b: Write) -> Bool {
+  match (a, b) {
+    (:setting(one, _), :setting(other, _)) => one == other
+    (:journal(page, slot, _), :journal(other_page, other_slot, _)) =>
+      page == other_page and slot == other_slot
+    else => false
+  }
+}
+
+pub spec fn is_flushed(device: Device, now: Flash) -> Bool {
+  may_follow(device.flash, device.cache, now) and has_landed(device.cache, now)
+}
+
+// The cache holds just the writes that give the first `count` entries' settings these values.
+pub spec fn has_stores(cache: [Write], entries: [Entry], count: Int, values: Values) -> Bool {
+  cache.size == count and count <= entries.size and every at in 0..count {
+    cache[at] == :setting(entries[at].setting, values[entries[at].setting])
+  }
+}
+
+pub proof fn stores_land(device: Device, entries: [Entry], values: Values, now: Flash) {
+  require has_stores(device.cache, entries, entries.size, values) and is_flushed(device, now)
+  claim every entry in entries { now.settings[entry.setting] == values[entry.setting] }
+  claim every setting in 0..max_settings {
+    now.settings[setting] == device.flash.settings[setting]
+      or now.settings[setting] == values[setting]
+  }
+
+  prove every at in 0..entries.size { holds(now, device.cache[at]) }
+}

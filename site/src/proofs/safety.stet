@@ -1,0 +1,104 @@
+// Why the full procedure is safe. Flash is always recoverable, and the cache only ever holds writes
+// that keep it so, whichever of them land or tear.
+import ../cell { Entry, max_settings }
+import ../device { Device, Flash, Page, Write, close_slot, commit_slot }
+import ../script { Values, max_changes }
+
+// The update that's under way: its journal page, and the two states that storage may end in.
+pub data Goal { page: Int, before: Values, after: Values }
+
+pub spec fn page_of(goal: Goal, flash: Flash) -> Page { flash.journal.get(goal.page) else Page {} }
+
+// The commit mark alone decides which way the update goes.
+pub spec fn destination(goal: Goal, flash: Flash) -> Values {
+  if page_of(goal, flash).is_committed() { goal.after } else { goal.before }
+}
+
+pub spec fn is_accurate(goal: Goal, entry: Entry) -> Bool {
+  entry.before == goal.before[entry.setting] and entry.after == goal.after[entry.setting]
+}
+
+pub spec fn is_logged(page: Page, setting: Int) -> Bool {
+  any slot in 0..max_changes {
+    page.cells[slot].read() is some(:entry(entry)) and entry.setting == setting
+  }
+}
+
+pub spec fn is_recoverable(goal: Goal, flash: Flash) -> Bool {
+  0 <= goal.page < flash.journal.size
+    and (every earlier in 0..goal.page { flash.journal[earlier].is_closed() })
+    and (every later in goal.page + 1..flash.journal.size { flash.journal[later].is_blank() })
+    and page_is_recoverable(goal, flash)
+}
+
+// The entries that can be read are accurate, and each setting is either right already or has one.
+pub spec fn page_is_recoverable(goal: Goal, flash: Flash) -> Bool {
+  page = page_of(goal, flash)
+  (every slot in 0..max_changes {
+    if page.cells[slot].read() is some(:entry(entry)) { is_accurate(goal, entry) }
+  })
+    and every setting in 0..max_settings {
+      flash.settings[setting] == destination(goal, flash)[setting]
+        or (not page.is_closed() and is_logged(page, setting))
+    }
+}
+
+// The flushes keep these four kinds of write from ever sharing the cache.
+pub spec fn is_safe(goal: Goal, device: Device) -> Bool {
+  is_recoverable(goal, device.flash)
+    and (device.cache.is_empty()
+      or is_logging(goal, device)
+      or is_committing(goal, device)
+      or is_storing(goal, device)
+      or is_closing(goal, device))
+}
+
+pub spec fn is_logging(goal: Goal, device: Device) -> Bool {
+  not page_of(goal, device.flash).is_committed()
+    and device.flash.settings == goal.before
+    and every write in device.cache {
+      write is :journal(page, slot, :entry(entry))
+        and page == goal.page
+        and slot < max_changes
+        and is_accurate(goal, entry)
+    }
+}
+
+pub spec fn is_committing(goal: Goal, device: Device) -> Bool {
+  page = page_of(goal, device.flash)
+  not page.is_committed()
+    and not page.is_closed()
+    and (every setting in 0..max_settings {
+      goal.before[setting] == goal.after[setting] or is_logged(page, setting)
+    })
+    and every write in device.cache {
+      write is :journal(at, slot, :commit) and at == goal.page and slot == commit_slot
+    }
+}
+
+pub spec fn is_storing(goal: Goal, device: Device) -> Bool {
+  page = page_of(goal, device.flash)
+  not page.is_closed()
+    and every write in device.cache { write is :setting(setting, _) and is_logged(page, setting) }
+}
+
+pub spec fn is_closing(goal: Goal, device: Device) -> Bool {
+  device.flash.settings == destination(goal, device.flash) and every write in device.cache {
+    write is :journal(at, slot, :close) and at == goal.page and slot == close_slot
+  }
+}
+
+// Flash is still recoverable, and hasn't lost its commit mark.
+pub spec fn keeps_promise(goal: Goal, was: Flash, now: Flash) -> Bool {
+  is_recoverable(goal, now)
+    and if page_of(goal, was).is_committed() { page_of(goal, now).is_committed() }
+}
+
+// The cache holds just the commit mark or the close mark, whichever belongs in this slot.
+pub spec fn is_only_mark(goal: Goal, cache: [Write], wanted: Int) -> Bool {
+  cache.size == 1
+    and cache[0] is :journal(page, slot, record)
+    and page == goal.page
+    and slot == wanted
+    and record == if wanted == commit_slot { :commit } else { :close }
+}

@@ -1,0 +1,153 @@
+// What's true before each step of an update, under the full procedure.
+import ../cell { Entry, max_settings }
+import ../device { Device, Flash, Page, Write, close_slot, commit_slot }
+import ../procedure { Order }
+import ../script { max_changes }
+import ../writer { Writer }
+import ./hardware { has_stores, holds, is_flushed, stores_land }
+import ./safety {
+  Goal, is_accurate, is_closing, is_committing, is_logged, is_logging, is_only_mark, is_recoverable,
+  is_safe, is_storing, page_of,
+}
+import ./stages
+
+pub spec fn writer_is_on_track(goal: Goal, writer: Writer, device: Device, order: Order) -> Bool {
+  (entries, cache, settings) = (writer.entries, device.cache, device.flash.settings)
+  page = page_of(goal, device.flash)
+  is_untouched = page.is_blank() and settings == goal.before
+  is_unmarked = not page.is_committed() and not page.is_closed()
+  is_marked = page.is_committed() and not page.is_closed()
+  is_journaled = describes(goal, entries) and has_entries(page, entries)
+
+  may_log = describes(goal, entries) and is_untouched
+  may_store = is_journaled and if order == :mark_first { is_marked } else { is_unmarked }
+  may_mark = is_journaled and (order == :mark_first or settings == goal.after)
+  may_close = is_marked and settings == goal.after
+
+  is_recoverable(goal, device.flash) and match writer.next {
+    some(:receive) => is_untouched and cache.is_empty()
+    some(:log(at)) => may_log and at < entries.size and has_logs(goal, cache, entries, at)
+    some(:flush(:records)) => may_log and has_logs(goal, cache, entries, entries.size)
+    some(:commit) => may_mark and is_unmarked and cache.is_empty()
+    some(:flush(:commit)) => may_mark and is_unmarked and is_only_mark(goal, cache, commit_slot)
+    some(:acknowledge) => may_mark and is_marked and cache.is_empty()
+    some(:store(at)) =>
+      may_store and at < entries.size and has_stores(cache, entries, at, goal.after)
+    some(:flush(:settings)) => may_store and has_stores(cache, entries, entries.size, goal.after)
+    some(:close) => may_close and cache.is_empty()
+    some(:flush(:close)) => may_close and is_only_mark(goal, cache, close_slot)
+    some(:flush(:restored)) => false
+    none => page.is_committed() and page.is_closed() and cache.is_empty()
+  }
+}
+
+// The entries in RAM are accurate, and cover every setting that the update changes.
+pub spec fn describes(goal: Goal, entries: [Entry]) -> Bool {
+  entries.size <= max_changes
+    and (every entry in entries { is_accurate(goal, entry) })
+    and every setting in 0..max_settings {
+      goal.before[setting] == goal.after[setting]
+        or any entry in entries { entry.setting == setting }
+    }
+}
+
+// The page has each of these entries whole, and no others.
+spec fn has_entries(page: Page, entries: [Entry]) -> Bool {
+  every slot in 0..max_changes {
+    if slot < entries.size {
+      page.cells[slot].read() == :entry(entries[slot])
+    } else {
+      page.cells[slot].read() is none
+    }
+  }
+}
+
+// The cache holds just the journal writes for the first `count` entries.
+spec fn has_logs(goal: Goal, cache: [Write], entries: [Entry], count: Int) -> Bool {
+  cache.size == count and count <= entries.size and every at in 0..count {
+    cache[at] is :journal(page, slot, :entry(entry))
+      and page == goal.page
+      and slot == at
+      and entry == entries[at]
+  }
+}
+
+// So the plug can be pulled before any step.
+pub proof fn writer_is_safe(goal: Goal, writer: Writer, device: Device, order: Order) {
+  require writer_is_on_track(goal, writer, device, order)
+  claim is_safe(goal, device)
+
+  match writer.next {
+    some(:log(_) | :flush(:records)) => prove is_logging(goal, device)
+    some(:flush(:commit)) => {
+      entries_are_logged(page_of(goal, device.flash), writer.entries)
+      prove is_committing(goal, device)
+    }
+    some(:store(_) | :flush(:settings)) => {
+      entries_are_logged(page_of(goal, device.flash), writer.entries)
+      prove is_storing(goal, device)
+    }
+    some(:flush(:close)) => prove is_closing(goal, device)
+    else => {}
+  }
+}
+
+proof fn entries_are_logged(page: Page, entries: [Entry]) {
+  require has_entries(page, entries) and entries.size <= max_changes
+  claim every entry in entries { is_logged(page, entry.setting) }
+}
+
+// Each flush establishes what the step after it relies on.
+pub proof fn flush_does_its_job(
+  goal: Goal,
+  writer: Writer,
+  device: Device,
+  order: Order,
+  now: Flash,
+) {
+  require writer_is_on_track(goal, writer, device, order) and is_flushed(device, now)
+
+  spec (was, page) = (page_of(goal, device.flash), page_of(goal, now))
+  claim is_recoverable(goal, now)
+  claim match writer.next {
+    some(:flush(:records)) =>
+      has_entries(page, writer.entries) and not page.is_committed() and not page.is_closed()
+    some(:flush(:commit)) => has_entries(page, writer.entries)
+      and page.is_committed()
+      and not page.is_closed()
+      and now.settings == device.flash.settings
+    some(:flush(:settings)) => page == was and now.settings == goal.after
+    some(:flush(:close)) => page.is_committed() and page.is_closed()
+    else => true
+  }
+
+  writer_is_safe(goal, writer, device, order)
+  stages.stays_recoverable(goal, device, now)
+  match writer.next {
+    some(:flush(:records)) => {
+      stages.logging_is_safe(goal, device, now)
+      logs_land(goal, writer.entries, device, now)
+    }
+    some(:flush(:commit)) => {
+      entries_are_logged(was, writer.entries)
+      stages.committing_is_safe(goal, device, now)
+      prove has_entries(page, writer.entries)
+    }
+    some(:flush(:settings)) => {
+      entries_are_logged(was, writer.entries)
+      stages.storing_is_safe(goal, device, now)
+      stores_land(device, writer.entries, goal.after, now)
+      prove every setting in 0..max_settings { now.settings[setting] == goal.after[setting] }
+    }
+    some(:flush(:close)) => stages.closing_is_safe(goal, device, now)
+    else => {}
+  }
+}
+
+proof fn logs_land(goal: Goal, entries: [Entry], device: Device, now: Flash) {
+  require 0 <= goal.page < device.flash.journal.size and page_of(goal, device.flash).is_blank()
+  require has_logs(goal, device.cache, entries, entries.size) and is_flushed(device, now)
+  claim has_entries(page_of(goal, now), entries)
+
+  prove every at in 0..entries.size { holds(now, device.cache[at]) }
+}
