@@ -1,0 +1,65 @@
+// What someone has done at the bench. Everything on the page is replayed from this, so going back
+// is as easy as going forward.
+import ./device { Fate, Write }
+import ./terminal { Terminal }
+
+// A cut that came after `steps` steps of the script, or of the recovery from the cut before.
+pub data Cut { steps: Size, fates: List<Fate> }
+
+// `steps` counts from the latest cut, or from the start if there has been none.
+pub data History { cuts: List<Cut> = [], steps: Size = 0 }
+
+// How far the script got.
+pub fn History.script_steps(self) -> Size { @cuts.first()?.steps else @steps }
+
+pub fn History.pull_plug(edit self, fates: [Fate]) {
+  @cuts.push(Cut { steps: @steps, fates })
+  @steps = 0
+}
+
+// Takes back one step or one cut.
+pub fn History.go_back(edit self) {
+  if @steps > 0 { @steps -= 1 } else if @cuts.pop() is some(cut) { @steps = cut.steps }
+}
+
+// All that followed the cut depended on this write, so it's forgotten.
+pub fn History.change_fate(edit self, cut: Size, write: Size, fate: Fate) {
+  @cuts[cut].fates[write] = fate
+  @cuts.truncate(cut + 1)
+  @steps = 0
+}
+
+// The plainest way to be caught midwrite: the chip has done all but the newest write, and tears
+// that.
+pub fn midwrite(write_count: Size) -> List<Fate> {
+  List.filled_by(write_count, at => if at + 1 == write_count { Fate.torn } else { Fate.landed })
+}
+
+// What a cut found in the cache, and what became of each write.
+pub data Outage { steps: Size, caught: List<(Write, Fate)> }
+
+// `frames` has the terminal just after the latest cut, and then after each step from there on.
+pub data Replay { outages: List<Outage>, frames: List<Terminal> }
+
+pub fn replay(start: Terminal, cuts: [Cut]) -> Replay {
+  var terminal = start, outages = List<Outage>()
+  for cut in cuts {
+    for _ in 0..cut.steps { terminal.step() }
+    cache = terminal.device.cache
+    caught = List.filled_by(cache.size, at => (cache[at], cut.fates[at]))
+    outages.push(Outage { steps: cut.steps, caught })
+    terminal.pull_plug(cut.fates)
+  }
+
+  Replay { outages, frames: frames_from(terminal) }
+}
+
+pub fn frames_from(start: Terminal) -> List<Terminal> {
+  var terminal = start, frames: List<Terminal> = [start]
+  while terminal.has_next_step() {
+    terminal.step()
+    frames.push(terminal)
+  }
+
+  frames
+}
