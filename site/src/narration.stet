@@ -1,0 +1,164 @@
+// Says what a step does, and why.
+import ./device { Page }
+import ./procedure { Flush }
+import ./recovery { Recovery, Step, remedy_for, restored_value, trusted_entries }
+import ./terminal { Terminal }
+import ./wording { flushed, value_text }
+import ./writer { Writer }
+
+// The timeline and the listing draw each kind of step in their own way.
+pub type Kind = think | write | flush | skipped | answer
+
+pub data Caption { kind: Kind, title: Text, detail: Text }
+
+// The caption of the step that `terminal` is about to take, which it must have.
+pub fn caption(terminal: Terminal) -> Caption {
+  match terminal.memory {
+    :writing(writer) => writing(terminal, writer)
+    :recovering(recovery) => recovering(terminal, recovery)
+  }
+}
+
+fn writing(terminal: Terminal, writer: Writer) -> Caption {
+  (names, number) = (terminal.script.names, terminal.current + 1)
+  match writer.next else panic("the script is finished") {
+    :receive => Caption {
+      kind: :think,
+      title: "Receive update {number}",
+      detail: "The host sends “{terminal.script.updates[terminal.current].title}”. The firmware reads each old value into RAM, beside the new one.",
+    }
+    :log(at) => {
+      entry = writer.entries[at]
+      Caption {
+        kind: :write,
+        title: "Journal {names[entry.setting]}",
+        detail: "The record has the old value, {entry.before}, and the new one, {entry.after}, so that recovery can go either way. For now it's only in the cache.",
+      }
+    }
+    :commit => Caption {
+      kind: :write,
+      title: "Write the commit mark",
+      detail: "The mark says that the page's records are complete. Once it's in flash, recovery will redo this update. Until then, it will undo it.",
+    }
+    :acknowledge => Caption {
+      kind: :answer,
+      title: "Acknowledge update {number}",
+      detail: "The host is told that the update is saved, and won't send it again. From here on, it has to survive any cut.",
+    }
+    :store(at) => {
+      entry = writer.entries[at]
+      Caption {
+        kind: :write,
+        title: "Store {names[entry.setting]} = {entry.after}",
+        detail: "This overwrites the setting in place. A cut could leave the old value, the new one or garbage, and only the journal can put that right.",
+      }
+    }
+    :close => closing()
+    :flush(flush) => flushing(terminal, flush, terminal.procedure.skips(flush))
+  }
+}
+
+fn recovering(terminal: Terminal, recovery: Recovery) -> Caption {
+  (page, number) = (terminal.device.flash.journal[recovery.page], recovery.page + 1)
+  match recovery.next else panic("recovery is finished") {
+    :inspect => inspecting(page, number)
+    :read => reading(page)
+    :decide => deciding(page)
+    :restore(at) => restoring(terminal, recovery, at)
+    :flush_restored => flushing(terminal, :restored, terminal.procedure.skips(:restored))
+    :close => closing()
+    :flush_close => flushing(terminal, :close, false)
+  }
+}
+
+fn inspecting(page: Page, number: Int) -> Caption {
+  (state, detail) = if page.is_closed() {
+    (
+      "closed",
+      "It has a whole close mark, so recovery takes it that its update needs no more work.",
+    )
+  } else if page.is_blank() {
+    ("blank", "Nothing was written to it, so there's nothing to redo or undo.")
+  } else {
+    ("open", "It has been written to, but has no whole close mark. Its update may be unfinished.")
+  }
+
+  Caption { kind: :think, title: "Page {number} is {state}", detail }
+}
+
+fn reading(page: Page) -> Caption {
+  whole = trusted_entries(page).size.with_noun("whole record", "whole records")
+  torn = page.cells.count(cell => cell.is_torn())
+  Caption {
+    kind: :think,
+    title: "Check each record",
+    detail: if torn == 0 {
+      "Each ends with a count of its zero bits. Recovery finds {whole}, and nothing half-written."
+    } else {
+      "Each ends with a count of its zero bits. Recovery finds {whole}, and ignores {torn} whose count is wrong."
+    },
+  }
+}
+
+fn deciding(page: Page) -> Caption {
+  (title, detail) = match remedy_for(page) {
+    :redo => (
+      "Commit mark found: redo",
+      "The host may have been told that this update is saved, so every new value is written again.",
+    )
+    :undo => (
+      "No commit mark: undo",
+      "With no whole mark, recovery takes it that the host was promised nothing, and puts every old value back.",
+    )
+  }
+
+  Caption { kind: :think, title, detail }
+}
+
+fn restoring(terminal: Terminal, recovery: Recovery, at: Size) -> Caption {
+  entry = recovery.entries[at]
+  is_redo = recovery.remedy == :redo
+  (found, wanted) = (terminal.device.read(entry.setting), restored_value(entry, is_redo))
+  Caption {
+    kind: :write,
+    title: "{if is_redo { "Redo" } else { "Undo" }} {terminal.script.names[entry.setting]} = {wanted}",
+    detail: if found == wanted {
+      "Storage has that value already. Writing it again does no harm, which is why recovery can start over as often as it has to."
+    } else {
+      "Storage has {value_text(found)}. The record's {if is_redo { "new" } else { "old" }} value replaces it, by way of the cache."
+    },
+  }
+}
+
+fn closing() -> Caption {
+  Caption {
+    kind: :write,
+    title: "Write the close mark",
+    detail: "Once this is in flash, recovery will pass over the page. So the settings had better get there first.",
+  }
+}
+
+fn flushing(terminal: Terminal, flush: Flush, is_skipped: Bool) -> Caption {
+  writes = terminal.device.cache.size.with_noun("write", "writes")
+  if is_skipped {
+    return Caption {
+      kind: :skipped,
+      title: "Skip flushing {flushed(flush)}",
+      detail: "The firmware carries on, with {writes} still in the cache. Whatever it writes next may reach flash first.",
+    }
+  }
+
+  Caption {
+    kind: :flush,
+    title: "Flush {flushed(flush)}",
+    detail: "The firmware waits for {writes} to reach flash. {what_it_secures(flush)}",
+  }
+}
+
+table what_it_secures(flush: Flush) -> Str {
+  :records  => "No setting or mark can now get there ahead of the records."
+  :commit   => "This is the moment at which the update happens."
+  :settings => "Storage now has the new values."
+  :close    => "The next boot has no work to do on this page."
+  :restored => "The page can now be closed safely."
+}

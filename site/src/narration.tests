@@ -1,0 +1,34 @@
+import ./examples { Example }
+import ./history { Cut, replay }
+import ./procedure { Procedure }
+
+fn captions(procedure: Procedure, cuts: [Cut]) -> List<Caption> {
+  frames = replay(Terminal(Example.firmware.script(), procedure), cuts).frames
+  frames[..frames.size - 1].map(caption)
+}
+
+test "a redo names each value that it finds and writes" {
+  told = captions(Procedure {}, [Cut { steps: 9, fates: [:landed, :torn] }])
+  expect told.map(step => step.title) == [
+    "Page 1 is open", "Check each record", "Commit mark found: redo", "Redo boot_bank = 1",
+    "Redo image_version = 320", "Flush the restored settings", "Write the close mark",
+    "Flush the close mark",
+  ]
+
+  expect told[3].detail.starts_with("Storage has that value already.")
+  expect told[4].detail.starts_with("Storage has 0xFFFF0140. The record's new value replaces it")
+  expect told[5].detail.starts_with("The firmware waits for 2 writes")
+}
+
+test "an undo counts the records that it trusts and ignores" {
+  told = captions(Procedure {}, [Cut { steps: 3, fates: [:landed, :torn] }])
+  expect told[1].detail.ends_with("finds 1 whole record, and ignores 1 whose count is wrong.")
+  expect told[2..5].map(step => step.title)
+    == ["No commit mark: undo", "Undo boot_bank = 0", "Flush the restored settings"]
+}
+
+test "a skipped flush says what it leaves in the cache" {
+  skipped = captions(Procedure { skipped: [:records] }, [])[3]
+  expect skipped.kind == :skipped and skipped.title == "Skip flushing the records"
+  expect skipped.detail.starts_with("The firmware carries on, with 2 writes still in the cache.")
+}

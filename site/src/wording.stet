@@ -1,0 +1,38 @@
+// What the page calls values, writes and flushes.
+import ./cell { Entry }
+import ./device { Write, is_garbage }
+import ./procedure { Flush }
+import ./script { Script }
+
+pub fn value_text(value: u32) -> Text {
+  if is_garbage(value) { "0x{Int(value).hex(8).upper_ascii()}" } else { "{value}" }
+}
+
+pub fn change_text(entry: Entry) -> Text {
+  "{value_text(entry.before)} → {value_text(entry.after)}"
+}
+
+pub fn write_text(write: Write, script: Script) -> Text {
+  match write {
+    :setting(setting, value) => "{script.names[setting]} = {value_text(value)}"
+    :journal(_, _, :entry(entry)) => "{script.names[entry.setting]} record"
+    :journal(_, _, :commit) => "commit mark"
+    :journal(_, _, :close) => "close mark"
+  }
+}
+
+pub fn destination_text(write: Write) -> Text {
+  match write {
+    :setting(_, _) => "settings"
+    :journal(page, _, _) => "page {page + 1}"
+  }
+}
+
+// The writes that a flush waits for.
+pub table flushed(flush: Flush) -> Str {
+  :records  => "the records"
+  :commit   => "the commit mark"
+  :settings => "the settings"
+  :close    => "the close mark"
+  :restored => "the restored settings"
+}
