@@ -1,0 +1,14 @@
+header { display: flex; flex-wrap: wrap; align-items: center; justify-content: space-between; gap: 0.5rem 1rem }
+hgroup p { color: var(--muted-foreground) }
+
+.machine { display: grid; grid-template-columns: 19.5rem 18rem minmax(0, 1fr); gap: 0.75rem }
+
+@media (max-width: 68rem) {
+  .machine { grid-template-columns: repeat(2, minmax(0, 1fr)) }
+  .machine > :global(:last-child) { grid-column: 1 / -1 }
+}
+
+@media (max-width: 40rem) {
+  .machine { grid-template-columns: minmax(0, 1fr) }
+  .machine > :global(:first-child) { order: 1 }
+}

@@ -1,0 +1,66 @@
+// The state of the bench: one terminal, and what has been done to it.
+import ./examples { Example }
+import ./history { History, frames_from, replay }
+import ./narration { caption }
+import ./procedure { Procedure }
+import ./terminal { Terminal }
+
+const step_time = 900ms
+
+pub var script = Example.morning.script()
+pub var procedure = Procedure {}
+pub var history = History {}
+pub var is_playing = false
+
+live start = Terminal(@script, @procedure)
+live cuts = @history.cuts
+live replayed = replay(@start, @cuts)
+
+// The terminal before each step of the script, and before each step of whatever is running now.
+pub live script_steps = before_each_step(frames_from(@start))
+pub live steps = before_each_step(@replayed.frames)
+
+pub live terminal = @replayed.frames[@history.steps]
+pub live previous = @steps.get(@history.steps - 1)
+pub live latest_caption = @previous.map(caption)
+pub live can_go_back = @history != History {}
+
+// The update that the latest step of the script belonged to.
+pub live shown_update = @script_steps.get(@history.script_steps() - 1)?.current else 0
+
+fn before_each_step(frames: [Terminal]) -> List<Terminal> { frames[..frames.size - 1] }
+
+pub fn step() {
+  @is_playing = false
+  advance()
+}
+
+pub fn go_back() {
+  @is_playing = false
+  @history.go_back()
+}
+
+// Goes to a point in the script, as if the power had never been cut.
+pub fn go_to(steps_taken: Size) {
+  @is_playing = false
+  @history = History { steps: steps_taken }
+}
+
+pub fn toggle_playing() {
+  @is_playing = not @is_playing
+  if @is_playing { advance() }
+}
+
+fn advance() {
+  if @terminal.has_next_step() { @history.steps += 1 }
+  if not @terminal.has_next_step() { @is_playing = false }
+}
+
+task play {
+  run while @is_playing
+
+  loop {
+    await sleep(step_time)
+    advance()
+  }
+}

@@ -1,0 +1,56 @@
+.controls {
+  position: sticky;
+  top: 0.25rem;
+  z-index: 2;
+  display: flex;
+  flex-wrap: wrap;
+  align-items: center;
+  gap: 0.5rem 1.25rem;
+  padding-block: 0.625rem;
+  box-shadow: 0 2px 10px rgb(0 0 0 / 6%);
+}
+
+.transport { display: flex; gap: 0.375rem }
+.play { min-width: 5.5rem }
+
+.timeline { display: flex; flex: 1 1 0; gap: 0.75rem; min-width: 0 }
+.stretch { flex-basis: 0; min-width: 0 }
+
+.title {
+  display: block;
+  overflow: hidden;
+  color: var(--muted-foreground);
+  font-size: 0.75rem;
+  text-overflow: ellipsis;
+  white-space: nowrap;
+}
+
+.ticks { display: flex }
+
+.tick {
+  --color: var(--input);
+  --height: 0.375rem;
+  position: relative;
+  display: grid;
+  flex: 1 1 0;
+  align-items: end;
+  min-width: 0;
+  height: 1.5rem;
+  min-height: 0;
+  padding: 0 1px 3px;
+  border-radius: 0;
+}
+
+.tick::before { content: ""; height: var(--height); border-radius: 2px; background: var(--color); opacity: 0.28 }
+.tick.taken::before, .tick:hover::before { opacity: 1 }
+.tick[aria-current] { box-shadow: 0 2px 0 var(--foreground) }
+.kind-write { --color: var(--volatile); --height: 0.75rem }
+.kind-flush { --color: var(--durable); --height: 1.125rem }
+.kind-answer { --color: var(--success-mark); --height: 0.75rem }
+.kind-skipped { --color: transparent; --height: 1.125rem }
+.kind-skipped::before { border: 1.5px dashed var(--destructive) }
+
+@media (max-width: 56rem) {
+  .controls { justify-content: space-between; column-gap: 0.375rem; padding-inline: 0.625rem }
+  .timeline { flex-basis: 100%; order: 1; gap: 0.375rem }
+}

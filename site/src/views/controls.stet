@@ -1,0 +1,73 @@
+// The buttons that drive the terminal, and a timeline of the script.
+import icons { Icon }
+import ../bench
+import ../narration { caption }
+
+pub view Controls() {
+  live is_finished = not bench.terminal.has_next_step()
+
+  <section class="panel controls" aria-label="Controls">
+    <div class="transport">
+      <button
+        class="icon"
+        aria-label="Start over"
+        data-tip="Start over"
+        disabled={not bench.can_go_back}
+        on.click={bench.go_to(0)}
+      >
+        <Icon name={icons.rotate_ccw}/>
+      </button>
+      <button
+        class="icon"
+        aria-label="Back"
+        data-tip="Back"
+        disabled={not bench.can_go_back}
+        on.click={bench.go_back()}
+      >
+        <Icon name={icons.step_back}/>
+      </button>
+      <button class="primary" disabled={@is_finished} on.click={bench.step()}>
+        <Icon name={icons.step_forward}/>"Step"
+      </button>
+      <button class="play" disabled={@is_finished} on.click={bench.toggle_playing()}>
+        if bench.is_playing {
+          <Icon name={icons.pause}/>"Pause"
+        } else {
+          <Icon name={icons.play}/>"Play"
+        }
+      </button>
+    </div>
+    <Timeline/>
+  </section>
+}
+
+// The ticks are for a pointer. The buttons beside them reach the same points from the keyboard.
+view Timeline() {
+  live position = bench.history.script_steps()
+
+  <div class="timeline">
+    for update, contents in bench.script.updates key update {
+      <div
+        class="stretch"
+        style.flex-grow={bench.script_steps.count(step => step.current == update)}
+      >
+        <span class="title">"{update + 1}. {contents.title}"</span>
+        <div class="ticks">
+          for at, step in bench.script_steps key at {
+            if step.current != update { continue }
+            told = caption(step)
+            <button
+              class="plain tick kind-{told.kind.name}"
+              class.taken={at < @position}
+              tabindex="-1"
+              aria-current={if at + 1 == @position { "step" } else { none }}
+              aria-label="Go to step {at + 1}"
+              data-tip="{at + 1}. {told.title}"
+              on.click={bench.go_to(at + 1)}
+            ></button>
+          }
+        </div>
+      </div>
+    }
+  </div>
+}

@@ -1,0 +1,40 @@
+// The steps of whatever the firmware is running, with the latest one marked.
+import icons { Icon }
+import ../bench
+import ../narration { Kind, caption }
+
+pub view Listing() {
+  live update = bench.shown_update
+
+  <section class="panel" aria-label="Firmware">
+    <div class="panel-head">
+      <h2><Icon name={icons.list_ordered}/>"Firmware"</h2>
+      <span class="note">"Update {@update + 1} of {bench.script.updates.size}"</span>
+    </div>
+    <ol class="bare steps">
+      for at, step in bench.steps key at {
+        if step.current != @update { continue }
+        told = caption(step)
+        <li
+          class="kind-{told.kind.name}"
+          class.taken={at < bench.history.steps}
+          aria-current={if at + 1 == bench.history.steps { "step" } else { none }}
+        >
+          <span class="count">{at + 1}</span>
+          <KindIcon kind={told.kind}/>
+          <span class="what">{told.title}</span>
+        </li>
+      }
+    </ol>
+  </section>
+}
+
+view KindIcon(kind: Kind) {
+  match kind {
+    :think => <Icon name={icons.dot}/>
+    :write => <Icon name={icons.pencil}/>
+    :flush => <Icon name={icons.arrow_down_to_line}/>
+    :skipped => <Icon name={icons.ban}/>
+    :answer => <Icon name={icons.check}/>
+  }
+}

@@ -1,0 +1,46 @@
+// Volatile memory: the firmware's working data, and the writes that haven't reached flash.
+import icons { Icon }
+import ../bench
+import ../cell { Entry }
+import ../wording { change_text, destination_text, write_text }
+
+pub view RamPanel() {
+  live cache = bench.terminal.device.cache
+
+  <section class="panel ram" aria-label="Volatile memory">
+    <div class="panel-head">
+      <h2><Icon name={icons.memory_stick}/>"Volatile memory"</h2>
+      <span class="note">"Lost in a cut"</span>
+    </div>
+    <h3 class="overline">"Working memory"</h3>
+    <div class="working">
+      match bench.terminal.memory {
+        :writing(writer) => <Entries entries={writer.entries}/>
+        :recovering(recovery) => <Entries entries={recovery.entries}/>
+      }
+    </div>
+    <h3 class="overline">"Write cache"</h3>
+    <div class="cache">
+      if @cache.is_empty() { <p class="note vacant">"No writes are waiting."</p> }
+      <ol class="bare">
+        for at, write in @cache key at {
+          <li>
+            <span class="mono">{write_text(write, bench.script)}</span>
+            <span class="note">" → {destination_text(write)}"</span>
+          </li>
+        }
+      </ol>
+    </div>
+  </section>
+}
+
+view Entries(entries: [Entry]) {
+  if entries.is_empty() { <p class="note vacant">"Empty."</p> }
+  <ul class="bare">
+    for at, entry in entries key at {
+      <li class="mono">
+        <span>"{bench.script.names[entry.setting]} "</span><span>{change_text(entry)}</span>
+      </li>
+    }
+  </ul>
+}

@@ -1,0 +1,22 @@
+// Says what has just happened.
+import ../bench
+
+pub view Story() {
+  <section class="panel story" aria-label="What happened">
+    <div class="words" role="status">
+      if bench.latest_caption is some(told) {
+        <p class="overline">"Step {bench.history.steps} of {bench.steps.size}"</p>
+        <h2>{told.title}</h2>
+        <p class="detail">{told.detail}</p>
+      } else {
+        <p class="overline">"Ready"</p>
+        <h2>
+          "{bench.script.updates.size.with_noun("update", "updates")} to save, and a plug that can go at any moment"
+        </h2>
+        <p class="detail">
+          "Each update changes several settings that only make sense together. Press Step to follow one through the cache, the journal and storage, and pull the plug whenever it looks worst."
+        </p>
+      }
+    </div>
+  </section>
+}
