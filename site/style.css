@@ -10,7 +10,7 @@
   --desk: light-dark(#eef1f4, #0d1114);
 }
 
-body { background: var(--desk) }
+html, body { background: var(--desk) }
 
 main {
   display: grid;
@@ -36,7 +36,7 @@ h2 { font-size: 1rem }
 .panel-head {
   display: flex;
   flex-wrap: wrap;
-  align-items: baseline;
+  align-items: center;
   justify-content: space-between;
   gap: 0 0.75rem;
   margin-bottom: 0.625rem;

@@ -1,5 +1,7 @@
 import test_tabs { css, open_tab, wait }
-import ./helpers { cache, first_page, headline, step, stored, working_memory }
+import ./helpers {
+  cache, choose_fate, cut_after, fates, finish, first_page, headline, step, stored, working_memory,
+}
 
 with test_tabs
 
@@ -71,4 +73,78 @@ test "Play can be paused, and stops by itself at the end" {
   wait(1m)
   expect stored(tab) == "2 7733 392 0 10000"
   expect tab.is_disabled("Play") and tab.is_disabled("Step")
+}
+
+test "a cut wipes memory and tears the newest write, which recovery then redoes" {
+  tab = open_tab("/")
+  cut_after(tab, 9)
+  expect working_memory(tab).is_empty() and cache(tab).is_empty() and tab.is_visible("Wiped")
+  expect tab.has_text(css(".story"), "The cut caught 2 writes in the cache: 1 torn, 1 landed.")
+  expect stored(tab) == "2 0xFFFF1E35 826 50 100" and tab.texts(css(".torn dt")) == ["key_check"]
+  expect tab.is_disabled("Pull the plug") and tab.is_focused("Step")
+  step(tab, 3)
+  expect working_memory(tab) == ["key_slot 1 → 2", "key_check 4021 → 7733"]
+  expect tab.is_visible("Plan: redo page 1") and tab.is_visible("Recovery step 3 of 10")
+  finish(tab)
+  expect stored(tab) == "2 7733 826 50 100" and first_page(tab)[3] == "CLOSE"
+}
+
+test "a torn record never reaches working memory" {
+  tab = open_tab("/")
+  cut_after(tab, 3)
+  expect first_page(tab)[..2] == ["key_slot 1 → 2", "torn record"]
+  expect tab.texts(css(".torn .bytes")) == ["01 B50F0000 FFFFFFFF FF"]
+  step(tab, 3)
+  expect working_memory(tab) == ["key_slot 1 → 2"] and tab.is_visible("Plan: undo page 1")
+  finish(tab)
+  expect stored(tab) == "1 4021 826 50 100"
+}
+
+test "the commit mark's fate decides between undo and redo" {
+  tab = open_tab("/")
+  cut_after(tab, 5)
+  finish(tab)
+  expect first_page(tab)[2] == "torn commit mark" and stored(tab) == "1 4021 826 50 100"
+  choose_fate(tab, "commit mark", "landed")
+  expect fates(tab) == ["landed"] and tab.is_visible("Power cut 1")
+  finish(tab)
+  expect stored(tab) == "2 7733 826 50 100"
+}
+
+test "a cut during recovery starts it again" {
+  tab = open_tab("/")
+  cut_after(tab, 9)
+  step(tab, 4)
+  tab.click("Pull the plug")
+  expect tab.texts(css(".cut-card h3")) == ["Cut after step 9", "Cut after recovery step 4"]
+  expect stored(tab) == "0xFFFF0002 0xFFFF1E35 826 50 100"
+  finish(tab)
+  expect stored(tab) == "2 7733 826 50 100"
+}
+
+test "changing the first cut forgets the second" {
+  tab = open_tab("/")
+  cut_after(tab, 9)
+  step(tab, 4)
+  tab.click("Pull the plug")
+  choose_fate(tab, "key_check = 7733", "lost")
+  expect fates(tab) == ["landed", "lost"] and stored(tab) == "2 4021 826 50 100"
+}
+
+test "Back plugs the terminal in again, with its cache as it was" {
+  tab = open_tab("/")
+  cut_after(tab, 9)
+  tab.click("Back")
+  expect tab.is_visible("Step 9 of 38") and cache(tab).size == 2
+  expect stored(tab) == "1 4021 826 50 100"
+}
+
+test "a cut stops Play, and can come before the first step" {
+  tab = open_tab("/")
+  tab.click("Pull the plug")
+  expect tab.is_visible("Cut before the first step")
+  tab.click("Play")
+  tab.click("Pull the plug")
+  wait(10s)
+  expect tab.is_visible("Power cut 2") and tab.is_visible("Play")
 }

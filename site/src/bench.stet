@@ -1,6 +1,7 @@
 // The state of the bench: one terminal, and what has been done to it.
+import ./device { Fate }
 import ./examples { Example }
-import ./history { History, frames_from, replay }
+import ./history { History, frames_from, midwrite, replay }
 import ./narration { caption }
 import ./procedure { Procedure }
 import ./terminal { Terminal }
@@ -25,6 +26,10 @@ pub live previous = @steps.get(@history.steps - 1)
 pub live latest_caption = @previous.map(caption)
 pub live can_go_back = @history != History {}
 
+pub live outages = @replayed.outages
+pub live was_cut = not @cuts.is_empty()
+pub live is_power_off = @was_cut and @history.steps == 0
+
 // The update that the latest step of the script belonged to.
 pub live shown_update = @script_steps.get(@history.script_steps() - 1)?.current else 0
 
@@ -44,6 +49,17 @@ pub fn go_back() {
 pub fn go_to(steps_taken: Size) {
   @is_playing = false
   @history = History { steps: steps_taken }
+}
+
+pub fn pull_plug() {
+  if @is_power_off { return }
+  @is_playing = false
+  @history.pull_plug(midwrite(@terminal.device.cache.size))
+}
+
+pub fn change_fate(cut: Size, write: Size, fate: Fate) {
+  @is_playing = false
+  @history.change_fate(cut, write, fate)
 }
 
 pub fn toggle_playing() {

@@ -13,3 +13,19 @@ pub fn cache(tab: BrowserTab) -> List<Text> { tab.texts(css(".cache li")) }
 pub fn working_memory(tab: BrowserTab) -> List<Text> { tab.texts(css(".working li")) }
 
 pub fn first_page(tab: BrowserTab) -> List<Text> { tab.texts(css(".page:first-child .meaning")) }
+
+pub fn cut_after(tab: BrowserTab, steps: Int) {
+  tab.click("Go to step {steps}")
+  tab.click("Pull the plug")
+}
+
+// `write` is the start of the write's name.
+pub fn choose_fate(tab: BrowserTab, write: Str, fate: Str) {
+  tab.click(css(".caught[aria-label^='{write}'] .fate-{fate}"))
+}
+
+pub fn fates(tab: BrowserTab) -> List<Text> { tab.texts(css(".caught [aria-pressed=true]")) }
+
+pub fn finish(tab: BrowserTab) {
+  while not tab.is_disabled("Step") { tab.click("Step") }
+}

@@ -1,5 +1,6 @@
 // Says what a step does, and why.
-import ./device { Page }
+import ./device { Fate, Page }
+import ./history { Outage }
 import ./procedure { Flush }
 import ./recovery { Recovery, Step, remedy_for, restored_value, trusted_entries }
 import ./terminal { Terminal }
@@ -161,4 +162,14 @@ table what_it_secures(flush: Flush) -> Str {
   :settings => "Storage now has the new values."
   :close    => "The next boot has no work to do on this page."
   :restored => "The page can now be closed safely."
+}
+
+pub fn damage_text(outage: Outage) -> Text {
+  if outage.caught.is_empty() { return "The cache was empty, so flash is as it was." }
+  tallies = Fate.all.filter_map(fate => {
+    count = outage.caught.count(caught => caught.1 == fate)
+    if count == 0 { none } else { "{count} {fate.name}" }
+  })
+
+  "The cut caught {outage.caught.size.with_noun("write", "writes")} in the cache: {tallies.join(", ")}."
 }

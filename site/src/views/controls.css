@@ -13,6 +13,9 @@
 .transport { display: flex; gap: 0.375rem }
 .play { min-width: 5.5rem }
 
+.plug { padding-inline: 1rem; background: var(--destructive-fill); color: var(--destructive-foreground); font-weight: 650 }
+.plug:hover:enabled { background: var(--destructive-hover) }
+
 .timeline { display: flex; flex: 1 1 0; gap: 0.75rem; min-width: 0 }
 .stretch { flex-basis: 0; min-width: 0 }
 
@@ -32,6 +35,7 @@
   --height: 0.375rem;
   position: relative;
   display: grid;
+  grid-template-columns: 1fr;
   flex: 1 1 0;
   align-items: end;
   min-width: 0;
@@ -44,6 +48,7 @@
 .tick::before { content: ""; height: var(--height); border-radius: 2px; background: var(--color); opacity: 0.28 }
 .tick.taken::before, .tick:hover::before { opacity: 1 }
 .tick[aria-current] { box-shadow: 0 2px 0 var(--foreground) }
+.tick.cut::after { content: ""; position: absolute; inset: -1px -1.5px -4px auto; z-index: 1; width: 3px; background: var(--destructive-fill) }
 .kind-write { --color: var(--volatile); --height: 0.75rem }
 .kind-flush { --color: var(--durable); --height: 1.125rem }
 .kind-answer { --color: var(--success-mark); --height: 0.75rem }

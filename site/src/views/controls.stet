@@ -26,7 +26,7 @@ pub view Controls() {
       >
         <Icon name={icons.step_back}/>
       </button>
-      <button class="primary" disabled={@is_finished} on.click={bench.step()}>
+      <button id="step" class="primary" disabled={@is_finished} on.click={bench.step()}>
         <Icon name={icons.step_forward}/>"Step"
       </button>
       <button class="play" disabled={@is_finished} on.click={bench.toggle_playing()}>
@@ -38,6 +38,16 @@ pub view Controls() {
       </button>
     </div>
     <Timeline/>
+    <button
+      class="plug"
+      disabled={bench.is_power_off}
+      on.click={
+        bench.pull_plug()
+        Window.focus("step")
+      }
+    >
+      <Icon name={icons.unplug}/>"Pull the plug"
+    </button>
   </section>
 }
 
@@ -59,6 +69,7 @@ view Timeline() {
             <button
               class="plain tick kind-{told.kind.name}"
               class.taken={at < @position}
+              class.cut={bench.was_cut and at + 1 == @position}
               tabindex="-1"
               aria-current={if at + 1 == @position { "step" } else { none }}
               aria-label="Go to step {at + 1}"

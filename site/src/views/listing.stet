@@ -2,6 +2,7 @@
 import icons { Icon }
 import ../bench
 import ../narration { Kind, caption }
+import ./cut_card { CutCard }
 
 pub view Listing() {
   live update = bench.shown_update
@@ -9,11 +10,18 @@ pub view Listing() {
   <section class="panel" aria-label="Firmware">
     <div class="panel-head">
       <h2><Icon name={icons.list_ordered}/>"Firmware"</h2>
-      <span class="note">"Update {@update + 1} of {bench.script.updates.size}"</span>
+      <span class="note">
+        if bench.was_cut {
+          "Recovery"
+        } else {
+          "Update {@update + 1} of {bench.script.updates.size}"
+        }
+      </span>
     </div>
+    for at, outage in bench.outages key at { <CutCard cut={at} outage={outage}/> }
     <ol class="bare steps">
       for at, step in bench.steps key at {
-        if step.current != @update { continue }
+        if not bench.was_cut and step.current != @update { continue }
         told = caption(step)
         <li
           class="kind-{told.kind.name}"

@@ -1,7 +1,11 @@
 .ram { border: 1.5px dashed var(--volatile); background: color-mix(in oklab, var(--warning-soft) 55%, var(--card)) }
 h2 :global(svg) { color: var(--volatile) }
 
-.working { min-height: 8.25rem }
+.wiped { border-color: var(--input); background: repeating-linear-gradient(135deg, var(--secondary) 0 8px, var(--muted) 8px 16px) }
+.wiped h2 :global(svg) { color: var(--input) }
+
+.working { min-height: 9.5rem }
+.plan { margin-top: 0.25rem; font-weight: 650 }
 ol, ul { display: grid; gap: 0.25rem }
 .cache ol { max-height: 20rem; overflow: hidden auto }
 .vacant { padding-block: 0.25rem }

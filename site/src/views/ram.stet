@@ -7,16 +7,23 @@ import ../wording { change_text, destination_text, write_text }
 pub view RamPanel() {
   live cache = bench.terminal.device.cache
 
-  <section class="panel ram" aria-label="Volatile memory">
+  <section class="panel ram" class.wiped={bench.is_power_off} aria-label="Volatile memory">
     <div class="panel-head">
       <h2><Icon name={icons.memory_stick}/>"Volatile memory"</h2>
-      <span class="note">"Lost in a cut"</span>
+      <span class="note">
+        if bench.is_power_off { "Wiped" } else { "Lost in a cut" }
+      </span>
     </div>
     <h3 class="overline">"Working memory"</h3>
     <div class="working">
       match bench.terminal.memory {
         :writing(writer) => <Entries entries={writer.entries}/>
-        :recovering(recovery) => <Entries entries={recovery.entries}/>
+        :recovering(recovery) => {
+          <Entries entries={recovery.entries}/>
+          if recovery.remedy is some(remedy) {
+            <p class="mono plan">"Plan: {remedy.name} page {recovery.page + 1}"</p>
+          }
+        }
       }
     </div>
     <h3 class="overline">"Write cache"</h3>

@@ -1,13 +1,22 @@
 // Says what has just happened.
 import ../bench
+import ../narration { damage_text }
 
 pub view Story() {
   <section class="panel story" aria-label="What happened">
     <div class="words" role="status">
       if bench.latest_caption is some(told) {
-        <p class="overline">"Step {bench.history.steps} of {bench.steps.size}"</p>
+        <p class="overline">
+          "{if bench.was_cut { "Recovery step" } else { "Step" }} {bench.history.steps} of {bench.steps.size}"
+        </p>
         <h2>{told.title}</h2>
         <p class="detail">{told.detail}</p>
+      } else if bench.outages.last() is some(outage) {
+        <p class="overline danger">"Power cut {bench.outages.size}"</p>
+        <h2>"The power is off, and memory is wiped"</h2>
+        <p class="detail">
+          "{damage_text(outage)} Press Step to restore the power and begin recovery."
+        </p>
       } else {
         <p class="overline">"Ready"</p>
         <h2>
