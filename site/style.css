@@ -57,6 +57,9 @@ h2 { font-size: 1rem }
   text-transform: uppercase;
 }
 
+.overline.success { color: var(--success) }
+.overline.danger { color: var(--destructive) }
+
 @media (max-width: 40rem) {
   main { padding-inline: 0.625rem }
 }

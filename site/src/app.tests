@@ -148,3 +148,30 @@ test "a cut stops Play, and can come before the first step" {
   wait(10s)
   expect tab.is_visible("Power cut 2") and tab.is_visible("Play")
 }
+
+test "a finished recovery says what became of the update" {
+  tab = open_tab("/")
+  cut_after(tab, 15)
+  finish(tab)
+  expect headline(tab) == "Update 2 is wholly absent" and tab.count(css(".rules .broken")) == 0
+  expect tab.is_visible("No torn record is trusted (1 in the journal)")
+  cut_after(tab, 19)
+  finish(tab)
+  expect headline(tab) == "Update 2 is wholly applied"
+  expect tab.is_visible("The host hadn't been told yet, so either outcome would have been fair.")
+  cut_after(tab, 26)
+  finish(tab)
+  expect headline(tab) == "Update 2 is wholly applied"
+  expect tab.is_visible("The host was told that it was saved, and it is.")
+}
+
+test "running recovery again finds nothing to do" {
+  tab = open_tab("/")
+  cut_after(tab, 9)
+  finish(tab)
+  tab.click("Run recovery again")
+  wait(10s)
+  expect tab.texts(css(".steps .taken .what"))
+    == ["Page 1 is closed", "Page 2 is blank", "Page 3 is blank"]
+  expect stored(tab) == "2 7733 826 50 100" and headline(tab) == "Update 1 is wholly applied"
+}

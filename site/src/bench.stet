@@ -5,6 +5,7 @@ import ./history { History, frames_from, midwrite, replay }
 import ./narration { caption }
 import ./procedure { Procedure }
 import ./terminal { Terminal }
+import ./verdict { judge, promise_of }
 
 const step_time = 900ms
 
@@ -29,6 +30,12 @@ pub live can_go_back = @history != History {}
 pub live outages = @replayed.outages
 pub live was_cut = not @cuts.is_empty()
 pub live is_power_off = @was_cut and @history.steps == 0
+
+pub live verdict = if @terminal.is_recovered() {
+  some(judge(@script, promise_of(@terminal), @terminal.device.flash.settings))
+} else {
+  none
+}
 
 // The update that the latest step of the script belonged to.
 pub live shown_update = @script_steps.get(@history.script_steps() - 1)?.current else 0
@@ -55,6 +62,11 @@ pub fn pull_plug() {
   if @is_power_off { return }
   @is_playing = false
   @history.pull_plug(midwrite(@terminal.device.cache.size))
+}
+
+pub fn recover_again() {
+  pull_plug()
+  @is_playing = true
 }
 
 pub fn change_fate(cut: Size, write: Size, fate: Fate) {

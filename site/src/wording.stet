@@ -3,6 +3,7 @@ import ./cell { Entry }
 import ./device { Write, is_garbage }
 import ./procedure { Flush }
 import ./script { Script }
+import ./verdict { Verdict }
 
 pub fn value_text(value: u32) -> Text {
   if is_garbage(value) { "0x{Int(value).hex(8).upper_ascii()}" } else { "{value}" }
@@ -35,4 +36,8 @@ pub table flushed(flush: Flush) -> Str {
   :settings => "the settings"
   :close    => "the close mark"
   :restored => "the restored settings"
+}
+
+pub fn failure_text(verdict: Verdict) -> Str {
+  if verdict.is_whole { "An acknowledged update is lost" } else { "An update is half applied" }
 }

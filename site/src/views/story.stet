@@ -1,11 +1,14 @@
 // Says what has just happened.
 import ../bench
 import ../narration { damage_text }
+import ./outcome { Outcome }
 
 pub view Story() {
   <section class="panel story" aria-label="What happened">
     <div class="words" role="status">
-      if bench.latest_caption is some(told) {
+      if bench.verdict is some(verdict) {
+        <Outcome verdict={verdict}/>
+      } else if bench.latest_caption is some(told) {
         <p class="overline">
           "{if bench.was_cut { "Recovery step" } else { "Step" }} {bench.history.steps} of {bench.steps.size}"
         </p>
