@@ -4,6 +4,7 @@ import ./views/flash { FlashPanel }
 import ./views/listing { Listing }
 import ./views/ram { RamPanel }
 import ./views/story { Story }
+import ./views/switches { Switches }
 
 view Page() {
   <main>
@@ -22,6 +23,7 @@ view Page() {
       <RamPanel/>
       <FlashPanel/>
     </div>
+    <Switches/>
     <tooltips.Tooltips/>
   </main>
 }

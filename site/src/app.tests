@@ -175,3 +175,48 @@ test "running recovery again finds nothing to do" {
     == ["Page 1 is closed", "Page 2 is blank", "Page 3 is blank"]
   expect stored(tab) == "2 7733 826 50 100" and headline(tab) == "Update 1 is wholly applied"
 }
+
+test "storing first gives recovery real work to undo" {
+  tab = open_tab("/")
+  tab.click("Store, then mark")
+  cut_after(tab, 7)
+  expect stored(tab) == "2 7733 826 50 100"
+  finish(tab)
+  expect stored(tab) == "1 4021 826 50 100" and headline(tab) == "Update 1 is wholly absent"
+}
+
+test "skipping the records' flush can leave an update half applied" {
+  tab = open_tab("/")
+  expect tab.is_visible("Full procedure")
+  tab.click("the records")
+  expect tab.is_visible("1 flush skipped") and tab.count(css(".tick.kind-skipped")) == 3
+  cut_after(tab, 5)
+  choose_fate(tab, "key_check record", "lost")
+  choose_fate(tab, "commit mark", "landed")
+  finish(tab)
+  expect headline(tab) == "An update is half applied"
+  expect tab.is_visible("key_slot is 2, where 1 belongs.")
+  expect tab.texts(css(".rules .broken")) == ["Each update is whole or absent"]
+}
+
+test "skipping the commit mark's flush can lose an acknowledged update" {
+  tab = open_tab("/")
+  tab.click("the commit mark")
+  cut_after(tab, 7)
+  finish(tab)
+  expect headline(tab) == "An acknowledged update is lost"
+  expect tab.is_visible("key_slot is 1, where 2 belongs. key_check is 4021, where 7733 belongs.")
+  expect tab.texts(css(".rules .broken")) == ["Every acknowledged update survives"]
+}
+
+test "changing the procedure keeps the place in the script, and takes back the cuts" {
+  tab = open_tab("/")
+  cut_after(tab, 5)
+  step(tab, 2)
+  tab.click("Mark, then store")
+  expect tab.is_visible("Recovery step 2 of 10")
+  tab.click("the records")
+  expect tab.is_visible("Step 5 of 38") and cache(tab).size == 3
+  tab.click("the records")
+  expect tab.is_visible("Full procedure") and cache(tab).size == 1
+}

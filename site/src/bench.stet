@@ -3,7 +3,7 @@ import ./device { Fate }
 import ./examples { Example }
 import ./history { History, frames_from, midwrite, replay }
 import ./narration { caption }
-import ./procedure { Procedure }
+import ./procedure { Flush, Order, Procedure }
 import ./terminal { Terminal }
 import ./verdict { judge, promise_of }
 
@@ -72,6 +72,20 @@ pub fn recover_again() {
 pub fn change_fate(cut: Size, write: Size, fate: Fate) {
   @is_playing = false
   @history.change_fate(cut, write, fate)
+}
+
+pub fn set_order(order: Order) { set_procedure(Procedure { ..@procedure, order }) }
+
+pub fn set_skipped(flush: Flush, is_skipped: Bool) {
+  set_procedure(@procedure.with_skipped(flush, is_skipped))
+}
+
+// Every procedure takes the same number of steps, so the place in the script is kept. The cuts
+// aren't, since they'd now catch other writes.
+fn set_procedure(chosen: Procedure) {
+  if chosen == @procedure { return }
+  go_to(@history.script_steps())
+  @procedure = chosen
 }
 
 pub fn toggle_playing() {

@@ -11,3 +11,9 @@ pub data Procedure { order: Order = :mark_first, skipped: List<Flush> = [] }
 pub fn Procedure.is_full(self) -> Bool { @skipped.is_empty() }
 
 pub fn Procedure.skips(self, flush: Flush) -> Bool { @skipped.has(flush) }
+
+// The skipped flushes are kept in one order, so that equal procedures compare as equal.
+pub fn Procedure.with_skipped(self, flush: Flush, is_skipped: Bool) -> Procedure {
+  skipped = Flush.all.filter(other => if other == flush { is_skipped } else { @skips(other) })
+  Procedure { ..self, skipped }
+}

@@ -1,7 +1,7 @@
 // What the page calls values, writes and flushes.
 import ./cell { Entry }
 import ./device { Write, is_garbage }
-import ./procedure { Flush }
+import ./procedure { Flush, Order }
 import ./script { Script }
 import ./verdict { Verdict }
 
@@ -27,6 +27,11 @@ pub fn destination_text(write: Write) -> Text {
     :setting(_, _) => "settings"
     :journal(page, _, _) => "page {page + 1}"
   }
+}
+
+pub table order_text(order: Order) -> Str {
+  :mark_first  => "Mark, then store"
+  :store_first => "Store, then mark"
 }
 
 // The writes that a flush waits for.

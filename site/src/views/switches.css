@@ -1,0 +1,5 @@
+.switches { display: flex; flex-wrap: wrap; align-items: center; gap: 0.625rem 2rem; padding-block: 0.625rem }
+.overline { margin: 0 0 0.25rem }
+.flushes { flex: 1 1 24rem }
+.choices { display: flex; flex-wrap: wrap; align-items: center; gap: 0.375rem 1.25rem; min-height: 2rem }
+.skipped { color: var(--destructive) }
