@@ -1,0 +1,89 @@
+import ./examples { Example }
+import ./history { replay }
+import ./parser { parse }
+import ./procedure { Flush, Order }
+
+fn findings(script: Script, procedure: Procedure) -> List<Failure?> {
+  var sweep = Sweep(script, procedure)
+  List.filled_by(sweep.point_count(), steps => sweep.try_point(steps))
+}
+
+fn failing_points(order: Order, skipped: List<Flush>) -> List<Int> {
+  found = findings(Example.firmware.script(), Procedure { order, skipped })
+  found.filter_map(finding => finding.map(failure => Int(failure.cuts[0].steps)))
+}
+
+test "the full procedure never fails" {
+  found = findings(each(Example.all).script(), Procedure { order: each(Order.all) })
+  expect found.all(finding => finding is none)
+}
+
+// These were worked out by hand, from the twelve steps that writer.tests lists.
+test "each skipped flush fails just where it was needed" {
+  expect failing_points(:mark_first, [:records]) == [5]
+  expect failing_points(:mark_first, [:commit]) == [7, 8, 9]
+  expect failing_points(:mark_first, [:settings]) == [11]
+  expect failing_points(:mark_first, [:close]).is_empty()
+  expect failing_points(:mark_first, [:restored]) == [2, 3, 4, 5, 6, 7, 8, 9, 10, 11]
+
+  expect failing_points(:store_first, [:records]) == [5, 6]
+  expect failing_points(:store_first, [:commit]) == [10, 11]
+  expect failing_points(:store_first, [:settings]).is_empty()
+  expect failing_points(:store_first, [:close]).is_empty()
+}
+
+test "skipping recovery's flush takes two cuts to show" {
+  found = findings(Example.firmware.script(), Procedure { skipped: [:restored] })
+  expect found[9]?.cuts.size == 2
+}
+
+test "the largest script can be swept with every flush skipped" {
+  text =
+    "a = 0\nb = 0\nc = 0\nd = 0\n" + "update Same again\na = 0\nb = 0\nc = 0\nd = 0\n".repeat(5)
+  found = findings(parse(text), Procedure { order: each(Order.all), skipped: Flush.all })
+  expect found.size == 81 and found[80] is not none
+}
+
+// The slow way: it drives the bench's own terminal, remembers nothing, and has its own idea of a
+// failure.
+fn can_fail(terminal: Terminal, cuts_left: Int) -> Bool {
+  count = terminal.device.cache.size
+  for code in 0..Int(3).pow(count) {
+    var cut = copy terminal
+    cut.pull_plug(List.filled_by(count, at => Fate.all[code / Int(3).pow(at) % 3]))
+    while cut.has_next_step() {
+      cut.step()
+      if cuts_left > 1 and can_fail(cut, cuts_left - 1) { return true }
+    }
+
+    if not cut.script.states[cut.acknowledged..cut.current + 2].has(cut.device.flash.settings) {
+      return true
+    }
+  }
+
+  false
+}
+
+fn procedure_numbered(order: Order, number: Int) -> Procedure {
+  Procedure { order, skipped: Flush.all.filter(flush => ((number >> Int(flush)) & 1) == 1) }
+}
+
+test "for every procedure, the sweep agrees with a slow search" {
+  set_time_limit(2m)
+  script = parse("a = 1\nb = 2\nupdate Both\na = 3\nb = 4\nupdate One back\na = 1")
+  procedure = procedure_numbered(each(Order.all), each(0..32))
+  expect findings(script, procedure).map(finding => finding is not none)
+    == frames_from(Terminal(script, procedure)).map(frame => can_fail(frame, 2))
+}
+
+test "for every procedure, each failure happens again when it's replayed" {
+  set_time_limit(2m)
+  script = Example.morning.script()
+  procedure = procedure_numbered(each(Order.all), each(0..32))
+  for finding in findings(script, procedure) {
+    failure = finding else continue
+    last = replay(Terminal(script, procedure), failure.cuts).frames.last() else panic("no frames")
+    expect judge(script, promise_of(last), last.device.flash.settings) == failure.verdict
+    expect not failure.verdict.is_sound()
+  }
+}
