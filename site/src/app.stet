@@ -4,10 +4,11 @@ import ./views/flash { FlashPanel }
 import ./views/listing { Listing }
 import ./views/ram { RamPanel }
 import ./views/story { Story }
+import ./views/sweep_map { SweepPanel }
 import ./views/switches { Switches }
 
 view Page() {
-  <main>
+  <main id="top">
     <header>
       <hgroup>
         <h1>"Pulling the Plug Midwrite"</h1>
@@ -24,6 +25,7 @@ view Page() {
       <FlashPanel/>
     </div>
     <Switches/>
+    <SweepPanel/>
     <tooltips.Tooltips/>
   </main>
 }

@@ -31,7 +31,7 @@ test "records wait in the cache until they're flushed" {
 test "an update is marked, then acknowledged, then stored" {
   tab = open_tab("/")
   step(tab, 6)
-  expect first_page(tab)[2] == "COMMIT" and not tab.is_visible("acknowledged")
+  expect first_page(tab)[2] == "COMMIT" and tab.texts(css(".page h4"))[0] == "Page 1"
   step(tab, 1)
   expect tab.texts(css(".page h4")) == ["Page 1 acknowledged", "Page 2", "Page 3"]
   step(tab, 2)

@@ -1,7 +1,7 @@
 // The state of the bench: one terminal, and what has been done to it.
 import ./device { Fate }
 import ./examples { Example }
-import ./history { History, frames_from, midwrite, replay }
+import ./history { Cut, History, frames_from, midwrite, replay }
 import ./narration { caption }
 import ./procedure { Flush, Order, Procedure }
 import ./terminal { Terminal }
@@ -72,6 +72,13 @@ pub fn recover_again() {
 pub fn change_fate(cut: Size, write: Size, fate: Fate) {
   @is_playing = false
   @history.change_fate(cut, write, fate)
+}
+
+// Sets the bench to the moment just after the last of these cuts.
+pub fn load(chosen: Procedure, made: [Cut]) {
+  @is_playing = false
+  @procedure = chosen
+  @history = History { cuts: made }
 }
 
 pub fn set_order(order: Order) { set_procedure(Procedure { ..@procedure, order }) }

@@ -17,3 +17,15 @@ pub fn Procedure.with_skipped(self, flush: Flush, is_skipped: Bool) -> Procedure
   skipped = Flush.all.filter(other => if other == flush { is_skipped } else { @skips(other) })
   Procedure { ..self, skipped }
 }
+
+// What the sweep compares: the full procedure, each flush skipped alone, and this one if it's
+// neither.
+pub fn Procedure.comparisons(self) -> List<Procedure> {
+  var procedures: List<Procedure> = [Procedure { order: @order }]
+  for flush in Flush.all {
+    procedures.push(Procedure { order: @order, skipped: [flush] })
+  }
+
+  if not procedures.has(self) { procedures.push(self) }
+  procedures
+}

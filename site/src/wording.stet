@@ -1,7 +1,7 @@
 // What the page calls values, writes and flushes.
 import ./cell { Entry }
 import ./device { Write, is_garbage }
-import ./procedure { Flush, Order }
+import ./procedure { Flush, Order, Procedure }
 import ./script { Script }
 import ./verdict { Verdict }
 
@@ -45,4 +45,12 @@ pub table flushed(flush: Flush) -> Str {
 
 pub fn failure_text(verdict: Verdict) -> Str {
   if verdict.is_whole { "An acknowledged update is lost" } else { "An update is half applied" }
+}
+
+pub fn procedure_text(procedure: Procedure) -> Text {
+  match procedure.skipped {
+    [] => "Full procedure"
+    [flush] => "Skip flushing {flushed(flush)}"
+    else => "Skip your {procedure.skipped.size} flushes"
+  }
 }

@@ -1,0 +1,71 @@
+import test_tabs { BrowserTab, becomes_true, css, open_tab, wait }
+import ./helpers { fates, finish, headline, stored }
+
+with test_tabs
+
+const done = "Done. Choose any square to replay it."
+
+fn swept_tab() -> BrowserTab {
+  tab = open_tab("/")
+  tab.click("Run the sweep")
+  finish_sweep(tab)
+  tab
+}
+
+fn finish_sweep(tab: BrowserTab) { expect becomes_true(1m, () => tab.is_visible(done)) }
+
+fn square(procedure: Str, steps: Int, kind: Str = "") -> Text {
+  css(".map-row[aria-label='{procedure}'] .square:nth-child({steps + 1}){kind}")
+}
+
+// The updates have 2, 3 and 2 changes. sweep.tests has the failing points for one update.
+test "the map counts and marks the failures of each skipped flush" {
+  tab = swept_tab()
+  expect tab.texts(css(".tally")) == [
+    "none fails", "3 of 39 fail", "10 of 39 fail", "3 of 39 fail", "none fails", "32 of 39 fail",
+  ]
+
+  for steps in [5, 18, 31] {
+    expect tab.count(square("Skip flushing the records", steps, ".split")) == 1
+  }
+
+  expect tab.count(square("Skip flushing the commit mark", 7, ".lost")) == 1
+  expect tab.count(css(".map .twice")) == 32 and tab.count(css(".map .safe")) == 6 * 39 - 48
+  expect tab.attribute(square("Skip flushing the settings", 11), "aria-label")
+    == "After step 11, Write the close mark: An acknowledged update is lost"
+}
+
+test "a square replays its cut on the bench, under its own procedure" {
+  tab = swept_tab()
+  tab.click(square("Skip flushing the commit mark", 7))
+  expect tab.is_visible("Cut after step 7") and fates(tab) == ["lost"]
+  expect not tab.is_checked("the commit mark")
+  expect tab.texts(css(".current .name")) == ["Skip flushing the commit mark"]
+  finish(tab)
+  expect headline(tab) == "An acknowledged update is lost"
+
+  tab.click(square("Skip flushing the restored settings", 9))
+  expect tab.count(css(".cut-card")) == 2
+  finish(tab)
+  expect headline(tab) == "An acknowledged update is lost"
+
+  tab.click(square("Full procedure", 22))
+  finish(tab)
+  expect stored(tab) == "2 7733 392 9000 15000"
+}
+
+test "the sweep follows the procedure, even if that changes partway through" {
+  tab = open_tab("/")
+  tab.click("Run the sweep")
+  wait(500ms)
+  expect tab.is_visible("Sweeping…")
+  tab.click("Store, then mark")
+  tab.click("the settings")
+  tab.click("the close mark")
+  finish_sweep(tab)
+  expect tab.texts(css(".current .name")) == ["Skip your 2 flushes"]
+  expect tab.texts(css(".tally")) == [
+    "none fails", "7 of 39 fail", "6 of 39 fail", "none fails", "none fails", "32 of 39 fail",
+    "none fails",
+  ]
+}

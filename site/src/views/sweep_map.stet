@@ -1,0 +1,128 @@
+// The sweep's results, with a row for each procedure and a square for each cut point.
+import icons { Icon }
+import ../bench
+import ../narration { caption }
+import ../procedure { Procedure }
+import ../sweep { Failure }
+import ../sweeper { Row }
+import ../wording { failure_text, procedure_text }
+
+// The name of each cut point, by the number of steps before it.
+pub live point_names = ["Before the first step"] + List.filled_by(
+  bench.script_steps.size,
+  at => "After step {at + 1}, {caption(bench.script_steps[at]).title}",
+)
+
+pub view SweepPanel() {
+  <section class="panel" aria-label="Sweep">
+    <div class="intro">
+      <div>
+        <h2>"Sweep every cut point"</h2>
+        <p class="note">
+          "At each of this script's {sweeper.point_count} cut points, the sweep loses, tears and lands the waiting writes in every combination, and then cuts each recovery at every step too. A square shows the first failure found there."
+        </p>
+      </div>
+      if not sweeper.is_wanted {
+        <button class="primary" on.click={sweeper.start()}>
+          <Icon name={icons.scan_search}/>"Run the sweep"
+        </button>
+      }
+      <p class="progress" role="status">
+        if sweeper.is_finished {
+          "Done. Choose any square to replay it."
+        } else if sweeper.is_wanted {
+          "Sweeping…"
+        }
+      </p>
+    </div>
+    <div class="map">
+      <Headings/>
+      for row in sweeper.rows key row.procedure { <MapRow row={row}/> }
+    </div>
+    <Legend/>
+  </section>
+}
+
+view Headings() {
+  <div class="map-head" aria-hidden="true">
+    <span></span>
+    <div class="squares">
+      <span></span>
+      for at, update in bench.script.updates key at {
+        <span class="update" style.flex-grow={bench.script_steps.count(step => step.current == at)}>
+          <span>"{at + 1}. {update.title}"</span>
+        </span>
+      }
+    </div>
+  </div>
+}
+
+view MapRow(row: Row) {
+  live failures = row.failures().size
+
+  <div
+    class="map-row"
+    class.current={row.procedure == bench.procedure}
+    role="group"
+    aria-label={procedure_text(row.procedure)}
+  >
+    <span class="name">{procedure_text(row.procedure)}</span>
+    <div class="squares">
+      for steps in 0..sweeper.point_count {
+        if steps < row.findings.size {
+          <Square procedure={row.procedure} steps={steps} failure={row.findings[steps]}/>
+        } else {
+          <span class="square"></span>
+        }
+      }
+    </div>
+    <span class="tally" class.danger={@failures > 0} class.success={@failures == 0}>
+      if @failures > 0 {
+        "{@failures} of {sweeper.point_count} fail"
+      } else if row.findings.size == sweeper.point_count {
+        "none fails"
+      }
+    </span>
+  </div>
+}
+
+// The squares are for a pointer. The table of failures has the same replays for the keyboard.
+view Square(procedure: Procedure, steps: Size, failure: Failure?) {
+  live result = failure.map(found => failure_text(found.verdict)) else "Always recovers"
+  live cuts = if failure?.cuts.size == 2 { ", after a second cut" } else { "" }
+  live label = "{@point_names[steps]}: {@result}{@cuts}"
+
+  <button
+    class="plain square"
+    class.safe={failure is none}
+    class.split={failure?.verdict.is_whole == false}
+    class.lost={failure?.verdict.is_whole == true}
+    class.twice={failure?.cuts.size == 2}
+    tabindex="-1"
+    aria-label={@label}
+    data-tip={@label}
+    on.click={replay(procedure, steps, failure)}
+  ></button>
+}
+
+pub fn replay(procedure: Procedure, steps: Size, failure: Failure?) {
+  if failure is some(found) {
+    bench.load(procedure, found.cuts)
+  } else {
+    bench.load(procedure, [])
+    bench.go_to(steps)
+    bench.pull_plug()
+  }
+
+  Window.scroll_to("top")
+  Window.focus("step")
+}
+
+view Legend() {
+  <ul class="bare legend note">
+    <li><span class="square safe"></span>"Always recovers"</li>
+    <li><span class="square split"></span>"An update is half applied"</li>
+    <li><span class="square lost"></span>"An acknowledged update is lost"</li>
+    <li><span class="square split twice"></span>"Only if recovery is cut too"</li>
+  </ul>
+}
