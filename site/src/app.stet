@@ -1,5 +1,7 @@
 import widgets/tooltips
+import ./sweeper
 import ./views/controls { Controls }
+import ./views/failures { FailureTable }
 import ./views/flash { FlashPanel }
 import ./views/listing { Listing }
 import ./views/ram { RamPanel }
@@ -26,6 +28,7 @@ view Page() {
     </div>
     <Switches/>
     <SweepPanel/>
+    if sweeper.is_finished { <FailureTable/> }
     <tooltips.Tooltips/>
   </main>
 }

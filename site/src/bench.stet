@@ -5,7 +5,7 @@ import ./history { Cut, History, frames_from, midwrite, replay }
 import ./narration { caption }
 import ./procedure { Flush, Order, Procedure }
 import ./terminal { Terminal }
-import ./verdict { judge, promise_of }
+import ./verdict { Difference, differences, judge, promise_of }
 
 const step_time = 900ms
 
@@ -39,6 +39,13 @@ pub live verdict = if @terminal.is_recovered() {
 
 // The update that the latest step of the script belonged to.
 pub live shown_update = @script_steps.get(@history.script_steps() - 1)?.current else 0
+
+// The settings that a finished recovery has left wrong.
+pub live wrong_settings: List<Difference> = if @terminal.is_recovered() {
+  differences(@script, promise_of(@terminal), @terminal.device.flash.settings)
+} else {
+  []
+}
 
 fn before_each_step(frames: [Terminal]) -> List<Terminal> { frames[..frames.size - 1] }
 

@@ -1,11 +1,15 @@
 // Says what a step does, and why.
 import ./device { Fate, Page }
-import ./history { Outage }
-import ./procedure { Flush }
+import ./history { Outage, frames_from }
+import ./procedure { Flush, Procedure }
 import ./recovery { Recovery, Step, remedy_for, restored_value, trusted_entries }
+import ./script { Script }
 import ./terminal { Terminal }
-import ./wording { flushed, value_text }
+import ./wording { flushed, value_text, write_text }
 import ./writer { Writer }
+
+// A longer list of writes is only counted.
+const max_named = 4
 
 // The timeline and the listing draw each kind of step in their own way.
 pub type Kind = think | write | flush | skipped | answer
@@ -172,4 +176,37 @@ pub fn damage_text(outage: Outage) -> Text {
   })
 
   "The cut caught {outage.caught.size.with_noun("write", "writes")} in the cache: {tallies.join(", ")}."
+}
+
+// The name of each cut point in a script, by the number of steps before it.
+pub fn point_names(script: Script, procedure: Procedure) -> List<Text> {
+  frames = frames_from(Terminal(script, procedure))
+  List.filled_by(frames.size, steps => {
+    if steps == 0 { "The start" } else { "Step {steps}, {caption(frames[steps - 1]).title}" }
+  })
+}
+
+// How to cause a failure, as what each cut does to the writes that it catches.
+pub fn recipe_text(outages: [Outage], script: Script) -> Text {
+  var sentences = List<Text>()
+  for at, outage in outages {
+    if at > 0 {
+      sentences.push("Then cut after recovery step {outage.steps}.")
+    }
+
+    for (verb, fate) in [("Lose", Fate.lost), ("Tear", Fate.torn), ("Land", Fate.landed)] {
+      names =
+        outage.caught.filter(caught => caught.1 == fate).map(caught => write_text(caught.0, script))
+      if names.is_empty() { continue }
+      sentences.push(
+        if names.size > max_named {
+          "{verb} {names.size} writes."
+        } else {
+          "{verb} {names.join(", ")}."
+        }
+      )
+    }
+  }
+
+  sentences.join(" ")
 }

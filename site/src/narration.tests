@@ -1,6 +1,5 @@
 import ./examples { Example }
 import ./history { Cut, replay }
-import ./procedure { Procedure }
 
 fn captions(procedure: Procedure, cuts: [Cut]) -> List<Caption> {
   frames = replay(Terminal(Example.firmware.script(), procedure), cuts).frames
@@ -31,4 +30,16 @@ test "a skipped flush says what it leaves in the cache" {
   skipped = captions(Procedure { skipped: [:records] }, [])[3]
   expect skipped.kind == :skipped and skipped.title == "Skip flushing the records"
   expect skipped.detail.starts_with("The firmware carries on, with 2 writes still in the cache.")
+}
+
+test "a recipe covers each cut, and only counts a long list of writes" {
+  script = Example.firmware.script()
+  cuts = [
+    Cut { steps: 12, fates: [:landed, :landed, :landed, :landed, :landed, :torn] },
+    Cut { steps: 5, fates: [:torn, :lost] },
+  ]
+
+  outages = replay(Terminal(script, Procedure { skipped: Flush.all }), cuts).outages
+  expect recipe_text(outages, script)
+    == "Tear close mark. Land 5 writes. Then cut after recovery step 5. Lose image_version = 320. Tear boot_bank = 1."
 }

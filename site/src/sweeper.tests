@@ -32,7 +32,7 @@ test "the map counts and marks the failures of each skipped flush" {
   expect tab.count(square("Skip flushing the commit mark", 7, ".lost")) == 1
   expect tab.count(css(".map .twice")) == 32 and tab.count(css(".map .safe")) == 6 * 39 - 48
   expect tab.attribute(square("Skip flushing the settings", 11), "aria-label")
-    == "After step 11, Write the close mark: An acknowledged update is lost"
+    == "Step 11, Write the close mark: An acknowledged update is lost"
 }
 
 test "a square replays its cut on the bench, under its own procedure" {
@@ -68,4 +68,19 @@ test "the sweep follows the procedure, even if that changes partway through" {
     "none fails", "7 of 39 fail", "6 of 39 fail", "none fails", "none fails", "32 of 39 fail",
     "none fails",
   ]
+}
+
+test "the table says how to cause each failure, and replays it" {
+  tab = swept_tab()
+  expect tab.texts(css(".failures tbody tr:has([aria-label^='Replay step 18,']) td"))[..4] == [
+    "Skip flushing the records",
+    "Step 18, Write the commit mark",
+    "Lose currency record. Land floor_limit record, tap_limit record, commit mark.",
+    "An update is half applied",
+  ]
+
+  tab.click("Replay step 18, Skip flushing the records")
+  expect fates(tab) == ["lost", "landed", "landed", "landed"]
+  finish(tab)
+  expect stored(tab) == "2 7733 826 9000 15000" and tab.texts(css(".wrong dt")) == ["currency"]
 }

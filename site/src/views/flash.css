@@ -26,6 +26,8 @@ h4 { display: flex; align-items: center; gap: 0.5rem; height: 1.5rem; margin: 0 
 .blank .bytes { opacity: 0.55 }
 .fresh { border-color: var(--durable); animation: land 700ms ease-out }
 
+.wrong { border-color: var(--destructive); background: var(--destructive-soft); color: var(--destructive) }
+
 .torn {
   border-color: var(--destructive);
   background: repeating-linear-gradient(135deg, var(--destructive-soft) 0 6px, var(--card) 6px 9px);

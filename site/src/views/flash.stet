@@ -36,6 +36,7 @@ view StoredSetting(setting: Setting, name: Str) {
   <div
     class="place"
     class.torn={is_garbage(@value)}
+    class.wrong={bench.wrong_settings.any(wrong => wrong.setting == setting)}
     class.fresh={@value != @earlier_flash.settings[setting]}
     class.awaited={@cache.any(write => write is :setting(target, _) and target == setting)}
   >

@@ -1,7 +1,7 @@
 // The end of a recovery: what became of the update, and whether each rule held.
 import icons { Icon }
 import ../bench
-import ../verdict { Verdict, differences, promise_of }
+import ../verdict { Difference, Verdict }
 import ../wording { failure_text, value_text }
 
 pub view Outcome(verdict: Verdict) {
@@ -26,7 +26,7 @@ pub view Outcome(verdict: Verdict) {
       } else {
         <p class="overline danger">"Recovery failed"</p>
         <h2>{failure_text(verdict)}</h2>
-        <p class="detail">{differences_text()}</p>
+        <p class="detail">{bench.wrong_settings.map(difference_text).join(" ")}</p>
       }
       <button
         class="small"
@@ -42,14 +42,8 @@ pub view Outcome(verdict: Verdict) {
   </div>
 }
 
-fn differences_text() -> Text {
-  terminal = bench.terminal
-  found = differences(terminal.script, promise_of(terminal), terminal.device.flash.settings)
-  found
-    .map(
-      one => "{terminal.script.names[one.setting]} is {value_text(one.found)}, where {one.wanted} belongs."
-    )
-    .join(" ")
+fn difference_text(wrong: Difference) -> Text {
+  "{bench.script.names[wrong.setting]} is {value_text(wrong.found)}, where {wrong.wanted} belongs."
 }
 
 view Rules(verdict: Verdict) {

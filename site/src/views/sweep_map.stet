@@ -1,17 +1,11 @@
 // The sweep's results, with a row for each procedure and a square for each cut point.
 import icons { Icon }
 import ../bench
-import ../narration { caption }
+import ../narration { point_names }
 import ../procedure { Procedure }
 import ../sweep { Failure }
 import ../sweeper { Row }
 import ../wording { failure_text, procedure_text }
-
-// The name of each cut point, by the number of steps before it.
-pub live point_names = ["Before the first step"] + List.filled_by(
-  bench.script_steps.size,
-  at => "After step {at + 1}, {caption(bench.script_steps[at]).title}",
-)
 
 pub view SweepPanel() {
   <section class="panel" aria-label="Sweep">
@@ -59,6 +53,8 @@ view Headings() {
 
 view MapRow(row: Row) {
   live failures = row.failures().size
+  live procedure = row.procedure
+  live names = point_names(bench.script, @procedure)
 
   <div
     class="map-row"
@@ -70,7 +66,12 @@ view MapRow(row: Row) {
     <div class="squares">
       for steps in 0..sweeper.point_count {
         if steps < row.findings.size {
-          <Square procedure={row.procedure} steps={steps} failure={row.findings[steps]}/>
+          <Square
+            procedure={@procedure}
+            steps={steps}
+            name={@names[steps]}
+            failure={row.findings[steps]}
+          />
         } else {
           <span class="square"></span>
         }
@@ -87,10 +88,10 @@ view MapRow(row: Row) {
 }
 
 // The squares are for a pointer. The table of failures has the same replays for the keyboard.
-view Square(procedure: Procedure, steps: Size, failure: Failure?) {
+view Square(procedure: Procedure, steps: Size, name: Str, failure: Failure?) {
   live result = failure.map(found => failure_text(found.verdict)) else "Always recovers"
   live cuts = if failure?.cuts.size == 2 { ", after a second cut" } else { "" }
-  live label = "{@point_names[steps]}: {@result}{@cuts}"
+  live label = "{name}: {@result}{@cuts}"
 
   <button
     class="plain square"
@@ -101,11 +102,11 @@ view Square(procedure: Procedure, steps: Size, failure: Failure?) {
     tabindex="-1"
     aria-label={@label}
     data-tip={@label}
-    on.click={replay(procedure, steps, failure)}
+    on.click={show_on_bench(procedure, steps, failure)}
   ></button>
 }
 
-pub fn replay(procedure: Procedure, steps: Size, failure: Failure?) {
+pub fn show_on_bench(procedure: Procedure, steps: Size, failure: Failure?) {
   if failure is some(found) {
     bench.load(procedure, found.cuts)
   } else {
