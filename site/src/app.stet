@@ -1,6 +1,7 @@
 import widgets/tooltips
 import ./sweeper
 import ./views/controls { Controls }
+import ./views/editor { EditButton }
 import ./views/failures { FailureTable }
 import ./views/flash { FlashPanel }
 import ./views/listing { Listing }
@@ -18,6 +19,7 @@ view Page() {
           "Step through a terminal's journaled writes. Cut the power anywhere, and see what survives."
         </p>
       </hgroup>
+      <EditButton/>
     </header>
     <Controls/>
     <Story/>

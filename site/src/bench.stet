@@ -1,15 +1,22 @@
 // The state of the bench: one terminal, and what has been done to it.
+import storage
 import ./device { Fate }
 import ./examples { Example }
 import ./history { Cut, History, frames_from, midwrite, replay }
 import ./narration { caption }
+import ./parser { mistake_in, parse }
 import ./procedure { Flush, Order, Procedure }
 import ./terminal { Terminal }
 import ./verdict { Difference, differences, judge, promise_of }
 
 const step_time = 900ms
 
-pub var script = Example.morning.script()
+// The saved script is only read as the page opens, so that another tab can't swap it partway
+// through.
+live saved_text = storage.slot("script", Text(Example.morning.text))
+
+pub var script_text = usable_text(@saved_text.value)
+pub live script = parse(@script_text) catch _ { panic("only a script that can be read is used") }
 pub var procedure = Procedure {}
 pub var history = History {}
 pub var is_playing = false
@@ -45,6 +52,10 @@ pub live wrong_settings: List<Difference> = if @terminal.is_recovered() {
   differences(@script, promise_of(@terminal), @terminal.device.flash.settings)
 } else {
   []
+}
+
+fn usable_text(saved: Str) -> Text {
+  if mistake_in(saved) is none { saved } else { Example.morning.text }
 }
 
 fn before_each_step(frames: [Terminal]) -> List<Terminal> { frames[..frames.size - 1] }
@@ -86,6 +97,14 @@ pub fn load(chosen: Procedure, made: [Cut]) {
   @is_playing = false
   @procedure = chosen
   @history = History { cuts: made }
+}
+
+pub fn set_script(text: Str) {
+  require mistake_in(text) is none
+
+  go_to(0)
+  @script_text = text
+  @saved_text.set(text)
 }
 
 pub fn set_order(order: Order) { set_procedure(Procedure { ..@procedure, order }) }

@@ -42,6 +42,11 @@ pub fn parse(text: Str) -> Script fails Mistake {
   reader.finish()
 }
 
+pub fn mistake_in(text: Str) -> Mistake? {
+  _ = parse(text) catch mistake { return mistake }
+  none
+}
+
 // A line such as "update = 3" is about a setting, and has no title.
 fn title_in(statement: Str) -> Str? {
   rest = try statement.strip_prefix("update")

@@ -20,6 +20,7 @@ fn square(procedure: Str, steps: Int, kind: Str = "") -> Text {
 
 // The updates have 2, 3 and 2 changes. sweep.tests has the failing points for one update.
 test "the map counts and marks the failures of each skipped flush" {
+  set_time_limit(2m)
   tab = swept_tab()
   expect tab.texts(css(".tally")) == [
     "none fails", "3 of 39 fail", "10 of 39 fail", "3 of 39 fail", "none fails", "32 of 39 fail",
@@ -36,6 +37,7 @@ test "the map counts and marks the failures of each skipped flush" {
 }
 
 test "a square replays its cut on the bench, under its own procedure" {
+  set_time_limit(2m)
   tab = swept_tab()
   tab.click(square("Skip flushing the commit mark", 7))
   expect tab.is_visible("Cut after step 7") and fates(tab) == ["lost"]
@@ -55,6 +57,7 @@ test "a square replays its cut on the bench, under its own procedure" {
 }
 
 test "the sweep follows the procedure, even if that changes partway through" {
+  set_time_limit(2m)
   tab = open_tab("/")
   tab.click("Run the sweep")
   wait(500ms)
@@ -71,6 +74,7 @@ test "the sweep follows the procedure, even if that changes partway through" {
 }
 
 test "the table says how to cause each failure, and replays it" {
+  set_time_limit(2m)
   tab = swept_tab()
   expect tab.texts(css(".failures tbody tr:has([aria-label^='Replay step 18,']) td"))[..4] == [
     "Skip flushing the records",

@@ -1,0 +1,71 @@
+// Where someone writes a script of their own.
+import icons { Icon }
+import extra/code_view { CodeField, Mark }
+import widgets/dialog
+import ../bench
+import ../cell { max_settings }
+import ../examples { Example }
+import ../parser { Mistake, mistake_in }
+import ../script { max_changes, max_updates }
+
+pub view EditButton() {
+  var is_open = false
+
+  // The draft outlasts Escape or a stray click outside. Only Cancel throws it away.
+  var draft = bench.script_text
+
+  fn cancel() {
+    @draft = bench.script_text
+    @is_open = false
+  }
+
+  <button class="edit" on.click={@is_open = true}>
+    <Icon name={icons.file_pen}/>"Edit the script"
+  </button>
+  if @is_open {
+    <dialog.Dialog aria-label="Edit the script" class="editor" on.close={@is_open = false}>
+      <Editor
+        draft={edit @draft}
+        on.cancel={cancel()}
+        on.use={
+          bench.set_script(@draft)
+          @is_open = false
+        }
+      />
+    </dialog.Dialog>
+  }
+}
+
+view Editor(edit draft: Text, on.cancel, on.use) {
+  live mistake = mistake_in(@draft)
+  live marks: List<Mark> = if @mistake is some(found) { [mark_for(found, @draft)] } else { [] }
+
+  <h2>"Your script"</h2>
+  <p class="note">
+    "List up to {max_settings} settings, and then up to {max_updates} updates that each change 1 to {max_changes} of them. It's kept in this browser."
+  </p>
+  <div class="examples">
+    <span class="note">"Start from"</span>
+    for example in Example.all {
+      <button class="small" on.click={@draft = example.text}>{example.title}</button>
+    }
+  </div>
+  <CodeField aria-label="Script" value={edit @draft} language="toml" marks={@marks} autofocus/>
+  <p class="check" class.danger={@mistake is not none} role="status">
+    if @mistake is some(found) {
+      "Line {found.line}: {found.message}"
+    } else {
+      "The script is ready to run."
+    }
+  </p>
+  <footer>
+    <button on.click={on.cancel()}>"Cancel"</button>
+    <button class="primary" disabled={@mistake is not none} on.click={on.use()}>
+      "Use this script"
+    </button>
+  </footer>
+}
+
+fn mark_for(mistake: Mistake, text: Str) -> Mark {
+  Mark { line: mistake.line, start: 0, end: text.lines().get(mistake.line - 1)?.size else 0 }
+}

@@ -1,0 +1,75 @@
+import test_tabs { BrowserTab, becomes_true, css, open_tab }
+import ../helpers { cut_after, finish, stored }
+
+with test_tabs
+
+const tiny = "tip = 5\nfee = 6\nupdate Raise both\n  fee = 60\n  tip = 50"
+
+fn use_script(tab: BrowserTab, text: Str) {
+  tab.click("Edit the script")
+  tab.type("Script", text)
+  tab.click("Use this script")
+}
+
+test "a new script starts the bench over, and outlasts a reload" {
+  tab = open_tab("/")
+  cut_after(tab, 35)
+  use_script(tab, tiny)
+  expect tab.is_visible("Ready") and stored(tab) == "5 6"
+  expect tab.texts(css(".steps .what"))[1..3] == ["Journal fee", "Journal tip"]
+  tab.reload()
+  finish(tab)
+  expect stored(tab) == "50 60"
+}
+
+test "a mistake is named, and keeps the script from being used" {
+  tab = open_tab("/")
+  tab.click("Edit the script")
+  tab.type("Script", tiny + "\n  tax = 1")
+  expect tab.is_visible("Line 6: tax isn't one of the settings at the top.")
+  expect tab.is_disabled("Use this script")
+  tab.type("Script", "")
+  expect tab.is_disabled("Use this script")
+  tab.click("End of day")
+  tab.click("Use this script")
+  expect stored(tab) == "41 17 52380 40"
+}
+
+test "Escape keeps a draft for later, and Cancel throws it away" {
+  tab = open_tab("/")
+  tab.click("Edit the script")
+  tab.type("Script", "half = ")
+  tab.press("escape")
+  expect tab.count(css("dialog")) == 0
+  tab.click("Edit the script")
+  expect tab.value("Script") == "half = "
+  tab.click("Cancel")
+  tab.click("Edit the script")
+  expect tab.value("Script") == Example.morning.text and stored(tab) == "1 4021 826 50 100"
+}
+
+test "saved text that isn't a script gives way to the first example" {
+  tab = open_tab("/")
+  tab.store(:local, "script", each(`"nonsense"`, "[1"))
+  tab.reload()
+  expect stored(tab) == "1 4021 826 50 100"
+}
+
+test "another tab's script doesn't disturb this one's bench" {
+  tab = open_tab("/")
+  cut_after(tab, 35)
+  use_script(open_tab("/"), tiny)
+  finish(tab)
+  expect stored(tab) == "2 7733 392 0 10000"
+}
+
+test "a sweep's results never outlast their script" {
+  set_time_limit(2m)
+  tab = open_tab("/")
+  tab.click("Run the sweep")
+  expect becomes_true(1m, () => tab.is_visible("10 of 39 fail"))
+  use_script(tab, tiny)
+  expect becomes_true(1m, () => tab.count(css(".failures")) == 1)
+  expect tab.texts(css(".tally"))
+    == ["none fails", "1 of 13 fail", "3 of 13 fail", "1 of 13 fail", "none fails", "10 of 13 fail"]
+}
