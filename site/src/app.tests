@@ -220,3 +220,17 @@ test "changing the procedure keeps the place in the script, and takes back the c
   tab.click("the records")
   expect tab.is_visible("Full procedure") and cache(tab).size == 1
 }
+
+test "the terminal's display follows it through a cut, and its plug can be pulled" {
+  tab = open_tab("/")
+  tab.click("Go to step 13")
+  expect tab.texts(css(".terminal text")) == ["UPDATE 2/3", "KEEP ON"]
+  tab.click(css(".terminal .grip"))
+  expect tab.attribute(css(".terminal"), "aria-label") == "The terminal is unplugged."
+  tab.click(css(".terminal .grip"))
+  expect tab.count(css(".cut-card")) == 1
+  step(tab, 1)
+  expect tab.texts(css(".terminal text")) == ["RECOVERING", "PLEASE WAIT"]
+  finish(tab)
+  expect tab.texts(css(".terminal text")) == ["READY", "RECOVERED"]
+}

@@ -3,3 +3,7 @@
 .words :global(.overline) { margin: 0 }
 .words :global(h2) { margin-block: 0.125rem; font-size: 1.25rem; overflow-wrap: anywhere }
 .words :global(.detail) { max-width: 52rem; color: var(--muted-foreground) }
+
+@media (max-width: 40rem) {
+  .story { flex-direction: column; align-items: stretch; min-height: 15.5rem; padding-block: 0.75rem }
+}

@@ -1,10 +1,12 @@
 // Says what has just happened.
 import ../bench
 import ../narration { damage_text }
+import ./drawing { TerminalDrawing }
 import ./outcome { Outcome }
 
 pub view Story() {
   <section class="panel story" aria-label="What happened">
+    <TerminalDrawing/>
     <div class="words" role="status">
       if bench.verdict is some(verdict) {
         <Outcome verdict={verdict}/>
