@@ -43,6 +43,7 @@ h2 { font-size: 1rem }
 }
 
 .panel-head h2 { display: flex; align-items: center; gap: 0.4rem }
+.raised:not(:hover) { background: var(--card); box-shadow: 0 0 0 1px var(--border) }
 .note { color: var(--muted-foreground); font-size: 0.8125rem }
 .mono { font-family: var(--mono); font-size: 0.8125rem }
 .bare { padding: 0; list-style: none }

@@ -1,4 +1,5 @@
 header { display: flex; flex-wrap: wrap; align-items: center; justify-content: space-between; gap: 0.5rem 1rem }
+.actions { display: flex; flex-wrap: wrap; gap: 0.375rem }
 hgroup p { color: var(--muted-foreground) }
 
 .machine { display: grid; grid-template-columns: 19.5rem 18rem minmax(0, 1fr); gap: 0.75rem }

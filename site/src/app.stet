@@ -1,9 +1,13 @@
+import icons { Icon }
+import widgets/shortcuts
 import widgets/tooltips
+import ./keys
 import ./sweeper
 import ./views/controls { Controls }
 import ./views/editor { EditButton }
 import ./views/failures { FailureTable }
 import ./views/flash { FlashPanel }
+import ./views/help { HelpButton }
 import ./views/listing { Listing }
 import ./views/ram { RamPanel }
 import ./views/story { Story }
@@ -11,7 +15,12 @@ import ./views/sweep_map { SweepPanel }
 import ./views/switches { Switches }
 
 view Page() {
-  <main id="top">
+  var listener = shortcuts.Listener()
+
+  <main
+    id="top"
+    on.keydown={if @listener.press(event, keys.commands) is some(chosen) { keys.perform(chosen) }}
+  >
     <header>
       <hgroup>
         <h1>"Pulling the Plug Midwrite"</h1>
@@ -19,7 +28,19 @@ view Page() {
           "Step through a terminal's journaled writes. Cut the power anywhere, and see what survives."
         </p>
       </hgroup>
-      <EditButton/>
+      <div class="actions">
+        <HelpButton/>
+        <EditButton/>
+        <button
+          class="raised"
+          on.click={
+            sweeper.start()
+            Window.scroll_to("sweep")
+          }
+        >
+          <Icon name={icons.scan_search}/>"Sweep"
+        </button>
+      </div>
     </header>
     <Controls/>
     <Story/>

@@ -234,3 +234,29 @@ test "the terminal's display follows it through a cut, and its plug can be pulle
   finish(tab)
   expect tab.texts(css(".terminal text")) == ["READY", "RECOVERED"]
 }
+
+test "the keys drive the bench, and do nothing past either end" {
+  tab = open_tab("/")
+  for key in ["left", "right", "right", "right", "left"] { tab.press(key) }
+  expect tab.is_visible("Step 2 of 38")
+  for key in ["x", "x", "p"] { tab.press(key) }
+  wait(1m)
+  for key in ["right", "p"] { tab.press(key) }
+  expect headline(tab) == "Update 1 is wholly absent" and tab.count(css(".cut-card")) == 1
+  expect tab.is_disabled("Play")
+  tab.press("r")
+  expect tab.is_visible("Ready")
+}
+
+test "the keys leave the bench alone while a dialog is open" {
+  tab = open_tab("/")
+  tab.click("How it works")
+  tab.press("x")
+  tab.click("Close")
+  expect tab.is_visible("Ready")
+}
+
+test "nothing that can be clicked or typed makes the page panic" {
+  set_time_limit(2m)
+  open_tab("/").run_random_steps(60)
+}

@@ -59,7 +59,7 @@ test "a square replays its cut on the bench, under its own procedure" {
 test "the sweep follows the procedure, even if that changes partway through" {
   set_time_limit(2m)
   tab = open_tab("/")
-  tab.click("Run the sweep")
+  tab.click("Sweep")
   wait(500ms)
   expect tab.is_visible("Sweeping…")
   tab.click("Store, then mark")

@@ -12,6 +12,7 @@ pub view Controls() {
         class="icon"
         aria-label="Start over"
         data-tip="Start over"
+        data-tip-keys="R"
         disabled={not bench.can_go_back}
         on.click={bench.go_to(0)}
       >
@@ -21,6 +22,7 @@ pub view Controls() {
         class="icon"
         aria-label="Back"
         data-tip="Back"
+        data-tip-keys="←"
         disabled={not bench.can_go_back}
         on.click={bench.go_back()}
       >

@@ -10,7 +10,13 @@ pub view TerminalDrawing() {
     class.failed={bench.verdict is some(verdict) and not verdict.is_sound()}
     viewBox="0 0 240 130"
     role="img"
-    aria-label={if bench.is_power_off { "The terminal is unplugged." } else { "The terminal shows {@lines.0} {@lines.1}." }}
+    aria-label={
+      if bench.is_power_off {
+        "The terminal is unplugged."
+      } else {
+        "The terminal shows {@lines.0} {@lines.1}."
+      }
+    }
   >
     <Cord/>
     <rect class="receipt" x="30" y="1" width="52" height="12" rx="1"/>
@@ -20,7 +26,14 @@ pub view TerminalDrawing() {
     <text x="56" y="52">{@lines.1}</text>
     for row in 0..4 {
       for column in 0..3 {
-        <rect class="key key-{row}-{column}" x={18 + column * 27} y={68 + row * 14} width="22" height="10" rx="3"/>
+        <rect
+          class="key key-{row}-{column}"
+          x={18 + column * 27}
+          y={68 + row * 14}
+          width="22"
+          height="10"
+          rx="3"
+        />
       }
     }
   </svg>
@@ -28,7 +41,16 @@ pub view TerminalDrawing() {
 
 // The plug is a shortcut for a pointer. The controls have a button that does the same.
 view Cord() {
-  <path class="cord" d={if bench.is_power_off { "M104 106C136 106 118 80 150 76" } else { "M104 106C160 112 136 65 186 65" }}/>
+  <path
+    class="cord"
+    d={
+      if bench.is_power_off {
+        "M104 106C136 106 118 80 150 76"
+      } else {
+        "M104 106C160 112 136 65 186 65"
+      }
+    }
+  />
   <g class="plug" role="presentation" on.click={bench.pull_plug()}>
     <path class="pins" d="M210 59h20M210 71h20"/>
     <path class="grip" d="M218 51v28h-15q-9 0-13-9h-8v-10h8q4-9 13-9z"/>

@@ -19,7 +19,7 @@ pub view EditButton() {
     @is_open = false
   }
 
-  <button class="edit" on.click={@is_open = true}>
+  <button class="raised" on.click={@is_open = true}>
     <Icon name={icons.file_pen}/>"Edit the script"
   </button>
   if @is_open {

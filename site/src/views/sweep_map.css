@@ -1,3 +1,6 @@
+/* This leaves room for the controls, which stay at the top of the window. */
+section { scroll-margin-top: 7rem }
+
 h2 { font-size: 1.125rem }
 .intro { display: flex; flex-wrap: wrap; align-items: center; gap: 0.5rem 1rem; margin-bottom: 0.5rem }
 .intro > div { flex: 1 1 26rem }

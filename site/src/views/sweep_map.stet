@@ -8,7 +8,7 @@ import ../sweeper { Row }
 import ../wording { failure_text, procedure_text }
 
 pub view SweepPanel() {
-  <section class="panel" aria-label="Sweep">
+  <section id="sweep" class="panel" aria-label="Sweep">
     <div class="intro">
       <div>
         <h2>"Sweep every cut point"</h2>
