@@ -44,9 +44,6 @@ pub live verdict = if @terminal.is_recovered() {
   none
 }
 
-// The update that the latest step of the script belonged to.
-pub live shown_update = @script_steps.get(@history.script_steps() - 1)?.current else 0
-
 // The settings that a finished recovery has left wrong.
 pub live wrong_settings: List<Difference> = if @terminal.is_recovered() {
   differences(@script, promise_of(@terminal), @terminal.device.flash.settings)

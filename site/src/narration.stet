@@ -25,12 +25,12 @@ pub fn caption(terminal: Terminal) -> Caption {
 }
 
 fn writing(terminal: Terminal, writer: Writer) -> Caption {
-  (names, number) = (terminal.script.names, terminal.current + 1)
-  match writer.next else panic("the script is finished") {
+  (names, number) = (terminal.script.names, terminal.upcoming() + 1)
+  match writer.next else :receive {
     :receive => Caption {
       kind: :think,
       title: "Receive update {number}",
-      detail: "The host sends “{terminal.script.updates[terminal.current].title}”. The firmware reads each old value into RAM, beside the new one.",
+      detail: "The host sends “{terminal.script.updates[terminal.upcoming()].title}”. The firmware reads each old value into RAM, beside the new one.",
     }
     :log(at) => {
       entry = writer.entries[at]

@@ -87,3 +87,10 @@ test "for every procedure, each failure happens again when it's replayed" {
     expect not failure.verdict.is_sound()
   }
 }
+
+test "a lost update isn't excused by a later one that the terminal hasn't received" {
+  script = parse("a = 1\nupdate There\na = 2\nupdate And back\na = 1")
+  var terminal = copy frames_from(Terminal(script, Procedure { skipped: Flush.all }))[10]
+  terminal.pull_plug([:lost, :lost, :lost, :lost])
+  expect not judge(script, promise_of(terminal), terminal.device.flash.settings).is_sound()
+}

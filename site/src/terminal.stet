@@ -44,17 +44,34 @@ pub fn Terminal.new(script: Script, procedure: Procedure) -> Terminal {
 
 // Takes the next step, of the script or of a recovery, if there is one.
 pub fn Terminal.step(edit self) {
+  if @is_between_updates() { @begin_next_update() }
+  @step_firmware()
+}
+
+fn Terminal.step_firmware(edit self) {
   match edit @memory {
     :writing(writer) => {
       if writer.next is some(:acknowledge) { @acknowledged = @current + 1 }
       writer.step(edit @device, @script.updates[@current], @current, @procedure)
-      if writer.next is none and @current + 1 < @script.updates.size {
-        @current += 1
-        writer = Writer {}
-      }
     }
     :recovering(recovery) => recovery.step(edit @device, @procedure)
   }
+}
+
+fn Terminal.begin_next_update(edit self) {
+  require @is_between_updates()
+
+  @current += 1
+  @memory = :writing(Writer {})
+}
+
+fn Terminal.is_between_updates(self) -> Bool {
+  @memory is :writing(writer) and writer.next is none and @current + 1 < @script.updates.size
+}
+
+// The update that the script's next step belongs to.
+pub fn Terminal.upcoming(self) -> Size {
+  if @is_between_updates() { @current + 1 } else { @current }
 }
 
 // `fates` says what becomes of each write that's waiting in the cache.
@@ -66,7 +83,7 @@ pub fn Terminal.pull_plug(edit self, fates: [Fate]) {
 
 pub fn Terminal.has_next_step(self) -> Bool {
   match @memory {
-    :writing(writer) => writer.next is not none
+    :writing(writer) => writer.next is not none or @is_between_updates()
     :recovering(recovery) => recovery.next is not none
   }
 }

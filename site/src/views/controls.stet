@@ -61,12 +61,12 @@ view Timeline() {
     for update, contents in bench.script.updates key update {
       <div
         class="stretch"
-        style.flex-grow={bench.script_steps.count(step => step.current == update)}
+        style.flex-grow={bench.script_steps.count(step => step.upcoming() == update)}
       >
         <span class="title">"{update + 1}. {contents.title}"</span>
         <div class="ticks">
           for at, step in bench.script_steps key at {
-            if step.current != update { continue }
+            if step.upcoming() != update { continue }
             told = caption(step)
             <button
               class="plain tick kind-{told.kind.name}"

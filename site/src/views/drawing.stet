@@ -68,5 +68,5 @@ fn display_lines() -> (Text, Text) {
   if bench.was_cut { return ("RECOVERING", "PLEASE WAIT") }
   if bench.history.steps == 0 { return ("READY", "TAP CARD") }
   if not bench.terminal.has_next_step() { return ("READY", "ALL SAVED") }
-  ("UPDATE {bench.shown_update + 1}/{bench.script.updates.size}", "KEEP ON")
+  ("UPDATE {bench.terminal.current + 1}/{bench.script.updates.size}", "KEEP ON")
 }

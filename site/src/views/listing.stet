@@ -5,7 +5,7 @@ import ../narration { Kind, caption }
 import ./cut_card { CutCard }
 
 pub view Listing() {
-  live update = bench.shown_update
+  live update = bench.terminal.current
 
   <section class="panel" aria-label="Firmware">
     <div class="panel-head">
@@ -21,7 +21,7 @@ pub view Listing() {
     for at, outage in bench.outages key at { <CutCard cut={at} outage={outage}/> }
     <ol class="bare steps">
       for at, step in bench.steps key at {
-        if not bench.was_cut and step.current != @update { continue }
+        if not bench.was_cut and step.upcoming() != @update { continue }
         told = caption(step)
         <li
           class="kind-{told.kind.name}"

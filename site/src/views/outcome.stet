@@ -6,7 +6,7 @@ import ../wording { failure_text, value_text }
 
 pub view Outcome(verdict: Verdict) {
   live stored = bench.terminal.device.flash.settings
-  live number = bench.shown_update + 1
+  live number = bench.terminal.current + 1
   live is_applied = @stored == bench.script.states[@number]
 
   <div class="outcome">

@@ -43,7 +43,10 @@ view Headings() {
     <div class="squares">
       <span></span>
       for at, update in bench.script.updates key at {
-        <span class="update" style.flex-grow={bench.script_steps.count(step => step.current == at)}>
+        <span
+          class="update"
+          style.flex-grow={bench.script_steps.count(step => step.upcoming() == at)}
+        >
           <span>"{at + 1}. {update.title}"</span>
         </span>
       }
