@@ -10,6 +10,10 @@ hgroup p { color: var(--muted-foreground) }
 }
 
 @media (max-width: 40rem) {
+  .actions { gap: 0.25rem }
+  .actions > :global(button) { padding-inline: 0.4rem }
   .machine { grid-template-columns: minmax(0, 1fr) }
-  .machine > :global(:first-child) { order: 1 }
+
+  /* The listing comes last, unless it has a cut to adjust. */
+  .machine > :global(:first-child:not(:has(.cut-card))) { order: 1 }
 }

@@ -29,3 +29,17 @@ pub fn fates(tab: BrowserTab) -> List<Text> { tab.texts(css(".caught [aria-press
 pub fn finish(tab: BrowserTab) {
   while not tab.is_disabled("Step") { tab.click("Step") }
 }
+
+// Every limit is reached: the most settings, updates and changes, and the longest names and values.
+pub fn largest_script() -> Text {
+  var text = ""
+  for setting in 0..8 { text.add("a_long_setting_{setting} = 999999999\n") }
+  for update in 0..5 {
+    text.add("update A rather long title, for update number {update}\n")
+    for change in 0..4 {
+      text.add("a_long_setting_{(update + change * 2) % 8} = {987_654_320 + update}\n")
+    }
+  }
+
+  text
+}

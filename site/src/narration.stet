@@ -178,11 +178,11 @@ pub fn damage_text(outage: Outage) -> Text {
   "The cut caught {outage.caught.size.with_noun("write", "writes")} in the cache: {tallies.join(", ")}."
 }
 
-// The name of each cut point in a script, by the number of steps before it.
+// The name of each cut point in a script, which is that of the step before it.
 pub fn point_names(script: Script, procedure: Procedure) -> List<Text> {
   frames = frames_from(Terminal(script, procedure))
   List.filled_by(frames.size, steps => {
-    if steps == 0 { "The start" } else { "Step {steps}, {caption(frames[steps - 1]).title}" }
+    if steps == 0 { "The start" } else { caption(frames[steps - 1]).title }
   })
 }
 

@@ -1,5 +1,6 @@
-import test_tabs { BrowserTab, becomes_true, css, open_tab, wait }
-import ./helpers { fates, finish, headline, stored }
+import json
+import test_tabs { BrowserTab, css, open_tab, wait }
+import ./helpers { fates, finish, headline, largest_script, stored }
 
 with test_tabs
 
@@ -12,7 +13,10 @@ fn swept_tab() -> BrowserTab {
   tab
 }
 
-fn finish_sweep(tab: BrowserTab) { expect becomes_true(1m, () => tab.is_visible(done)) }
+fn finish_sweep(tab: BrowserTab) {
+  wait(10s)
+  expect tab.is_visible(done)
+}
 
 fn square(procedure: Str, steps: Int, kind: Str = "") -> Text {
   css(".map-row[aria-label='{procedure}'] .square:nth-child({steps + 1}){kind}")
@@ -66,7 +70,7 @@ test "the sweep follows the procedure, even if that changes partway through" {
   tab.click("the settings")
   tab.click("the close mark")
   finish_sweep(tab)
-  expect tab.texts(css(".current .name")) == ["Skip your 2 flushes"]
+  expect tab.texts(css(".current .name")) == ["Your 2 skips together"]
   expect tab.texts(css(".tally")) == [
     "none fails", "7 of 39 fail", "6 of 39 fail", "none fails", "none fails", "32 of 39 fail",
     "none fails",
@@ -76,9 +80,10 @@ test "the sweep follows the procedure, even if that changes partway through" {
 test "the table says how to cause each failure, and replays it" {
   set_time_limit(2m)
   tab = swept_tab()
-  expect tab.texts(css(".failures tbody tr:has([aria-label^='Replay step 18,']) td"))[..4] == [
+  expect tab.texts(css(".failures tbody tr:has([aria-label^='Replay step 18,']) td"))[..5] == [
     "Skip flushing the records",
-    "Step 18, Write the commit mark",
+    "18",
+    "Write the commit mark",
     "Lose currency record. Land floor_limit record, tap_limit record, commit mark.",
     "An update is half applied",
   ]
@@ -87,4 +92,21 @@ test "the table says how to cause each failure, and replays it" {
   expect fates(tab) == ["lost", "landed", "landed", "landed"]
   finish(tab)
   expect stored(tab) == "2 7733 826 9000 15000" and tab.texts(css(".wrong dt")) == ["currency"]
+}
+
+test "the largest script is swept, and fits a phone" {
+  set_time_limit(4m)
+  tab = open_tab("/")
+  tab.resize(360, 740)
+  tab.store(:local, "script", json.encode(largest_script()))
+  tab.reload()
+  tab.click("Run the sweep")
+  finish_sweep(tab)
+  expect tab.texts(css(".tally")) == [
+    "none fails", "5 of 81 fail", "25 of 81 fail", "5 of 81 fail", "none fails", "70 of 81 fail",
+  ]
+
+  tab.click("Replay step 7, Skip flushing the records")
+  finish(tab)
+  expect not tab.overflows_horizontally(css("html"))
 }

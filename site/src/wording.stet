@@ -51,6 +51,6 @@ pub fn procedure_text(procedure: Procedure) -> Text {
   match procedure.skipped {
     [] => "Full procedure"
     [flush] => "Skip flushing {flushed(flush)}"
-    else => "Skip your {procedure.skipped.size} flushes"
+    else => "Your {procedure.skipped.size} skips together"
   }
 }

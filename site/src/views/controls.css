@@ -59,3 +59,11 @@
   .controls { justify-content: space-between; column-gap: 0.375rem; padding-inline: 0.625rem }
   .timeline { flex-basis: 100%; order: 1; gap: 0.375rem }
 }
+
+/* On a phone the buttons share one row, and only a screen reader gets Play's word. */
+@media (max-width: 28rem) {
+  .transport { gap: 0.25rem }
+  .play { min-width: 0; padding-inline: 0.5rem }
+  .word { position: absolute; width: 1px; overflow: hidden; clip-path: inset(50%) }
+  .plug { padding-inline: 0.5rem }
+}

@@ -33,9 +33,9 @@ pub view Controls() {
       </button>
       <button class="play" disabled={@is_finished} on.click={bench.toggle_playing()}>
         if bench.is_playing {
-          <Icon name={icons.pause}/>"Pause"
+          <Icon name={icons.pause}/><span class="word">"Pause"</span>
         } else {
-          <Icon name={icons.play}/>"Play"
+          <Icon name={icons.play}/><span class="word">"Play"</span>
         }
       </button>
     </div>

@@ -20,7 +20,8 @@ pub view FailureTable() {
 
   live columns = [
     data_table.column("procedure", "Procedure", filter: true),
-    data_table.column("step", "Cut after", also_shows: ["title"]),
+    data_table.column("step", "Cut after step"),
+    data_table.column("title", "Which is", sortable: false),
     data_table.column("recipe", "What the cut does", sortable: false),
     data_table.column("result", "Result", filter: true),
     data_table.actions_column("Replay", width: 96),
@@ -39,7 +40,6 @@ pub view FailureTable() {
     <DataTable table={@table} label="Failures" empty="No cut point fails.">
       view cell(line, field) {
         match field {
-          "step" => "{line.title}"
           "recipe" => <span class="recipe">{line.recipe}</span>
           "actions" => <button
             class="small"

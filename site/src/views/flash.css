@@ -39,3 +39,13 @@ h4 { display: flex; align-items: center; gap: 0.5rem; height: 1.5rem; margin: 0 
 @keyframes land {
   from { background: color-mix(in oklab, var(--durable) 55%, var(--card)) }
 }
+
+@media (max-width: 28rem) {
+  .flash { padding-inline: 0.625rem }
+  .settings { grid-template-columns: repeat(auto-fit, minmax(6rem, 1fr)) }
+  dd { font-size: 0.95rem }
+  .torn dd { font-size: 0.8rem; line-height: inherit }
+  .journal { grid-template-columns: repeat(2, minmax(0, 1fr)); gap: 0.375rem }
+  .place { padding-inline: 0.3rem }
+  .bytes { font-size: 0.58rem }
+}

@@ -1,5 +1,5 @@
-/* This leaves room for the controls, which stay at the top of the window. */
-section { scroll-margin-top: 7rem }
+/* This leaves room for the controls, which stay at the top of the window, and for the switches. */
+section { scroll-margin-top: 10rem }
 
 h2 { font-size: 1.125rem }
 .intro { display: flex; flex-wrap: wrap; align-items: center; gap: 0.5rem 1rem; margin-bottom: 0.5rem }

@@ -94,7 +94,7 @@ view MapRow(row: Row) {
 view Square(procedure: Procedure, steps: Size, name: Str, failure: Failure?) {
   live result = failure.map(found => failure_text(found.verdict)) else "Always recovers"
   live cuts = if failure?.cuts.size == 2 { ", after a second cut" } else { "" }
-  live label = "{name}: {@result}{@cuts}"
+  live label = "Step {steps}, {name}: {@result}{@cuts}"
 
   <button
     class="plain square"
