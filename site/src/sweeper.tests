@@ -70,6 +70,8 @@ test "the sweep follows the procedure, even if that changes partway through" {
   tab.click("the settings")
   tab.click("the close mark")
   finish_sweep(tab)
+  expect tab.texts(css(".spare")).map(text => Text(text.cut(',').0))
+    == ["Skipping the flush after the settings", "Skipping the flush after the close mark"]
   expect tab.texts(css(".current .name")) == ["Your 2 skips together"]
   expect tab.texts(css(".tally")) == [
     "none fails", "7 of 39 fail", "6 of 39 fail", "none fails", "none fails", "32 of 39 fail",

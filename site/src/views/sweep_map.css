@@ -55,6 +55,8 @@ h2 { font-size: 1.125rem }
 .twice::before { content: "2" }
 button.square:hover { outline: 2px solid var(--foreground) }
 
+.spare { max-width: none; margin-top: 0.5rem; font-size: 0.85rem }
+
 .legend { display: flex; flex-wrap: wrap; gap: 0.375rem 1.25rem; margin-top: 0.625rem }
 .legend li { display: flex; align-items: center; gap: 0.375rem }
 .legend .square { width: 1.125rem; height: 1.125rem }

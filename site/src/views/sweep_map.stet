@@ -5,7 +5,7 @@ import ../narration { point_names }
 import ../procedure { Procedure }
 import ../sweep { Failure }
 import ../sweeper { Row }
-import ../wording { failure_text, procedure_text }
+import ../wording { failure_text, flushed, procedure_text }
 
 pub view SweepPanel() {
   <section id="sweep" class="panel" aria-label="Sweep">
@@ -34,6 +34,7 @@ pub view SweepPanel() {
       for row in sweeper.rows key row.procedure { <MapRow row={row}/> }
     </div>
     <Legend/>
+    if sweeper.is_finished { <SpareFlushes/> }
   </section>
 }
 
@@ -129,4 +130,15 @@ view Legend() {
     <li><span class="square lost"></span>"An acknowledged update is lost"</li>
     <li><span class="square split twice"></span>"Only if recovery is cut too"</li>
   </ul>
+}
+
+// A row with no failures looks like a fault in the sweep, unless it's explained.
+view SpareFlushes() {
+  for row in sweeper.rows key row.procedure {
+    if row.procedure.skipped is [flush] and row.failures().is_empty() {
+      <p class="spare">
+        "Skipping the flush after {flushed(flush)}, and no other, breaks no rule in this script. Recovery makes up for it."
+      </p>
+    }
+  }
 }
