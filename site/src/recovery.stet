@@ -53,6 +53,20 @@ pub fn Recovery.step(edit self, edit device: Device, procedure: Procedure) {
     cases old @next
   }
 
+  // Whichever flushes are skipped, the only values that it writes are from entries in its RAM, and
+  // those only ever come from whole records.
+  claim every write in device.cache {
+    (old device.cache).has(write) or write is :journal(_, _, :close) or any entry in old @entries {
+      write == :setting(entry.setting, entry.before)
+        or write == :setting(entry.setting, entry.after)
+    }
+  }
+
+  claim @entries == old @entries
+    or @entries.is_empty()
+    or (old @page < old device.flash.journal.size
+      and were_read((old device).flash.journal[old @page], @entries))
+
   claim if is_idle(old self, old device) { device == old device and is_idle(self, device) }
 
   step = @next else return

@@ -44,6 +44,14 @@ pub fn Terminal.new(script: Script, procedure: Procedure) -> Terminal {
 
 // Takes the next step, of the script or of a recovery, if there is one.
 pub fn Terminal.step(edit self) {
+  // The host's count is true: it changes at an acknowledgment, and at no other step.
+  claim @acknowledged
+    == if old @memory is :writing(writer) and writer.next is some(:acknowledge) {
+      @current + 1
+    } else {
+      old @acknowledged
+    }
+
   if @is_between_updates() { @begin_next_update() }
   @step_firmware()
 }
@@ -76,6 +84,10 @@ pub fn Terminal.upcoming(self) -> Size {
 
 // `fates` says what becomes of each write that's waiting in the cache.
 pub fn Terminal.pull_plug(edit self, fates: [Fate]) {
+  // Memory is wiped, and the host forgets nothing.
+  claim @device.cache.is_empty() and @memory == :recovering(Recovery {})
+  claim @acknowledged == old @acknowledged and @current == old @current
+
   proof any_moment_is_safe(goal_of(@script, @current), @memory, @device, @procedure.order)
   @device.lose_power(fates)
   @memory = :recovering(Recovery {})
