@@ -109,6 +109,7 @@ pub proof fn torn_records_are_refused(record: Record, unwritten: Cell) {
 proof fn word_loses_zeros(word: u32, unwritten: u32) {
   claim (word | unwritten) == word or zeros_in_word(word | unwritten) < zeros_in_word(word)
 
+  // No byte gains a zero, and one that changes loses at least one.
   byte_loses_zeros(u8.wrap(word), u8.wrap(unwritten))
   byte_loses_zeros(u8.wrap(word >> 8), u8.wrap(unwritten >> 8))
   byte_loses_zeros(u8.wrap(word >> 16), u8.wrap(unwritten >> 16))

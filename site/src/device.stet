@@ -93,11 +93,7 @@ pub fn Device.lose_power(edit self, fates: [Fate]) {
 
   claim @cache.is_empty() and may_follow(old @flash, old @cache, @flash)
 
-  for at, write in @cache {
-    invariant may_follow(old @flash, @cache[..at], @flash)
-
-    @flash.receive(write, fates.get(at) else :lost)
-  }
+  for at, write in @cache { @flash.receive(write, fates.get(at) else :lost) }
 
   @cache.clear()
 }

@@ -2,7 +2,7 @@
 import ./device { Fate, Page }
 import ./history { Outage, frames_from }
 import ./procedure { Flush, Procedure }
-import ./recovery { Recovery, Step, remedy_for, restored_value, trusted_entries }
+import ./recovery { Recovery, remedy_for, restored_value, trusted_entries }
 import ./script { Script }
 import ./terminal { Terminal }
 import ./wording { flushed, value_text, write_text }

@@ -4,7 +4,7 @@ import ./cell { Entry }
 import ./device { Device, Page, close_slot }
 import ./procedure { Procedure }
 import ./proofs/recovering {
-  closing_finishes_the_page, is_idle, leaves_no_work, recovery_is_on_track, recovery_is_safe,
+  closing_finishes_the_page, is_idle, leaves_no_work, recovery_is_on_track,
   restoring_finishes_the_update, were_read,
 }
 import ./proofs/safety { Goal, keeps_promise }
@@ -35,8 +35,6 @@ pub fn Recovery.step(edit self, edit device: Device, procedure: Procedure) {
     if old @next is some(:flush_close) {
       closing_finishes_the_page(old self, old device, device.flash)
     }
-
-    cases old @next
   }
 
   claim every goal: Goal {
@@ -45,12 +43,9 @@ pub fn Recovery.step(edit self, edit device: Device, procedure: Procedure) {
         and keeps_promise(goal, old device.flash, device.flash)
     }
   } by {
-    recovery_is_safe(goal, old self, old device)
     if old @next is some(:flush_restored) {
       restoring_finishes_the_update(goal, old self, old device, device.flash)
     }
-
-    cases old @next
   }
 
   // Whichever flushes are skipped, the only values that it writes are from entries in its RAM, and

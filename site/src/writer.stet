@@ -77,8 +77,6 @@ pub fn Writer.step(
     if old @next is some(:flush(_)) {
       flush_does_its_job(goal, old self, old device, procedure.order, device.flash)
     }
-
-    cases old @next
   }
 
   step = @next else return

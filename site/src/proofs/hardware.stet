@@ -70,6 +70,4 @@ pub proof fn stores_land(device: Device, entries: [Entry], values: Values, now: 
     now.settings[setting] == device.flash.settings[setting]
       or now.settings[setting] == values[setting]
   }
-
-  prove every at in 0..entries.size { holds(now, device.cache[at]) }
 }

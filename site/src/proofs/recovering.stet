@@ -4,10 +4,7 @@ import ../device { Device, Flash, Page, Write, close_slot }
 import ../recovery { Recovery, needs_work, remedy_for }
 import ../script { max_changes }
 import ./hardware { has_stores, is_flushed, stores_land }
-import ./safety {
-  Goal, destination, is_accurate, is_closing, is_logged, is_only_mark, is_recoverable, is_safe,
-  is_storing, page_of,
-}
+import ./safety { Goal, destination, is_only_mark, is_recoverable, is_safe, is_storing, page_of }
 import ./stages
 
 // This holds whichever flushes are skipped: a page that recovery has passed needs no more work.
@@ -71,8 +68,6 @@ pub proof fn recovery_is_safe(goal: Goal, recovery: Recovery, device: Device) {
   require recovery_is_on_track(goal, recovery, device)
   claim is_safe(goal, device)
   claim if recovery.next is some(:restore(_) | :flush_restored) { is_storing(goal, device) }
-
-  if recovery.next is some(:flush_close) { prove is_closing(goal, device) }
 }
 
 pub proof fn restoring_finishes_the_update(
@@ -98,7 +93,4 @@ pub proof fn closing_finishes_the_page(recovery: Recovery, device: Device, now: 
   require leaves_no_work(recovery, device) and recovery.next is some(:flush_close)
   require is_flushed(device, now)
   claim every page in 0..=recovery.page { not needs_work(now.journal[page]) }
-
-  prove every page in 0..recovery.page { now.journal[page] == device.flash.journal[page] }
-  prove now.journal[recovery.page].is_closed()
 }

@@ -6,8 +6,8 @@ import ../script { max_changes }
 import ../writer { Writer }
 import ./hardware { has_stores, holds, is_flushed, stores_land }
 import ./safety {
-  Goal, is_accurate, is_closing, is_committing, is_logged, is_logging, is_only_mark, is_recoverable,
-  is_safe, is_storing, page_of,
+  Goal, is_accurate, is_closing, is_logged, is_logging, is_only_mark, is_recoverable, is_safe,
+  page_of,
 }
 import ./stages
 
@@ -81,11 +81,9 @@ pub proof fn writer_is_safe(goal: Goal, writer: Writer, device: Device, order: O
     some(:log(_) | :flush(:records)) => prove is_logging(goal, device)
     some(:flush(:commit)) => {
       entries_are_logged(page_of(goal, device.flash), writer.entries)
-      prove is_committing(goal, device)
     }
     some(:store(_) | :flush(:settings)) => {
       entries_are_logged(page_of(goal, device.flash), writer.entries)
-      prove is_storing(goal, device)
     }
     some(:flush(:close)) => prove is_closing(goal, device)
     else => {}
@@ -124,17 +122,12 @@ pub proof fn flush_does_its_job(
   writer_is_safe(goal, writer, device, order)
   stages.stays_recoverable(goal, device, now)
   match writer.next {
-    some(:flush(:records)) => {
-      stages.logging_is_safe(goal, device, now)
-      logs_land(goal, writer.entries, device, now)
-    }
+    some(:flush(:records)) => logs_land(goal, writer.entries, device, now)
     some(:flush(:commit)) => {
-      entries_are_logged(was, writer.entries)
       stages.committing_is_safe(goal, device, now)
       prove has_entries(page, writer.entries)
     }
     some(:flush(:settings)) => {
-      entries_are_logged(was, writer.entries)
       stages.storing_is_safe(goal, device, now)
       stores_land(device, writer.entries, goal.after, now)
       prove every setting in 0..max_settings { now.settings[setting] == goal.after[setting] }
