@@ -6,7 +6,6 @@
 // CRC would let a few torn records through by chance.
 
 pub const max_settings = 8
-pub const cell_size = 10
 
 const commit_tag: u8 = 0xC0
 const close_tag: u8 = 0xD0

@@ -5,7 +5,6 @@ const sample = Record.entry(Entry { setting: 2, before: 1, after: 0x0103 })
 // The tag has 7 zeros, the old value 31 and the new one 29, which makes 67, or 0x43.
 expect codec.hex(Cell.of(sample).bytes()) == "02010000000301000043"
 expect codec.hex(Cell.torn(sample).bytes()) == "0201000000ffffffffff"
-expect Cell.of(sample).bytes().size == cell_size
 
 test "an erased cell holds no record, but isn't torn" {
   expect erased.read() is none and not erased.is_torn()

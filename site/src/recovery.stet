@@ -62,6 +62,7 @@ pub fn Recovery.step(edit self, edit device: Device, procedure: Procedure) {
     or (old @page < old device.flash.journal.size
       and were_read((old device).flash.journal[old @page], @entries))
 
+  // A recovery with nothing to do writes nothing.
   claim if is_idle(old self, old device) { device == old device and is_idle(self, device) }
 
   step = @next else return

@@ -45,17 +45,6 @@ fn store_from(change: Size, change_count: Size) -> Step {
   if change < change_count { :store(change) } else { :flush(:settings) }
 }
 
-// Every step of one update, in order. A flush that's skipped still counts as a step.
-pub fn steps_of(update: Update, order: Order) -> List<Step> {
-  var steps = List<Step>(), next: Step? = :receive
-  while next is some(step) {
-    steps.push(step)
-    next = step_after(step, update.changes.size, order)
-  }
-
-  steps
-}
-
 // Takes the next step of `update`, whose journal page is `page`.
 pub fn Writer.step(
   edit self,

@@ -1,5 +1,16 @@
 import ./examples { Example }
 
+// Every step of one update, in order. A flush that's skipped still counts as a step.
+fn steps_of(update: Update, order: Order) -> List<Step> {
+  var steps = List<Step>(), next: Step? = :receive
+  while next is some(step) {
+    steps.push(step)
+    next = step_after(step, update.changes.size, order)
+  }
+
+  steps
+}
+
 fn write_first_update(procedure: Procedure) -> Device {
   script = Example.morning.script()
   var device = Device(script.states[0], 1), writer = Writer {}
