@@ -81,6 +81,7 @@ test "a cut wipes memory and tears the newest write, which recovery then redoes"
   expect working_memory(tab).is_empty() and cache(tab).is_empty() and tab.is_visible("Wiped")
   expect tab.has_text(css(".story"), "The cut caught 2 writes in the cache: 1 torn, 1 landed.")
   expect stored(tab) == "2 0xFFFF1E35 826 50 100" and tab.texts(css(".torn dt")) == ["key_check"]
+  expect tab.attribute(css(".tick.cut"), "aria-label") == "Go to step 9"
   expect tab.is_disabled("Pull the plug") and tab.is_focused("Step")
   step(tab, 3)
   expect working_memory(tab) == ["key_slot 1 → 2", "key_check 4021 → 7733"]
@@ -196,6 +197,7 @@ test "skipping the records' flush can leave an update half applied" {
   finish(tab)
   expect headline(tab) == "An update is half applied"
   expect tab.is_visible("key_slot is 2, where 1 belongs.")
+  expect tab.texts(css(".terminal text")) == ["BAD", "SETTINGS"]
   expect tab.texts(css(".rules .broken")) == ["Each update is whole or absent"]
 }
 

@@ -43,3 +43,11 @@ test "a recipe covers each cut, and only counts a long list of writes" {
   expect recipe_text(outages, script)
     == "Tear close mark. Land 5 writes. Then cut after recovery step 5. Lose image_version = 320. Tear boot_bank = 1."
 }
+
+test "an update's captions give its title, and its old and new values" {
+  told = captions(Procedure {}, [])
+  expect told[0].detail.starts_with("The host sends “Boot the new image”.")
+  expect told[2].title == "Journal image_version"
+  expect told[2].detail.starts_with("The record has the old value, 310, and the new one, 320,")
+  expect told[8].title == "Store image_version = 320"
+}
