@@ -47,7 +47,7 @@ pub fn Cell.of(record: Record) -> Cell {
 
 // What's left of a record when the power goes halfway through writing it.
 pub fn Cell.torn(record: Record) -> Cell {
-  claim result.read() is none
+  claim is_half_written(result, record) and result.read() is none
 
   Cell.of(record).with_unwritten(second_half)
 }
@@ -94,15 +94,24 @@ fn zeros_in_word(word: u32) -> Int {
 
 fn zeros_in_byte(byte: u8) -> Int { 8 - Int(byte.count_ones()) }
 
-// A half-written record is never trusted, whichever of its bits were left unwritten.
-pub proof fn torn_records_are_refused(record: Record, unwritten: Cell) {
-  spec whole = Cell.of(record)
-  spec left = whole.with_unwritten(unwritten)
-  claim left == whole or left.read() is none
+// The cell has all of the record's ones, and is still missing at least one of its zeros.
+pub spec fn is_half_written(cell: Cell, record: Record) -> Bool {
+  whole = Cell.of(record)
+  cell != whole
+    and (whole.tag | cell.tag) == cell.tag
+    and (whole.before | cell.before) == cell.before
+    and (whole.after | cell.after) == cell.after
+    and (whole.check | cell.check) == cell.check
+}
 
-  byte_loses_zeros(whole.tag, unwritten.tag)
-  word_loses_zeros(whole.before, unwritten.before)
-  word_loses_zeros(whole.after, unwritten.after)
+// A half-written record is never trusted, whichever of its bits were left unwritten.
+pub proof fn torn_records_are_refused(cell: Cell, record: Record) {
+  spec whole = Cell.of(record)
+  claim if is_half_written(cell, record) { cell.read() is none }
+
+  byte_loses_zeros(whole.tag, cell.tag)
+  word_loses_zeros(whole.before, cell.before)
+  word_loses_zeros(whole.after, cell.after)
 }
 
 proof fn word_loses_zeros(word: u32, unwritten: u32) {

@@ -1,5 +1,5 @@
 // The hardware: flash that outlasts a power cut, behind a write cache that doesn't.
-import ./cell { Cell, Record, Setting, erased }
+import ./cell { Cell, Record, Setting, erased, is_half_written, torn_records_are_refused }
 import ./proofs/hardware { has_landed, may_follow }
 import ./proofs/safety { Goal, is_safe, keeps_promise }
 import ./proofs/stages { stays_recoverable }
@@ -20,6 +20,18 @@ pub data Page { cells: [Cell; page_size] = [erased; page_size] }
 pub fn Page.is_committed(self) -> Bool { @cells[commit_slot].read() is some(:commit) }
 
 pub fn Page.is_closed(self) -> Bool { @cells[close_slot].read() is some(:close) }
+
+// A mark counts if it's whole, and never if any of its bits were left unwritten.
+pub proof fn only_whole_marks_count(page: Page) {
+  spec (commit, close) = (page.cells[commit_slot], page.cells[close_slot])
+  claim if commit == Cell.of(:commit) { page.is_committed() }
+  claim if close == Cell.of(:close) { page.is_closed() }
+  claim if is_half_written(commit, :commit) { not page.is_committed() }
+  claim if is_half_written(close, :close) { not page.is_closed() }
+
+  torn_records_are_refused(commit, :commit)
+  torn_records_are_refused(close, :close)
+}
 
 pub fn Page.is_blank(self) -> Bool { @cells.all(cell => cell == erased) }
 

@@ -8,6 +8,7 @@ import ./proofs/recovering {
   restoring_finishes_the_update, were_read,
 }
 import ./proofs/safety { Goal, keeps_promise }
+import ./proofs/trust { trusts_only_whole_records }
 import ./script { max_changes }
 
 pub type Remedy = redo | undo
@@ -46,6 +47,11 @@ pub fn Recovery.step(edit self, edit device: Device, procedure: Procedure) {
     if old @next is some(:flush_restored) {
       restoring_finishes_the_update(goal, old self, old device, device.flash)
     }
+  }
+
+  claim if leaves_no_work(old self, old device)
+      and trusts_only_whole_records(old self, old device) {
+    trusts_only_whole_records(self, device)
   }
 
   // Whichever flushes are skipped, the only values that it writes are from entries in its RAM, and

@@ -37,3 +37,11 @@ test "a closed page is left alone" {
   recover(edit device, Procedure {})
   expect device.flash.settings[..3] == [10, 2, 3]
 }
+
+test "a page whose close mark is torn is still open, and is closed again" {
+  var device = interrupted(:landed, :landed)
+  device.write(:journal(0, close_slot, :close))
+  device.lose_power([:torn])
+  recover(edit device, Procedure {})
+  expect device.flash.settings[..3] == [10, 2, 30] and device.flash.journal[0].is_closed()
+}

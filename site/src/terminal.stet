@@ -4,6 +4,7 @@ import ./procedure { Procedure }
 import ./proofs/recovering { leaves_no_work }
 import ./proofs/running { any_moment_is_safe, goal_of, is_on_track }
 import ./proofs/safety { page_of }
+import ./proofs/trust { trusts_only_whole_records }
 import ./recovery { Recovery, recover }
 import ./script { Script, Values }
 import ./writer { Writer }
@@ -28,7 +29,9 @@ pub type Terminal {
     @device.flash.settings == @script.states[@current + 1]
       or (@device.flash.settings == @script.states[@current] and @acknowledged <= @current)
   }
-  // The rest are what the proof of that needs from one step to the next.
+  // Whichever flushes are skipped, recovery acts on no entry or mark that's half-written.
+  claim if @memory is :recovering(recovery) { trusts_only_whole_records(recovery, @device) }
+  // The rest are what the proofs of those need from one step to the next.
   claim @device.flash.journal.size == @script.updates.size
   claim if @memory is :recovering(recovery) { leaves_no_work(recovery, @device) }
   claim if @procedure.is_full() {
