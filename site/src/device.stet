@@ -44,6 +44,10 @@ pub type Fate = lost | torn | landed
 
 pub data Flash { settings: Values, journal: List<Page> }
 
+spec fn Flash.has_place_for(self, write: Write) -> Bool {
+  if write is :journal(page, _, _) { page < @journal.size }
+}
+
 fn Flash.receive(edit self, write: Write, fate: Fate) {
   match (write, fate) {
     (_, :lost) => {}
@@ -57,9 +61,13 @@ fn Flash.receive(edit self, write: Write, fate: Fate) {
 // Whether a setting's value can only be the remains of a torn write.
 pub fn is_garbage(value: u32) -> Bool { (value & unwritten_half) == unwritten_half }
 
-pub data Device { flash: Flash, cache: List<Write> = [] }
+pub type Device { pub readonly flash: Flash, pub readonly cache: List<Write> = [] }
+  claim not @flash.journal.is_empty()
+  claim every write in @cache { @flash.has_place_for(write) }
 
 pub fn Device.new(settings: Values, pages: Size) -> Device {
+  proved require pages >= 1
+
   Device { flash: Flash { settings, journal: List.filled(pages, Page {}) } }
 }
 
@@ -74,10 +82,15 @@ pub fn Device.read(self, wanted: Setting) -> u32 {
   @flash.settings[wanted]
 }
 
-pub fn Device.write(edit self, write: Write) { @cache.push(write) }
+pub fn Device.write(edit self, write: Write) {
+  proved require @flash.has_place_for(write)
+
+  @cache.push(write)
+}
 
 // Waits until every write in the cache has landed.
 pub fn Device.flush(edit self) {
+  claim never panics
   claim @cache.is_empty() and may_follow(old @flash, old @cache, @flash)
   claim has_landed(old @cache, @flash)
   claim every goal: Goal {
@@ -97,6 +110,7 @@ pub fn Device.flush(edit self) {
 
 // `fates` has one for each write in the cache. Any that it leaves out are lost.
 pub fn Device.lose_power(edit self, fates: [Fate]) {
+  claim never panics
   claim every goal: Goal {
     if is_safe(goal, old self) { keeps_promise(goal, old @flash, @flash) }
   } by {

@@ -55,8 +55,20 @@ pub fn replay(start: Terminal, cuts: [Cut]) -> Replay {
 }
 
 pub fn frames_from(start: Terminal) -> List<Terminal> {
+  // The script and every recovery run to their end, whichever flushes are skipped.
+  claim never panics
+  claim terminates
+  claim 1 <= result.size <= start.steps_left() + 1 and result[0] == start
+  claim not result[result.size - 1].has_next_step()
+  claim result[result.size - 1].is_recovered() == (start.memory is :recovering(_))
+
   var terminal = start, frames: List<Terminal> = [start]
   while terminal.has_next_step() {
+    decreases terminal.steps_left()
+    invariant frames.size + terminal.steps_left() <= start.steps_left() + 1
+    invariant frames.first() == start and frames.last() == terminal
+    invariant (terminal.memory is :recovering(_)) == (start.memory is :recovering(_))
+
     terminal.step()
     frames.push(terminal)
   }

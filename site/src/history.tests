@@ -1,5 +1,7 @@
 import ./examples { Example }
-import ./procedure { Procedure }
+import ./helpers { largest_script }
+import ./parser { parse }
+import ./procedure { Flush, Procedure }
 
 expect midwrite(0).is_empty()
 expect midwrite(3) == [:landed, :landed, :torn]
@@ -43,4 +45,13 @@ test "a replay has what each cut caught, and the whole of the last recovery" {
   expect replayed.frames.size == 9
   expect replayed.frames[0].device.flash.settings[..2] == [0xFFFF_0001, 320]
   expect replayed.frames[8].device.flash.settings[..2] == [1, 320]
+}
+
+test "the longest script takes 16 steps an update, and the longest recovery 10 a page" {
+  start = Terminal(parse(largest_script()), Procedure { skipped: Flush.all })
+  expect frames_from(start).size == 5 * 16 + 1
+
+  // Every write lands but the close marks, which leaves all five pages open.
+  fates = List.filled_by(50, at => if at % 10 == 9 { Fate.lost } else { Fate.landed })
+  expect replay(start, [Cut { steps: 80, fates }]).frames.size == 5 * 10 + 1
 }

@@ -3,6 +3,7 @@
 import ./cell { Entry }
 import ./device { Device, Page, close_slot }
 import ./procedure { Procedure }
+import ./proofs/ending { recovery_steps_left }
 import ./proofs/recovering {
   closing_finishes_the_page, is_idle, leaves_no_work, recovery_is_on_track,
   restoring_finishes_the_update, were_read,
@@ -23,15 +24,30 @@ pub type Step =
   | flush_close
 
 // All of this is in RAM. `next` is none once the last page has been dealt with.
-pub data Recovery {
-  page: Size = 0,
-  entries: List<Entry> = [],
-  remedy: Remedy? = none,
-  next: Step? = :inspect,
+pub type Recovery {
+  pub readonly page: Size = 0,
+  pub readonly entries: List<Entry> = [],
+  pub readonly remedy: Remedy? = none,
+  pub readonly next: Step? = :inspect,
+}
+  claim @entries.size <= max_changes
+  claim if @next is some(:restore(at)) { at < @entries.size }
+
+pub fn Recovery.new() -> Recovery { Recovery {} }
+
+pub spec fn Recovery.is_within(self, device: Device) -> Bool {
+  @next is none or @page < device.flash.journal.size
 }
 
 pub fn Recovery.step(edit self, edit device: Device, procedure: Procedure) {
-  claim device.flash.journal.size == old device.flash.journal.size
+  proved require @is_within(device)
+  claim never panics
+  spec pages = old device.flash.journal.size
+  claim device.flash.journal.size == pages and @is_within(device)
+  claim if old @next is not none {
+    recovery_steps_left(self, pages) < recovery_steps_left(old self, pages)
+  }
+
   claim if leaves_no_work(old self, old device) { leaves_no_work(self, device) } by {
     if old @next is some(:flush_close) {
       closing_finishes_the_page(old self, old device, device.flash)
@@ -108,11 +124,15 @@ pub fn Recovery.step(edit self, edit device: Device, procedure: Procedure) {
 
 // Runs a whole recovery, with no cut.
 pub fn recover(edit device: Device, procedure: Procedure) {
-  claim if is_idle(Recovery {}, old device) { device == old device }
+  claim never panics
+  claim terminates
+  claim if is_idle(Recovery(), old device) { device == old device }
 
-  var recovery = Recovery {}
+  var recovery = Recovery()
   while recovery.next is not none {
-    invariant if is_idle(Recovery {}, old device) {
+    decreases recovery_steps_left(recovery, device.flash.journal.size)
+    invariant recovery.is_within(device)
+    invariant if is_idle(Recovery(), old device) {
       device == old device and is_idle(recovery, device)
     }
 
@@ -132,7 +152,7 @@ pub fn restored_value(entry: Entry, is_redo: Bool) -> u32 {
 
 // The entries whose check holds.
 pub fn trusted_entries(page: Page) -> List<Entry> {
-  claim were_read(page, result)
+  claim were_read(page, result) and result.size <= max_changes
 
   var entries = List<Entry>()
   for slot in 0..max_changes {

@@ -73,8 +73,10 @@ fn Sweep.try_two_cuts(edit self, device: Device, steps: Size, promise: Promise) 
 }
 
 fn Sweep.try_cutting_recovery(edit self, take device: Device, promise: Promise) -> Failure? {
-  var recovery = Recovery {}, steps = 0
+  var recovery = Recovery(), steps = 0
   while recovery.next is not none {
+    invariant recovery.is_within(device)
+
     recovery.step(edit device, @procedure)
     steps += 1
     if @try_cut(device, steps, promise) is some(failure) { return failure }

@@ -1,6 +1,7 @@
 // A terminal that works through a script, and whose plug can be pulled at any moment.
 import ./device { Device, Fate }
 import ./procedure { Procedure }
+import ./proofs/ending { max_page_steps, max_update_steps, recovery_steps_left, update_steps_left }
 import ./proofs/recovering { leaves_no_work }
 import ./proofs/running { any_moment_is_safe, goal_of, is_on_track }
 import ./proofs/safety { page_of }
@@ -39,14 +40,24 @@ pub type Terminal {
     (@acknowledged <= @current or page_of(goal, @device.flash).is_committed())
       and is_on_track(goal, @memory, @device, @procedure.order)
   }
+  claim every pub method { @script == old @script and @procedure == old @procedure }
 
 pub fn Terminal.new(script: Script, procedure: Procedure) -> Terminal {
+  claim never panics
+  claim result.script == script and result.procedure == procedure
+  claim result.steps_left() <= max_update_steps * script.updates.size
+
   device = Device(script.states[0], script.updates.size)
-  Terminal { script, procedure, device, memory: :writing(Writer {}), current: 0, acknowledged: 0 }
+  Terminal { script, procedure, device, memory: :writing(Writer()), current: 0, acknowledged: 0 }
 }
 
 // Takes the next step, of the script or of a recovery, if there is one.
 pub fn Terminal.step(edit self) {
+  claim never panics
+  claim terminates
+  claim if old @has_next_step() { @steps_left() < old @steps_left() }
+  claim (@memory is :recovering(_)) == (old @memory is :recovering(_))
+
   // The host's count is true: it changes at an acknowledgment, and at no other step.
   claim @acknowledged
     == if old @memory is :writing(writer) and writer.next is some(:acknowledge) {
@@ -73,7 +84,7 @@ fn Terminal.begin_next_update(edit self) {
   require @is_between_updates()
 
   @current += 1
-  @memory = :writing(Writer {})
+  @memory = :writing(Writer())
 }
 
 fn Terminal.is_between_updates(self) -> Bool {
@@ -87,13 +98,19 @@ pub fn Terminal.upcoming(self) -> Size {
 
 // `fates` says what becomes of each write that's waiting in the cache.
 pub fn Terminal.pull_plug(edit self, fates: [Fate]) {
+  claim never panics
+  claim terminates
+
+  // A recovery always starts, and takes at most this many steps.
+  claim @has_next_step() and @steps_left() <= max_page_steps * @script.updates.size
+
   // Memory is wiped, and the host forgets nothing.
-  claim @device.cache.is_empty() and @memory == :recovering(Recovery {})
+  claim @device.cache.is_empty() and @memory == :recovering(Recovery())
   claim @acknowledged == old @acknowledged and @current == old @current
 
   proof any_moment_is_safe(goal_of(@script, @current), @memory, @device, @procedure.order)
   @device.lose_power(fates)
-  @memory = :recovering(Recovery {})
+  @memory = :recovering(Recovery())
 }
 
 pub fn Terminal.has_next_step(self) -> Bool {
@@ -103,12 +120,26 @@ pub fn Terminal.has_next_step(self) -> Bool {
   }
 }
 
+// The most steps that there can still be, unless the plug is pulled.
+pub spec fn Terminal.steps_left(self) -> Int {
+  claim result >= 0
+
+  match @memory {
+    :writing(writer) => update_steps_left(writer, @procedure.order)
+      + (@script.updates.size - @current - 1) * max_update_steps
+    :recovering(recovery) => recovery_steps_left(recovery, @script.updates.size)
+  }
+}
+
 pub fn Terminal.is_recovered(self) -> Bool {
   @memory is :recovering(recovery) and recovery.next is none
 }
 
 // What storage would hold if the power were cut now, and a whole recovery ran.
 pub fn Terminal.after_another_recovery(self) -> Values {
+  claim never panics
+  claim terminates
+
   // Running recovery twice leaves the same values as running it once, whichever flushes are
   // skipped.
   claim if @is_recovered() { result == @device.flash.settings }

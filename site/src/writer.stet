@@ -2,9 +2,10 @@
 import ./cell { Entry }
 import ./device { Device, Slot, close_slot, commit_slot }
 import ./procedure { Flush, Order, Procedure }
+import ./proofs/ending { update_steps_left }
 import ./proofs/safety { Goal, keeps_promise }
 import ./proofs/writing { describes, flush_does_its_job, writer_is_on_track }
-import ./script { Update, is_wholly_applied }
+import ./script { Update, is_wholly_applied, max_changes }
 
 pub type Step =
   | receive
@@ -16,7 +17,11 @@ pub type Step =
   | flush(Flush)
 
 // All of this is in RAM. `next` is none once the update is finished.
-pub data Writer { entries: List<Entry> = [], next: Step? = :receive }
+pub type Writer { pub readonly entries: List<Entry>, pub readonly next: Step? }
+  claim @entries.size <= max_changes
+  claim if @next is some(:log(at) | :store(at)) { at < @entries.size }
+
+pub fn Writer.new() -> Writer { Writer { entries: [], next: :receive } }
 
 // The whole procedure, as the step that follows each one.
 fn step_after(step: Step, change_count: Size, order: Order) -> Step? {
@@ -53,6 +58,12 @@ pub fn Writer.step(
   page: Size,
   procedure: Procedure,
 ) {
+  proved require page < device.flash.journal.size
+  claim never panics
+  claim if old @next is not none {
+    update_steps_left(self, procedure.order) < update_steps_left(old self, procedure.order)
+  }
+
   claim device.flash.journal.size == old device.flash.journal.size
   claim every goal: Goal {
     if procedure.is_full()

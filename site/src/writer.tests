@@ -13,7 +13,7 @@ fn steps_of(update: Update, order: Order) -> List<Step> {
 
 fn write_first_update(procedure: Procedure) -> Device {
   script = Example.morning.script()
-  var device = Device(script.states[0], 1), writer = Writer {}
+  var device = Device(script.states[0], 1), writer = Writer()
   while writer.next is not none { writer.step(edit device, script.updates[0], 0, procedure) }
   device
 }
