@@ -8,12 +8,19 @@ pub type Flush = records | commit | settings | close | restored
 
 pub data Procedure { order: Order = :mark_first, skipped: List<Flush> = [] }
 
-pub fn Procedure.is_full(self) -> Bool { @skipped.is_empty() }
+pub fn Procedure.is_full(self) -> Bool {
+  claim result == every flush: Flush { not @skips(flush) }
+
+  @skipped.is_empty()
+}
 
 pub fn Procedure.skips(self, flush: Flush) -> Bool { @skipped.has(flush) }
 
 // The skipped flushes are kept in one order, so that equal procedures compare as equal.
 pub fn Procedure.with_skipped(self, flush: Flush, is_skipped: Bool) -> Procedure {
+  claim result.order == @order and result.skips(flush) == is_skipped
+  claim every other: Flush { other == flush or result.skips(other) == @skips(other) }
+
   skipped = Flush.all.filter(other => if other == flush { is_skipped } else { @skips(other) })
   Procedure { ..self, skipped }
 }

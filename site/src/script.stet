@@ -20,6 +20,8 @@ pub type Update { pub readonly title: Text, pub readonly changes: List<Change> }
 pub fn Update.new(title: Str) -> Update { Update { title, changes: [] } }
 
 pub fn Update.add(edit self, change: Change) {
+  claim @changes == if succeeds { old @changes + [change] } else { old @changes }
+
   if @changes.any(other => other.setting == change.setting) { fail Refusal.changed_twice }
   if @changes.size == max_changes { fail Refusal.too_many_changes }
   @changes.push(change)

@@ -2,10 +2,11 @@
 import ./device { Device, Fate }
 import ./procedure { Procedure }
 import ./proofs/ending { max_page_steps, max_update_steps, recovery_steps_left, update_steps_left }
-import ./proofs/recovering { leaves_no_work }
-import ./proofs/running { any_moment_is_safe, goal_of, is_on_track }
+import ./proofs/recovering { finished_recovery_has_arrived, leaves_no_work }
+import ./proofs/running { any_moment_is_safe, goal_of, is_at_rest, is_on_track }
 import ./proofs/safety { page_of }
 import ./proofs/trust { trusts_only_whole_records }
+import ./proofs/writing { has_answered }
 import ./recovery { Recovery, recover }
 import ./script { Script, Values }
 import ./writer { Writer }
@@ -23,7 +24,7 @@ pub type Terminal {
   pub readonly current: Size,
   pub readonly acknowledged: Size,
 }
-  claim @current < @script.updates.size and @acknowledged <= @current + 1
+  claim @current < @script.updates.size and @current <= @acknowledged <= @current + 1
   // With the full procedure, however many cuts there have been, recovery leaves storage as it
   // should be after some whole number of updates, which include all that were acknowledged.
   claim if @procedure.is_full() and @memory is :recovering(recovery) and recovery.next is none {
@@ -32,9 +33,22 @@ pub type Terminal {
   }
   // Whichever flushes are skipped, recovery acts on no entry or mark that's half-written.
   claim if @memory is :recovering(recovery) { trusts_only_whole_records(recovery, @device) }
+  // Once a recovery has finished, no later cut or step changes flash. So running recovery twice
+  // leaves the same values as running it once, whichever flushes are skipped.
+  claim if @memory is :recovering(recovery) and recovery.next is none {
+    is_at_rest(@memory, @device)
+  }
+  claim every pub method {
+    if is_at_rest(old @memory, old @device) {
+      is_at_rest(@memory, @device) and @device == old @device
+    }
+  }
   // The rest are what the proofs of those need from one step to the next.
   claim @device.flash.journal.size == @script.updates.size
-  claim if @memory is :recovering(recovery) { leaves_no_work(recovery, @device) }
+  claim match @memory {
+    :writing(writer) => (@acknowledged > @current) == has_answered(writer, @procedure.order)
+    :recovering(recovery) => leaves_no_work(recovery, @device)
+  }
   claim if @procedure.is_full() {
     goal = goal_of(@script, @current)
     (@acknowledged <= @current or page_of(goal, @device.flash).is_committed())
@@ -59,6 +73,7 @@ pub fn Terminal.step(edit self) {
   claim (@memory is :recovering(_)) == (old @memory is :recovering(_))
 
   // The host's count is true: it changes at an acknowledgment, and at no other step.
+  claim @current == old @upcoming()
   claim @acknowledged
     == if old @memory is :writing(writer) and writer.next is some(:acknowledge) {
       @current + 1
@@ -76,7 +91,12 @@ fn Terminal.step_firmware(edit self) {
       if writer.next is some(:acknowledge) { @acknowledged = @current + 1 }
       writer.step(edit @device, @script.updates[@current], @current, @procedure)
     }
-    :recovering(recovery) => recovery.step(edit @device, @procedure)
+    :recovering(recovery) => {
+      recovery.step(edit @device, @procedure)
+
+      // This is where rule 1 comes from.
+      proof finished_recovery_has_arrived(goal_of(@script, @current), recovery, @device)
+    }
   }
 }
 
@@ -114,6 +134,12 @@ pub fn Terminal.pull_plug(edit self, fates: [Fate]) {
 }
 
 pub fn Terminal.has_next_step(self) -> Bool {
+  // With no cut, every update is acknowledged, and the full procedure stores them all.
+  claim if @memory is :writing(_) and not result {
+    @acknowledged == @script.updates.size
+      and if @procedure.is_full() { @device.flash.settings == @script.states.last() }
+  }
+
   match @memory {
     :writing(writer) => writer.next is not none or @is_between_updates()
     :recovering(recovery) => recovery.next is not none

@@ -61,3 +61,28 @@ test "any cuts leave a state that the host can accept" (
   acceptable = terminal.script.states[terminal.acknowledged..terminal.current + 2]
   expect acceptable.has(terminal.device.flash.settings)
 }
+
+test "once a recovery has finished, more cuts and recoveries leave flash alone" (
+  procedure: Procedure,
+  steps: u8,
+  fates: List<Fate>,
+  later_cuts: List<u8>,
+) {
+  var terminal = after_steps(steps % 39, procedure)
+  terminal.pull_plug(fates)
+  finish(edit terminal)
+  once = copy terminal.device.flash
+  for more_steps in later_cuts {
+    terminal.pull_plug(fates)
+    for _ in 0..more_steps % 4 { terminal.step() }
+  }
+
+  finish(edit terminal)
+  expect terminal.device.flash == once and terminal.after_another_recovery() == once.settings
+}
+
+test "another recovery really runs, so it shows what an unfinished one would leave" {
+  terminal = after_steps(9, Procedure {})
+  expect terminal.device.flash.settings[..2] == [1, 4021]
+  expect terminal.after_another_recovery()[..2] == [2, 7733]
+}

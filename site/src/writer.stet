@@ -4,7 +4,7 @@ import ./device { Device, Slot, close_slot, commit_slot }
 import ./procedure { Flush, Order, Procedure }
 import ./proofs/ending { update_steps_left }
 import ./proofs/safety { Goal, keeps_promise }
-import ./proofs/writing { describes, flush_does_its_job, writer_is_on_track }
+import ./proofs/writing { describes, flush_does_its_job, has_answered, writer_is_on_track }
 import ./script { Update, is_wholly_applied, max_changes }
 
 pub type Step =
@@ -63,6 +63,9 @@ pub fn Writer.step(
   claim if old @next is not none {
     update_steps_left(self, procedure.order) < update_steps_left(old self, procedure.order)
   }
+
+  claim has_answered(self, procedure.order)
+    == (has_answered(old self, procedure.order) or old @next is some(:acknowledge))
 
   claim device.flash.journal.size == old device.flash.journal.size
   claim every goal: Goal {

@@ -94,3 +94,12 @@ pub proof fn closing_finishes_the_page(recovery: Recovery, device: Device, now: 
   require is_flushed(device, now)
   claim every page in 0..=recovery.page { not needs_work(now.journal[page]) }
 }
+
+// A page that needs no work is closed or blank, so none of the settings is waiting on an entry.
+pub proof fn finished_recovery_has_arrived(goal: Goal, recovery: Recovery, device: Device) {
+  claim if recovery.next is none
+      and recovery_is_on_track(goal, recovery, device)
+      and leaves_no_work(recovery, device) {
+    device.flash.settings == destination(goal, device.flash)
+  }
+}

@@ -41,6 +41,15 @@ pub spec fn writer_is_on_track(goal: Goal, writer: Writer, device: Device, order
   }
 }
 
+// Whether the step that acknowledges the update has been taken, whichever flushes are skipped.
+pub spec fn has_answered(writer: Writer, order: Order) -> Bool {
+  match writer.next {
+    none | some(:close | :flush(:close | :restored)) => true
+    some(:store(_) | :flush(:settings)) => order == :mark_first
+    else => false
+  }
+}
+
 // The entries in RAM are accurate, and cover every setting that the update changes.
 pub spec fn describes(goal: Goal, entries: [Entry]) -> Bool {
   entries.size <= max_changes
