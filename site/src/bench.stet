@@ -7,7 +7,7 @@ import ./narration { caption }
 import ./parser { mistake_in, parse }
 import ./procedure { Flush, Order, Procedure }
 import ./terminal { Terminal }
-import ./verdict { Difference, differences, judge, promise_of }
+import ./verdict { Difference, differences, promise_of, verdict_on }
 
 const step_time = 900ms
 
@@ -38,11 +38,7 @@ pub live outages = @replayed.outages
 pub live was_cut = not @cuts.is_empty()
 pub live is_power_off = @was_cut and @history.steps == 0
 
-pub live verdict = if @terminal.is_recovered() {
-  some(judge(@script, promise_of(@terminal), @terminal.device.flash.settings))
-} else {
-  none
-}
+pub live verdict = if @terminal.is_recovered() { some(verdict_on(@terminal)) } else { none }
 
 // The settings that a finished recovery has left wrong.
 pub live wrong_settings: List<Difference> = if @terminal.is_recovered() {

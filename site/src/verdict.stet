@@ -1,10 +1,16 @@
 // Judges what recovery has left in storage, as the host would. It never looks at the journal.
 import ./cell { Setting, max_settings }
-import ./script { Script, Values }
+import ./proofs/judging {
+  acknowledged_values_survive, an_update_has_one_result, is_whole_or_absent,
+  the_first_updates_are_whole,
+}
+import ./script { Script, Values, is_wholly_applied }
 import ./terminal { Terminal }
 
-// What the host knows: how many updates it has offered, and how many it was told are saved.
-pub data Promise { offered: Size, acknowledged: Size } where acknowledged <= offered
+// What the host knows: how many updates it has offered, and how many it was told are saved. It
+// offers an update only once the one before is saved.
+pub data Promise { offered: Size, acknowledged: Size }
+  where acknowledged <= offered <= acknowledged + 1
 
 pub fn promise_of(terminal: Terminal) -> Promise {
   Promise { offered: terminal.current + 1, acknowledged: terminal.acknowledged }
@@ -14,10 +20,33 @@ pub data Verdict { is_whole: Bool, keeps_acknowledged: Bool }
 
 pub fn Verdict.is_sound(self) -> Bool { @is_whole and @keeps_acknowledged }
 
+// The verdict that the page shows for a terminal that has recovered.
+pub fn verdict_on(terminal: Terminal) -> Verdict {
+  claim never panics
+  claim if terminal.procedure.is_full() and terminal.is_recovered() { result.is_sound() }
+
+  judge(terminal.script, promise_of(terminal), terminal.device.flash.settings)
+}
+
 pub fn judge(script: Script, promise: Promise, stored: Values) -> Verdict {
   require promise.offered < script.states.size
+  claim never panics
   claim result.is_sound()
     == any count in promise.acknowledged..=promise.offered { stored == script.states[count] }
+
+  claim result.is_whole == is_whole_or_absent(script, promise.offered, stored) by {
+    the_first_updates_are_whole(script, promise.acknowledged, promise.offered)
+    the_first_updates_are_whole(script, promise.offered, promise.offered)
+  }
+
+  // The second tick is never given if an acknowledged value has gone. If none has, it's only
+  // withheld where the updates are all whole, and the first claim says when that is.
+  claim if result.keeps_acknowledged { acknowledged_values_survive(script, promise, stored) }
+  claim if acknowledged_values_survive(script, promise, stored) {
+    result.keeps_acknowledged or result.is_whole
+  }
+
+  claim if promise.acknowledged == 0 { result.keeps_acknowledged }
 
   if acceptable_states(script, promise).has(stored) {
     return Verdict { is_whole: true, keeps_acknowledged: true }
@@ -36,11 +65,31 @@ pub fn judge(script: Script, promise: Promise, stored: Values) -> Verdict {
 pub data Difference { setting: Setting, found: u32, wanted: u32 }
 
 pub fn differences(script: Script, promise: Promise, stored: Values) -> List<Difference> {
+  require promise.offered < script.states.size
+  claim never panics
+  claim result.is_empty() == judge(script, promise, stored).is_sound()
+  claim any count in promise.acknowledged..=promise.offered {
+    lists_differences(result, stored, script.states[count])
+  }
+
   candidates = acceptable_states(script, promise).map(state => compare(stored, state))
   candidates.min_by(found => found.size) else panic("some state is always acceptable")
 }
 
+spec fn lists_differences(listed: [Difference], stored: Values, state: Values) -> Bool {
+  (every wrong in listed {
+    wrong.found == stored[wrong.setting]
+      and wrong.wanted == state[wrong.setting]
+      and wrong.found != wrong.wanted
+  })
+    and every setting in 0..max_settings {
+      stored[setting] == state[setting] or any wrong in listed { wrong.setting == setting }
+    }
+}
+
 fn compare(stored: Values, state: Values) -> List<Difference> {
+  claim lists_differences(result, stored, state)
+
   var found = List<Difference>()
   for setting in 0..max_settings {
     if stored[setting] == state[setting] { continue }
@@ -56,8 +105,21 @@ fn acceptable_states(script: Script, promise: Promise) -> [Values] {
 
 // What storage would hold after each selection of whole updates from the first `count`.
 fn states_of_any_updates(script: Script, count: Size) -> List<Values> {
+  require count <= script.updates.size
+  claim every stored: Values {
+    result.has(stored) == is_whole_or_absent(script, count, stored)
+  }
+
   var states: List<Values> = [script.states[0]]
-  for update in script.updates[..count] {
+  for at, update in script.updates[..count] {
+    invariant every stored: Values { states.has(stored) == is_whole_or_absent(script, at, stored) }
+
+    prove every before: Values, after: Values {
+      is_wholly_applied(update, before, after) == (after == update.applied_to(before))
+    } by {
+      an_update_has_one_result(update, before, after)
+    }
+
     states.append(states.map(state => update.applied_to(state)))
   }
 
@@ -66,6 +128,9 @@ fn states_of_any_updates(script: Script, count: Size) -> List<Values> {
 
 // Each setting that an acknowledged update changed has the promised value, or a newer one.
 fn has_acknowledged_values(script: Script, promise: Promise, stored: Values) -> Bool {
+  require promise.offered < script.states.size
+  claim result == acknowledged_values_survive(script, promise, stored)
+
   states = acceptable_states(script, promise)
   changes = script.updates[..promise.acknowledged].flat_map(update => update.changes)
   changes.all(change => states.any(state => state[change.setting] == stored[change.setting]))

@@ -1,4 +1,5 @@
 import ./examples { Example }
+import ./parser { parse }
 
 const sound = Verdict { is_whole: true, keeps_acknowledged: true }
 const lost = Verdict { is_whole: true, keeps_acknowledged: false }
@@ -29,4 +30,22 @@ test "part of an update, or garbage, is never whole" {
 test "differences are from the nearest acceptable state" {
   expect differences(Example.morning.script(), midway, [2, 7733, 392, 9000, 100, 0, 0, 0])
     == [Difference { setting: 4, found: 100, wanted: 15000 }]
+}
+
+test "with nothing acknowledged, nothing can be lost" {
+  promise = Promise { offered: 1, acknowledged: 0 }
+  expect judge(Example.morning.script(), promise, [0xFFFF_0002, 4021, 826, 50, 100, 0, 0, 0])
+    == split
+}
+
+test "a setting that two updates change may have the newer value, but not an older one" {
+  (script, promise) = (Example.morning.script(), Promise { offered: 3, acknowledged: 2 })
+  expect judge(script, promise, [2, 7733, 392, 0, 15000, 0, 0, 0]) == split
+  expect judge(script, promise, [2, 7733, 392, 50, 15000, 0, 0, 0]) == split_and_lost
+}
+
+// Storage alone can't tell losing the first update from applying half of the second.
+test "values that whole updates could explain are called lost, and not half applied" {
+  script = parse("a = 1\nb = 0\nupdate There\na = 2\nupdate Back\na = 1\nb = 5")
+  expect judge(script, midway, [1, 0, 0, 0, 0, 0, 0, 0]) == lost
 }
