@@ -123,3 +123,8 @@ pub fn Device.lose_power(edit self, fates: [Fate]) {
 
   @cache.clear()
 }
+
+pub fn Device.after_cut(take self, fates: [Fate]) -> Device {
+  @lose_power(fates)
+  self
+}

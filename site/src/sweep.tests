@@ -1,7 +1,9 @@
 import ./examples { Example }
+import ./helpers { largest_script }
 import ./history { replay }
 import ./parser { parse }
 import ./procedure { Flush, Order }
+import ./verdict { judge }
 
 fn findings(script: Script, procedure: Procedure) -> List<Failure?> {
   var sweep = Sweep(script, procedure)
@@ -72,8 +74,61 @@ test "for every procedure, the sweep agrees with a slow search" {
   set_time_limit(2m)
   script = parse("a = 1\nb = 2\nupdate Both\na = 3\nb = 4\nupdate One back\na = 1")
   procedure = procedure_numbered(each(Order.all), each(0..32))
-  expect findings(script, procedure).map(finding => finding is not none)
-    == frames_from(Terminal(script, procedure)).map(frame => can_fail(frame, 2))
+  expect cuts_needed(script, procedure) == frames_from(Terminal(script, procedure)).map(frame => {
+    if can_fail(frame, 1) { some(1) } else if can_fail(frame, 2) { some(2) } else { none }
+  })
+}
+
+fn cuts_needed(script: Script, procedure: Procedure) -> List<Int?> {
+  findings(script, procedure).map(finding => finding.map(failure => Int(failure.cuts.size)))
+}
+
+// Tries one cut, then two, and so on, until more cuts can leave nothing new in flash.
+fn fewest_cuts_to_fail(start: Terminal) -> Int? {
+  acceptable = start.script.states[start.acknowledged..start.current + 2]
+  var seen = Set<Flash>(), moments: List<Terminal> = [start], cuts = 0
+  while not moments.is_empty() {
+    cuts += 1
+    for moment in replace(edit moments, []) {
+      count = moment.device.cache.size
+      for code in 0..Int(3).pow(count) {
+        var cut = copy moment
+        cut.pull_plug(List.filled_by(count, at => Fate.all[code / Int(3).pow(at) % 3]))
+        if not seen.add(cut.device.flash) { continue }
+        moments.append(frames_from(cut))
+        if not acceptable.has(moments[moments.size - 1].device.flash.settings) { return cuts }
+      }
+    }
+  }
+
+  none
+}
+
+// With so few settings and values, updates often overlap, undo each other or change nothing.
+type Small = u8 where it < 3
+type Changes = List<(Small, Small)> where 1 <= it.size <= 2
+type Updates = List<Changes> where 1 <= it.size <= 3
+
+fn small_script(updates: Updates) -> Script {
+  var text = "s0 = 0\ns1 = 1\ns2 = 2\n"
+  for changes in updates {
+    text.add("update Next\n")
+    for setting, value in Map.of(changes, change => change) { text.add("s{setting} = {value}\n") }
+  }
+
+  parse(text)
+}
+
+// The page says "Always recovers" of a point that survives two cuts.
+test "for any script, the sweep finds the fewest cuts that fail, and a third finds no more" (
+  updates: Updates,
+  order: Order,
+  skips: u8,
+) {
+  set_time_limit(2m)
+  (script, procedure) = (small_script(updates), procedure_numbered(order, skips % 32))
+  expect cuts_needed(script, procedure)
+    == frames_from(Terminal(script, procedure)).map(fewest_cuts_to_fail)
 }
 
 test "for every procedure, each failure happens again when it's replayed" {
@@ -93,4 +148,11 @@ test "a lost update isn't excused by a later one that the terminal hasn't receiv
   var terminal = copy frames_from(Terminal(script, Procedure { skipped: Flush.all }))[10]
   terminal.pull_plug([:lost, :lost, :lost, :lost])
   expect not judge(script, promise_of(terminal), terminal.device.flash.settings).is_sound()
+}
+
+// Its cache can hold 50 writes, so this only ends if the likely fates find a failure first.
+test "the largest script can be swept under every procedure" {
+  set_time_limit(2m)
+  procedure = procedure_numbered(each(Order.all), each(0..32))
+  expect findings(parse(largest_script()), procedure).size == 81
 }

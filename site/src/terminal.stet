@@ -133,6 +133,17 @@ pub fn Terminal.pull_plug(edit self, fates: [Fate]) {
   @memory = :recovering(Recovery())
 }
 
+pub fn Terminal.after_cut(take self, fates: [Fate]) -> Terminal {
+  @pull_plug(fates)
+  self
+}
+
+// The terminal at the end of the script or of its recovery, if there are no more cuts.
+pub fn Terminal.finished(take self) -> Terminal {
+  while @has_next_step() { @step() }
+  self
+}
+
 pub fn Terminal.has_next_step(self) -> Bool {
   // With no cut, every update is acknowledged, and the full procedure stores them all.
   claim if @memory is :writing(_) and not result {
