@@ -1,6 +1,7 @@
 // What someone has done at the bench. Everything on the page is replayed from this, so going back
 // is as easy as going forward.
 import ./device { Fate, Write }
+import ./proofs/replaying { after_cuts, after_steps, stays_at_the_end }
 import ./terminal { Terminal }
 
 // A cut that came after `steps` steps of the script, or of the recovery from the cut before.
@@ -42,9 +43,19 @@ pub data Outage { steps: Size, caught: List<(Write, Fate)> }
 pub data Replay { outages: List<Outage>, frames: List<Terminal> }
 
 pub fn replay(start: Terminal, cuts: [Cut]) -> Replay {
+  // The bench shows just what the terminal does under these cuts.
+  claim result.frames == frames_from(after_cuts(start, cuts))
+
   var terminal = start, outages = List<Outage>()
-  for cut in cuts {
-    for _ in 0..cut.steps { terminal.step() }
+  for done, cut in cuts {
+    invariant terminal == after_cuts(start, cuts[..done])
+
+    for steps in 0..cut.steps {
+      invariant terminal == after_steps(after_cuts(start, cuts[..done]), steps)
+
+      terminal.step()
+    }
+
     cache = terminal.device.cache
     caught = List.filled_by(cache.size, at => (cache[at], cut.fates[at]))
     outages.push(Outage { steps: cut.steps, caught })
@@ -59,13 +70,15 @@ pub fn frames_from(start: Terminal) -> List<Terminal> {
   claim never panics
   claim terminates
   claim 1 <= result.size <= start.steps_left() + 1 and result[0] == start
-  claim not result[result.size - 1].has_next_step()
+  claim not result[result.size - 1].has_next_step() and result.last() == start.finished()
+  claim every steps in 0..result.size { result[steps] == after_steps(start, steps) }
   claim result[result.size - 1].is_recovered() == (start.memory is :recovering(_))
 
   var terminal = start, frames: List<Terminal> = [start]
   while terminal.has_next_step() {
     decreases terminal.steps_left()
     invariant frames.size + terminal.steps_left() <= start.steps_left() + 1
+    invariant every steps in 0..frames.size { frames[steps] == after_steps(start, steps) }
     invariant frames.first() == start and frames.last() == terminal
     invariant (terminal.memory is :recovering(_)) == (start.memory is :recovering(_))
 
@@ -73,5 +86,6 @@ pub fn frames_from(start: Terminal) -> List<Terminal> {
     frames.push(terminal)
   }
 
+  proof stays_at_the_end(start, frames.size - 1, start.steps_left())
   frames
 }

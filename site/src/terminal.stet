@@ -3,6 +3,7 @@ import ./device { Device, Fate }
 import ./procedure { Procedure }
 import ./proofs/ending { max_page_steps, max_update_steps, recovery_steps_left, update_steps_left }
 import ./proofs/recovering { finished_recovery_has_arrived, leaves_no_work }
+import ./proofs/replaying
 import ./proofs/running { any_moment_is_safe, goal_of, is_at_rest, is_on_track }
 import ./proofs/safety { page_of }
 import ./proofs/trust { trusts_only_whole_records }
@@ -70,6 +71,7 @@ pub fn Terminal.step(edit self) {
   claim never panics
   claim terminates
   claim if old @has_next_step() { @steps_left() < old @steps_left() }
+  claim if not old @has_next_step() { self == old self }
   claim (@memory is :recovering(_)) == (old @memory is :recovering(_))
 
   // The host's count is true: it changes at an acknowledgment, and at no other step.
@@ -140,7 +142,25 @@ pub fn Terminal.after_cut(take self, fates: [Fate]) -> Terminal {
 
 // The terminal at the end of the script or of its recovery, if there are no more cuts.
 pub fn Terminal.finished(take self) -> Terminal {
-  while @has_next_step() { @step() }
+  claim never panics
+  claim terminates
+  claim result == replaying.after_steps(self, @steps_left()) and not result.has_next_step()
+  claim result.script == @script and result.procedure == @procedure
+  claim result.is_recovered() == (@memory is :recovering(_))
+
+  spec var steps = 0
+  while @has_next_step() {
+    decreases @steps_left()
+    invariant self == replaying.after_steps(old self, steps)
+      and 0 <= steps <= old @steps_left() - @steps_left()
+    invariant @script == old @script and @procedure == old @procedure
+    invariant (@memory is :recovering(_)) == (old @memory is :recovering(_))
+
+    @step()
+    spec steps += 1
+  }
+
+  proof replaying.stays_at_the_end(old self, steps, old @steps_left())
   self
 }
 

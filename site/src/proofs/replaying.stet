@@ -1,0 +1,31 @@
+// Where some steps and cuts lead, by taking them one at a time on a terminal.
+import ../history { Cut }
+import ../terminal { Terminal }
+
+// A spec function can't make a call that edits a terminal, so this one is ordinary code.
+pub fn after_step(start: Terminal) -> Terminal {
+  claim never panics
+  claim terminates
+  claim if not start.has_next_step() { result == start }
+
+  var terminal = start
+  terminal.step()
+  terminal
+}
+
+pub spec fn after_steps(start: Terminal, count: Int) -> Terminal {
+  if count <= 0 { start } else { after_step(after_steps(start, count - 1)) }
+}
+
+pub spec fn after_cuts(start: Terminal, cuts: [Cut]) -> Terminal {
+  cut = cuts.last() else return start
+  after_steps(after_cuts(start, cuts[..cuts.size - 1]), cut.steps).after_cut(cut.fates)
+}
+
+// Steps past the end do nothing.
+pub proof fn stays_at_the_end(start: Terminal, end: Int, later: Int) {
+  require 0 <= end <= later and not after_steps(start, end).has_next_step()
+  claim after_steps(start, later) == after_steps(start, end)
+
+  if later > end { stays_at_the_end(start, end, later - 1) }
+}
