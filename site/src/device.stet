@@ -125,6 +125,9 @@ pub fn Device.lose_power(edit self, fates: [Fate]) {
 }
 
 pub fn Device.after_cut(take self, fates: [Fate]) -> Device {
+  claim never panics
+  claim terminates
+
   @lose_power(fates)
   self
 }

@@ -71,6 +71,10 @@ pub fn frames_from(start: Terminal) -> List<Terminal> {
   claim terminates
   claim 1 <= result.size <= start.steps_left() + 1 and result[0] == start
   claim not result[result.size - 1].has_next_step() and result.last() == start.finished()
+  claim every frame in result {
+    frame.script == start.script and frame.procedure == start.procedure
+  }
+
   claim every steps in 0..result.size { result[steps] == after_steps(start, steps) }
   claim result[result.size - 1].is_recovered() == (start.memory is :recovering(_))
 

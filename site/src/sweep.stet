@@ -3,6 +3,12 @@
 import ./device { Fate, Flash }
 import ./history { Cut, frames_from }
 import ./procedure { Procedure }
+import ./proofs/replaying { after_steps, stays_at_the_end }
+import ./proofs/sweeping {
+  is_left_with, is_one_cut, is_same_setup, is_two_cuts, lists_grow, one_cut_spoils_the_recovery,
+  really_happens, recovers, remains_are_all_there_is, survives_another_cut, survives_one_cut,
+  survives_two_cuts,
+}
 import ./script { Script }
 import ./terminal { Terminal }
 import ./verdict { Promise, Verdict, promise_of, verdict_on }
@@ -14,14 +20,31 @@ pub data Failure { cuts: List<Cut>, verdict: Verdict }
 pub data Remains { flash: Flash, promise: Promise }
 
 pub type Sweep {
-  frames: List<Terminal>,
+  pub readonly frames: List<Terminal>,
   // Many cuts leave the same remains. These are the ones that are known to recover, and known to do
   // so even if that recovery is cut.
   sound: Set<Remains> = Set(),
   sound_if_cut: Set<Remains> = Set(),
 }
+  // There's a frame for every point in the script.
+  claim not @frames.is_empty() and not @frames[@frames.size - 1].has_next_step()
+  claim every steps in 0..@frames.size {
+    @frames[steps] == after_steps(@frames[0], steps) and is_same_setup(@frames[steps], @frames[0])
+  }
+  // What it remembers is true, however those remains came about.
+  claim every cut: Terminal, remains: Remains {
+    if is_left_with(cut, remains, @frames[0]) and @sound.has(remains) { recovers(cut) }
+  }
+  claim every cut: Terminal, remains: Remains {
+    if is_left_with(cut, remains, @frames[0]) and @sound_if_cut.has(remains) {
+      survives_another_cut(cut)
+    }
+  }
+  claim every method { @frames == old @frames }
 
 pub fn Sweep.new(script: Script, procedure: Procedure) -> Sweep {
+  claim result.frames[0] == Terminal(script, procedure)
+
   Sweep { frames: frames_from(Terminal(script, procedure)) }
 }
 
@@ -31,11 +54,34 @@ pub fn Sweep.point_count(self) -> Size { @frames.size }
 // Returns the first failure that it finds. One that needs a single cut is preferred, as the easier
 // to follow.
 pub fn Sweep.try_point(edit self, steps: Size) -> Failure? {
+  require steps < @point_count()
+  spec start = old @frames[0]
+  spec point = old @frames[steps]
+  claim never panics
+  claim terminates
+
+  // It finds a failure just when there is one, with as few cuts as will do, and those cuts cause
+  // it.
+  claim (result is none) == (survives_one_cut(point) and survives_two_cuts(point))
+  claim if result is some(failure) {
+    failure.cuts.size == (if survives_one_cut(point) { 2 } else { 1 })
+      and failure.cuts[0].steps == steps
+      and really_happens(failure, start)
+  }
+
+  claim if start.procedure.is_full() { result is none }
+
   terminal = copy @frames[steps]
   @try_cut(terminal, steps) else @try_two_cuts(terminal, steps)
 }
 
 fn Sweep.try_cut(edit self, terminal: Terminal, steps: Size) -> Failure? {
+  proved require is_same_setup(terminal, @frames[0])
+  claim (result is none) == survives_one_cut(terminal)
+  claim if result is some(failure) {
+    is_one_cut(failure, terminal, steps) and not terminal.procedure.is_full()
+  }
+
   for fates in likely_fates(terminal.device.cache.size) {
     if @try_fates(terminal, Cut { steps, fates }) is some(failure) { return failure }
   }
@@ -48,7 +94,15 @@ fn Sweep.try_cut(edit self, terminal: Terminal, steps: Size) -> Failure? {
 }
 
 fn Sweep.try_fates(edit self, terminal: Terminal, cut: Cut) -> Failure? {
+  proved require is_same_setup(terminal, @frames[0])
+    and cut.fates.size == terminal.device.cache.size
+  claim (result is none) == recovers(terminal.after_cut(cut.fates))
+  claim if result is some(failure) {
+    is_one_cut(failure, terminal, cut.steps) and not terminal.procedure.is_full()
+  }
+
   remains = remains_after(terminal, cut.fates)
+  proof remains_are_all_there_is(terminal.after_cut(cut.fates), remains, @frames[0])
   if @sound.has(remains) { return none }
   verdict = verdict_on(terminal.after_cut(cut.fates).finished())
   if not verdict.is_sound() { return Failure { cuts: [cut], verdict } }
@@ -57,8 +111,21 @@ fn Sweep.try_fates(edit self, terminal: Terminal, cut: Cut) -> Failure? {
 }
 
 fn Sweep.try_two_cuts(edit self, terminal: Terminal, steps: Size) -> Failure? {
-  for fates in all_fates(terminal.device.cache.size) {
+  proved require is_same_setup(terminal, @frames[0])
+  claim (result is none) == survives_two_cuts(terminal)
+  claim if result is some(failure) {
+    is_two_cuts(failure, terminal, steps) and not terminal.procedure.is_full()
+  }
+
+  choices = all_fates(terminal.device.cache.size)
+  for tried, fates in choices {
+    invariant @frames == old @frames
+    invariant every earlier in choices[..tried] {
+      survives_another_cut(terminal.after_cut(earlier))
+    }
+
     remains = remains_after(terminal, fates)
+    proof remains_are_all_there_is(terminal.after_cut(fates), remains, @frames[0])
     if @sound_if_cut.has(remains) { continue }
     if @try_cutting_recovery(terminal.after_cut(fates)) is some(second) {
       return Failure { ..second, cuts: [Cut { steps, fates }] + second.cuts }
@@ -71,11 +138,35 @@ fn Sweep.try_two_cuts(edit self, terminal: Terminal, steps: Size) -> Failure? {
 }
 
 fn Sweep.try_cutting_recovery(edit self, take terminal: Terminal) -> Failure? {
+  proved require is_same_setup(terminal, @frames[0]) and terminal.has_next_step()
+  claim terminates
+  claim (result is none) == survives_another_cut(terminal)
+  claim if result is some(failure) {
+    failure.cuts is [cut]
+      and is_one_cut(failure, after_steps(terminal, cut.steps), cut.steps)
+      and not terminal.procedure.is_full()
+  }
+
   var steps = 0
   while terminal.has_next_step() {
+    decreases terminal.steps_left()
+    invariant 0 <= steps <= old terminal.steps_left() - terminal.steps_left()
+    invariant terminal == after_steps(old terminal, steps) and is_same_setup(terminal, old terminal)
+    invariant @frames == old @frames
+    invariant every tried in 1..=steps { survives_one_cut(after_steps(old terminal, tried)) }
+
     terminal.step()
     steps += 1
-    if @try_cut(terminal, steps) is some(failure) { return failure }
+    if @try_cut(terminal, steps) is some(failure) {
+      proof one_cut_spoils_the_recovery(old terminal, steps)
+      return failure
+    }
+  }
+
+  prove every later: Size {
+    if later >= steps { after_steps(old terminal, later) == terminal }
+  } by {
+    stays_at_the_end(old terminal, steps, later)
   }
 
   none
@@ -89,6 +180,8 @@ fn remains_after(terminal: Terminal, fates: [Fate]) -> Remains {
 // With several flushes skipped, the cache can hold far too many writes to try every combination.
 // But then one write that's out of step with the rest is enough to fail, so those go first.
 fn likely_fates(count: Size) -> List<List<Fate>> {
+  claim every fates in result { fates.size == count }
+
   var lists = List<List<Fate>>()
   for usual in [Fate.lost, Fate.landed] {
     for odd in [Fate.lost, Fate.landed, Fate.torn] {
@@ -102,8 +195,13 @@ fn likely_fates(count: Size) -> List<List<Fate>> {
 }
 
 fn all_fates(count: Size) -> List<List<Fate>> {
+  claim every fates: List<Fate> { result.has(fates) == (fates.size == count) }
+
   var lists: List<List<Fate>> = [[]]
-  for _ in 0..count {
+  for size in 0..count {
+    invariant every fates: List<Fate> { lists.has(fates) == (fates.size == size) }
+
+    proof lists_grow(lists, size)
     lists = lists.flat_map(start => Fate.all.map(fate => start + [fate]))
   }
 

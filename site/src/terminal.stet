@@ -127,6 +127,7 @@ pub fn Terminal.pull_plug(edit self, fates: [Fate]) {
   claim @has_next_step() and @steps_left() <= max_page_steps * @script.updates.size
 
   // Memory is wiped, and the host forgets nothing.
+  claim @device == (old @device).after_cut(fates)
   claim @device.cache.is_empty() and @memory == :recovering(Recovery())
   claim @acknowledged == old @acknowledged and @current == old @current
 
@@ -136,6 +137,13 @@ pub fn Terminal.pull_plug(edit self, fates: [Fate]) {
 }
 
 pub fn Terminal.after_cut(take self, fates: [Fate]) -> Terminal {
+  claim never panics
+  claim terminates
+  claim result.device == @device.after_cut(fates) and result.device.cache.is_empty()
+  claim result.memory == :recovering(Recovery())
+  claim result.script == @script and result.procedure == @procedure
+  claim result.current == @current and result.acknowledged == @acknowledged
+
   @pull_plug(fates)
   self
 }

@@ -23,6 +23,9 @@ pub fn Verdict.is_sound(self) -> Bool { @is_whole and @keeps_acknowledged }
 // The verdict that the page shows for a terminal that has recovered.
 pub fn verdict_on(terminal: Terminal) -> Verdict {
   claim never panics
+  claim terminates
+  spec promise = Promise { offered: terminal.current + 1, acknowledged: terminal.acknowledged }
+  claim result == judge(terminal.script, promise, terminal.device.flash.settings)
   claim if terminal.procedure.is_full() and terminal.is_recovered() { result.is_sound() }
 
   judge(terminal.script, promise_of(terminal), terminal.device.flash.settings)

@@ -1,0 +1,100 @@
+// What a sweep is looking for, said by pulling a terminal's plug in every way, with no shortcuts
+// and nothing remembered.
+import ../device { Fate }
+import ../history { Cut }
+import ../recovery { Recovery }
+import ../sweep { Failure, Remains }
+import ../terminal { Terminal }
+import ../verdict { promise_of, verdict_on }
+import ./replaying { after_cuts, after_steps }
+
+pub spec fn recovers(cut: Terminal) -> Bool { verdict_on(cut.finished()).is_sound() }
+
+// Recovery is sound if the plug is pulled now, whatever becomes of each waiting write.
+pub spec fn survives_one_cut(terminal: Terminal) -> Bool {
+  opaque
+  every fates: List<Fate> {
+    if fates.size == terminal.device.cache.size { recovers(terminal.after_cut(fates)) }
+  }
+}
+
+// The same goes for pulling it after any step of this recovery.
+pub spec fn survives_another_cut(cut: Terminal) -> Bool {
+  opaque
+  every steps: Size {
+    if steps >= 1 { survives_one_cut(after_steps(cut, steps)) }
+  }
+}
+
+pub spec fn survives_two_cuts(terminal: Terminal) -> Bool {
+  opaque
+  every fates: List<Fate> {
+    if fates.size == terminal.device.cache.size { survives_another_cut(terminal.after_cut(fates)) }
+  }
+}
+
+// Making the failure's cuts, and letting the last recovery finish, gives its verdict.
+pub spec fn really_happens(failure: Failure, start: Terminal) -> Bool {
+  verdict_on(after_cuts(start, failure.cuts).finished()) == failure.verdict
+    and not failure.verdict.is_sound()
+}
+
+// The rest are what the proof needs along the way.
+
+pub spec fn is_one_cut(failure: Failure, terminal: Terminal, steps: Int) -> Bool {
+  failure.cuts is [cut]
+    and cut.steps == steps
+    and cut.fates.size == terminal.device.cache.size
+    and verdict_on(terminal.after_cut(cut.fates).finished()) == failure.verdict
+    and not failure.verdict.is_sound()
+}
+
+pub spec fn is_two_cuts(failure: Failure, terminal: Terminal, steps: Int) -> Bool {
+  failure.cuts is [first, second]
+    and first.steps == steps
+    and first.fates.size == terminal.device.cache.size
+    and verdict_on(
+      after_steps(terminal.after_cut(first.fates), second.steps).after_cut(second.fates).finished()
+    ) == failure.verdict
+    and not failure.verdict.is_sound()
+}
+
+pub spec fn is_same_setup(terminal: Terminal, start: Terminal) -> Bool {
+  terminal.script == start.script and terminal.procedure == start.procedure
+}
+
+// `cut` has just lost power, and these are its remains.
+pub spec fn is_left_with(cut: Terminal, remains: Remains, start: Terminal) -> Bool {
+  is_same_setup(cut, start)
+    and cut.memory == :recovering(Recovery())
+    and cut.device.cache.is_empty()
+    and cut.device.flash == remains.flash
+    and promise_of(cut) == remains.promise
+}
+
+// So what was found for one such terminal goes for the next.
+pub proof fn remains_are_all_there_is(cut: Terminal, remains: Remains, start: Terminal) {
+  require is_left_with(cut, remains, start)
+  claim every other: Terminal {
+    if is_left_with(other, remains, start) { other == cut }
+  }
+}
+
+pub proof fn one_cut_spoils_the_recovery(cut: Terminal, steps: Size) {
+  require steps >= 1 and not survives_one_cut(after_steps(cut, steps))
+  claim not survives_another_cut(cut)
+}
+
+// Each longer list is a shorter one, with one more fate at its end.
+pub proof fn lists_grow(lists: [List<Fate>], size: Size) {
+  require every fates: List<Fate> { lists.has(fates) == (fates.size == size) }
+  claim every fates: List<Fate> {
+    if fates.size == size + 1 {
+      any start in lists {
+        any fate in Fate.all { fates == start + [fate] }
+      }
+    }
+  } by {
+    prove lists.has(fates[..size]) and fates == fates[..size] + [fates[size]]
+  }
+}
