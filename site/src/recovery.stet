@@ -122,24 +122,6 @@ pub fn Recovery.step(edit self, edit device: Device, procedure: Procedure) {
   }
 }
 
-// Runs a whole recovery, with no cut.
-pub fn recover(edit device: Device, procedure: Procedure) {
-  claim never panics
-  claim terminates
-  claim if is_idle(Recovery(), old device) { device == old device }
-
-  var recovery = Recovery()
-  while recovery.next is not none {
-    decreases recovery_steps_left(recovery, device.flash.journal.size)
-    invariant recovery.is_within(device)
-    invariant if is_idle(Recovery(), old device) {
-      device == old device and is_idle(recovery, device)
-    }
-
-    recovery.step(edit device, procedure)
-  }
-}
-
 pub fn needs_work(page: Page) -> Bool { not page.is_closed() and not page.is_blank() }
 
 pub fn remedy_for(page: Page) -> Remedy {

@@ -1,5 +1,10 @@
 import ./device { Fate, commit_slot }
 
+fn recover(edit device: Device, procedure: Procedure) {
+  var recovery = Recovery()
+  while recovery.next is not none { recovery.step(edit device, procedure) }
+}
+
 // Two entries are in the journal, and the first setting has already been stored.
 fn interrupted(second_entry: Fate, mark: Fate) -> Device {
   var device = Device([1, 2, 3, 0, 0, 0, 0, 0], 2)

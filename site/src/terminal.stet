@@ -8,7 +8,7 @@ import ./proofs/running { any_moment_is_safe, goal_of, is_at_rest, is_on_track }
 import ./proofs/safety { page_of }
 import ./proofs/trust { trusts_only_whole_records }
 import ./proofs/writing { has_answered }
-import ./recovery { Recovery, recover }
+import ./recovery { Recovery }
 import ./script { Script, Values }
 import ./writer { Writer }
 
@@ -155,12 +155,17 @@ pub fn Terminal.finished(take self) -> Terminal {
   claim result == replaying.after_steps(self, @steps_left()) and not result.has_next_step()
   claim result.script == @script and result.procedure == @procedure
   claim result.is_recovered() == (@memory is :recovering(_))
+  claim if is_at_rest(@memory, @device) { result.device == @device }
 
   spec var steps = 0
   while @has_next_step() {
     decreases @steps_left()
     invariant self == replaying.after_steps(old self, steps)
       and 0 <= steps <= old @steps_left() - @steps_left()
+    invariant if is_at_rest(old @memory, old @device) {
+      is_at_rest(@memory, @device) and @device == old @device
+    }
+
     invariant @script == old @script and @procedure == old @procedure
     invariant (@memory is :recovering(_)) == (old @memory is :recovering(_))
 
@@ -209,8 +214,5 @@ pub fn Terminal.after_another_recovery(self) -> Values {
   // skipped.
   claim if @is_recovered() { result == @device.flash.settings }
 
-  var device = copy @device
-  device.lose_power([])
-  recover(edit device, @procedure)
-  device.flash.settings
+  @after_cut([]).finished().device.flash.settings
 }
