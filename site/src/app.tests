@@ -211,6 +211,29 @@ test "skipping the commit mark's flush can lose an acknowledged update" {
   expect tab.texts(css(".rules .broken")) == ["Every acknowledged update survives"]
 }
 
+test "half of an acknowledged update breaks both rules, and no others" {
+  tab = open_tab("/")
+  tab.click("the settings")
+  cut_after(tab, 11)
+  choose_fate(tab, "key_check = 7733", "lost")
+  choose_fate(tab, "close mark", "landed")
+  finish(tab)
+  expect stored(tab) == "2 4021 826 50 100" and headline(tab) == "An update is half applied"
+  expect tab.is_visible("key_check is 4021, where 7733 belongs.")
+  expect tab.texts(css(".rules .broken"))
+    == ["Each update is whole or absent", "Every acknowledged update survives"]
+}
+
+test "a torn close mark leaves its page open, so the update is redone" {
+  tab = open_tab("/")
+  tab.click("the settings")
+  cut_after(tab, 11)
+  choose_fate(tab, "key_check = 7733", "lost")
+  expect first_page(tab)[3] == "torn close mark" and stored(tab) == "2 4021 826 50 100"
+  finish(tab)
+  expect first_page(tab)[3] == "CLOSE" and stored(tab) == "2 7733 826 50 100"
+}
+
 test "changing the procedure keeps the place in the script, and takes back the cuts" {
   tab = open_tab("/")
   cut_after(tab, 5)

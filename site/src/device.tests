@@ -35,3 +35,35 @@ test "a torn mark doesn't count, but leaves its trace" {
   page = device.flash.journal[1]
   expect not page.is_committed() and not page.is_blank()
 }
+
+// With so few places, two waiting writes often go to the same one.
+type Place = u8 where it < 2
+
+// The proofs allow for whatever a cut leaves, so they'd hold of one that tore nothing.
+test "after a cut, each place has what became of the last write to it that wasn't lost" (
+  settings: List<(Place, u32, Fate)>,
+  records: List<(Place, Record, Fate)>,
+) {
+  var device = Device([1, 2, 3, 0, 0, 0, 0, 0], 2), wanted = copy device.flash
+  for (setting, value, _) in settings { device.write(:setting(setting, value)) }
+  for (page, record, _) in records { device.write(:journal(page, 3, record)) }
+  device.lose_power(settings.map(write => write.2) + records.map(write => write.2))
+
+  for place in 0..2 {
+    if settings.last_where(write => write.0 == place and write.2 != :lost)
+        is some((_, value, fate)) {
+      wanted.settings[place] = if fate == :torn { 0xFFFF_0000 + value % 0x1_0000 } else { value }
+    }
+
+    if records.last_where(write => write.0 == place and write.2 != :lost)
+        is some((_, record, fate)) {
+      wanted.journal[place].cells[3] = if fate == :torn {
+        Cell.torn(record)
+      } else {
+        Cell.of(record)
+      }
+    }
+  }
+
+  expect device.flash == wanted and device.cache.is_empty()
+}

@@ -1,5 +1,5 @@
 import ./examples { Example }
-import ./history { Cut, replay }
+import ./history { Cut, midwrite, replay }
 
 fn captions(procedure: Procedure, cuts: [Cut]) -> List<Caption> {
   frames = replay(Terminal(Example.firmware.script(), procedure), cuts).frames
@@ -50,4 +50,20 @@ test "an update's captions give its title, and its old and new values" {
   expect told[2].title == "Journal image_version"
   expect told[2].detail.starts_with("The record has the old value, 310, and the new one, 320,")
   expect told[8].title == "Store image_version = 320"
+}
+
+test "every step has a caption, under any procedure and after any cuts" (
+  procedure: Procedure,
+  pauses: List<u8>,
+) {
+  var frames = frames_from(Terminal(Example.morning.script(), procedure))
+
+  // The bench keeps its place when the procedure changes, and the sweep's rows share their columns.
+  expect frames.size == 39
+  for pause in pauses {
+    terminal = frames[pause % frames.size]
+    frames = frames_from(terminal.after_cut(midwrite(terminal.device.cache.size)))
+  }
+
+  expect frames[..frames.size - 1].all(frame => not caption(frame).title.is_empty())
 }

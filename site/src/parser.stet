@@ -7,6 +7,7 @@
 //       key_slot = 2
 //       key_check = 7733
 import ./cell { Setting, max_settings }
+import ./device { is_garbage }
 import ./script { Change, Script, Update, Values, max_changes, max_updates }
 
 // No value has its top two bytes all ones, so a torn one can't be mistaken for a real one.
@@ -27,6 +28,8 @@ type Reader {
 }
 
 pub fn parse(text: Str) -> Script fails Mistake {
+  claim never panics
+
   var reader = Reader {}
   for index, line in text.lines() {
     statement = line.cut('#').0.trim()
@@ -139,6 +142,8 @@ fn is_name(text: Str) -> Bool {
 }
 
 fn parse_value(digits: Str) -> u32? {
+  claim if result is some(value) { not is_garbage(value) }
+
   number = try digits.parse_digits(10)
   if number <= max_value { u32.of(number) } else { none }
 }

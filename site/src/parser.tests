@@ -64,3 +64,37 @@ test "any text gives a script or a mistake on one of its lines" (text: Text) {
     return
   }
 }
+
+type Value = u32 where it <= 999_999_999
+type Initial = List<Value> where 1 <= it.size <= 8
+type Changes = List<(u8, Value)> where 1 <= it.size <= 4
+type Updates = List<Changes> where 1 <= it.size <= 5
+
+// The proofs begin with a Script, so they can't see a line that's read wrongly.
+test "any script that's written out is read back with the states that it describes" (
+  initial: Initial,
+  updates: Updates,
+) {
+  var text = "", values: Values = [0; 8]
+  for setting, value in initial {
+    text.add("s{setting} = {value}\n")
+    values[setting] = value
+  }
+
+  var states: List<Values> = [values]
+  for at, changes in updates {
+    text.add("\nupdate Number {at} # s0 = 1\n")
+    for setting, value in Map.of(changes, change => (change.0 % initial.size, change.1)) {
+      text.add("  s{setting} = {value}\n")
+      values[setting] = value
+    }
+
+    states.push(values)
+  }
+
+  script = parse(text)
+  expect script.states == states
+  expect script.names == List.filled_by(initial.size, setting => "s{setting}")
+  expect script.updates.map(update => update.title)
+    == List.filled_by(updates.size, at => "Number {at}")
+}
