@@ -48,8 +48,6 @@ pub fn replay(start: Terminal, cuts: [Cut]) -> Replay {
 
   var terminal = start, outages = List<Outage>()
   for done, cut in cuts {
-    invariant terminal == after_cuts(start, cuts[..done])
-
     for steps in 0..cut.steps {
       invariant terminal == after_steps(after_cuts(start, cuts[..done]), steps)
 

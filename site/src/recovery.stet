@@ -50,6 +50,7 @@ pub fn Recovery.step(edit self, edit device: Device, procedure: Procedure) {
 
   claim if leaves_no_work(old self, old device) { leaves_no_work(self, device) } by {
     if old @next is some(:flush_close) {
+      // This flush can't be skipped, so the close mark has landed before the page is turned.
       closing_finishes_the_page(old self, old device, device.flash)
     }
   }

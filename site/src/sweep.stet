@@ -102,6 +102,8 @@ fn Sweep.try_fates(edit self, terminal: Terminal, cut: Cut) -> Failure? {
   }
 
   remains = remains_after(terminal, cut.fates)
+
+  // An earlier cut with these remains left this very terminal.
   proof remains_are_all_there_is(terminal.after_cut(cut.fates), remains, @frames[0])
   if @sound.has(remains) { return none }
   verdict = verdict_on(terminal.after_cut(cut.fates).finished())
@@ -152,7 +154,6 @@ fn Sweep.try_cutting_recovery(edit self, take terminal: Terminal) -> Failure? {
     decreases terminal.steps_left()
     invariant 0 <= steps <= old terminal.steps_left() - terminal.steps_left()
     invariant terminal == after_steps(old terminal, steps) and is_same_setup(terminal, old terminal)
-    invariant @frames == old @frames
     invariant every tried in 1..=steps { survives_one_cut(after_steps(old terminal, tried)) }
 
     terminal.step()

@@ -166,7 +166,6 @@ pub fn Terminal.finished(take self) -> Terminal {
       is_at_rest(@memory, @device) and @device == old @device
     }
 
-    invariant @script == old @script and @procedure == old @procedure
     invariant (@memory is :recovering(_)) == (old @memory is :recovering(_))
 
     @step()

@@ -1,8 +1,7 @@
 // Judges what recovery has left in storage, as the host would. It never looks at the journal.
 import ./cell { Setting, max_settings }
 import ./proofs/judging {
-  acknowledged_values_survive, an_update_has_one_result, is_whole_or_absent,
-  the_first_updates_are_whole,
+  acknowledged_values_survive, is_whole_or_absent, the_first_updates_are_whole,
 }
 import ./script { Script, Values, is_wholly_applied }
 import ./terminal { Terminal }
@@ -39,7 +38,6 @@ pub fn judge(script: Script, promise: Promise, stored: Values) -> Verdict {
 
   claim result.is_whole == is_whole_or_absent(script, promise.offered, stored) by {
     the_first_updates_are_whole(script, promise.acknowledged, promise.offered)
-    the_first_updates_are_whole(script, promise.offered, promise.offered)
   }
 
   // The second tick is never given if an acknowledged value has gone. If none has, it's only
@@ -119,8 +117,6 @@ fn states_of_any_updates(script: Script, count: Size) -> List<Values> {
 
     prove every before: Values, after: Values {
       is_wholly_applied(update, before, after) == (after == update.applied_to(before))
-    } by {
-      an_update_has_one_result(update, before, after)
     }
 
     states.append(states.map(state => update.applied_to(state)))

@@ -1,7 +1,6 @@
 // What the page's two ticks mean. These are worded on the script's updates, and share no helper
 // with `judge`.
-import ../cell { max_settings }
-import ../script { Change, Script, Update, Values, is_wholly_applied }
+import ../script { Change, Script, Values, is_wholly_applied }
 import ../verdict { Promise }
 
 // Storage could have come to this with each of the first `count` updates wholly applied or absent.
@@ -38,8 +37,4 @@ pub proof fn the_first_updates_are_whole(script: Script, applied: Int, count: In
   if count > 0 {
     the_first_updates_are_whole(script, min(applied, count - 1), count - 1)
   }
-}
-
-pub proof fn an_update_has_one_result(update: Update, before: Values, after: Values) {
-  claim is_wholly_applied(update, before, after) == (after == update.applied_to(before))
 }
