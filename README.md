@@ -54,31 +54,65 @@ The brief left these open, and real firmware may differ:
 
 ## The rules, and what's proved
 
-These are proved of the same code that the page steps, for every script.
+These are proved of the same code that the page steps, for every script and either order.
 
 1. **With the full procedure, recovery leaves each update wholly applied or wholly absent, and every
-   acknowledged update survives.** When a recovery finishes, storage holds exactly the result of the
-   script's first so many updates, which include all that were acknowledged. That's for either
-   order, any number of cuts at any steps, and any fates of the waiting writes. See the claims on
-   `Terminal` in terminal.stet, and on `Script` in script.stet.
-2. **A half-written journal record is never trusted.** A record with any of its bits left unwritten
-   can't be read, and a whole one always can (cell.stet). Recovery writes only values from records
-   that it could read, whichever flushes are skipped (`Recovery.step`).
+   acknowledged update survives.** After a recovery, storage holds exactly the result of the
+   script's first so many updates, which include all that were acknowledged. That's for any number
+   of cuts at any steps, and any fates of the waiting writes. With no cut, every update is
+   acknowledged and stored. See the claims in terminal.stet, and on `Script` in script.stet.
+2. **A half-written journal record is never trusted,** whichever flushes are skipped. A record or a
+   mark with any of its bits left unwritten can't be read, and a whole one always can (cell.stet).
+   Recovery redoes a page just if it can read the commit mark, passes over one only if it can read
+   the close mark or the page is blank, and writes only values from records that it could read
+   (proofs/trust.stet).
 3. **Running recovery twice leaves the same stored values as running it once,** whichever flushes
-   are skipped (`Terminal.after_another_recovery`).
+   are skipped. Once a recovery has finished, no later cut or step changes flash (`Terminal`).
 
-It's also proved that a cut wipes memory, and that the page calls a recovery sound just when storage
-holds one of the states that rule 1 allows (`judge`).
+These are proved too, whichever flushes are skipped:
 
-## What's only tested
+- **Every recovery finishes** unless it's cut, in at most 10 steps for each journal page. So does
+  the script, in at most 16 for each update. No step or cut panics, and a cut wipes memory
+  (`Terminal.step`, `Terminal.pull_plug`, `frames_from`).
+- **The first two ticks are right** (`judge`). Both are given just when storage holds a state that
+  rule 1 allows.
+  - "Each update is whole or absent" is ticked just when some choice of whole updates, from those
+    offered, would leave these values.
+  - If none would, "Every acknowledged update survives" is ticked just when each setting that an
+    acknowledged update changed has its promised value, or the next update's.
+  - If some would, but each such choice leaves out an acknowledged update, that update is called
+    lost. The judge sees only storage, so it says this even if half of a later update happened to
+    put the old values back.
+- **The settings that are named as wrong** are just those that differ from one allowed state
+  (`differences`).
+- **The sweep marks a point just when it can fail** by a cut there, or by that and a second cut
+  after any step of the recovery, with any fates. It gives two cuts only if one can't fail, and
+  replaying its cuts gives the verdict that it shows. It ends without a panic, and finds nothing
+  under the full procedure (`Sweep.try_point`, `replay`).
+- **No text makes the parser panic,** and no value that it accepts looks like a torn one.
 
-- That the script and each recovery come to an end, without a panic. The proofs are about those
-  that do.
-- That the sweep finds every failing cut point, for up to two cuts in a row. It's compared with
-  answers worked out by hand, and with a slow search of a small script under all 64 procedures.
-- Whether a failure is called "half applied" or "lost", and which settings are named.
-- Reading a script, replaying the steps and cuts that you made, and all that the page draws and
-  says. Page tests read back the values, the journal, the cache, the map and the table.
+## Where the proofs stop
+
+They begin with a script that has been read, and end with the values that the page is given to draw.
+They suppose that memory doesn't run out, and hold for the model above, which isn't a real chip.
+
+These are only tested:
+
+- That a script's text is read rightly. Generated scripts are written out and read back.
+- That a cut does to each write what its fate says. The proofs would also hold of a cut that did
+  less harm, so it's compared with a plain model.
+- That the steps come in the order described, and that each switch skips its own flush. The points
+  at which each skip fails were worked out by hand.
+- That a third cut finds nothing that two miss, so that "Always recovers" is true with flushes
+  skipped. The sweep is compared with a search of any number of cuts, on small generated scripts.
+- That the sweep ends in a reasonable time. The largest script is swept under all 64 procedures.
+- That the wrong settings are measured from the nearest allowed state.
+- The page itself: its buttons and history, the sweep's results as they're gathered, and all that it
+  draws and says. Page tests read back the values, the journal, the cache, the ticks, the map and
+  the table. The tick for torn records is always given, on the strength of rule 2.
+
+The page's own code keeps guards, which are checked as it runs. They see that an index is in range,
+and that only a script that can be read is used.
 
 ## The code
 
@@ -88,7 +122,7 @@ It's all in site/src.
 |-|-|
 | cell, device | The journal's cells, the flash and its cache |
 | procedure, writer, recovery, terminal | The firmware, and the rules' claims |
-| proofs/ | Why the claims hold. Start with safety.stet |
+| proofs/ | What the claims' words mean, and why they hold. Start with safety.stet |
 | script, parser, examples | Scripts |
 | verdict, sweep, history | Judging a recovery, sweeping, and replaying |
 | narration, wording | The page's sentences |
