@@ -63,8 +63,8 @@ These are proved of the same code that the page steps, for every script and eith
    acknowledged and stored. See the claims in terminal.stet, and on `Script` in script.stet.
 2. **A half-written journal record is never trusted,** whichever flushes are skipped. A record or a
    mark with any of its bits left unwritten can't be read, and a whole one always can (cell.stet).
-   Recovery redoes a page just if it can read the commit mark, passes over one only if it can read
-   the close mark or the page is blank, and writes only values from records that it could read
+   Recovery passes over a page only if it's blank or its close mark can be read. It redoes any other
+   just if the commit mark can be read, and writes only values from records that it could read
    (proofs/trust.stet).
 3. **Running recovery twice leaves the same stored values as running it once,** whichever flushes
    are skipped. Once a recovery has finished, no later cut or step changes flash (`Terminal`).
@@ -89,7 +89,7 @@ These are proved too, whichever flushes are skipped:
   after any step of the recovery, with any fates. It gives two cuts only if one can't fail, and
   replaying its cuts gives the verdict that it shows. It ends without a panic, and finds nothing
   under the full procedure (`Sweep.try_point`, `replay`).
-- **No text makes the parser panic,** and no value that it accepts looks like a torn one.
+- **No text makes the parser panic,** and `parse_value` accepts no number that looks like a torn one.
 
 ## Where the proofs stop
 
