@@ -73,3 +73,11 @@ test "a sweep's results never outlast their script" {
   expect tab.texts(css(".tally"))
     == ["none fails", "1 of 13 fail", "3 of 13 fail", "1 of 13 fail", "none fails", "10 of 13 fail"]
 }
+
+test "a script can be entered and used with only the keyboard" {
+  tab = open_tab("/")
+  tab.press_in("Edit the script", "enter")
+  tab.type("Script", tiny)
+  for key in ["escape", "tab", "tab", "enter"] { tab.press(key) }
+  expect stored(tab) == "5 6"
+}
