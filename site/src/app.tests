@@ -1,4 +1,4 @@
-import test_tabs { css, open_tab, wait }
+import test_tabs { BrowserTab, css, open_tab, wait }
 import ./helpers {
   cache, choose_fate, cut_after, fates, finish, first_page, headline, step, stored, working_memory,
 }
@@ -279,6 +279,30 @@ test "the keys leave the bench alone while a dialog is open" {
   tab.press("x")
   tab.click("Close")
   expect tab.is_visible("Ready")
+}
+
+// Goes round with Tab, and presses Escape where Tab alone doesn't move on, as in a code field.
+fn buttons_reached_by_keys(tab: BrowserTab) -> Set<Text> {
+  var reached = Set<Text>()
+  for _ in 0..20 {
+    if tab.count(css("textarea:focus")) == 1 { tab.press("escape") }
+    tab.press("tab")
+    for label in tab.texts(css("dialog button:focus")) { _ = reached.add(label) }
+  }
+
+  reached
+}
+
+test "the keyboard reaches every button of each dialog, and Escape gets out" {
+  set_time_limit(2m)
+  tab = open_tab("/")
+  opener = each("How it works", "Edit the script")
+  tab.press_in(opener, "enter")
+  buttons = tab.texts(css("dialog button"))
+  expect not buttons.is_empty()
+  expect buttons_reached_by_keys(tab).keys().sorted() == buttons.sorted()
+  for _ in 0..2 { tab.press("escape") }
+  expect tab.count(css("dialog")) == 0 and tab.is_focused(opener)
 }
 
 test "nothing that can be clicked or typed makes the page panic" {
