@@ -23,7 +23,8 @@ been tried in Chromium.
   skipped. Any square can be replayed on the bench.
 - **Edit the script** to enter your own settings and updates. It's kept in your browser.
 
-The keys are → and ← to step, P to play, X to pull the plug and R to start over.
+The keys are → and ← to step, P to play, X to pull the plug and R to start over. In the
+script's text Tab indents, so press Escape to leave it, and again to close the editor.
 
     key_slot = 1
     key_check = 4021

@@ -1,4 +1,5 @@
 .editor { --code-max-height: min(28rem, 50dvh); width: min(40rem, 100vw - 1rem); max-width: none }
 .examples { display: flex; flex-wrap: wrap; align-items: center; gap: 0.375rem; margin-block: 0.75rem }
 .check { min-height: 1.5rem; margin-block: 0.5rem }
-footer { display: flex; justify-content: flex-end; gap: 0.5rem }
+footer { display: flex; align-items: center; justify-content: flex-end; gap: 0.5rem }
+footer .note { margin-inline-end: auto }

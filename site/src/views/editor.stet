@@ -50,8 +50,18 @@ view Editor(edit draft: Text, on.cancel, on.use) {
       <button class="small" on.click={@draft = example.text}>{example.title}</button>
     }
   </div>
-  <CodeField aria-label="Script" value={edit @draft} language="toml" marks={@marks} autofocus/>
-  <p class="check" class.danger={@mistake is not none} role="status">
+
+  // The field keeps Tab for indenting. So Escape leaves the field, and only a second one the
+  // dialog.
+  <CodeField
+    aria-label="Script"
+    value={edit @draft}
+    language="toml"
+    marks={@marks}
+    autofocus
+    on.keydown.escape.prevent={Window.focus("check")}
+  />
+  <p id="check" class="check" class.danger={@mistake is not none} role="status" tabindex="-1">
     if @mistake is some(found) {
       "Line {found.line}: {found.message}"
     } else {
@@ -59,6 +69,7 @@ view Editor(edit draft: Text, on.cancel, on.use) {
     }
   </p>
   <footer>
+    <span class="note wide-only">"Tab indents. Escape leaves the text."</span>
     <button on.click={on.cancel()}>"Cancel"</button>
     <button class="primary" disabled={@mistake is not none} on.click={on.use()}>
       "Use this script"

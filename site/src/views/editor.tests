@@ -39,7 +39,7 @@ test "Escape keeps a draft for later, and Cancel throws it away" {
   tab = open_tab("/")
   tab.click("Edit the script")
   tab.type("Script", "half = ")
-  tab.press("escape")
+  for _ in 0..2 { tab.press("escape") }
   expect tab.count(css("dialog")) == 0
   tab.click("Edit the script")
   expect tab.value("Script") == "half = "
