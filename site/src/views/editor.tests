@@ -81,3 +81,41 @@ test "a script can be entered and used with only the keyboard" {
   for key in ["escape", "tab", "tab", "enter"] { tab.press(key) }
   expect stored(tab) == "5 6"
 }
+
+// Every text that the editor opens with, or that one of its buttons brings up.
+fn texts_on_offer(tab: BrowserTab) -> List<Text> {
+  tab.click("Edit the script")
+  var texts: List<Text> = [tab.value("Script")]
+  for label in tab.texts(css("dialog button:not(footer *, .delete)")) {
+    tab.click(label)
+    texts.push(tab.value("Script"))
+  }
+
+  texts
+}
+
+test "a script can be had back after trying an example" {
+  tab = open_tab("/")
+  use_script(tab, tiny)
+  tab.click("Edit the script")
+  tab.click("End of day")
+  tab.click("Use this script")
+  expect texts_on_offer(tab).has(tiny)
+}
+
+test "a tab that was already open doesn't erase another's script" {
+  (tab, other) = (open_tab("/"), open_tab("/"))
+  use_script(tab, tiny)
+  other.click("Edit the script")
+  other.click("Use this script")
+  tab.reload()
+  expect texts_on_offer(tab).has(tiny)
+}
+
+test "an unfinished draft outlasts a reload" {
+  tab = open_tab("/")
+  tab.click("Edit the script")
+  tab.type("Script", "half = ")
+  tab.reload()
+  expect texts_on_offer(tab).has("half = ")
+}
