@@ -1,3 +1,4 @@
+import json
 import test_tabs { BrowserTab, becomes_true, css, open_tab }
 import ../helpers { cut_after, finish, stored }
 
@@ -118,4 +119,59 @@ test "an unfinished draft outlasts a reload" {
   tab.type("Script", "half = ")
   tab.reload()
   expect texts_on_offer(tab).has("half = ")
+}
+
+type Move = write | use | example | escape | cancel | reload | change_tabs
+type Moves = List<Move> where 2 <= it.size <= 10
+
+// Returns the text, if the move wrote one.
+fn make_move(tab: BrowserTab, move: Move, number: Int) -> Text? {
+  if tab.count(css("dialog")) == 0 { tab.click("Edit the script") }
+  match move {
+    :write => {
+      // Every third one has a mistake.
+      text = "a = {number}\nupdate Go\na = {if number % 3 == 2 { "" } else { "0" }}"
+      tab.type("Script", text)
+      return text
+    }
+    :use => if tab.is_enabled("Use this script") { tab.click("Use this script") }
+    :example => tab.click("End of day")
+    :escape => for _ in 0..2 { tab.press("escape") }
+    :cancel => tab.click("Cancel")
+    :reload => tab.reload()
+    :change_tabs => {}
+  }
+
+  none
+}
+
+test "whatever is done in two tabs, nothing that was written is lost" (moves: Moves) {
+  set_time_limit(4m)
+  tabs = [open_tab("/"), open_tab("/")]
+
+  // This was saved on an earlier visit, and may not even be a script.
+  first = if moves.size % 2 == 0 { Text(tiny) } else { Text("nonsense") }
+  tabs[0].store(:local, "script", json.encode(first))
+  tabs[0].reload()
+
+  var written: List<Text> = [first], drafts: List<Text?> = [none, none], at = 0
+  for number, move in [Move.write] + moves {
+    if move == :change_tabs { at = 1 - at }
+    text = make_move(tabs[at], move, number)
+    if text is not none {
+      // Typing over an unused draft is the writer's own edit of it.
+      written.retain(other => drafts[at] != other)
+      written.push(text else "")
+    }
+
+    if text is not none
+        or move is :example | :cancel | :reload
+        or (move == :use and tabs[at].count(css("dialog")) == 0) {
+      drafts[at] = text
+    }
+  }
+
+  for tab in tabs { tab.close() }
+  offered = texts_on_offer(open_tab("/"))
+  expect written.filter(text => not offered.has(text)) == []
 }
