@@ -21,7 +21,9 @@ been tried in Chromium.
   settings. "Store, then mark" writes it after, which gives an undo real work.
 - **Sweep.** The map has a square for every cut point, under the full procedure and with each flush
   skipped. Any square can be replayed on the bench.
-- **Edit the script** to enter your own settings and updates. It's kept in your browser.
+- **Edit the script** to enter your own settings and updates. All that you write is kept in your
+  browser as you type, finished or not, and the editor lists it until you delete it. A reload
+  brings back the script that was last used in any tab.
 
 The keys are → and ← to step, P to play, X to pull the plug and R to start over. In the
 script's text Tab indents, so press Escape to leave it, and again to close the editor.
@@ -127,7 +129,7 @@ It's all in site/src.
 | script, parser, examples | Scripts |
 | verdict, sweep, history | Judging a recovery, sweeping, and replaying |
 | narration, wording | The page's sentences |
-| bench, sweeper, keys | The page's state |
+| bench, sweeper, shelf, keys | The page's state |
 | app, views/ | What it draws |
 
 It uses Stet's look, icons, dialog, tooltips, shortcuts, code_view and data_table. The sweep's map

@@ -1,4 +1,5 @@
 import icons { Icon }
+import widgets/dialog
 import widgets/shortcuts
 import widgets/tooltips
 import ./keys
@@ -53,5 +54,6 @@ view Page() {
     <SweepPanel/>
     if sweeper.is_finished { <FailureTable/> }
     <tooltips.Tooltips/>
+    <dialog.ConfirmDialog/>
   </main>
 }

@@ -6,6 +6,7 @@ import ./history { Cut, History, frames_from, midwrite, replay }
 import ./narration { caption }
 import ./parser { mistake_in, parse }
 import ./procedure { Flush, Order, Procedure }
+import ./shelf
 import ./terminal { Terminal }
 import ./verdict { Difference, differences, promise_of, verdict_on }
 
@@ -50,6 +51,9 @@ pub live wrong_settings: List<Difference> = if @terminal.is_recovered() {
 fn usable_text(saved: Str) -> Text {
   if mistake_in(saved) is none { saved } else { Example.morning.text }
 }
+
+// The saved text may not be on the shelf, and if it has a mistake, it's not on the bench either.
+task shelve_saved_text { shelf.keep_copy(@saved_text.value) }
 
 fn before_each_step(frames: [Terminal]) -> List<Terminal> { frames[..frames.size - 1] }
 

@@ -1,6 +1,7 @@
 // What the page calls values, writes and flushes.
 import ./cell { Entry }
 import ./device { Write, is_garbage }
+import ./parser { parse }
 import ./procedure { Flush, Order, Procedure }
 import ./script { Script }
 import ./verdict { Verdict }
@@ -53,4 +54,9 @@ pub fn procedure_text(procedure: Procedure) -> Text {
     [flush] => "Skip flushing {flushed(flush)}"
     else => "Your {procedure.skipped.size} skips together"
   }
+}
+
+pub fn script_label(text: Str) -> Text {
+  script = parse(text) catch _ { return "Unfinished" }
+  script.updates[0].title
 }

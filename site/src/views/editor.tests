@@ -1,4 +1,5 @@
 import json
+import random
 import test_tabs { BrowserTab, becomes_true, css, open_tab }
 import ../helpers { cut_after, finish, stored }
 
@@ -11,6 +12,8 @@ fn use_script(tab: BrowserTab, text: Str) {
   tab.type("Script", text)
   tab.click("Use this script")
 }
+
+fn shelved(tab: BrowserTab) -> List<Text> { tab.texts(css(".kept button:first-child")) }
 
 test "a new script starts the bench over, and outlasts a reload" {
   tab = open_tab("/")
@@ -36,7 +39,7 @@ test "a mistake is named, and keeps the script from being used" {
   expect stored(tab) == "41 17 52380 40"
 }
 
-test "Escape keeps a draft for later, and Cancel throws it away" {
+test "Escape keeps a draft for later, and Cancel goes back to the script in use" {
   tab = open_tab("/")
   tab.click("Edit the script")
   tab.type("Script", "half = ")
@@ -121,8 +124,38 @@ test "an unfinished draft outlasts a reload" {
   expect texts_on_offer(tab).has("half = ")
 }
 
+test "saved text with a mistake in it can still be had from the editor" {
+  tab = open_tab("/")
+  tab.store(:local, "script", `"nonsense"`)
+  tab.reload()
+  expect texts_on_offer(tab).has("nonsense")
+}
+
+test "earlier scripts are listed once each, newest first, until they're deleted" {
+  set_time_limit(2m)
+  tab = open_tab("/")
+  use_script(tab, tiny)
+  use_script(tab, "a = 1\nupdate Second\na = 2")
+  tab.click("Edit the script")
+  tab.type("Script", "half = ")
+  expect shelved(tab) == ["2. Second", "1. Raise both"]
+  tab.click("1. Raise both")
+  expect tab.value("Script") == tiny
+  expect shelved(tab) == ["3. Unfinished", "2. Second", "1. Raise both"]
+
+  // This one is on the bench.
+  expect tab.is_disabled("Delete 2. Second")
+  tab.click("Delete 1. Raise both")
+  tab.press("escape")
+  expect shelved(tab).size == 3
+  tab.click("Delete 1. Raise both")
+  tab.click("Delete")
+  tab.reload()
+  tab.click("Edit the script")
+  expect shelved(tab) == ["2. Unfinished", "1. Second"]
+}
+
 type Move = write | use | example | escape | cancel | reload | change_tabs
-type Moves = List<Move> where 2 <= it.size <= 10
 
 // Returns the text, if the move wrote one.
 fn make_move(tab: BrowserTab, move: Move, number: Int) -> Text? {
@@ -145,12 +178,17 @@ fn make_move(tab: BrowserTab, move: Move, number: Int) -> Text? {
   none
 }
 
-test "whatever is done in two tabs, nothing that was written is lost" (moves: Moves) {
+// The moves come from seeds, since a test with parameters may give two tabs the same UUIDs.
+test "whatever is done in two tabs, nothing that was written is lost" {
   set_time_limit(4m)
+  seed = each(0..4)
+  var rng = random.new(seed)
+  choices = Move.all[..] + [Move.write, Move.write]
+  moves = List.filled_by(40, _ => choices[rng.below(choices.size)])
   tabs = [open_tab("/"), open_tab("/")]
 
   // This was saved on an earlier visit, and may not even be a script.
-  first = if moves.size % 2 == 0 { Text(tiny) } else { Text("nonsense") }
+  first = if seed % 2 == 0 { Text(tiny) } else { Text("nonsense") }
   tabs[0].store(:local, "script", json.encode(first))
   tabs[0].reload()
 
