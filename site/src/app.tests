@@ -1,3 +1,4 @@
+import json
 import test_tabs { BrowserTab, css, open_tab, wait }
 import ./helpers {
   cache, choose_fate, cut_after, fates, finish, first_page, headline, step, stored, working_memory,
@@ -222,6 +223,37 @@ test "half of an acknowledged update breaks both rules, and no others" {
   expect tab.is_visible("key_check is 4021, where 7733 belongs.")
   expect tab.texts(css(".rules .broken"))
     == ["Each update is whole or absent", "Every acknowledged update survives"]
+}
+
+fn open_with(script: Str) -> BrowserTab {
+  tab = open_tab("/")
+  tab.store(:local, "script", json.encode(Text(script)))
+  tab.reload()
+  tab
+}
+
+// Update 1 is stored in full, and recovery then redoes just one of update 2's changes.
+test "half of an update that puts an old value back isn't ticked as whole" {
+  tab = open_with(
+    "locked = 0\nimage = 1\nupdate Lock\nlocked = 1\nupdate Go\nimage = 2\nlocked = 0"
+  )
+  tab.click("the records")
+  cut_after(tab, 15)
+  choose_fate(tab, "image record", "lost")
+  choose_fate(tab, "commit mark", "landed")
+  finish(tab)
+  expect stored(tab) == "0 1" and tab.texts(css(".steps .what")).has("Redo locked = 0")
+  expect headline(tab) == "An update is lost or half applied"
+  expect tab.texts(css(".rules li:has([aria-label='Unclear:'])"))
+    == ["Each update is whole or absent", "Every acknowledged update survives"]
+}
+
+test "an update that changes no value isn't called applied after it's undone" {
+  tab = open_with("a = 1\nb = 2\nupdate The same again\na = 1\nb = 2")
+  cut_after(tab, 4)
+  finish(tab)
+  expect tab.texts(css(".steps .what")).has("No commit mark: undo")
+  expect headline(tab) == "Update 1 changes no value"
 }
 
 test "a torn close mark leaves its page open, so the update is redone" {
