@@ -1,7 +1,7 @@
 // Judges what recovery has left in storage, as the host would. It never looks at the journal.
 import ./cell { Setting, max_settings }
 import ./proofs/judging {
-  acknowledged_values_survive, is_whole_or_absent, the_first_updates_are_whole,
+  acknowledged_values_survive, is_whole_or_absent, may_be_half_applied, the_first_updates_are_whole,
 }
 import ./script { Script, Values, is_wholly_applied }
 import ./terminal { Terminal }
@@ -45,6 +45,15 @@ pub fn judge(script: Script, promise: Promise, stored: Values) -> Verdict {
   claim if result.keeps_acknowledged { acknowledged_values_survive(script, promise, stored) }
   claim if acknowledged_values_survive(script, promise, stored) {
     result.keeps_acknowledged or result.is_whole
+  }
+
+  // A failure is never put down to one cause, where the values could as well come from the other.
+  claim if result.is_whole and not result.is_sound() {
+    not may_be_half_applied(script, promise.offered, stored)
+  }
+
+  claim if not result.keeps_acknowledged {
+    not acknowledged_values_survive(script, promise, stored)
   }
 
   claim if promise.acknowledged == 0 { result.keeps_acknowledged }

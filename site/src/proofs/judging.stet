@@ -1,5 +1,6 @@
 // What the page's two ticks mean. These are worded on the script's updates, and share no helper
 // with `judge`.
+import ../cell { max_settings }
 import ../script { Change, Script, Values, is_wholly_applied }
 import ../verdict { Promise }
 
@@ -11,6 +12,18 @@ pub spec fn is_whole_or_absent(script: Script, count: Int, stored: Values) -> Bo
   is_whole_or_absent(script, count - 1, stored) or any before: Values {
     is_whole_or_absent(script, count - 1, before)
       and is_wholly_applied(script.updates[count - 1], before, stored)
+  }
+}
+
+// One of the first `count` updates would leave this if it got only part of the way.
+pub spec fn may_be_half_applied(script: Script, count: Int, stored: Values) -> Bool {
+  require 0 <= count <= script.updates.size
+
+  any at in 0..count {
+    (before, after) = (script.states[at], script.states[at + 1])
+    stored != before and stored != after and every setting in 0..max_settings {
+      stored[setting] == before[setting] or stored[setting] == after[setting]
+    }
   }
 }
 
