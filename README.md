@@ -77,15 +77,15 @@ These are proved too, whichever flushes are skipped:
 - **Every recovery finishes** unless it's cut, in at most 10 steps for each journal page. So does
   the script, in at most 16 for each update. No step or cut panics, and a cut wipes memory
   (`Terminal.step`, `Terminal.pull_plug`, `frames_from`).
-- **The first two ticks are right** (`judge`). Both are given just when storage holds a state that
-  rule 1 allows.
-  - "Each update is whole or absent" is ticked just when some choice of whole updates, from those
+- **The first two ticks follow from the stored values** (`judge`). Both are given just when storage
+  holds a state that rule 1 allows.
+  - "Each update is whole or absent" is crossed just when no choice of whole updates, from those
     offered, would leave these values.
-  - If none would, "Every acknowledged update survives" is ticked just when each setting that an
-    acknowledged update changed has its promised value, or the next update's.
-  - If some would, but each such choice leaves out an acknowledged update, that update is called
-    lost. The judge sees only storage, so it says this even if half of a later update happened to
-    put the old values back.
+  - "Every acknowledged update survives" is crossed just when a setting that an acknowledged update
+    changed has neither its promised value nor the next update's.
+  - In a failure, a rule that isn't crossed gets a question mark if the values could also mean that
+    it broke. For the first, that's when part of one update, on top of all those before it, would
+    leave them. For the second, it's when leaving out an acknowledged update would.
 - **The settings that are named as wrong** are just those that differ from one allowed state
   (`differences`).
 - **The sweep marks a point just when it can fail** by a cut there, or by that and a second cut

@@ -1,7 +1,7 @@
-import json
 import test_tabs { BrowserTab, css, open_tab, wait }
 import ./helpers {
-  cache, choose_fate, cut_after, fates, finish, first_page, headline, step, stored, working_memory,
+  cache, choose_fate, cut_after, fates, finish, first_page, headline, lock_and_unlock, open_with,
+  step, stored, working_memory,
 }
 
 with test_tabs
@@ -225,18 +225,9 @@ test "half of an acknowledged update breaks both rules, and no others" {
     == ["Each update is whole or absent", "Every acknowledged update survives"]
 }
 
-fn open_with(script: Str) -> BrowserTab {
-  tab = open_tab("/")
-  tab.store(:local, "script", json.encode(Text(script)))
-  tab.reload()
-  tab
-}
-
 // Update 1 is stored in full, and recovery then redoes just one of update 2's changes.
 test "half of an update that puts an old value back isn't ticked as whole" {
-  tab = open_with(
-    "locked = 0\nimage = 1\nupdate Lock\nlocked = 1\nupdate Go\nimage = 2\nlocked = 0"
-  )
+  tab = open_with(lock_and_unlock)
   tab.click("the records")
   cut_after(tab, 15)
   choose_fate(tab, "image record", "lost")

@@ -1,4 +1,16 @@
-import test_tabs { BrowserTab, css }
+import json
+import test_tabs { BrowserTab, css, open_tab }
+
+// Half of the second update leaves the values that the script began with.
+pub const lock_and_unlock =
+  "locked = 0\nimage = 1\nupdate Lock\nlocked = 1\nupdate Go\nimage = 2\nlocked = 0"
+
+pub fn open_with(script: Str) -> BrowserTab {
+  tab = open_tab("/")
+  tab.store(:local, "script", json.encode(Text(script)))
+  tab.reload()
+  tab
+}
 
 pub fn step(tab: BrowserTab, count: Int) {
   for _ in 0..count { tab.click("Step") }

@@ -1,6 +1,6 @@
 import json
 import test_tabs { BrowserTab, css, open_tab, wait }
-import ./helpers { fates, finish, headline, largest_script, stored }
+import ./helpers { fates, finish, headline, largest_script, lock_and_unlock, open_with, stored }
 
 with test_tabs
 
@@ -38,6 +38,16 @@ test "the map counts and marks the failures of each skipped flush" {
   expect tab.count(css(".map .twice")) == 32 and tab.count(css(".map .safe")) == 6 * 39 - 48
   expect tab.attribute(square("Skip flushing the settings", 11), "aria-label")
     == "Step 11, Write the close mark: An acknowledged update is lost"
+}
+
+test "a failure that could be of either kind has a square of its own" {
+  set_time_limit(2m)
+  tab = open_with(lock_and_unlock)
+  tab.click("Run the sweep")
+  finish_sweep(tab)
+  expect tab.attribute(square("Skip flushing the records", 15, ".unclear"), "aria-label")
+    == "Step 15, Write the commit mark: An update is lost or half applied"
+  expect tab.count(square("Skip flushing the commit mark", 6, ".lost")) == 1
 }
 
 test "a square replays its cut on the bench, under its own procedure" {

@@ -15,9 +15,14 @@ pub fn promise_of(terminal: Terminal) -> Promise {
   Promise { offered: terminal.current + 1, acknowledged: terminal.acknowledged }
 }
 
-pub data Verdict { is_whole: Bool, keeps_acknowledged: Bool }
+// When an update puts an old value back, half of it can leave just what losing an earlier one
+// would. Something has failed then, but it's unclear which rule.
+pub type Tick = kept | broken | unclear
 
-pub fn Verdict.is_sound(self) -> Bool { @is_whole and @keeps_acknowledged }
+// Whether each update is whole or absent, and whether every acknowledged one survives.
+pub data Verdict { whole: Tick, survival: Tick }
+
+pub fn Verdict.is_sound(self) -> Bool { @whole == :kept and @survival == :kept }
 
 // The verdict that the page shows for a terminal that has recovered.
 pub fn verdict_on(terminal: Terminal) -> Verdict {
@@ -36,39 +41,41 @@ pub fn judge(script: Script, promise: Promise, stored: Values) -> Verdict {
   claim result.is_sound()
     == any count in promise.acknowledged..=promise.offered { stored == script.states[count] }
 
-  claim result.is_whole == is_whole_or_absent(script, promise.offered, stored) by {
+  // A rule is called broken just when the values show that it is.
+  claim (result.whole == :broken) == not is_whole_or_absent(script, promise.offered, stored) by {
     the_first_updates_are_whole(script, promise.acknowledged, promise.offered)
   }
 
-  // The second tick is never given if an acknowledged value has gone. If none has, it's only
-  // withheld where the updates are all whole, and the first claim says when that is.
-  claim if result.keeps_acknowledged { acknowledged_values_survive(script, promise, stored) }
-  claim if acknowledged_values_survive(script, promise, stored) {
-    result.keeps_acknowledged or result.is_whole
-  }
+  claim (result.survival == :broken) == not acknowledged_values_survive(script, promise, stored)
 
   // A failure is never put down to one cause, where the values could as well come from the other.
-  claim if result.is_whole and not result.is_sound() {
-    not may_be_half_applied(script, promise.offered, stored)
+  claim if not result.is_sound() and result.whole != :broken {
+    (result.whole == :unclear) == may_be_half_applied(script, promise.offered, stored)
   }
 
-  claim if not result.keeps_acknowledged {
-    not acknowledged_values_survive(script, promise, stored)
+  claim if not result.is_sound() and result.survival != :broken {
+    (result.survival == :unclear) == is_whole_or_absent(script, promise.offered, stored)
   }
 
-  claim if promise.acknowledged == 0 { result.keeps_acknowledged }
+  claim if promise.acknowledged == 0 { result.survival == :kept }
 
   if acceptable_states(script, promise).has(stored) {
-    return Verdict { is_whole: true, keeps_acknowledged: true }
+    return Verdict { whole: :kept, survival: :kept }
   }
 
   // If every update is whole or absent and the host is still let down, one of the absent ones was
   // acknowledged.
-  is_whole = states_of_any_updates(script, promise.offered).has(stored)
+  may_be_whole = states_of_any_updates(script, promise.offered).has(stored)
   Verdict {
-    is_whole,
-    keeps_acknowledged: not is_whole and has_acknowledged_values(script, promise, stored),
+    whole: tick(may_be_whole, is_partway(script, promise.offered, stored)),
+    survival: tick(has_acknowledged_values(script, promise, stored), may_be_whole),
   }
+}
+
+table tick(may_hold: Bool, may_be_broken: Bool) -> Tick {
+  false | _     => :broken
+  true  | true  => :unclear
+  true  | false => :kept
 }
 
 // A setting that differs from the nearest state that the host could accept.
@@ -132,6 +139,21 @@ fn states_of_any_updates(script: Script, count: Size) -> List<Values> {
   }
 
   states
+}
+
+// Storage has some of one update's new values, and otherwise what it held before that update.
+fn is_partway(script: Script, count: Size, stored: Values) -> Bool {
+  require count <= script.updates.size
+  claim result == may_be_half_applied(script, count, stored)
+
+  for at in 0..count {
+    made = compare(stored, script.states[at])
+    missing = compare(stored, script.states[at + 1])
+    if made.is_empty() or missing.is_empty() { continue }
+    if made.all(change => change.found == script.states[at + 1][change.setting]) { return true }
+  }
+
+  false
 }
 
 // Each setting that an acknowledged update changed has the promised value, or a newer one.

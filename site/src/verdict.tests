@@ -1,10 +1,10 @@
 import ./examples { Example }
 import ./parser { parse }
 
-const sound = Verdict { is_whole: true, keeps_acknowledged: true }
-const lost = Verdict { is_whole: true, keeps_acknowledged: false }
-const split = Verdict { is_whole: false, keeps_acknowledged: true }
-const split_and_lost = Verdict { is_whole: false, keeps_acknowledged: false }
+const sound = Verdict { whole: :kept, survival: :kept }
+const lost = Verdict { whole: :kept, survival: :broken }
+const split = Verdict { whole: :broken, survival: :kept }
+const split_and_lost = Verdict { whole: :broken, survival: :broken }
 
 // The first update has been acknowledged, and the second hasn't.
 const midway = Promise { offered: 2, acknowledged: 1 }
@@ -44,8 +44,15 @@ test "a setting that two updates change may have the newer value, but not an old
   expect judge(script, promise, [2, 7733, 392, 50, 15000, 0, 0, 0]) == split_and_lost
 }
 
-// Storage alone can't tell losing the first update from applying half of the second.
-test "values that whole updates could explain are called lost, and not half applied" {
+test "values that a lost update or half of one would leave are blamed on neither" {
   script = parse("a = 1\nb = 0\nupdate There\na = 2\nupdate Back\na = 1\nb = 5")
-  expect judge(script, midway, [1, 0, 0, 0, 0, 0, 0, 0]) == lost
+  stored: Values = [1, 0, 0, 0, 0, 0, 0, 0]
+  expect judge(script, midway, stored) == Verdict { whole: :unclear, survival: :unclear }
+
+  // Once the second is acknowledged, it hasn't survived either way.
+  expect judge(script, Promise { offered: 2, acknowledged: 2 }, stored)
+    == Verdict { whole: :unclear, survival: :broken }
+
+  // Until the second is offered, it can't be to blame.
+  expect judge(script, Promise { offered: 1, acknowledged: 1 }, stored) == lost
 }

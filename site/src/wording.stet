@@ -45,7 +45,11 @@ pub table flushed(flush: Flush) -> Str {
 }
 
 pub fn failure_text(verdict: Verdict) -> Str {
-  if verdict.is_whole { "An acknowledged update is lost" } else { "An update is half applied" }
+  match verdict.whole {
+    :kept => "An acknowledged update is lost"
+    :broken => "An update is half applied"
+    :unclear => "An update is lost or half applied"
+  }
 }
 
 pub fn procedure_text(procedure: Procedure) -> Text {

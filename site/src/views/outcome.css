@@ -6,3 +6,4 @@ button { margin-top: 0.375rem }
 li { display: flex; align-items: center; gap: 0.4rem }
 li [role="img"] { display: flex; color: var(--success-mark) }
 .broken, .broken [role="img"] { color: var(--destructive); font-weight: 650 }
+.unclear, .unclear [role="img"] { color: var(--warning); font-weight: 650 }

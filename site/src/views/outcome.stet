@@ -1,17 +1,22 @@
 // The end of a recovery: what became of the update, and whether each rule held.
 import icons { Icon }
 import ../bench
-import ../verdict { Difference, Verdict }
+import ../verdict { Difference, Tick, Verdict }
 import ../wording { failure_text, value_text }
 
 pub view Outcome(verdict: Verdict) {
   live stored = bench.terminal.device.flash.settings
   live number = bench.terminal.current + 1
   live is_applied = @stored == bench.script.states[@number]
+  live is_absent = @stored == bench.script.states[@number - 1]
 
   <div class="outcome">
     <div class="summary">
-      if verdict.is_sound() {
+      if verdict.is_sound() and @is_applied and @is_absent {
+        <p class="overline success">"Recovered"</p>
+        <h2>"Update {@number} changes no value"</h2>
+        <p class="detail">"Storage is the same whether it's applied or absent."</p>
+      } else if verdict.is_sound() {
         <p class="overline success">"Recovered"</p>
         <h2>"Update {@number} is wholly {if @is_applied { "applied" } else { "absent" }}"</h2>
         <p class="detail">
@@ -26,7 +31,12 @@ pub view Outcome(verdict: Verdict) {
       } else {
         <p class="overline danger">"Recovery failed"</p>
         <h2>{failure_text(verdict)}</h2>
-        <p class="detail">{bench.wrong_settings.map(difference_text).join(" ")}</p>
+        <p class="detail">
+          {bench.wrong_settings.map(difference_text).join(" ")}
+          if verdict.whole == :unclear {
+            " Losing an acknowledged update would leave these values, and so would half of one that puts an old value back."
+          }
+        </p>
       }
       <button
         class="small"
@@ -49,23 +59,28 @@ fn difference_text(wrong: Difference) -> Text {
 view Rules(verdict: Verdict) {
   live flash = bench.terminal.device.flash
   live torn = @flash.journal.sum(page => page.cells.count(cell => cell.is_torn()))
+  live is_settled = bench.terminal.after_another_recovery() == @flash.settings
 
   <ul class="bare rules">
-    <Rule holds={verdict.is_whole}>"Each update is whole or absent"</Rule>
-    <Rule holds={verdict.keeps_acknowledged}>"Every acknowledged update survives"</Rule>
+    <Rule tick={verdict.whole}>"Each update is whole or absent"</Rule>
+    <Rule tick={verdict.survival}>"Every acknowledged update survives"</Rule>
     // This one can't fail, since Cell.read is the only way to a record.
-    <Rule holds={true}>"No torn record is trusted ({@torn} in the journal)"</Rule>
-    <Rule holds={bench.terminal.after_another_recovery() == @flash.settings}>
+    <Rule tick={:kept}>"No torn record is trusted ({@torn} in the journal)"</Rule>
+    <Rule tick={if @is_settled { :kept } else { :broken }}>
       "A second recovery changes nothing"
     </Rule>
   </ul>
 }
 
-view Rule(holds: Bool, children: view()) {
-  <li class.broken={not holds}>
-    <span role="img" aria-label={if holds { "Kept:" } else { "Broken:" }}>
-      if holds { <Icon name={icons.circle_check}/> } else { <Icon name={icons.circle_x}/> }
-    </span>
+view Rule(tick: Tick, children: view()) {
+  <li class.broken={tick == :broken} class.unclear={tick == :unclear}>
+    match tick {
+      :kept => <span role="img" aria-label="Kept:"><Icon name={icons.circle_check}/></span>
+      :broken => <span role="img" aria-label="Broken:"><Icon name={icons.circle_x}/></span>
+      :unclear => <span role="img" aria-label="Unclear:">
+        <Icon name={icons.circle_question_mark}/>
+      </span>
+    }
     <span>children()</span>
   </li>
 }

@@ -48,9 +48,11 @@ h2 { font-size: 1.125rem }
 .safe { background: color-mix(in oklab, var(--success-mark) 32%, var(--card)) }
 .split { --color: #d12f35 }
 .lost { --color: #8040d8 }
-.split, .lost { background: var(--color) }
+.unclear { --color: #b04a00 }
+.split, .lost, .unclear { background: var(--color) }
 .split::before { content: "½" }
 .lost::before { content: "×" }
+.unclear::before { content: "?" }
 .twice { background: color-mix(in oklab, var(--color) 18%, var(--card)); box-shadow: inset 0 0 0 1.5px var(--color); color: var(--foreground) }
 .twice::before { content: "2" }
 button.square:hover { outline: 2px solid var(--foreground) }

@@ -100,8 +100,9 @@ view Square(procedure: Procedure, steps: Size, name: Str, failure: Failure?) {
   <button
     class="plain square"
     class.safe={failure is none}
-    class.split={failure?.verdict.is_whole == false}
-    class.lost={failure?.verdict.is_whole == true}
+    class.split={failure?.verdict.whole == :broken}
+    class.lost={failure?.verdict.whole == :kept}
+    class.unclear={failure?.verdict.whole == :unclear}
     class.twice={failure?.cuts.size == 2}
     tabindex="-1"
     aria-label={@label}
@@ -128,6 +129,7 @@ view Legend() {
     <li><span class="square safe"></span>"Always recovers"</li>
     <li><span class="square split"></span>"An update is half applied"</li>
     <li><span class="square lost"></span>"An acknowledged update is lost"</li>
+    <li><span class="square unclear"></span>"The values could mean either"</li>
     <li><span class="square split twice"></span>"Only if recovery is cut too"</li>
   </ul>
 }
