@@ -304,6 +304,22 @@ test "the keys leave the bench alone while a dialog is open" {
   expect tab.is_visible("Ready")
 }
 
+test "the widest names and titles fit a phone at every step" {
+  set_time_limit(2m)
+  (name, title) = ("W".repeat(16), "W".repeat(40))
+  tab = open_with("{name} = 999999999\nupdate {title}\n{name} = 888888888")
+  tab.resize(360, 740)
+  for key in "right right right right right right right x".split(' ') {
+    tab.press(key)
+    expect not tab.overflows_horizontally(css("html"))
+  }
+
+  while tab.is_enabled("Step") {
+    step(tab, 1)
+    expect not tab.overflows_horizontally(css("html"))
+  }
+}
+
 // Goes round with Tab, and presses Escape where Tab alone doesn't move on, as in a code field.
 fn buttons_reached_by_keys(tab: BrowserTab) -> Set<Text> {
   var reached = Set<Text>()
