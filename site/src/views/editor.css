@@ -1,4 +1,5 @@
 .editor { --code-max-height: min(28rem, 50dvh); width: min(40rem, 100vw - 1rem); max-width: none }
+.editor:has(.kept) { --code-max-height: min(28rem, 50dvh - 5.5rem) }
 .examples { display: flex; flex-wrap: wrap; align-items: center; gap: 0.375rem; margin-block: 0.75rem }
 .shelf { max-height: 5rem; overflow-y: auto }
 .shelf:empty { margin: 0 }
