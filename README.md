@@ -20,7 +20,8 @@ been tried in Chromium.
 - **Skip flushes, or change the order.** "Mark, then store" writes the commit mark before the
   settings. "Store, then mark" writes it after, which gives an undo real work.
 - **Sweep.** The map has a square for every cut point, under the full procedure and with each flush
-  skipped. Any square can be replayed on the bench.
+  skipped. Any square can be replayed on the bench. It shows the first failure found there, and
+  other fates may fail in another way.
 - **Edit the script** to enter your own settings and updates. All that you write is kept in your
   browser as you type, finished or not, and the editor lists it until you delete it. A reload
   brings back the script that was last used in any tab.
@@ -106,13 +107,19 @@ These are only tested:
   less harm, so it's compared with a plain model.
 - That the steps come in the order described, and that each switch skips its own flush. The points
   at which each skip fails were worked out by hand.
+- That with the full procedure, a recovery that's cut and run again ends as an uncut one would.
+  Rule 1 allows either outcome for an unacknowledged update, and rule 3 is about a finished recovery.
 - That a third cut finds nothing that two miss, so that "Always recovers" is true with flushes
   skipped. The sweep is compared with a search of any number of cuts, on small generated scripts.
 - That the sweep ends in a reasonable time. The largest script is swept under all 64 procedures.
 - That the wrong settings are measured from the nearest allowed state.
-- The page itself: its buttons and history, the sweep's results as they're gathered, and all that it
-  draws and says. Page tests read back the values, the journal, the cache, the ticks, the map and
-  the table. The tick for torn records is always given, on the strength of rule 2.
+- The page itself: its buttons and history, the scripts that it keeps, the sweep's results as
+  they're gathered, and all that it draws and says. Page tests read back the values, the journal,
+  the cache, the ticks, the map and the table. The tick for torn records is always given, on the
+  strength of rule 2.
+
+The ticks see only values. With several flushes skipped, a mix of lost and half-applied updates may
+leave just what a simpler failure would, and is then named as that one.
 
 The page's own code keeps guards, which are checked as it runs. They see that an index is in range,
 and that only a script that can be read is used.

@@ -81,6 +81,24 @@ test "once a recovery has finished, more cuts and recoveries leave flash alone" 
   expect terminal.device.flash == once and terminal.after_another_recovery() == once.settings
 }
 
+// The claims would let an unacknowledged update go one way if its recovery is cut, and the other if
+// it isn't.
+test "with the full procedure, a recovery that's cut ends as an uncut one would" (
+  order: Order,
+  steps: u8,
+  fates: List<Fate>,
+  later_cuts: List<(u8, List<Fate>)>,
+) {
+  var terminal = after_steps(steps % 39, Procedure { order }).after_cut(fates)
+  uncut = terminal.finished().device.flash.settings
+  for (more_steps, more_fates) in later_cuts {
+    for _ in 0..more_steps % 12 { terminal.step() }
+    terminal.pull_plug(more_fates)
+  }
+
+  expect terminal.finished().device.flash.settings == uncut
+}
+
 test "another recovery really runs, so it shows what an unfinished one would leave" {
   terminal = after_steps(9, Procedure {})
   expect terminal.device.flash.settings[..2] == [1, 4021]
