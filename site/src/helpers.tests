@@ -5,6 +5,19 @@ import test_tabs { BrowserTab, css, open_tab }
 pub const lock_and_unlock =
   "locked = 0\nimage = 1\nupdate Lock\nlocked = 1\nupdate Go\nimage = 2\nlocked = 0"
 
+// Half of the last update leaves just what losing one of the others would.
+pub const set_and_clear = """
+  locked = 0
+  debug = 0
+  update Lock
+    locked = 1
+  update Debug
+    debug = 1
+  update Clear both
+    locked = 0
+    debug = 0
+  """
+
 pub fn open_with(script: Str) -> BrowserTab {
   tab = open_tab("/")
   tab.store(:local, "script", json.encode(Text(script)))

@@ -1,9 +1,14 @@
 import ./examples { Example }
-import ./helpers { largest_script }
+import ./helpers { largest_script, lock_and_unlock, set_and_clear }
 import ./history { replay }
 import ./parser { parse }
 import ./procedure { Flush, Order }
 import ./verdict { judge }
+import ./wording { failure_text }
+
+const half_applied = "An update is half applied"
+const either = "An update is lost or half applied"
+const lost = "An acknowledged update is lost"
 
 fn findings(script: Script, procedure: Procedure) -> List<Failure?> {
   var sweep = Sweep(script, procedure)
@@ -37,6 +42,50 @@ test "each skipped flush fails just where it was needed" {
 test "skipping recovery's flush takes two cuts to show" {
   found = findings(Example.firmware.script(), Procedure { skipped: [:restored] })
   expect found[9]?.cuts.size == 2
+}
+
+// The failing points, by their heading and the number of cuts that they need.
+fn squares(script: Script, skipped: List<Flush>) -> Map<(Text, Int), List<Int>> {
+  var points = Map<(Text, Int), List<Int>>()
+  for steps, finding in findings(script, Procedure { skipped }) {
+    failure = finding else continue
+    points.get_or_insert((failure_text(failure.verdict), failure.cuts.size), []).push(steps)
+  }
+
+  points
+}
+
+test "without the settings' flush, an update can be half applied and not just lost" {
+  found = squares(Example.morning.script(), [:settings])
+  expect found.size == 1 and found.get((half_applied, 1)) == [11, 25, 37]
+}
+
+test "a point that needs two cuts shows the worst pair" {
+  found = squares(Example.morning.script(), [:restored])
+  expect found.size == 1
+  points = List.filled_by(39, steps => Int(steps))
+  expect found.get((half_applied, 2)) == points.filter(steps => steps is 2..=11 | 14..=25 | 28..=37)
+}
+
+test "a point shows a lost update if nothing worse can happen there" {
+  found = squares(Example.morning.script(), [:commit])
+  expect found.size == 1 and found.get((lost, 1)) == [7, 8, 9, 20, 21, 22, 23, 33, 34, 35]
+}
+
+test "a half-applied update is worse than one that may be" {
+  found = squares(parse(lock_and_unlock), [:records])
+  expect found.size == 1 and found.get((half_applied, 1)) == [15]
+}
+
+test "a point is left unclear if nothing worse can happen there" {
+  found = squares(parse(set_and_clear), [:records])
+  expect found.size == 1 and found.get((either, 1)) == [25]
+}
+
+test "a failure by one cut comes before a worse one by two" {
+  found = squares(Example.firmware.script(), [:commit, :restored])
+  expect found.size == 2 and found.get((lost, 1)) == [7, 8, 9]
+  expect found.get((half_applied, 2)) == [2, 3, 4, 5, 6, 10, 11]
 }
 
 test "the largest script can be swept with every flush skipped" {

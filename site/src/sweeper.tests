@@ -1,6 +1,6 @@
 import json
 import test_tabs { BrowserTab, css, open_tab, wait }
-import ./helpers { fates, finish, headline, largest_script, lock_and_unlock, open_with, stored }
+import ./helpers { fates, finish, headline, largest_script, open_with, set_and_clear, stored }
 
 with test_tabs
 
@@ -37,16 +37,32 @@ test "the map counts and marks the failures of each skipped flush" {
   expect tab.count(square("Skip flushing the commit mark", 7, ".lost")) == 1
   expect tab.count(css(".map .twice")) == 32 and tab.count(css(".map .safe")) == 6 * 39 - 48
   expect tab.attribute(square("Skip flushing the settings", 11), "aria-label")
-    == "Step 11, Write the close mark: An acknowledged update is lost"
+    == "Step 11, Write the close mark: An update is half applied"
+}
+
+test "a square, its line in the table and their replays all give the worst failure" {
+  set_time_limit(2m)
+  tab = swept_tab()
+  tab.click(square("Skip flushing the settings", 11, ".split"))
+  finish(tab)
+  expect headline(tab) == "An update is half applied"
+
+  tab.click("Next page")
+  expect tab.texts(css(".failures tbody tr:has([aria-label$='the settings']) td:nth-child(5)"))
+    == ["An update is half applied", "An update is half applied", "An update is half applied"]
+  tab.click("Start over")
+  tab.click("Replay step 11, Skip flushing the settings")
+  finish(tab)
+  expect headline(tab) == "An update is half applied"
 }
 
 test "a failure that could be of either kind has a square of its own" {
   set_time_limit(2m)
-  tab = open_with(lock_and_unlock)
+  tab = open_with(set_and_clear)
   tab.click("Run the sweep")
   finish_sweep(tab)
-  expect tab.attribute(square("Skip flushing the records", 15, ".unclear"), "aria-label")
-    == "Step 15, Write the commit mark: An update is lost or half applied"
+  expect tab.attribute(square("Skip flushing the records", 25, ".unclear"), "aria-label")
+    == "Step 25, Write the commit mark: An update is lost or half applied"
   expect tab.count(square("Skip flushing the commit mark", 6, ".lost")) == 1
 }
 
@@ -63,7 +79,7 @@ test "a square replays its cut on the bench, under its own procedure" {
   tab.click(square("Skip flushing the restored settings", 9))
   expect tab.count(css(".cut-card")) == 2
   finish(tab)
-  expect headline(tab) == "An acknowledged update is lost"
+  expect headline(tab) == "An update is half applied"
 
   tab.click(square("Full procedure", 22))
   finish(tab)
