@@ -5,9 +5,9 @@ import ./history { Cut, frames_from }
 import ./procedure { Procedure }
 import ./proofs/replaying { after_steps, stays_at_the_end }
 import ./proofs/sweeping {
-  is_left_with, is_one_cut, is_same_setup, is_two_cuts, lists_grow, one_cut_spoils_the_recovery,
-  really_happens, recovers, remains_are_all_there_is, survives_another_cut, survives_one_cut,
-  survives_two_cuts,
+  is_left_with, is_one_cut, is_same_setup, is_two_cuts, leaves_a_mix, one_cut_is_no_worse,
+  two_cuts_are_no_worse, lists_grow, one_cut_spoils_the_recovery, really_happens, recovers,
+  remains_are_all_there_is, survives_another_cut, survives_one_cut, survives_two_cuts,
 }
 import ./script { Script }
 import ./terminal { Terminal }
@@ -67,6 +67,22 @@ pub fn Sweep.try_point(edit self, steps: Size) -> Failure? {
     failure.cuts.size == (if survives_one_cut(point) { 2 } else { 1 })
       and failure.cuts[0].steps == steps
       and really_happens(failure, start)
+  }
+
+  // No other way of making that many cuts ends in a worse failure.
+  claim if result is some(failure) {
+    if failure.cuts.size == 1 {
+      one_cut_is_no_worse(point, failure.verdict)
+    } else {
+      two_cuts_are_no_worse(point, failure.verdict)
+    }
+  }
+
+  // If a cut here can leave an update half applied, nobody is told anything milder.
+  claim every fates: List<Fate> {
+    if fates.size == point.device.cache.size and leaves_a_mix(point.after_cut(fates)) {
+      result is some(failure) and failure.verdict.whole == :broken
+    }
   }
 
   claim if start.procedure.is_full() { result is none }

@@ -95,24 +95,48 @@ test "the largest script can be swept with every flush skipped" {
   expect found.size == 81 and found[80] is not none
 }
 
-// The slow way: it drives the bench's own terminal, remembers nothing, and has its own idea of a
-// failure.
-fn can_fail(terminal: Terminal, cuts_left: Int) -> Bool {
+const mildest_first: List<Text> = [lost, either, half_applied]
+const worst_rank = 3
+
+fn rank_of(verdict: Verdict) -> Int {
+  1 + (mildest_first.find(failure_text(verdict)) else panic("the heading has no rank"))
+}
+
+// How badly a recovery ended, or 0 if it didn't fail. This has its own idea of a failure, and only
+// asks the bench what to call one.
+fn rank_at_end(last: Terminal) -> Int {
+  acceptable = last.script.states[last.acknowledged..last.current + 2]
+  if acceptable.has(last.device.flash.settings) { 0 } else { rank_of(verdict_on(last)) }
+}
+
+// The slow way: it drives the bench's own terminal, and remembers nothing.
+fn worst_by(terminal: Terminal, cuts_left: Int) -> Int {
   count = terminal.device.cache.size
+  var worst = 0
   for code in 0..Int(3).pow(count) {
     var cut = copy terminal
     cut.pull_plug(List.filled_by(count, at => Fate.all[code / Int(3).pow(at) % 3]))
     while cut.has_next_step() {
       cut.step()
-      if cuts_left > 1 and can_fail(cut, cuts_left - 1) { return true }
+      if cuts_left > 1 { worst = max(worst, worst_by(cut, cuts_left - 1)) }
     }
 
-    if not cut.script.states[cut.acknowledged..cut.current + 2].has(cut.device.flash.settings) {
-      return true
-    }
+    worst = max(worst, rank_at_end(cut))
+    if worst == worst_rank { break }
   }
 
-  false
+  worst
+}
+
+data Square { cuts: Int, rank: Int }
+
+fn slow_square(terminal: Terminal) -> Square? {
+  for cuts in 1..=2 {
+    rank = worst_by(terminal, cuts)
+    if rank > 0 { return Square { cuts, rank } }
+  }
+
+  none
 }
 
 fn procedure_numbered(order: Order, number: Int) -> Procedure {
@@ -123,20 +147,20 @@ test "for every procedure, the sweep agrees with a slow search" {
   set_time_limit(2m)
   script = parse("a = 1\nb = 2\nupdate Both\na = 3\nb = 4\nupdate One back\na = 1")
   procedure = procedure_numbered(each(Order.all), each(0..32))
-  expect cuts_needed(script, procedure) == frames_from(Terminal(script, procedure)).map(frame => {
-    if can_fail(frame, 1) { some(1) } else if can_fail(frame, 2) { some(2) } else { none }
+  expect swept_squares(script, procedure)
+    == frames_from(Terminal(script, procedure)).map(slow_square)
+}
+
+fn swept_squares(script: Script, procedure: Procedure) -> List<Square?> {
+  findings(script, procedure).map(finding => {
+    finding.map(failure => Square { cuts: failure.cuts.size, rank: rank_of(failure.verdict) })
   })
 }
 
-fn cuts_needed(script: Script, procedure: Procedure) -> List<Int?> {
-  findings(script, procedure).map(finding => finding.map(failure => Int(failure.cuts.size)))
-}
-
-// Tries one cut, then two, and so on, until more cuts can leave nothing new in flash.
-fn fewest_cuts_to_fail(start: Terminal) -> Int? {
-  acceptable = start.script.states[start.acknowledged..start.current + 2]
-  var seen = Set<Flash>(), moments: List<Terminal> = [start], cuts = 0
-  while not moments.is_empty() {
+// Tries one cut, then two, and so on, until some fail or more cuts can leave nothing new in flash.
+fn worst_by_fewest_cuts(start: Terminal) -> Square? {
+  var seen = Set<Flash>(), moments: List<Terminal> = [start], cuts = 0, rank = 0
+  while not moments.is_empty() and rank == 0 {
     cuts += 1
     for moment in replace(edit moments, []) {
       count = moment.device.cache.size
@@ -145,12 +169,13 @@ fn fewest_cuts_to_fail(start: Terminal) -> Int? {
         cut.pull_plug(List.filled_by(count, at => Fate.all[code / Int(3).pow(at) % 3]))
         if not seen.add(cut.device.flash) { continue }
         moments.append(frames_from(cut))
-        if not acceptable.has(moments[moments.size - 1].device.flash.settings) { return cuts }
+        rank = max(rank, rank_at_end(moments[moments.size - 1]))
+        if rank == worst_rank { return Square { cuts, rank } }
       }
     }
   }
 
-  none
+  if rank > 0 { Square { cuts, rank } } else { none }
 }
 
 // With so few settings and values, updates often overlap, undo each other or change nothing.
@@ -169,15 +194,29 @@ fn small_script(updates: Updates) -> Script {
 }
 
 // The page says "Always recovers" of a point that survives two cuts.
-test "for any script, the sweep finds the fewest cuts that fail, and a third finds no more" (
+test "for any script, the sweep finds the worst of the fewest cuts, and a third finds no more" (
   updates: Updates,
   order: Order,
   skips: u8,
 ) {
   set_time_limit(2m)
   (script, procedure) = (small_script(updates), procedure_numbered(order, skips % 32))
-  expect cuts_needed(script, procedure)
-    == frames_from(Terminal(script, procedure)).map(fewest_cuts_to_fail)
+  expect swept_squares(script, procedure)
+    == frames_from(Terminal(script, procedure)).map(worst_by_fewest_cuts)
+}
+
+// The page starts a new sweep partway along a row if it's interrupted.
+test "a square has the same cuts, whichever points were swept before it" (
+  updates: Updates,
+  order: Order,
+  skips: u8,
+) {
+  set_time_limit(2m)
+  (script, procedure) = (small_script(updates), procedure_numbered(order, skips % 32))
+  for steps, finding in findings(script, procedure) {
+    var fresh = Sweep(script, procedure)
+    expect fresh.try_point(steps) == finding
+  }
 }
 
 test "for every procedure, each failure happens again when it's replayed" {

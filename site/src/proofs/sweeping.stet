@@ -5,7 +5,8 @@ import ../history { Cut }
 import ../recovery { Recovery }
 import ../sweep { Failure, Remains }
 import ../terminal { Terminal }
-import ../verdict { promise_of, verdict_on }
+import ../verdict { Verdict, promise_of, verdict_on }
+import ./judging { is_whole_or_absent }
 import ./replaying { after_cuts, after_steps }
 
 pub spec fn recovers(cut: Terminal) -> Bool { verdict_on(cut.finished()).is_sound() }
@@ -37,6 +38,48 @@ pub spec fn survives_two_cuts(terminal: Terminal) -> Bool {
 pub spec fn really_happens(failure: Failure, start: Terminal) -> Bool {
   verdict_on(after_cuts(start, failure.cuts).finished()) == failure.verdict
     and not failure.verdict.is_sound()
+}
+
+// From worst to mildest, an update is half applied, is lost or half applied, or is lost.
+pub spec fn is_no_worse(verdict: Verdict, shown: Verdict) -> Bool {
+  verdict.is_sound() or (not shown.is_sound() and match shown.whole {
+    :broken => true
+    :unclear => verdict.whole != :broken
+    :kept => verdict.whole == :kept
+  })
+}
+
+// Pulling the plug now ends no worse than `shown`, whatever becomes of each waiting write.
+pub spec fn one_cut_is_no_worse(terminal: Terminal, shown: Verdict) -> Bool {
+  opaque
+  every fates: List<Fate> {
+    if fates.size == terminal.device.cache.size {
+      is_no_worse(verdict_on(terminal.after_cut(fates).finished()), shown)
+    }
+  }
+}
+
+// The same goes for pulling it after any step of this recovery.
+pub spec fn another_cut_is_no_worse(cut: Terminal, shown: Verdict) -> Bool {
+  opaque
+  every steps: Size {
+    if steps >= 1 { one_cut_is_no_worse(after_steps(cut, steps), shown) }
+  }
+}
+
+pub spec fn two_cuts_are_no_worse(terminal: Terminal, shown: Verdict) -> Bool {
+  opaque
+  every fates: List<Fate> {
+    if fates.size == terminal.device.cache.size {
+      another_cut_is_no_worse(terminal.after_cut(fates), shown)
+    }
+  }
+}
+
+// Recovery leaves values that no choice of whole updates would, such as a new key with an old check.
+pub spec fn leaves_a_mix(cut: Terminal) -> Bool {
+  last = cut.finished()
+  not is_whole_or_absent(last.script, last.current + 1, last.device.flash.settings)
 }
 
 // The rest are what the proof needs along the way.
