@@ -20,8 +20,13 @@ been tried in Chromium.
 - **Skip flushes, or change the order.** "Mark, then store" writes the commit mark before the
   settings. "Store, then mark" writes it after, which gives an undo real work.
 - **Sweep.** The map has a square for every cut point, under the full procedure and with each flush
-  skipped. Any square can be replayed on the bench. It shows the first failure found there, and
-  other fates may fail in another way.
+  skipped. A square shows the worst failure that one cut can cause there, over all its fates. If one
+  can't fail, it shows the worst with a second cut anywhere in the recovery. So where one cut fails,
+  a second might do worse than the square says. The table below the map has the same failures, and
+  either can replay them on the bench. From worst to mildest, they are:
+  1. An update is half applied.
+  2. An update is lost or half applied.
+  3. An acknowledged update is lost.
 - **Edit the script** to enter your own settings and updates. All that you write is kept in your
   browser as you type, finished or not, and the editor lists it until you delete it. A reload
   brings back the script that was last used in any tab.

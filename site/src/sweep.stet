@@ -1,5 +1,5 @@
-// Tries a cut at every point in a script. At each one it tries every fate of every waiting write,
-// and then does the same at every point in the recovery that follows.
+// Finds the worst that a cut can do at each point in a script. It tries every fate of every waiting
+// write, and if none fails, does the same at every point in the recovery that follows.
 import ./device { Fate, Flash }
 import ./history { Cut, frames_from }
 import ./procedure { Procedure }
@@ -51,8 +51,8 @@ pub fn Sweep.new(script: Script, procedure: Procedure) -> Sweep {
 // There's one before the first step, and one after each.
 pub fn Sweep.point_count(self) -> Size { @frames.size }
 
-// Returns the first failure that it finds. One that needs a single cut is preferred, as the easier
-// to follow.
+// Returns the worst failure that a cut here can cause. It only tries two cuts if one can't fail,
+// since one is the easier to follow.
 pub fn Sweep.try_point(edit self, steps: Size) -> Failure? {
   require steps < @point_count()
   spec start = old @frames[0]
@@ -98,15 +98,24 @@ fn Sweep.try_cut(edit self, terminal: Terminal, steps: Size) -> Failure? {
     is_one_cut(failure, terminal, steps) and not terminal.procedure.is_full()
   }
 
-  for fates in likely_fates(terminal.device.cache.size) {
-    if @try_fates(terminal, Cut { steps, fates }) is some(failure) { return failure }
+  likely = @try_choices(terminal, steps, likely_fates(terminal.device.cache.size))
+  if cannot_be_worse(likely) { return likely }
+  worse_of(likely, @try_choices(terminal, steps, all_fates(terminal.device.cache.size)))
+}
+
+fn Sweep.try_choices(
+  edit self,
+  terminal: Terminal,
+  steps: Size,
+  choices: [List<Fate>],
+) -> Failure? {
+  var worst: Failure? = none
+  for fates in choices {
+    worst = worse_of(worst, @try_fates(terminal, Cut { steps, fates }))
+    if cannot_be_worse(worst) { return worst }
   }
 
-  for fates in all_fates(terminal.device.cache.size) {
-    if @try_fates(terminal, Cut { steps, fates }) is some(failure) { return failure }
-  }
-
-  none
+  worst
 }
 
 fn Sweep.try_fates(edit self, terminal: Terminal, cut: Cut) -> Failure? {
@@ -136,6 +145,7 @@ fn Sweep.try_two_cuts(edit self, terminal: Terminal, steps: Size) -> Failure? {
   }
 
   choices = all_fates(terminal.device.cache.size)
+  var worst: Failure? = none
   for tried, fates in choices {
     invariant @frames == old @frames
     invariant every earlier in choices[..tried] {
@@ -146,13 +156,14 @@ fn Sweep.try_two_cuts(edit self, terminal: Terminal, steps: Size) -> Failure? {
     proof remains_are_all_there_is(terminal.after_cut(fates), remains, @frames[0])
     if @sound_if_cut.has(remains) { continue }
     if @try_cutting_recovery(terminal.after_cut(fates)) is some(second) {
-      return Failure { ..second, cuts: [Cut { steps, fates }] + second.cuts }
+      worst = worse_of(worst, Failure { ..second, cuts: [Cut { steps, fates }] + second.cuts })
+      if cannot_be_worse(worst) { return worst }
+    } else {
+      _ = @sound_if_cut.add(remains)
     }
-
-    _ = @sound_if_cut.add(remains)
   }
 
-  none
+  worst
 }
 
 fn Sweep.try_cutting_recovery(edit self, take terminal: Terminal) -> Failure? {
@@ -165,7 +176,7 @@ fn Sweep.try_cutting_recovery(edit self, take terminal: Terminal) -> Failure? {
       and not terminal.procedure.is_full()
   }
 
-  var steps = 0
+  var steps = 0, worst: Failure? = none
   while terminal.has_next_step() {
     decreases terminal.steps_left()
     invariant 0 <= steps <= old terminal.steps_left() - terminal.steps_left()
@@ -174,10 +185,8 @@ fn Sweep.try_cutting_recovery(edit self, take terminal: Terminal) -> Failure? {
 
     terminal.step()
     steps += 1
-    if @try_cut(terminal, steps) is some(failure) {
-      proof one_cut_spoils_the_recovery(old terminal, steps)
-      return failure
-    }
+    worst = worse_of(worst, @try_cut(terminal, steps))
+    if cannot_be_worse(worst) { return worst }
   }
 
   prove every later: Size {
@@ -186,7 +195,24 @@ fn Sweep.try_cutting_recovery(edit self, take terminal: Terminal) -> Failure? {
     stays_at_the_end(old terminal, steps, later)
   }
 
-  none
+  worst
+}
+
+// Of two that are equally bad, the first is kept.
+fn worse_of(take first: Failure?, take second: Failure?) -> Failure? {
+  if severity(second) > severity(first) { second } else { first }
+}
+
+// A search can stop at such a failure.
+fn cannot_be_worse(finding: Failure?) -> Bool { finding?.verdict.whole == :broken }
+
+fn severity(finding: Failure?) -> Int {
+  failure = finding else return 0
+  match failure.verdict.whole {
+    :kept => 1
+    :unclear => 2
+    :broken => 3
+  }
 }
 
 // Most cuts are only looked up, so this doesn't copy the whole terminal.

@@ -43,6 +43,7 @@ test "the map counts and marks the failures of each skipped flush" {
 test "a square, its line in the table and their replays all give the worst failure" {
   set_time_limit(2m)
   tab = swept_tab()
+  expect tab.texts(css(".intro .note"))[0].contains("A square shows the worst failure that one cut")
   tab.click(square("Skip flushing the settings", 11, ".split"))
   finish(tab)
   expect headline(tab) == "An update is half applied"
