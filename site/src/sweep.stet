@@ -1,6 +1,6 @@
 // Finds the worst that a cut can do at each point in a script. It tries every fate of every waiting
 // write, and if none fails, does the same at every point in the recovery that follows.
-import ./device { Fate, Flash }
+import ./device { Fate, Flash, Write }
 import ./history { Cut, frames_from }
 import ./procedure { Procedure }
 import ./proofs/replaying { after_steps, stays_at_the_end }
@@ -98,7 +98,7 @@ fn Sweep.try_cut(edit self, terminal: Terminal, steps: Size) -> Failure? {
     is_one_cut(failure, terminal, steps) and not terminal.procedure.is_full()
   }
 
-  likely = @try_choices(terminal, steps, likely_fates(terminal.device.cache.size))
+  likely = @try_choices(terminal, steps, likely_fates(terminal.device.cache))
   if cannot_be_worse(likely) { return likely }
   worse_of(likely, @try_choices(terminal, steps, all_fates(terminal.device.cache.size)))
 }
@@ -221,10 +221,12 @@ fn remains_after(terminal: Terminal, fates: [Fate]) -> Remains {
 }
 
 // With several flushes skipped, the cache can hold far too many writes to try every combination.
-// But then one write that's out of step with the rest is enough to fail, so those go first.
-fn likely_fates(count: Size) -> List<List<Fate>> {
-  claim every fates in result { fates.size == count }
+// But then one write that's out of step with the rest is enough to leave an update half applied, so
+// those go first.
+fn likely_fates(cache: [Write]) -> List<List<Fate>> {
+  claim every fates in result { fates.size == cache.size }
 
+  count = cache.size
   var lists = List<List<Fate>>()
   for usual in [Fate.lost, Fate.landed] {
     for odd in [Fate.lost, Fate.landed, Fate.torn] {
@@ -232,6 +234,12 @@ fn likely_fates(count: Size) -> List<List<Fate>> {
         lists.push(List.filled_by(count, other => if other == at { odd } else { usual }))
       }
     }
+  }
+
+  // Recovery may mend a torn setting from another update's page, but not if only close marks land.
+  closing = cache.map(write => if write is :journal(_, _, :close) { Fate.landed } else { :lost })
+  for at in 0..count {
+    lists.push(List.filled_by(count, other => if other == at { :torn } else { closing[other] }))
   }
 
   lists

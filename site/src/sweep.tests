@@ -238,9 +238,40 @@ test "a lost update isn't excused by a later one that the terminal hasn't receiv
   expect not judge(script, promise_of(terminal), terminal.device.flash.settings).is_sound()
 }
 
-// Its cache can hold 50 writes, so this only ends if the likely fates find a failure first.
+// Its cache can hold 50 writes, so this only ends if the likely fates find the worst failure first.
 test "the largest script can be swept under every procedure" {
   set_time_limit(2m)
   procedure = procedure_numbered(each(Order.all), each(0..32))
   expect findings(parse(largest_script()), procedure).size == 81
+}
+
+// Few of these changes change a value, so often only a torn setting leaves an update half applied.
+type Bit = u8 where it < 2
+type LongUpdates = List<[Bit; 4]> where 1 <= it.size <= 5
+
+fn long_script(updates: LongUpdates) -> Script {
+  var text = "s0 = 0\ns1 = 0\ns2 = 0\ns3 = 0\n"
+  for values in updates {
+    text.add("update Next\n")
+    for setting, value in values { text.add("s{setting} = {value}\n") }
+  }
+
+  parse(text)
+}
+
+// Each write triples the combinations, and the page can't answer while a point is being tried.
+test "no cut of more than six writes is tried in every combination" (
+  updates: LongUpdates,
+  order: Order,
+) {
+  set_time_limit(2m)
+  script = long_script(updates)
+  for skips in 0..32 {
+    var sweep = Sweep(script, procedure_numbered(order, skips))
+    for steps, frame in copy sweep.frames {
+      cache = frame.device.cache
+      if cache.size <= 6 { continue }
+      expect cannot_be_worse(sweep.try_choices(frame, steps, likely_fates(cache)))
+    }
+  }
 }
