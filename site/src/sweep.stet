@@ -5,9 +5,10 @@ import ./history { Cut, frames_from }
 import ./procedure { Procedure }
 import ./proofs/replaying { after_steps, stays_at_the_end }
 import ./proofs/sweeping {
-  is_left_with, is_one_cut, is_same_setup, is_two_cuts, leaves_a_mix, one_cut_is_no_worse,
-  two_cuts_are_no_worse, lists_grow, one_cut_spoils_the_recovery, really_happens, recovers,
-  remains_are_all_there_is, survives_another_cut, survives_one_cut, survives_two_cuts,
+  a_worse_verdict_covers_a_milder, another_cut_is_no_worse, is_left_with, is_no_worse, is_one_cut,
+  is_same_setup, is_two_cuts, lists_grow, one_cut_is_no_worse, one_cut_spoils_the_recovery,
+  really_happens, recovers, remains_are_all_there_is, shown_for, survives_another_cut,
+  survives_one_cut, survives_two_cuts, two_cuts_are_no_worse,
 }
 import ./script { Script }
 import ./terminal { Terminal }
@@ -80,7 +81,8 @@ pub fn Sweep.try_point(edit self, steps: Size) -> Failure? {
 
   // If a cut here can leave an update half applied, nobody is told anything milder.
   claim every fates: List<Fate> {
-    if fates.size == point.device.cache.size and leaves_a_mix(point.after_cut(fates)) {
+    if fates.size == point.device.cache.size
+        and verdict_on(point.after_cut(fates).finished()).whole == :broken {
       result is some(failure) and failure.verdict.whole == :broken
     }
   }
@@ -98,6 +100,8 @@ fn Sweep.try_cut(edit self, terminal: Terminal, steps: Size) -> Failure? {
     is_one_cut(failure, terminal, steps) and not terminal.procedure.is_full()
   }
 
+  claim one_cut_is_no_worse(terminal, shown_for(result))
+
   likely = @try_choices(terminal, steps, likely_fates(terminal.device.cache))
   if cannot_be_worse(likely) { return likely }
   worse_of(likely, @try_choices(terminal, steps, all_fates(terminal.device.cache.size)))
@@ -109,8 +113,27 @@ fn Sweep.try_choices(
   steps: Size,
   choices: [List<Fate>],
 ) -> Failure? {
+  proved require is_same_setup(terminal, @frames[0])
+    and every fates in choices { fates.size == terminal.device.cache.size }
+  claim if result is some(failure) {
+    is_one_cut(failure, terminal, steps) and not terminal.procedure.is_full()
+  }
+
+  claim every fates in choices {
+    is_no_worse(verdict_on(terminal.after_cut(fates).finished()), shown_for(result))
+  }
+
   var worst: Failure? = none
-  for fates in choices {
+  for tried, fates in choices {
+    invariant @frames == old @frames
+    invariant if worst is some(failure) {
+      is_one_cut(failure, terminal, steps) and not terminal.procedure.is_full()
+    }
+
+    invariant every earlier in choices[..tried] {
+      is_no_worse(verdict_on(terminal.after_cut(earlier).finished()), shown_for(worst))
+    }
+
     worst = worse_of(worst, @try_fates(terminal, Cut { steps, fates }))
     if cannot_be_worse(worst) { return worst }
   }
@@ -144,14 +167,27 @@ fn Sweep.try_two_cuts(edit self, terminal: Terminal, steps: Size) -> Failure? {
     is_two_cuts(failure, terminal, steps) and not terminal.procedure.is_full()
   }
 
+  claim two_cuts_are_no_worse(terminal, shown_for(result))
+
   choices = all_fates(terminal.device.cache.size)
   var worst: Failure? = none
   for tried, fates in choices {
     invariant @frames == old @frames
-    invariant every earlier in choices[..tried] {
-      survives_another_cut(terminal.after_cut(earlier))
+    invariant if worst is some(failure) {
+      is_two_cuts(failure, terminal, steps)
+        and not terminal.procedure.is_full()
+        and not survives_two_cuts(terminal)
     }
 
+    invariant every earlier in choices[..tried] {
+      another_cut_is_no_worse(terminal.after_cut(earlier), shown_for(worst))
+    }
+
+    invariant every earlier in choices[..tried] {
+      if worst is none { survives_another_cut(terminal.after_cut(earlier)) }
+    }
+
+    proof a_worse_verdict_covers_a_milder()
     remains = remains_after(terminal, fates)
     proof remains_are_all_there_is(terminal.after_cut(fates), remains, @frames[0])
     if @sound_if_cut.has(remains) { continue }
@@ -176,16 +212,34 @@ fn Sweep.try_cutting_recovery(edit self, take terminal: Terminal) -> Failure? {
       and not terminal.procedure.is_full()
   }
 
+  claim another_cut_is_no_worse(terminal, shown_for(result))
+
   var steps = 0, worst: Failure? = none
   while terminal.has_next_step() {
     decreases terminal.steps_left()
     invariant 0 <= steps <= old terminal.steps_left() - terminal.steps_left()
     invariant terminal == after_steps(old terminal, steps) and is_same_setup(terminal, old terminal)
-    invariant every tried in 1..=steps { survives_one_cut(after_steps(old terminal, tried)) }
+    invariant every tried in 1..=steps {
+      if worst is none { survives_one_cut(after_steps(old terminal, tried)) }
+    }
+
+    invariant every tried in 1..=steps {
+      one_cut_is_no_worse(after_steps(old terminal, tried), shown_for(worst))
+    }
+
+    invariant if worst is some(failure) {
+      failure.cuts is [cut]
+        and is_one_cut(failure, after_steps(old terminal, cut.steps), cut.steps)
+        and not terminal.procedure.is_full()
+        and not survives_another_cut(old terminal)
+    }
 
     terminal.step()
     steps += 1
-    worst = worse_of(worst, @try_cut(terminal, steps))
+    found = @try_cut(terminal, steps)
+    proof if found is not none { one_cut_spoils_the_recovery(old terminal, steps) }
+
+    worst = worse_of(worst, found)
     if cannot_be_worse(worst) { return worst }
   }
 

@@ -6,7 +6,6 @@ import ../recovery { Recovery }
 import ../sweep { Failure, Remains }
 import ../terminal { Terminal }
 import ../verdict { Verdict, promise_of, verdict_on }
-import ./judging { is_whole_or_absent }
 import ./replaying { after_cuts, after_steps }
 
 pub spec fn recovers(cut: Terminal) -> Bool { verdict_on(cut.finished()).is_sound() }
@@ -42,11 +41,12 @@ pub spec fn really_happens(failure: Failure, start: Terminal) -> Bool {
 
 // From worst to mildest, an update is half applied, is lost or half applied, or is lost.
 pub spec fn is_no_worse(verdict: Verdict, shown: Verdict) -> Bool {
-  verdict.is_sound() or (not shown.is_sound() and match shown.whole {
-    :broken => true
-    :unclear => verdict.whole != :broken
-    :kept => verdict.whole == :kept
-  })
+  verdict.is_sound()
+    or (not shown.is_sound() and match shown.whole {
+      :broken => true
+      :unclear => verdict.whole != :broken
+      :kept => verdict.whole == :kept
+    })
 }
 
 // Pulling the plug now ends no worse than `shown`, whatever becomes of each waiting write.
@@ -76,13 +76,12 @@ pub spec fn two_cuts_are_no_worse(terminal: Terminal, shown: Verdict) -> Bool {
   }
 }
 
-// Recovery leaves values that no choice of whole updates would, such as a new key with an old check.
-pub spec fn leaves_a_mix(cut: Terminal) -> Bool {
-  last = cut.finished()
-  not is_whole_or_absent(last.script, last.current + 1, last.device.flash.settings)
-}
-
 // The rest are what the proof needs along the way.
+
+// A point with no failure is shown as sound.
+pub spec fn shown_for(finding: Failure?) -> Verdict {
+  finding?.verdict else Verdict { whole: :kept, survival: :kept }
+}
 
 pub spec fn is_one_cut(failure: Failure, terminal: Terminal, steps: Int) -> Bool {
   failure.cuts is [cut]
@@ -126,6 +125,19 @@ pub proof fn remains_are_all_there_is(cut: Terminal, remains: Remains, start: Te
 pub proof fn one_cut_spoils_the_recovery(cut: Terminal, steps: Size) {
   require steps >= 1 and not survives_one_cut(after_steps(cut, steps))
   claim not survives_another_cut(cut)
+}
+
+// So the cuts that were tried earlier needn't be tried again when a worse failure turns up.
+pub proof fn a_worse_verdict_covers_a_milder() {
+  claim every cut: Terminal, shown: Verdict {
+    if survives_another_cut(cut) { another_cut_is_no_worse(cut, shown) }
+  }
+
+  claim every cut: Terminal, shown: Verdict, worse: Verdict {
+    if another_cut_is_no_worse(cut, shown) and is_no_worse(shown, worse) {
+      another_cut_is_no_worse(cut, worse)
+    }
+  }
 }
 
 // Each longer list is a shorter one, with one more fate at its end.
