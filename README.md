@@ -98,6 +98,9 @@ These are proved too, whichever flushes are skipped:
   after any step of the recovery, with any fates. It gives two cuts only if one can't fail, and
   replaying its cuts gives the verdict that it shows. It ends without a panic, and finds nothing
   under the full procedure (`Sweep.try_point`, `replay`).
+- **The sweep gives the worst failure at each point.** Where it gives one cut, no other fates for
+  that cut end in a worse verdict. Where it gives two, no other fates for either do, wherever in the
+  recovery the second comes (`Sweep.try_point`, and `is_no_worse` for the order).
 - **No text makes the parser panic,** and `parse_value` accepts no number that looks like a torn one.
 
 ## Where the proofs stop
@@ -114,9 +117,12 @@ These are only tested:
   at which each skip fails were worked out by hand.
 - That with the full procedure, a recovery that's cut and run again ends as an uncut one would.
   Rule 1 allows either outcome for an unacknowledged update, and rule 3 is about a finished recovery.
-- That a third cut finds nothing that two miss, so that "Always recovers" is true with flushes
+- That a third cut fails at no point where two can't, so that "Always recovers" is true with flushes
   skipped. The sweep is compared with a search of any number of cuts, on small generated scripts.
-- That the sweep ends in a reasonable time. The largest script is swept under all 64 procedures.
+- That a square has the same cuts, whichever points were swept before it.
+- That the sweep ends in a reasonable time. The largest script is swept under all 64 procedures. On
+  generated scripts, a cut of more than six writes always leaves an update half applied by one of
+  the few fates that are tried first, so the rest needn't be.
 - That the wrong settings are measured from the nearest allowed state.
 - The page itself: its buttons and history, the scripts that it keeps, the sweep's results as
   they're gathered, and all that it draws and says. Page tests read back the values, the journal,
