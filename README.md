@@ -19,6 +19,8 @@ been tried in Chromium.
   landed. Step through the recovery, or cut that too. Back takes back a step or a cut.
 - **Skip flushes, or change the order.** "Mark, then store" writes the commit mark before the
   settings. "Store, then mark" writes it after, which gives an undo real work.
+- **Choose the journal's size:** a page for each update, two pages or one. With fewer pages than
+  updates, pages are erased and reused, and an erase can be cut too. Changing the size starts over.
 - **Sweep.** The map has a square for every cut point, under the full procedure and with each flush
   skipped. A square shows the worst failure that one cut can cause there, over all its fates. If one
   can't fail, it shows the worst with a second cut anywhere in the recovery. So where one cut fails,
@@ -53,13 +55,31 @@ Each update has a journal page, with a record of the old and new value for each 
 mark and a close mark. All of those end with a count of their zero bits, which a torn write can't
 match. Recovery redoes an open page that has a commit mark, undoes one that hasn't, and closes it.
 
+Updates take the journal's pages in turn, so with two, updates 1, 3 and 5 use page 1. An update whose
+page was used before erases it, just after being received:
+
+1. It erases each of the earlier update's records, first to last, and then the commit mark.
+2. It flushes the erased records.
+3. It erases the close mark, which until now has kept recovery away from what was left.
+4. It flushes that, and only then does the page pass to the new update.
+
+An erase waits in the cache like a write, and the two take effect in the order they were made. A torn
+erase wipes only the cell's second half, so a written cell is left torn and a blank one stays blank.
+Recovery starts at page 1, whichever update that serves, and never erases.
+
+Where the script reuses no page, the switch for the erased records is disabled and counts as on, and
+the sweep has no row for it. If it was off, it's off again once a page is reused.
+
 The brief left these open, and real firmware may differ:
 
 - A commit mark doesn't count its records. One that did could make the first flush unnecessary.
-- A torn write harms only its own cell, and reads the same every time. There's no wear, no bit rot
-  and no reuse of journal pages.
+- A torn write harms only its own cell, and reads the same every time. There's no wear and no bit
+  rot.
+- The bench erases one cell at a time. Real chips erase whole sectors, so they'd need the close mark
+  in a sector of its own to erase it last.
+- The journal has no more pages than the script has updates.
 - After a recovery the terminal waits. It doesn't go on with the script.
-- The flush that ends each page's recovery can't be skipped.
+- The flushes that end an erase and each page's recovery can't be skipped.
 
 ## The rules, and what's proved
 
