@@ -30,7 +30,8 @@ pub const erased = Cell {
   check: erased_byte,
 }
 
-// The bits that a cut halfway through a write never reaches.
+// The bits that a cut halfway through a write never reaches, and the only ones that a cut halfway
+// through an erase does.
 const second_half = Cell { tag: 0, before: 0, after: erased_word, check: erased_byte }
 
 pub fn Cell.of(record: Record) -> Cell {
@@ -52,7 +53,16 @@ pub fn Cell.torn(record: Record) -> Cell {
   Cell.of(record).with_unwritten(second_half)
 }
 
-// The only way to get a record from a cell. It's none if the cell is erased or half-written.
+// What's left of a cell when the power goes halfway through erasing it.
+pub fn Cell.half_erased(self) -> Cell {
+  claim result.read() is none
+  claim if self == erased { result == erased }
+  claim if @read() is not none { result.is_torn() }
+
+  @with_unwritten(second_half)
+}
+
+// The only way to get a record from a cell. It's none if the cell is erased or torn.
 pub fn Cell.read(self) -> Record? {
   if @check != count_zeros(@tag, @before, @after) { return none }
   if @tag == commit_tag { return :commit }

@@ -35,9 +35,12 @@ pub proof fn only_whole_marks_count(page: Page) {
 
 pub fn Page.is_blank(self) -> Bool { @cells.all(cell => cell == erased) }
 
+// An erase waits in the cache like any other write. Its `setting` is only there to name the cell,
+// and is none for a mark.
 pub type Write =
   | setting(setting: Setting, value: u32)
   | journal(page: Size, slot: Slot, record: Record)
+  | erase(page: Size, slot: Slot, setting: Setting?)
 
 // The chip works through its cache in any order that it likes, so each write has a fate of its own.
 pub type Fate = lost | torn | landed
@@ -45,7 +48,7 @@ pub type Fate = lost | torn | landed
 pub data Flash { settings: Values, journal: List<Page> }
 
 spec fn Flash.has_place_for(self, write: Write) -> Bool {
-  if write is :journal(page, _, _) { page < @journal.size }
+  if write is :journal(page, _, _) | :erase(page, _, _) { page < @journal.size }
 }
 
 fn Flash.receive(edit self, write: Write, fate: Fate) {
@@ -55,6 +58,9 @@ fn Flash.receive(edit self, write: Write, fate: Fate) {
     (:setting(setting, value), :landed) => @settings[setting] = value
     (:journal(page, slot, record), :torn) => @journal[page].cells[slot] = Cell.torn(record)
     (:journal(page, slot, record), :landed) => @journal[page].cells[slot] = Cell.of(record)
+    (:erase(page, slot, _), :torn) =>
+      @journal[page].cells[slot] = @journal[page].cells[slot].half_erased()
+    (:erase(page, slot, _), :landed) => @journal[page].cells[slot] = erased
   }
 }
 

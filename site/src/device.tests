@@ -67,3 +67,39 @@ test "after a cut, each place has what became of the last write to it that wasn'
 
   expect device.flash == wanted and device.cache.is_empty()
 }
+
+test "an erase that's lost, torn or landed leaves a cell whole, torn or blank" (record: Record) {
+  var device = Device([0; 8], 1)
+  for slot in 0..3 { device.write(:journal(0, slot, record)) }
+  device.flush()
+  for slot in 0..4 { device.write(:erase(0, slot, none)) }
+  device.lose_power([:lost, :torn, :landed, :torn])
+  cells = device.flash.journal[0].cells
+  expect cells[0].read() == record and cells[1].is_torn() and cells[2] == erased
+  expect cells[1].bytes() == Cell.of(record).bytes()[..5] + List.filled(5, u8(0xFF))
+
+  // This one was blank already.
+  expect cells[3] == erased
+}
+
+// Each has a record to write, or none to erase. A cell is modeled as its ten bytes.
+test "writes and erases of one cell take effect in the order that they were made" (
+  waiting: List<(Record?, Fate)>,
+) {
+  blank = List.filled(10, u8(0xFF))
+  var device = Device([0; 8], 2), wanted = copy blank
+  for (written, fate) in waiting {
+    device.write(if written is some(record) { :journal(1, 3, record) } else { :erase(1, 3, none) })
+    match (written, fate) {
+      (_, :lost) => {}
+      (some(record), :torn) => wanted = Cell.of(record).bytes()[..5] + blank[5..]
+      (some(record), :landed) => wanted = Cell.of(record).bytes()
+      (none, :torn) => wanted = wanted[..5] + blank[5..]
+      (none, :landed) => wanted = blank
+    }
+  }
+
+  device.lose_power(waiting.map(write => write.1))
+  expect device.flash.journal[1].cells[3].bytes() == wanted
+  expect device.flash.journal[0].is_blank()
+}

@@ -1,6 +1,6 @@
 // What the page calls values, writes and flushes.
-import ./cell { Entry }
-import ./device { Write, is_garbage }
+import ./cell { Entry, Setting }
+import ./device { Slot, Write, commit_slot, is_garbage }
 import ./parser { parse }
 import ./procedure { Flush, Order, Procedure }
 import ./script { Script }
@@ -20,13 +20,20 @@ pub fn write_text(write: Write, script: Script) -> Text {
     :journal(_, _, :entry(entry)) => "{script.names[entry.setting]} record"
     :journal(_, _, :commit) => "commit mark"
     :journal(_, _, :close) => "close mark"
+    :erase(_, slot, setting) => "erase of {cell_name(slot, setting, script)}"
   }
+}
+
+// `setting` is the one whose record the cell holds, if it isn't a mark.
+pub fn cell_name(slot: Slot, setting: Setting?, script: Script) -> Text {
+  if setting is some(named) { return "{script.names[named]} record" }
+  if slot == commit_slot { "commit mark" } else { "close mark" }
 }
 
 pub fn destination_text(write: Write) -> Text {
   match write {
     :setting(_, _) => "settings"
-    :journal(page, _, _) => "page {page + 1}"
+    :journal(page, _, _) | :erase(page, _, _) => "page {page + 1}"
   }
 }
 

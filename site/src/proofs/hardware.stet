@@ -1,5 +1,5 @@
 // All that the proofs know of what a flush or a cut does to flash.
-import ../cell { Cell, Entry, max_settings }
+import ../cell { Cell, Entry, erased, max_settings }
 import ../device { Device, Flash, Write, page_size }
 import ../script { Values }
 
@@ -20,10 +20,12 @@ pub spec fn may_follow(was: Flash, writes: [Write], now: Flash) -> Bool {
 }
 
 spec fn may_leave(write: Write, page: Int, slot: Int, cell: Cell) -> Bool {
-  write is :journal(its_page, its_slot, record)
-    and its_page == page
-    and its_slot == slot
-    and (cell.read() is none or cell.read() == record)
+  match write {
+    :setting(_, _) => false
+    :journal(its_page, its_slot, record) =>
+      its_page == page and its_slot == slot and (cell.read() is none or cell.read() == record)
+    :erase(its_page, its_slot, _) => its_page == page and its_slot == slot and cell.read() is none
+  }
 }
 
 // Flash holds each write whole, unless a later one went to the same place.
@@ -40,13 +42,14 @@ pub spec fn holds(flash: Flash, write: Write) -> Bool {
     :setting(setting, value) => flash.settings[setting] == value
     :journal(page, slot, record) =>
       page < flash.journal.size and flash.journal[page].cells[slot].read() == record
+    :erase(page, slot, _) => page < flash.journal.size and flash.journal[page].cells[slot] == erased
   }
 }
 
 pub spec fn is_same_place(a: Write, b: Write) -> Bool {
   match (a, b) {
     (:setting(one, _), :setting(other, _)) => one == other
-    (:journal(page, slot, _), :journal(other_page, other_slot, _)) =>
+    (:journal(page, slot, _) | :erase(page, slot, _), :journal(other_page, other_slot, _) | :erase(other_page, other_slot, _)) =>
       page == other_page and slot == other_slot
     else => false
   }

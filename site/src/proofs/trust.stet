@@ -39,5 +39,6 @@ spec fn may_be_written(write: Write, recovery: Recovery) -> Bool {
       setting == entry.setting
         and value == if recovery.remedy == :redo { entry.after } else { entry.before }
     }
+    :erase(_, _, _) => false
   }
 }
