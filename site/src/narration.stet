@@ -1,18 +1,18 @@
 // Says what a step does, and why.
-import ./device { Fate, Page }
+import ./device { Fate, Page, Slot, Write, close_slot, commit_slot }
 import ./history { Outage, frames_from }
 import ./procedure { Flush, Procedure }
 import ./recovery { Recovery, remedy_for, restored_value, trusted_entries }
 import ./script { Script }
 import ./terminal { Terminal }
-import ./wording { flushed, value_text, write_text }
+import ./wording { cell_name, count_text, flushed, value_text, write_text }
 import ./writer { Writer }
 
-// A longer list of writes is only counted.
+// A longer list of writes is only counted, but erases are always named.
 const max_named = 4
 
 // The timeline and the listing draw each kind of step in their own way.
-pub type Kind = think | write | flush | skipped | answer
+pub type Kind = think | write | erase | flush | skipped | answer
 
 pub data Caption { kind: Kind, title: Text, detail: Text }
 
@@ -31,6 +31,14 @@ fn writing(terminal: Terminal, writer: Writer) -> Caption {
       kind: :think,
       title: "Receive update {number}",
       detail: "The host sends “{terminal.script.updates[terminal.upcoming()].title}”. The firmware reads each old value into RAM, beside the new one.",
+    }
+    :erase_record(slot) => erasing(terminal, writer, slot)
+    :erase_commit => erasing(terminal, writer, commit_slot)
+    :erase_close => erasing(terminal, writer, close_slot)
+    :flush_erased_close => Caption {
+      kind: :flush,
+      title: "Flush the erased close mark",
+      detail: "The firmware waits for {count_text(terminal.device.cache)} to reach flash. Page {terminal.current_page() + 1} is now blank, and passes to update {number}.",
     }
     :log(at) => {
       entry = writer.entries[at]
@@ -63,6 +71,22 @@ fn writing(terminal: Terminal, writer: Writer) -> Caption {
   }
 }
 
+fn erasing(terminal: Terminal, writer: Writer, slot: Slot) -> Caption {
+  page = terminal.current_page()
+  earlier = terminal.served[page] + 1
+  Caption {
+    kind: :erase,
+    title: "Erase the {cell_name(slot, writer.stale_setting(slot), terminal.script)}",
+    detail: if slot == close_slot {
+      "Once this mark is gone, recovery will act on whatever is left of update {earlier} on page {page + 1}. So the other erases had better reach flash first."
+    } else if slot == commit_slot {
+      "Without this mark, update {earlier} looks as if it never happened. Only the close mark on page {page + 1} keeps recovery from undoing it."
+    } else {
+      "Update {earlier} wrote it on page {page + 1}, which has to be blank before it's reused. The erase waits in the cache, so a cut could leave the cell whole, torn or blank."
+    },
+  }
+}
+
 fn recovering(terminal: Terminal, recovery: Recovery) -> Caption {
   (page, number) = (terminal.device.flash.journal[recovery.page], recovery.page + 1)
   match recovery.next else panic("recovery is finished") {
@@ -83,7 +107,7 @@ fn inspecting(page: Page, number: Int) -> Caption {
       "It has a whole close mark, so recovery takes it that its update needs no more work.",
     )
   } else if page.is_blank() {
-    ("blank", "Nothing was written to it, so there's nothing to redo or undo.")
+    ("blank", "Nothing is written on it, so there's nothing to redo or undo.")
   } else {
     ("open", "It has been written to, but has no whole close mark. Its update may be unfinished.")
   }
@@ -144,7 +168,7 @@ fn closing() -> Caption {
 }
 
 fn flushing(terminal: Terminal, flush: Flush, is_skipped: Bool) -> Caption {
-  writes = terminal.device.cache.size.with_noun("write", "writes")
+  writes = count_text(terminal.device.cache)
   if is_skipped {
     return Caption {
       kind: :skipped,
@@ -166,6 +190,7 @@ table what_it_secures(flush: Flush) -> Str {
   :settings => "Storage now has the new values."
   :close    => "The next boot has no work to do on this page."
   :restored => "The page can now be closed safely."
+  :erased   => "The page has nothing left to redo or undo, so its close mark can go."
 }
 
 pub fn damage_text(outage: Outage) -> Text {
@@ -175,7 +200,7 @@ pub fn damage_text(outage: Outage) -> Text {
     if count == 0 { none } else { "{count} {fate.name}" }
   })
 
-  "The cut caught {outage.caught.size.with_noun("write", "writes")} in the cache: {tallies.join(", ")}."
+  "The cut caught {count_text(outage.caught.map(caught => caught.0))} in the cache: {tallies.join(", ")}."
 }
 
 // The name of each cut point in a script, which is that of the step before it.
@@ -195,18 +220,18 @@ pub fn recipe_text(outages: [Outage], script: Script) -> Text {
     }
 
     for (verb, fate) in [("Lose", Fate.lost), ("Tear", Fate.torn), ("Land", Fate.landed)] {
-      names =
-        outage.caught.filter(caught => caught.1 == fate).map(caught => write_text(caught.0, script))
-      if names.is_empty() { continue }
-      sentences.push(
-        if names.size > max_named {
-          "{verb} {names.size} writes."
-        } else {
-          "{verb} {names.join(", ")}."
-        }
-      )
+      writes = outage.caught.filter(caught => caught.1 == fate).map(caught => caught.0)
+      if not writes.is_empty() { sentences.push("{verb} {list_text(writes, script)}.") }
     }
   }
 
   sentences.join(" ")
+}
+
+// No write is made while an erase is waiting, so the erases come last.
+fn list_text(waiting: [Write], script: Script) -> Text {
+  write_count = waiting.count(write => write is not :erase(_, _, _))
+  names = waiting.map(write => write_text(write, script))
+  if write_count <= max_named { return names.join(", ") }
+  (["{write_count} writes"] + names[write_count..]).join(", ")
 }

@@ -58,12 +58,44 @@ test "every step has a caption, under any procedure and after any cuts" (
 ) {
   var frames = frames_from(Terminal(Example.morning.script(), procedure))
 
-  // The bench keeps its place when the procedure changes, and the sweep's rows share their columns.
-  expect frames.size == 39
+  // The bench keeps its place unless the journal's size changes, and the sweep's rows share their
+  // columns.
+  expect frames.size == match procedure.journal {
+    :page_each => 39
+    :two_pages => 45
+    :one_page => 52
+  }
+
   for pause in pauses {
     terminal = frames[pause % frames.size]
     frames = frames_from(terminal.after_cut(midwrite(terminal.device.cache.size)))
   }
 
   expect frames[..frames.size - 1].all(frame => not caption(frame).title.is_empty())
+}
+
+test "each erase names its cell, and the update that wrote it" {
+  frames = frames_from(Terminal(Example.morning.script(), Procedure { journal: :two_pages }))
+  told = frames[26..34].map(caption)
+  expect told.map(step => step.title) == [
+    "Receive update 3", "Erase the key_slot record", "Erase the key_check record",
+    "Erase the commit mark", "Flush the erased records", "Erase the close mark",
+    "Flush the erased close mark", "Journal floor_limit",
+  ]
+
+  expect told.map(step => step.kind)
+    == [:think, :erase, :erase, :erase, :flush, :erase, :flush, :write]
+  expect told[1].detail.starts_with("Update 1 wrote it on page 1,")
+  expect told[4].detail.starts_with("The firmware waits for 3 erases to reach flash.")
+  expect told[6].detail.ends_with("Page 1 is now blank, and passes to update 3.")
+}
+
+test "erases are counted apart from writes, and a recipe names every one" {
+  script = Example.morning.script()
+  start = Terminal(script, Procedure { journal: :one_page, skipped: Flush.all })
+  outages = replay(start, [Cut { steps: 18, fates: midwrite(10) }]).outages
+  expect damage_text(outages[0])
+    == "The cut caught 6 writes and 4 erases in the cache: 1 torn, 9 landed."
+  expect recipe_text(outages, script)
+    == "Tear erase of close mark. Land 6 writes, erase of key_slot record, erase of key_check record, erase of commit mark."
 }

@@ -3,10 +3,35 @@
 // Whether an update's commit mark is written before its settings are stored, or after.
 pub type Order = mark_first | store_first
 
-// Each flush is named for the writes that it waits for. `restored` is the one in recovery.
-pub type Flush = records | commit | settings | close | restored
+// Each flush is named for the writes that it waits for. `restored` is the one in recovery, and
+// `erased` comes before a reused page's close mark is erased.
+pub type Flush = records | commit | settings | close | restored | erased
 
-pub data Procedure { order: Order = :mark_first, skipped: List<Flush> = [] }
+pub type JournalSize = page_each | two_pages | one_page
+
+// No page is kept that no update would use.
+pub fn JournalSize.page_count(self, update_count: Size) -> Size {
+  match self {
+    :page_each => update_count
+    :two_pages => min(2, update_count)
+    :one_page => 1
+  }
+}
+
+// Updates take the pages in turn.
+pub fn JournalSize.page_for(self, update: Size) -> Size {
+  match self {
+    :page_each => update
+    :two_pages => update % 2
+    :one_page => 0
+  }
+}
+
+pub data Procedure {
+  order: Order = :mark_first,
+  journal: JournalSize = :page_each,
+  skipped: List<Flush> = [],
+}
 
 pub fn Procedure.is_full(self) -> Bool {
   claim result == every flush: Flush { not @skips(flush) }
@@ -18,7 +43,7 @@ pub fn Procedure.skips(self, flush: Flush) -> Bool { @skipped.has(flush) }
 
 // The skipped flushes are kept in one order, so that equal procedures compare as equal.
 pub fn Procedure.with_skipped(self, flush: Flush, is_skipped: Bool) -> Procedure {
-  claim result.order == @order and result.skips(flush) == is_skipped
+  claim result.order == @order and result.journal == @journal and result.skips(flush) == is_skipped
   claim every other: Flush { other == flush or result.skips(other) == @skips(other) }
 
   skipped = Flush.all.filter(other => if other == flush { is_skipped } else { @skips(other) })
@@ -30,6 +55,7 @@ pub fn Procedure.with_skipped(self, flush: Flush, is_skipped: Bool) -> Procedure
 pub fn Procedure.comparisons(self) -> List<Procedure> {
   var procedures: List<Procedure> = [Procedure { order: @order }]
   for flush in Flush.all {
+    if flush == :erased { continue }
     procedures.push(Procedure { order: @order, skipped: [flush] })
   }
 

@@ -24,6 +24,8 @@ pub type Terminal {
   // it offered, and how many it has been told are saved.
   pub readonly current: Size,
   pub readonly acknowledged: Size,
+  // The update that each page serves. It's for the bench to show, and recovery never sees it.
+  pub readonly served: List<Size>,
 }
   claim @current < @script.updates.size and @current <= @acknowledged <= @current + 1
   // With the full procedure, however many cuts there have been, recovery leaves storage as it
@@ -62,8 +64,16 @@ pub fn Terminal.new(script: Script, procedure: Procedure) -> Terminal {
   claim result.script == script and result.procedure == procedure
   claim result.steps_left() <= max_update_steps * script.updates.size
 
-  device = Device(script.states[0], script.updates.size)
-  Terminal { script, procedure, device, memory: :writing(Writer()), current: 0, acknowledged: 0 }
+  pages = procedure.journal.page_count(script.updates.size)
+  Terminal {
+    script,
+    procedure,
+    device: Device(script.states[0], pages),
+    memory: :writing(Writer()),
+    current: 0,
+    acknowledged: 0,
+    served: List.filled_by(pages, page => page),
+  }
 }
 
 // Takes the next step, of the script or of a recovery, if there is one.
@@ -88,10 +98,12 @@ pub fn Terminal.step(edit self) {
 }
 
 fn Terminal.step_firmware(edit self) {
+  page = @current_page()
   match edit @memory {
     :writing(writer) => {
       if writer.next is some(:acknowledge) { @acknowledged = @current + 1 }
-      writer.step(edit @device, @script.updates[@current], @current, @procedure)
+      if writer.next is some(:flush_erased_close) { @served[page] = @current }
+      writer.step(edit @device, @script.updates[@current], page, @procedure)
     }
     :recovering(recovery) => {
       recovery.step(edit @device, @procedure)
@@ -106,8 +118,16 @@ fn Terminal.begin_next_update(edit self) {
   require @is_between_updates()
 
   @current += 1
-  @memory = :writing(Writer())
+  earlier = @served[@current_page()]
+  @memory =
+    :writing(if earlier == @current { Writer() } else { Writer.reusing(@script.updates[earlier]) })
 }
+
+pub fn Terminal.current_page(self) -> Size { @procedure.journal.page_for(@current) }
+
+// The latest update has been received, but its page hasn't passed to it. A cut leaves this as it
+// is.
+pub fn Terminal.is_erasing(self) -> Bool { @served[@current_page()] != @current }
 
 fn Terminal.is_between_updates(self) -> Bool {
   @memory is :writing(writer) and writer.next is none and @current + 1 < @script.updates.size

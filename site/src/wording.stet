@@ -30,6 +30,15 @@ pub fn cell_name(slot: Slot, setting: Setting?, script: Script) -> Text {
   if slot == commit_slot { "commit mark" } else { "close mark" }
 }
 
+// Such as "1 write and 3 erases".
+pub fn count_text(waiting: [Write]) -> Text {
+  erase_count = waiting.count(write => write is :erase(_, _, _))
+  writes = (waiting.size - erase_count).with_noun("write", "writes")
+  erases = erase_count.with_noun("erase", "erases")
+  if erase_count == 0 { return writes }
+  if erase_count == waiting.size { erases } else { "{writes} and {erases}" }
+}
+
 pub fn destination_text(write: Write) -> Text {
   match write {
     :setting(_, _) => "settings"
@@ -49,6 +58,7 @@ pub table flushed(flush: Flush) -> Str {
   :settings => "the settings"
   :close    => "the close mark"
   :restored => "the restored settings"
+  :erased   => "the erased records"
 }
 
 pub fn failure_text(verdict: Verdict) -> Str {

@@ -1,5 +1,5 @@
 // The firmware that carries out an update, one step at a time.
-import ./cell { Entry }
+import ./cell { Entry, Setting }
 import ./device { Device, Slot, close_slot, commit_slot }
 import ./procedure { Flush, Order, Procedure }
 import ./proofs/ending { update_steps_left }
@@ -9,6 +9,10 @@ import ./script { Update, is_wholly_applied, max_changes }
 
 pub type Step =
   | receive
+  | erase_record(slot: Slot)
+  | erase_commit
+  | erase_close
+  | flush_erased_close
   | log(change: Slot)
   | commit
   | acknowledge
@@ -17,16 +21,37 @@ pub type Step =
   | flush(Flush)
 
 // All of this is in RAM. `next` is none once the update is finished.
-pub type Writer { pub readonly entries: List<Entry>, pub readonly next: Step? }
+pub type Writer {
+  // The settings whose records an earlier update wrote on the page, or none if it was never used.
+  pub readonly stale: List<Setting>?,
+  pub readonly entries: List<Entry>,
+  pub readonly next: Step?,
+}
+  claim if @stale is some(stale) { stale.size <= max_changes }
+  claim if @next is some(:erase_record(at)) { @stale is some(stale) and at < stale.size }
   claim @entries.size <= max_changes
   claim if @next is some(:log(at) | :store(at)) { at < @entries.size }
 
-pub fn Writer.new() -> Writer { Writer { entries: [], next: :receive } }
+pub fn Writer.new() -> Writer { Writer { stale: none, entries: [], next: :receive } }
+
+// For an update whose page still has what `earlier` wrote.
+pub fn Writer.reusing(earlier: Update) -> Writer {
+  Writer { stale: earlier.changes.map(change => change.setting), entries: [], next: :receive }
+}
 
 // The whole procedure, as the step that follows each one.
-fn step_after(step: Step, change_count: Size, order: Order) -> Step? {
+fn step_after(step: Step, stale_count: Size?, change_count: Size, order: Order) -> Step? {
   match (step, order) {
-    (:receive, _) => log_from(0, change_count)
+    (:receive, _) => if stale_count is none {
+      log_from(0, change_count)
+    } else {
+      erase_from(0, stale_count)
+    }
+    (:erase_record(slot), _) => erase_from(slot + 1, stale_count)
+    (:erase_commit, _) => :flush(:erased)
+    (:flush(:erased), _) => :erase_close
+    (:erase_close, _) => :flush_erased_close
+    (:flush_erased_close, _) => log_from(0, change_count)
     (:log(change), _) => log_from(change + 1, change_count)
     (:flush(:records), :mark_first) => :commit
     (:flush(:records), :store_first) => store_from(0, change_count)
@@ -40,6 +65,10 @@ fn step_after(step: Step, change_count: Size, order: Order) -> Step? {
     (:close, _) => :flush(:close)
     (:flush(:close | :restored), _) => none
   }
+}
+
+fn erase_from(slot: Size, stale_count: Size?) -> Step {
+  if stale_count is some(count) and slot < count { :erase_record(slot) } else { :erase_commit }
 }
 
 fn log_from(change: Size, change_count: Size) -> Step {
@@ -85,6 +114,10 @@ pub fn Writer.step(
   step = @next else return
   match step {
     :receive => @entries = entries_for(update, device)
+    :erase_record(slot) => device.write(:erase(page, slot, @stale_setting(slot)))
+    :erase_commit => device.write(:erase(page, commit_slot, none))
+    :erase_close => device.write(:erase(page, close_slot, none))
+    :flush_erased_close => device.flush()
     :log(change) => device.write(:journal(page, change, :entry(@entries[change])))
     :commit => device.write(:journal(page, commit_slot, :commit))
     :acknowledge => {}
@@ -93,9 +126,12 @@ pub fn Writer.step(
     :flush(flush) => if not procedure.skips(flush) { device.flush() }
   }
 
-  @next = step_after(step, @entries.size, procedure.order)
+  @next = step_after(step, @stale?.size, @entries.size, procedure.order)
   if @next is none { @entries.clear() }
 }
+
+// The setting that the earlier update's record in this slot is about, if it wrote one there.
+pub fn Writer.stale_setting(self, slot: Slot) -> Setting? { (try @stale).get(slot) }
 
 fn entries_for(update: Update, device: Device) -> List<Entry> {
   claim every goal: Goal {

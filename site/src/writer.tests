@@ -1,11 +1,11 @@
 import ./examples { Example }
 
 // Every step of one update, in order. A flush that's skipped still counts as a step.
-fn steps_of(update: Update, order: Order) -> List<Step> {
+fn steps_of(update: Update, order: Order, stale_count: Size? = none) -> List<Step> {
   var steps = List<Step>(), next: Step? = :receive
   while next is some(step) {
     steps.push(step)
-    next = step_after(step, update.changes.size, order)
+    next = step_after(step, stale_count, update.changes.size, order)
   }
 
   steps
@@ -34,6 +34,17 @@ test "storing first moves the settings ahead of the mark" {
     :commit, :flush(:commit), :acknowledge,
     :close, :flush(:close),
   ]
+}
+
+test "in either order, a used page is erased just after the update is received" {
+  (update, order) = (Example.firmware.script().updates[0], each(Order.all))
+  steps = steps_of(update, order, stale_count: 3)
+  expect steps[..8] == [
+    :receive, :erase_record(0), :erase_record(1), :erase_record(2), :erase_commit, :flush(:erased),
+    :erase_close, :flush_erased_close,
+  ]
+
+  expect steps[8..] == steps_of(update, order)[1..]
 }
 
 test "a finished update is in storage, and its old and new values are in the journal" {

@@ -9,6 +9,9 @@ import ../writer { Writer }
 // host.
 pub const max_update_steps = 2 * max_changes + 8
 
+// Reusing a page adds an erase for each record and each mark, and two flushes.
+pub const max_erase_steps = max_changes + 4
+
 // A page is inspected, read and decided on, and each entry is restored. Then come a flush, the
 // close mark and another flush.
 pub const max_page_steps = max_changes + 6
@@ -17,7 +20,12 @@ pub spec fn update_steps_left(writer: Writer, order: Order) -> Int {
   // The three steps that commit and acknowledge an update come before its stores, or after them.
   (after_stores, after_answer) = if order == :mark_first { (2, max_changes + 3) } else { (5, 2) }
   match writer.next {
-    some(:receive) => max_update_steps
+    some(:receive) => max_update_steps + if writer.stale is none { 0 } else { max_erase_steps }
+    some(:erase_record(at)) => max_update_steps + max_erase_steps - 1 - at
+    some(:erase_commit) => max_update_steps + 3
+    some(:flush(:erased)) => max_update_steps + 2
+    some(:erase_close) => max_update_steps + 1
+    some(:flush_erased_close) => max_update_steps
     some(:log(at)) => max_update_steps - 1 - at
     some(:flush(:records)) => max_update_steps - 1 - max_changes
     some(:commit) => after_answer + 3

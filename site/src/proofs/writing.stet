@@ -36,7 +36,8 @@ pub spec fn writer_is_on_track(goal: Goal, writer: Writer, device: Device, order
     some(:flush(:settings)) => may_store and has_stores(cache, entries, entries.size, goal.after)
     some(:close) => may_close and cache.is_empty()
     some(:flush(:close)) => may_close and is_only_mark(goal, cache, close_slot)
-    some(:flush(:restored)) => false
+    some(:erase_record(_) | :erase_commit | :erase_close | :flush_erased_close) => false
+    some(:flush(:restored | :erased)) => false
     none => page.is_committed() and page.is_closed() and cache.is_empty()
   }
 }

@@ -41,6 +41,7 @@ view KindIcon(kind: Kind) {
   match kind {
     :think => <Icon name={icons.dot}/>
     :write => <Icon name={icons.pencil}/>
+    :erase => <Icon name={icons.eraser}/>
     :flush => <Icon name={icons.arrow_down_to_line}/>
     :skipped => <Icon name={icons.ban}/>
     :answer => <Icon name={icons.check}/>

@@ -19,6 +19,7 @@ pub view Switches() {
       <h2 class="overline">"Flush after writing…"</h2>
       <div class="choices">
         for flush in Flush.all {
+          if flush == :erased { continue }
           <label class.skipped={bench.procedure.skips(flush)}>
             <input
               type="checkbox"
