@@ -2,11 +2,12 @@
 
 @palette { color: #0f6f8c; gray: cool }
 
-/* Amber is always what a cut would lose, and blue is what it would keep. */
+/* Amber is always what a cut would lose, and blue is what it would keep. Pink is an erase. */
 :root {
   --mono: ui-monospace, "SF Mono", "Cascadia Mono", "DejaVu Sans Mono", Menlo, monospace;
   --volatile: var(--warning-mark);
   --durable: var(--chart-1);
+  --erase: light-dark(#b8308f, #f08ad0);
   --desk: light-dark(#eef1f4, #0d1114);
 }
 

@@ -5,7 +5,7 @@ import ./examples { Example }
 import ./history { Cut, History, frames_from, midwrite, replay }
 import ./narration { caption }
 import ./parser { mistake_in, parse }
-import ./procedure { Flush, Order, Procedure }
+import ./procedure { Flush, JournalSize, Order, Procedure }
 import ./shelf
 import ./terminal { Terminal }
 import ./verdict { Difference, differences, promise_of, verdict_on }
@@ -18,7 +18,11 @@ live saved_text = storage.slot("script", Text(Example.morning.text))
 
 pub var script_text = usable_text(@saved_text.value)
 pub live script = parse(@script_text) catch _ { panic("only a script that can be read is used") }
-pub var procedure = Procedure {}
+
+// A skip that this script never comes to is remembered, and counts again once a page is reused.
+var choices = Procedure {}
+pub live procedure = @choices.as_run(@script.updates.size)
+
 pub var history = History {}
 pub var is_playing = false
 
@@ -92,7 +96,7 @@ pub fn change_fate(cut: Size, write: Size, fate: Fate) {
 // Sets the bench to the moment just after the last of these cuts.
 pub fn load(chosen: Procedure, made: [Cut]) {
   @is_playing = false
-  @procedure = chosen
+  @choices = chosen
   @history = History { cuts: made }
 }
 
@@ -104,18 +108,24 @@ pub fn set_script(text: Str) {
   @saved_text.set(text)
 }
 
-pub fn set_order(order: Order) { set_procedure(Procedure { ..@procedure, order }) }
+pub fn set_order(order: Order) { set_procedure(Procedure { ..@choices, order }) }
 
-pub fn set_skipped(flush: Flush, is_skipped: Bool) {
-  set_procedure(@procedure.with_skipped(flush, is_skipped))
+pub fn set_journal(journal: JournalSize) {
+  if journal == @choices.journal { return }
+  go_to(0)
+  @choices.journal = journal
 }
 
-// Every procedure takes the same number of steps, so the place in the script is kept. The cuts
-// aren't, since they'd now catch other writes.
+pub fn set_skipped(flush: Flush, is_skipped: Bool) {
+  set_procedure(@choices.with_skipped(flush, is_skipped))
+}
+
+// The order and the skips don't change the number of steps, so the place in the script is kept. The
+// cuts aren't, since they'd now catch other writes.
 fn set_procedure(chosen: Procedure) {
-  if chosen == @procedure { return }
+  if chosen == @choices { return }
   go_to(@history.script_steps())
-  @procedure = chosen
+  @choices = chosen
 }
 
 pub fn toggle_playing() {

@@ -18,6 +18,10 @@ pub fn JournalSize.page_count(self, update_count: Size) -> Size {
   }
 }
 
+pub fn JournalSize.reuses_a_page(self, update_count: Size) -> Bool {
+  @page_count(update_count) < update_count
+}
+
 // Updates take the pages in turn.
 pub fn JournalSize.page_for(self, update: Size) -> Size {
   match self {
@@ -50,13 +54,22 @@ pub fn Procedure.with_skipped(self, flush: Flush, is_skipped: Bool) -> Procedure
   Procedure { ..self, skipped }
 }
 
+// There are no erased records to flush unless a page is reused.
+pub fn Procedure.can_skip(self, flush: Flush, update_count: Size) -> Bool {
+  flush != :erased or @journal.reuses_a_page(update_count)
+}
+
+// A flush that a script of this length never comes to counts as made.
+pub fn Procedure.as_run(self, update_count: Size) -> Procedure {
+  Procedure { ..self, skipped: @skipped.filter(flush => @can_skip(flush, update_count)) }
+}
+
 // What the sweep compares: the full procedure, each flush skipped alone, and this one if it's
 // neither.
-pub fn Procedure.comparisons(self) -> List<Procedure> {
-  var procedures: List<Procedure> = [Procedure { order: @order }]
+pub fn Procedure.comparisons(self, update_count: Size) -> List<Procedure> {
+  var procedures: List<Procedure> = [Procedure { ..self, skipped: [] }]
   for flush in Flush.all {
-    if flush == :erased { continue }
-    procedures.push(Procedure { order: @order, skipped: [flush] })
+    if @can_skip(flush, update_count) { procedures.push(Procedure { ..self, skipped: [flush] }) }
   }
 
   if not procedures.has(self) { procedures.push(self) }

@@ -16,7 +16,7 @@ pub var is_wanted = false
 var swept_script: Script? = none
 var findings = Map<Procedure, List<Failure?>>()
 
-live procedures = bench.procedure.comparisons()
+live procedures = bench.procedure.comparisons(bench.script.updates.size)
 
 pub live point_count = bench.script_steps.size + 1
 pub live rows = @procedures.map(procedure => Row { procedure, findings: findings_for(procedure) })

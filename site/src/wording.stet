@@ -2,7 +2,7 @@
 import ./cell { Entry, Setting }
 import ./device { Slot, Write, commit_slot, is_garbage }
 import ./parser { parse }
-import ./procedure { Flush, Order, Procedure }
+import ./procedure { Flush, JournalSize, Order, Procedure }
 import ./script { Script }
 import ./verdict { Verdict }
 
@@ -49,6 +49,12 @@ pub fn destination_text(write: Write) -> Text {
 pub table order_text(order: Order) -> Str {
   :mark_first  => "Mark, then store"
   :store_first => "Store, then mark"
+}
+
+pub table journal_text(journal: JournalSize) -> Str {
+  :page_each => "A page for each update"
+  :two_pages => "Two pages"
+  :one_page  => "One page"
 }
 
 // The writes that a flush waits for.

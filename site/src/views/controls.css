@@ -50,6 +50,8 @@
 .tick[aria-current] { box-shadow: 0 2px 0 var(--foreground) }
 .tick.cut::after { content: ""; position: absolute; inset: -1px -1.5px -4px auto; z-index: 1; width: 3px; background: var(--destructive-fill) }
 .kind-write { --color: var(--volatile); --height: 0.75rem }
+.kind-erase { --color: color-mix(in oklab, var(--erase) 30%, transparent); --height: 0.75rem }
+.kind-erase::before { border: 1.5px solid var(--erase) }
 .kind-flush { --color: var(--durable); --height: 1.125rem }
 .kind-answer { --color: var(--success-mark); --height: 0.75rem }
 .kind-skipped { --color: transparent; --height: 1.125rem }

@@ -4,6 +4,7 @@ h3 { display: flex; align-items: center; gap: 0.3rem; color: var(--destructive);
 .writes { max-height: 14rem; overflow: hidden auto }
 .caught { display: flex; align-items: center; justify-content: space-between; gap: 0.375rem; margin-top: 0.25rem }
 .what { font: 0.72rem var(--mono); overflow-wrap: anywhere }
+.erase { color: var(--erase) }
 .fates { display: flex; flex: none; padding: 2px; border-radius: 0.375rem; background: var(--card) }
 
 button { width: auto; min-height: 1.5rem; padding: 0 0.4rem; border-radius: 0.25rem; color: var(--muted-foreground); font-size: 0.75rem }

@@ -20,6 +20,8 @@ pub view CutCard(cut: Size, outage: Outage) {
     <p class="note">
       if outage.caught.is_empty() {
         "No writes were waiting."
+      } else if outage.caught.any(caught => caught.0 is :erase(_, _, _)) {
+        "Choose how far each write or erase had got."
       } else {
         "Choose how far each write had got."
       }
@@ -28,7 +30,7 @@ pub view CutCard(cut: Size, outage: Outage) {
       for at, (write, fate) in outage.caught key at {
         what = write_text(write, bench.script)
         <div class="caught" role="group" aria-label="{what}, for {destination_text(write)}">
-          <span class="what">{what}</span>
+          <span class="what" class.erase={write is :erase(_, _, _)}>{what}</span>
           <span class="fates">
             for choice in Fate.all {
               <button

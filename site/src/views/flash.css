@@ -9,7 +9,8 @@ dd { font-size: 1.25rem; font-weight: 650 }
 .journal { display: grid; grid-template-columns: repeat(auto-fit, minmax(10.25rem, 1fr)); gap: 0.625rem }
 .page { max-width: 20rem }
 .page ol { display: grid; gap: 0.25rem }
-h4 { display: flex; align-items: center; gap: 0.5rem; height: 1.5rem; margin: 0 0 0.25rem; font-size: 0.8125rem }
+h4 { display: flex; align-items: center; gap: 0.5rem; height: 1.5rem; margin: 0; font-size: 0.8125rem }
+.serves { margin-bottom: 0.25rem; font-size: 0.75rem }
 
 .place {
   padding: 0.25rem 0.5rem;
@@ -35,6 +36,7 @@ h4 { display: flex; align-items: center; gap: 0.5rem; height: 1.5rem; margin: 0 
 }
 
 .awaited { border: 1.5px dashed var(--volatile) }
+.erasing { border: 1.5px dotted var(--erase) }
 
 @keyframes land {
   from { background: color-mix(in oklab, var(--durable) 55%, var(--card)) }

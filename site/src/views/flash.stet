@@ -15,7 +15,7 @@ pub view FlashPanel() {
   <section class="panel flash" aria-label="Flash">
     <div class="panel-head">
       <h2><Icon name={icons.hard_drive}/>"Flash"</h2>
-      <span class="note">"Kept in a cut. A dashed place has a write waiting in the cache."</span>
+      <span class="note">"Kept in a cut. A dashed place has a write waiting in the cache, and a dotted one an erase."</span>
     </div>
     <h3 class="overline">"Stored settings"</h3>
     <dl class="settings">
@@ -46,18 +46,21 @@ view StoredSetting(setting: Setting, name: Str) {
 }
 
 view JournalPage(at: Size, page: Page) {
+  live update = bench.terminal.served[at]
+
   <div class="page">
     <h4>
       "Page {at + 1} "
-      if at < bench.terminal.acknowledged {
+      if @update < bench.terminal.acknowledged {
         <span class="badge success" data-tip="The host has been told that this update is saved.">
           "acknowledged"
         </span>
       }
     </h4>
+    <p class="note serves">"Serves update {@update + 1}"</p>
     <ol class="bare">
       // Slots that the update has no use for stay erased, and aren't drawn.
-      for slot in 0..bench.script.updates[at].changes.size {
+      for slot in 0..bench.script.updates[@update].changes.size {
         <JournalCell page={at} slot={slot} cell={page.cells[slot]} purpose="record"/>
       }
       <JournalCell
@@ -79,6 +82,9 @@ view JournalCell(page: Size, slot: Slot, cell: Cell, purpose: Str) {
     class.fresh={cell != @earlier_flash.journal[page].cells[slot]}
     class.awaited={@cache.any(
       write => write is :journal(its_page, its_slot, _) and its_page == page and its_slot == slot
+    )}
+    class.erasing={@cache.any(
+      write => write is :erase(its_page, its_slot, _) and its_page == page and its_slot == slot
     )}
   >
     <span class="meaning">

@@ -37,6 +37,13 @@ view Explanation() {
     "The mark is taken to mean that the page's records are all there. "
     "The page is closed last, so a recovery that's cut just runs again."
   </p>
+  <h3>"Reusing a page"</h3>
+  <p>
+    "With one or two pages, updates take them in turn, and a used page is erased first. "
+    "An erase waits in the cache like a write, and a torn one wipes only the second half of its cell. "
+    "The close mark is erased last, once the other erases are flushed, because it's all that keeps recovery away from the old records. "
+    "Without it, recovery would redo or undo whichever of them were left, and could leave half of an update that was finished long ago."
+  </p>
   <h3>"The two orders"</h3>
   <p>
     "Marking first answers the host sooner, and an undo finds the old values still in place. "

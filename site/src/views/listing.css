@@ -16,6 +16,7 @@
 .count { color: var(--muted-foreground); font: 0.6875rem var(--mono); text-align: end }
 
 .kind-write :global(svg) { color: var(--volatile) }
+.kind-erase :global(svg) { color: var(--erase) }
 .kind-flush :global(svg) { color: var(--durable) }
 .kind-answer :global(svg) { color: var(--success-mark) }
 .kind-skipped :global(svg), .kind-skipped .what { color: var(--destructive) }

@@ -24,6 +24,7 @@ li {
 }
 
 .cache li { border-color: var(--volatile); box-shadow: inset 3px 0 var(--volatile) }
+.cache .erase { border-color: var(--erase); box-shadow: inset 3px 0 var(--erase) }
 
 @keyframes arrive {
   from { translate: -0.75rem; opacity: 0 }

@@ -31,7 +31,7 @@ pub view RamPanel() {
       if @cache.is_empty() { <p class="note vacant">"No writes are waiting."</p> }
       <ol class="bare">
         for at, write in @cache key at {
-          <li>
+          <li class.erase={write is :erase(_, _, _)}>
             <span class="mono">{write_text(write, bench.script)}</span>
             <span class="note">" → {destination_text(write)}"</span>
           </li>
