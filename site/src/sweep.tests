@@ -2,7 +2,7 @@ import ./examples { Example }
 import ./helpers { largest_script, lock_and_unlock, set_and_clear }
 import ./history { replay }
 import ./parser { parse }
-import ./procedure { Flush, Order }
+import ./procedure { Flush, JournalSize, Order }
 import ./verdict { judge }
 import ./wording { failure_text }
 
@@ -21,7 +21,11 @@ fn failing_points(order: Order, skipped: List<Flush>) -> List<Int> {
 }
 
 test "the full procedure never fails" {
-  found = findings(each(Example.all).script(), Procedure { order: each(Order.all) })
+  found = findings(each(Example.all).script(), Procedure {
+    order: each(Order.all),
+    journal: each(JournalSize.all),
+  })
+
   expect found.all(finding => finding is none)
 }
 
@@ -45,9 +49,13 @@ test "skipping recovery's flush takes two cuts to show" {
 }
 
 // The failing points, by their heading and the number of cuts that they need.
-fn squares(script: Script, skipped: List<Flush>) -> Map<(Text, Int), List<Int>> {
+fn squares(
+  script: Script,
+  skipped: List<Flush>,
+  journal: JournalSize = :page_each,
+) -> Map<(Text, Int), List<Int>> {
   var points = Map<(Text, Int), List<Int>>()
-  for steps, finding in findings(script, Procedure { skipped }) {
+  for steps, finding in findings(script, Procedure { journal, skipped }) {
     failure = finding else continue
     points.get_or_insert((failure_text(failure.verdict), failure.cuts.size), []).push(steps)
   }
@@ -86,6 +94,40 @@ test "a failure by one cut comes before a worse one by two" {
   found = squares(Example.firmware.script(), [:commit, :restored])
   expect found.size == 2 and found.get((lost, 1)) == [7, 8, 9]
   expect found.get((half_applied, 2)) == [2, 3, 4, 5, 6, 10, 11]
+}
+
+test "with one page, an erase fails only where the page can open with old records on it" {
+  script = Example.morning.script()
+  unclosed = squares(script, [:close], journal: :one_page)
+  expect unclosed.size == 1 and unclosed.get((half_applied, 1)) == [16, 37]
+  reopened = squares(script, [:erased], journal: :one_page)
+  expect reopened.size == 1 and reopened.get((half_applied, 1)) == [18, 39]
+}
+
+test "with two pages, a close mark is in flash long before its page is erased" {
+  script = Example.morning.script()
+  expect squares(script, [:close], journal: :two_pages).is_empty()
+  reopened = squares(script, [:erased], journal: :two_pages)
+  expect reopened.size == 1 and reopened.get((half_applied, 1)) == [32]
+}
+
+test "a script that reuses no page has the same map at any size" {
+  (example, journal) = each(
+    (Example.settlement, JournalSize.two_pages),
+    (Example.firmware, JournalSize.two_pages),
+    (Example.firmware, JournalSize.one_page),
+  )
+
+  (script, order) = (example.script(), each(Order.all))
+  rows = Procedure { order, journal }.comparisons(script.updates.size)
+  expect rows.map(row => findings(script, row))
+    == Procedure { order }.comparisons(script.updates.size).map(row => findings(script, row))
+}
+
+test "the full procedure fails nowhere in the largest script, however its pages are reused" {
+  (journal, points) = each((JournalSize.one_page, 113), (JournalSize.two_pages, 105))
+  found = findings(parse(largest_script()), Procedure { order: each(Order.all), journal })
+  expect found.size == points and found.all(finding => finding is none)
 }
 
 test "the largest script can be swept with every flush skipped" {

@@ -106,6 +106,78 @@ test "the sweep follows the procedure, even if that changes partway through" {
   ]
 }
 
+fn tallies(tab: BrowserTab) -> List<Text> { tab.texts(css(".tally")) }
+
+test "with one page, every flush is needed, and the erased records have a row" {
+  set_time_limit(2m)
+  tab = open_tab("/")
+  tab.click("One page")
+  tab.click("Run the sweep")
+  finish_sweep(tab)
+  expect tallies(tab) == [
+    "none fails", "3 of 52 fail", "10 of 52 fail", "3 of 52 fail", "2 of 52 fail", "32 of 52 fail",
+    "2 of 52 fail",
+  ]
+
+  expect tab.count(css(".spare")) == 0
+  expect tab.attribute(square("Skip flushing the close mark", 37), "aria-label")
+    == "Step 37, Erase the commit mark: An update is half applied"
+  tab.click(square("Skip flushing the erased records", 18, ".split"))
+  expect tab.is_visible("Cut after step 18") and not tab.is_checked("the erased records")
+  finish(tab)
+  expect headline(tab) == "An update is half applied"
+
+  tab.click("Next page")
+  expect tab.texts(
+    css(".failures tbody tr:has([aria-label$='16, Skip flushing the close mark']) td")
+  )[3]
+    == "Lose close mark, erase of key_slot record. Tear erase of key_check record, erase of commit mark."
+
+  tab.click("Store, then mark")
+  tab.click("the records")
+  finish_sweep(tab)
+  expect tallies(tab)[..7] == [
+    "none fails", "7 of 52 fail", "6 of 52 fail", "none fails", "2 of 52 fail", "32 of 52 fail",
+    "2 of 52 fail",
+  ]
+
+  expect tab.texts(css(".map .name"))[6..]
+    == ["Skip flushing the erased records", "Your 2 skips together"]
+}
+
+test "the sweep follows the journal's size, and says for which a flush is spare" {
+  set_time_limit(2m)
+  tab = open_tab("/")
+  tab.click("One page")
+  tab.click("the erased records")
+  tab.click("Sweep")
+  wait(500ms)
+  expect tab.is_visible("Sweeping…")
+  tab.click("Two pages")
+  finish_sweep(tab)
+  expect tallies(tab) == [
+    "none fails", "3 of 45 fail", "10 of 45 fail", "3 of 45 fail", "none fails", "32 of 45 fail",
+    "1 of 45 fail",
+  ]
+
+  expect tab.texts(css(".spare")) == [
+    "Skipping the flush after the close mark, and no other, breaks no rule in this script with two pages. Recovery makes up for it.",
+  ]
+
+  tab.click("A page for each update")
+  finish_sweep(tab)
+  expect tallies(tab) == [
+    "none fails", "3 of 39 fail", "10 of 39 fail", "3 of 39 fail", "none fails", "32 of 39 fail",
+  ]
+
+  expect tab.texts(css(".current .name")) == ["Full procedure"]
+  expect tab.has_text(css(".spare"), "in this script with a page for each update.")
+
+  // This size has been swept already.
+  tab.click("Two pages")
+  expect tab.is_visible(done) and tab.count(css(".map .safe")) == 7 * 45 - 49
+}
+
 test "the table says how to cause each failure, and replays it" {
   set_time_limit(2m)
   tab = swept_tab()

@@ -49,8 +49,10 @@ pub spec fn holds(flash: Flash, write: Write) -> Bool {
 pub spec fn is_same_place(a: Write, b: Write) -> Bool {
   match (a, b) {
     (:setting(one, _), :setting(other, _)) => one == other
-    (:journal(page, slot, _) | :erase(page, slot, _), :journal(other_page, other_slot, _) | :erase(other_page, other_slot, _)) =>
-      page == other_page and slot == other_slot
+    (
+      :journal(page, slot, _) | :erase(page, slot, _),
+      :journal(other_page, other_slot, _) | :erase(other_page, other_slot, _),
+    ) => page == other_page and slot == other_slot
     else => false
   }
 }

@@ -26,6 +26,16 @@ test "a new script starts the bench over, and outlasts a reload" {
   expect stored(tab) == "50 60"
 }
 
+test "the journal's size outlasts a new script, and a skip counts only if a page is reused" {
+  tab = open_tab("/")
+  tab.click("Two pages")
+  tab.click("the erased records")
+  use_script(tab, tiny)
+  expect tab.attribute("Two pages", "aria-pressed") == "true" and tab.count(css(".page")) == 1
+  expect tab.is_disabled("the erased records") and tab.is_visible("Full procedure")
+  expect tab.count(css(".map-row")) == 6
+}
+
 test "a mistake is named, and keeps the script from being used" {
   tab = open_tab("/")
   tab.click("Edit the script")

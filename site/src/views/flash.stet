@@ -15,7 +15,9 @@ pub view FlashPanel() {
   <section class="panel flash" aria-label="Flash">
     <div class="panel-head">
       <h2><Icon name={icons.hard_drive}/>"Flash"</h2>
-      <span class="note">"Kept in a cut. A dashed place has a write waiting in the cache, and a dotted one an erase."</span>
+      <span class="note">
+        "Kept in a cut. A dashed place has a write waiting in the cache, and a dotted one an erase."
+      </span>
     </div>
     <h3 class="overline">"Stored settings"</h3>
     <dl class="settings">

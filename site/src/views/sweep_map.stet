@@ -5,7 +5,7 @@ import ../narration { point_names }
 import ../procedure { Procedure }
 import ../sweep { Failure }
 import ../sweeper { Row }
-import ../wording { failure_text, flushed, procedure_text }
+import ../wording { failure_text, flushed, journal_text, procedure_text }
 
 pub view SweepPanel() {
   <section id="sweep" class="panel" aria-label="Sweep">
@@ -13,7 +13,7 @@ pub view SweepPanel() {
       <div>
         <h2>"Sweep every cut point"</h2>
         <p class="note">
-          "At each of this script's {sweeper.point_count} cut points, the sweep loses, tears and lands the waiting writes in every combination. Where none of those fails, it cuts each recovery at every step too. "
+          "At each of this script's {sweeper.point_count} cut points, the sweep loses, tears and lands the waiting writes and erases in every combination. Where none of those fails, it cuts each recovery at every step too. "
           "A square shows the worst failure that one cut can cause there, or that two can if one can't. "
           "A half-applied update is the worst, then one that's lost or half applied, and then a lost one."
         </p>
@@ -141,7 +141,7 @@ view SpareFlushes() {
   for row in sweeper.rows key row.procedure {
     if row.procedure.skipped is [flush] and row.failures().is_empty() {
       <p class="spare">
-        "Skipping the flush after {flushed(flush)}, and no other, breaks no rule in this script. Recovery makes up for it."
+        "Skipping the flush after {flushed(flush)}, and no other, breaks no rule in this script with {journal_text(row.procedure.journal).lower_ascii()}. Recovery makes up for it."
       </p>
     }
   }
