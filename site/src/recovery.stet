@@ -123,6 +123,18 @@ pub fn Recovery.step(edit self, edit device: Device, procedure: Procedure) {
   }
 }
 
+// All that recovery makes of a page. It can't tell a torn record from a blank one, and doesn't look
+// at what a closed page holds.
+pub data Work { entries: List<Entry>, remedy: Remedy }
+
+pub fn work_on(page: Page) -> Work? {
+  if needs_work(page) {
+    Work { entries: trusted_entries(page), remedy: remedy_for(page) }
+  } else {
+    none
+  }
+}
+
 pub fn needs_work(page: Page) -> Bool { not page.is_closed() and not page.is_blank() }
 
 pub fn remedy_for(page: Page) -> Remedy {

@@ -1,6 +1,6 @@
 // Finds the worst that a cut can do at each point in a script. It tries every fate of every waiting
 // write, and if none fails, does the same at every point in the recovery that follows.
-import ./device { Fate, Flash, Write }
+import ./device { Fate, Write }
 import ./history { Cut, frames_from }
 import ./procedure { Procedure }
 import ./proofs/replaying { after_steps, stays_at_the_end }
@@ -10,15 +10,17 @@ import ./proofs/sweeping {
   really_happens, recovers, remains_are_all_there_is, shown_for, survives_another_cut,
   survives_one_cut, survives_two_cuts, two_cuts_are_no_worse,
 }
-import ./script { Script }
+import ./recovery { Work, work_on }
+import ./script { Script, Values }
 import ./terminal { Terminal }
 import ./verdict { Promise, Verdict, promise_of, verdict_on }
 
 // The cuts that lead to a failure, which the bench can replay.
 pub data Failure { cuts: List<Cut>, verdict: Verdict }
 
-// All that a cut leaves of a terminal and its host.
-pub data Remains { flash: Flash, promise: Promise }
+// All that matters of what a cut leaves. The fates of a page's erases multiply into thousands of
+// journals, but recovery can tell only a few dozen of them apart.
+pub data Remains { settings: Values, work: List<Work?>, promise: Promise }
 
 pub type Sweep {
   pub readonly frames: List<Terminal>,
@@ -271,7 +273,12 @@ fn severity(finding: Failure?) -> Int {
 
 // Most cuts are only looked up, so this doesn't copy the whole terminal.
 fn remains_after(terminal: Terminal, fates: [Fate]) -> Remains {
-  Remains { flash: terminal.device.after_cut(fates).flash, promise: promise_of(terminal) }
+  flash = terminal.device.after_cut(fates).flash
+  Remains {
+    settings: flash.settings,
+    work: flash.journal.map(work_on),
+    promise: promise_of(terminal),
+  }
 }
 
 // With several flushes skipped, the cache can hold far too many writes to try every combination.

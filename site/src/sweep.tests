@@ -1,3 +1,4 @@
+import ./device { Flash }
 import ./examples { Example }
 import ./helpers { largest_script, lock_and_unlock, set_and_clear }
 import ./history { replay }
@@ -181,14 +182,31 @@ fn slow_square(terminal: Terminal) -> Square? {
   none
 }
 
-fn procedure_numbered(order: Order, number: Int) -> Procedure {
-  Procedure { order, skipped: Flush.all.filter(flush => ((number >> Int(flush)) & 1) == 1) }
+// Each of the 64 sets of skips has a number.
+fn procedure_numbered(order: Order, journal: JournalSize, number: Int) -> Procedure {
+  Procedure {
+    order,
+    journal,
+    skipped: Flush.all.filter(flush => ((number >> Int(flush)) & 1) == 1),
+  }
 }
 
 test "for every procedure, the sweep agrees with a slow search" {
   set_time_limit(2m)
   script = parse("a = 1\nb = 2\nupdate Both\na = 3\nb = 4\nupdate One back\na = 1")
-  procedure = procedure_numbered(each(Order.all), each(0..32))
+  procedure = procedure_numbered(
+    each(Order.all),
+    each(JournalSize.page_each, JournalSize.one_page),
+    each(0..64),
+  )
+  expect swept_squares(script, procedure)
+    == frames_from(Terminal(script, procedure)).map(slow_square)
+}
+
+test "with two pages, the sweep agrees with a slow search for every procedure" {
+  set_time_limit(2m)
+  script = parse("a = 1\nb = 2\nupdate Both\na = 3\nb = 4\nupdate Back\na = 1\nupdate Last\nb = 5")
+  procedure = procedure_numbered(each(Order.all), :two_pages, each(0..64))
   expect swept_squares(script, procedure)
     == frames_from(Terminal(script, procedure)).map(slow_square)
 }
@@ -242,7 +260,8 @@ test "for any script, the sweep finds the worst of the fewest cuts, and a third 
   skips: u8,
 ) {
   set_time_limit(2m)
-  (script, procedure) = (small_script(updates), procedure_numbered(order, skips % 32))
+  script = small_script(updates)
+  procedure = procedure_numbered(order, each(JournalSize.all), skips % 64)
   expect swept_squares(script, procedure)
     == frames_from(Terminal(script, procedure)).map(worst_by_fewest_cuts)
 }
@@ -254,7 +273,8 @@ test "a square has the same cuts, whichever points were swept before it" (
   skips: u8,
 ) {
   set_time_limit(2m)
-  (script, procedure) = (small_script(updates), procedure_numbered(order, skips % 32))
+  script = small_script(updates)
+  procedure = procedure_numbered(order, each(JournalSize.all), skips % 64)
   for steps, finding in findings(script, procedure) {
     var fresh = Sweep(script, procedure)
     expect fresh.try_point(steps) == finding
@@ -264,7 +284,7 @@ test "a square has the same cuts, whichever points were swept before it" (
 test "for every procedure, each failure happens again when it's replayed" {
   set_time_limit(2m)
   script = Example.morning.script()
-  procedure = procedure_numbered(each(Order.all), each(0..32))
+  procedure = procedure_numbered(each(Order.all), each(JournalSize.all), each(0..64))
   for finding in findings(script, procedure) {
     failure = finding else continue
     last = replay(Terminal(script, procedure), failure.cuts).frames.last() else panic("no frames")
@@ -283,8 +303,10 @@ test "a lost update isn't excused by a later one that the terminal hasn't receiv
 // Its cache can hold 50 writes, so this only ends if the likely fates find the worst failure first.
 test "the largest script can be swept under every procedure" {
   set_time_limit(2m)
-  procedure = procedure_numbered(each(Order.all), each(0..32))
-  expect findings(parse(largest_script()), procedure).size == 81
+  (journal, points) =
+    each((JournalSize.page_each, 81), (JournalSize.two_pages, 105), (JournalSize.one_page, 113))
+  procedure = procedure_numbered(each(Order.all), journal, each(0..64))
+  expect findings(parse(largest_script()), procedure).size == points
 }
 
 // Few of these changes change a value, so often only a torn setting leaves an update half applied.
@@ -301,19 +323,31 @@ fn long_script(updates: LongUpdates) -> Script {
   parse(text)
 }
 
-// Each write triples the combinations, and the page can't answer while a point is being tried.
-test "no cut of more than six writes is tried in every combination" (
+// Each write triples the combinations, and the page can't answer while a point is being tried. A
+// page's six erases may wait behind two marks, with no setting among them to tear.
+test "no cut of more than six writes, or eight with erases, is tried in every combination" (
   updates: LongUpdates,
   order: Order,
 ) {
   set_time_limit(2m)
   script = long_script(updates)
-  for skips in 0..32 {
-    var sweep = Sweep(script, procedure_numbered(order, skips))
+  journal = each(JournalSize.all)
+  for skips in 0..64 {
+    var sweep = Sweep(script, procedure_numbered(order, journal, skips))
     for steps, frame in copy sweep.frames {
       cache = frame.device.cache
-      if cache.size <= 6 { continue }
+      if cache.size <= (if frame.is_erasing() { 8 } else { 6 }) { continue }
       expect cannot_be_worse(sweep.try_choices(frame, steps, likely_fates(cache)))
     }
   }
+}
+
+// This is the slowest point there is: nothing can fail, so all 6,561 fates are tried, and then cut
+// again. Page 1 is passed over, or has any of its 4 records to redo or undo. Page 2 has 3 states.
+test "the recoveries from a cut of eight writes are only searched once for each kind" {
+  script = long_script([[0; 4], [0; 4], [0; 4]])
+  skipped: List<Flush> = [:commit, :close, :erased]
+  var sweep = Sweep(script, Procedure { order: :store_first, journal: :two_pages, skipped })
+  expect sweep.frames[40].device.cache.size == 8 and sweep.try_point(40) is none
+  expect sweep.sound_if_cut.size == (1 + 16 * 2) * 3
 }

@@ -2,7 +2,7 @@
 // and nothing remembered.
 import ../device { Fate }
 import ../history { Cut }
-import ../recovery { Recovery }
+import ../recovery { Recovery, work_on }
 import ../sweep { Failure, Remains }
 import ../terminal { Terminal }
 import ../verdict { Verdict, promise_of, verdict_on }
@@ -110,7 +110,8 @@ pub spec fn is_left_with(cut: Terminal, remains: Remains, start: Terminal) -> Bo
   is_same_setup(cut, start)
     and cut.memory == :recovering(Recovery())
     and cut.device.cache.is_empty()
-    and cut.device.flash == remains.flash
+    and cut.device.flash.settings == remains.settings
+    and cut.device.flash.journal.map(work_on) == remains.work
     and promise_of(cut) == remains.promise
 }
 
