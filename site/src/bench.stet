@@ -22,6 +22,7 @@ pub live script = parse(@script_text) catch _ { panic("only a script that can be
 // A skip that this script never comes to is remembered, and counts again once a page is reused.
 var choices = Procedure {}
 pub live procedure = @choices.as_run(@script.updates.size)
+pub live reuses_a_page = @choices.journal.reuses_a_page(@script.updates.size)
 
 pub var history = History {}
 pub var is_playing = false

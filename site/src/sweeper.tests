@@ -211,3 +211,30 @@ test "the largest script is swept, and fits a phone" {
   finish(tab)
   expect not tab.overflows_horizontally(css("html"))
 }
+
+test "with one page, the largest script's timeline and map are still usable on a phone" {
+  set_time_limit(4m)
+  tab = open_with(largest_script())
+  tab.resize(360, 740)
+  tab.click("One page")
+  tab.click("Run the sweep")
+  finish_sweep(tab)
+  expect tallies(tab) == [
+    "none fails", "5 of 113 fail", "25 of 113 fail", "5 of 113 fail", "4 of 113 fail",
+    "70 of 113 fail", "4 of 113 fail",
+  ]
+
+  // The ticks are no thinner than with a page for each update, and the squares are far wider.
+  for steps in [1, 17, 64, 65, 112] {
+    expect tab.bounding_box("Go to step {steps}").width >= 4.0
+    expect tab.bounding_box(square("Full procedure", steps)).width >= 10.0
+  }
+
+  tops = [0, 16, 17, 40, 41].map(steps => tab.bounding_box(square("Full procedure", steps)).y)
+  expect tops[0] == tops[1] < tops[2] and tops[2] == tops[3] < tops[4]
+
+  tab.click(square("Skip flushing the erased records", 96, ".split"))
+  finish(tab)
+  expect headline(tab) == "An update is half applied"
+  expect not tab.overflows_horizontally(css("html"))
+}

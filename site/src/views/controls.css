@@ -59,7 +59,11 @@
 
 @media (max-width: 56rem) {
   .controls { justify-content: space-between; column-gap: 0.375rem; padding-inline: 0.625rem }
-  .timeline { flex-basis: 100%; order: 1; gap: 0.375rem }
+  .timeline { flex-basis: 100%; order: 1; gap: 0 0.375rem }
+
+  /* Erases make up to 112 steps, so the updates wrap before their ticks get too thin. */
+  .long { flex-wrap: wrap }
+  .long .stretch { flex-basis: calc(var(--steps) * 0.29rem) }
 }
 
 /* On a phone the buttons share one row, and only a screen reader gets Play's word. */

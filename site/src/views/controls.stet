@@ -57,12 +57,10 @@ pub view Controls() {
 view Timeline() {
   live position = bench.history.script_steps()
 
-  <div class="timeline">
+  <div class="timeline" class.long={bench.reuses_a_page}>
     for update, contents in bench.script.updates key update {
-      <div
-        class="stretch"
-        style.flex-grow={bench.script_steps.count(step => step.upcoming() == update)}
-      >
+      step_count = bench.script_steps.count(step => step.upcoming() == update)
+      <div class="stretch" style.flex-grow={step_count} style.--steps={step_count}>
         <span class="title">"{update + 1}. {contents.title}"</span>
         <div class="ticks">
           for at, step in bench.script_steps key at {

@@ -1,6 +1,6 @@
 .steps li {
   display: grid;
-  grid-template-columns: 1.125rem 1rem 1fr;
+  grid-template-columns: 1.375rem 1rem 1fr;
   align-items: center;
   gap: 0.4rem;
   margin-inline: -0.5rem;

@@ -1,5 +1,5 @@
 /* This leaves room for the controls, which stay at the top of the window, and for the switches. */
-section { scroll-margin-top: 10rem }
+section { scroll-margin-top: 12rem }
 
 h2 { font-size: 1.125rem }
 .intro { display: flex; flex-wrap: wrap; align-items: center; gap: 0.5rem 1rem; margin-bottom: 0.5rem }
@@ -26,6 +26,8 @@ h2 { font-size: 1.125rem }
 
 .squares { display: flex }
 .squares > * { flex: 1 1 0; min-width: 0 }
+.line-number { display: none }
+.long .square { margin-inline: 0.5px }
 .update { color: var(--muted-foreground); font-size: 0.75rem }
 .update span { display: block; overflow: hidden; padding-inline: 0.3rem; border-left: 1px solid var(--input); text-overflow: ellipsis; white-space: nowrap }
 
@@ -63,9 +65,23 @@ button.square:hover { outline: 2px solid var(--foreground) }
 .legend li { display: flex; align-items: center; gap: 0.375rem }
 .legend .square { width: 1.125rem; height: 1.125rem }
 
+@media (max-width: 76rem) {
+  .long .square { font-size: 0.5rem }
+}
+
 @media (max-width: 60rem) {
   .map-head { grid-template-columns: minmax(0, 1fr) }
   .map-row { grid-template-columns: minmax(0, 1fr) auto }
   .map-row .squares { grid-area: 2 / 1 / auto / -1 }
   .squares .square { margin-inline: 0.5px; border-radius: 2px; font-size: 0.5rem }
+}
+
+/* Erases make up to 113 points, and 24 an update. So on a phone, each update gets a line. */
+@media (max-width: 44rem) {
+  .long .map-head .squares { flex-wrap: wrap }
+  .long .map-head .squares > * { flex: 0 1 auto !important }
+  .long .map-row .squares { display: grid; grid-template-columns: repeat(25, minmax(0, 1fr)); row-gap: 2px }
+  .long .square { font-size: 0.7rem }
+  .long .opening { grid-column-start: 2 }
+  .long .line-number { display: block; grid-column: 1; align-self: center; color: var(--muted-foreground); font-size: 0.75rem }
 }

@@ -31,7 +31,7 @@ pub view SweepPanel() {
         }
       </p>
     </div>
-    <div class="map">
+    <div class="map" class.long={bench.reuses_a_page}>
       <Headings/>
       for row in sweeper.rows key row.procedure { <MapRow row={row}/> }
     </div>
@@ -79,8 +79,11 @@ view MapRow(row: Row) {
             failure={row.findings[steps]}
           />
         } else {
-          <span class="square"></span>
+          <span class="square" class.opening={opens_an_update(steps)}></span>
         }
+      }
+      for number in 1..=bench.script.updates.size {
+        <span class="line-number" aria-hidden="true" style.grid-row={number}>"{number}"</span>
       }
     </div>
     <span class="tally" class.danger={@failures > 0} class.success={@failures == 0}>
@@ -106,11 +109,17 @@ view Square(procedure: Procedure, steps: Size, name: Str, failure: Failure?) {
     class.lost={failure?.verdict.whole == :kept}
     class.unclear={failure?.verdict.whole == :unclear}
     class.twice={failure?.cuts.size == 2}
+    class.opening={opens_an_update(steps)}
     tabindex="-1"
     aria-label={@label}
     data-tip={@label}
     on.click={show_on_bench(procedure, steps, failure)}
   ></button>
+}
+
+// The point comes just after an update other than the first is received.
+fn opens_an_update(steps: Size) -> Bool {
+  bench.script_steps.get(steps - 1) is some(before) and before.upcoming() != before.current
 }
 
 pub fn show_on_bench(procedure: Procedure, steps: Size, failure: Failure?) {
