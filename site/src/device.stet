@@ -1,6 +1,7 @@
 // The hardware: flash that outlasts a power cut, behind a write cache that doesn't.
 import ./cell { Cell, Record, Setting, erased, is_half_written, torn_records_are_refused }
-import ./proofs/hardware { has_landed, may_follow }
+import ./proofs/erasing { is_quiet, is_spent, stays_quiet }
+import ./proofs/hardware { after_writes, has_landed, may_follow }
 import ./proofs/safety { Goal, is_safe, keeps_promise }
 import ./proofs/stages { stays_recoverable }
 import ./script { Values, max_changes }
@@ -64,6 +65,15 @@ fn Flash.receive(edit self, write: Write, fate: Fate) {
   }
 }
 
+// A spec function can't make a call that edits flash, so this one is ordinary code.
+pub fn Flash.after_write(take self, write: Write, fate: Fate) -> Flash {
+  claim never panics
+
+  if write is :journal(page, _, _) | :erase(page, _, _) and page >= @journal.size { return self }
+  @receive(write, fate)
+  self
+}
+
 // Whether a setting's value can only be the remains of a torn write.
 pub fn is_garbage(value: u32) -> Bool { (value & unwritten_half) == unwritten_half }
 
@@ -99,6 +109,7 @@ pub fn Device.flush(edit self) {
   claim never panics
   claim @cache.is_empty() and may_follow(old @flash, old @cache, @flash)
   claim has_landed(old @cache, @flash)
+  claim @flash == after_writes(old @flash, old @cache, old @cache.size, [], :landed)
   claim every goal: Goal {
     if is_safe(goal, old self) { keeps_promise(goal, old @flash, @flash) }
   } by {
@@ -107,6 +118,7 @@ pub fn Device.flush(edit self) {
 
   for at, write in @cache {
     invariant may_follow(old @flash, @cache[..at], @flash) and has_landed(@cache[..at], @flash)
+    invariant @flash == after_writes(old @flash, @cache, at, [], :landed)
 
     @flash.receive(write, :landed)
   }
@@ -123,9 +135,19 @@ pub fn Device.lose_power(edit self, fates: [Fate]) {
     stays_recoverable(goal, old self, @flash)
   }
 
-  claim @cache.is_empty() and may_follow(old @flash, old @cache, @flash)
+  claim if is_quiet(old self) { @flash.settings == old @flash.settings and is_spent(@flash) } by {
+    stays_quiet(old self, @flash)
+  }
 
-  for at, write in @cache { @flash.receive(write, fates.get(at) else :lost) }
+  claim @cache.is_empty() and may_follow(old @flash, old @cache, @flash)
+  claim @flash == after_writes(old @flash, old @cache, old @cache.size, fates, :lost)
+
+  for at, write in @cache {
+    invariant may_follow(old @flash, @cache[..at], @flash)
+    invariant @flash == after_writes(old @flash, @cache, at, fates, :lost)
+
+    @flash.receive(write, fates.get(at) else :lost)
+  }
 
   @cache.clear()
 }

@@ -26,6 +26,7 @@ type Reader {
   // Where the latest update began.
   update_line: Size = 1,
 }
+  claim @updates.size <= max_updates
 
 pub fn parse(text: Str) -> Script fails Mistake {
   claim never panics

@@ -3,7 +3,9 @@
 import ./cell { Entry }
 import ./device { Device, Page, close_slot }
 import ./procedure { Procedure }
+import ./proofs/alike { entries_in }
 import ./proofs/ending { recovery_steps_left }
+import ./proofs/erasing { restores_nothing, stays_quiet }
 import ./proofs/recovering {
   closing_finishes_the_page, is_idle, leaves_no_work, recovery_is_on_track,
   restoring_finishes_the_update, were_read,
@@ -44,6 +46,7 @@ pub fn Recovery.step(edit self, edit device: Device, procedure: Procedure) {
   claim never panics
   spec pages = old device.flash.journal.size
   claim device.flash.journal.size == pages and @is_within(device)
+  claim device.cache.size <= old device.cache.size + (if old @next is none { 0 } else { 1 })
   claim if old @next is not none {
     recovery_steps_left(self, pages) < recovery_steps_left(old self, pages)
   }
@@ -64,6 +67,12 @@ pub fn Recovery.step(edit self, edit device: Device, procedure: Procedure) {
     if old @next is some(:flush_restored) {
       restoring_finishes_the_update(goal, old self, old device, device.flash)
     }
+  }
+
+  claim if restores_nothing(old self, old device) {
+    restores_nothing(self, device) and device.flash.settings == old device.flash.settings
+  } by {
+    if old @next is some(:flush_restored | :flush_close) { stays_quiet(old device, device.flash) }
   }
 
   claim if leaves_no_work(old self, old device)
@@ -148,9 +157,12 @@ pub fn restored_value(entry: Entry, is_redo: Bool) -> u32 {
 // The entries whose check holds.
 pub fn trusted_entries(page: Page) -> List<Entry> {
   claim were_read(page, result) and result.size <= max_changes
+  claim result == entries_in(page, max_changes)
 
   var entries = List<Entry>()
   for slot in 0..max_changes {
+    invariant entries == entries_in(page, slot)
+
     if page.cells[slot].read() is some(:entry(entry)) { entries.push(entry) }
   }
 

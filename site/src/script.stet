@@ -50,13 +50,13 @@ pub type Script {
   // What storage should hold after no updates, after one, and so on.
   pub readonly states: List<Values>,
 }
-  claim @updates.size >= 1 and @states.size == @updates.size + 1
+  claim 1 <= @updates.size <= max_updates and @states.size == @updates.size + 1
   claim every at in 0..@updates.size {
     is_wholly_applied(@updates[at], @states[at], @states[at + 1])
   }
 
 pub fn Script.new(names: [Text], initial: Values, updates: [Update]) -> Script {
-  require updates.size >= 1
+  require 1 <= updates.size <= max_updates
   claim result.updates == updates and result.states[0] == initial
 
   var states: List<Values> = [initial]

@@ -3,7 +3,7 @@
 import ./device { Fate, Write }
 import ./history { Cut, frames_from }
 import ./procedure { Procedure }
-import ./proofs/replaying { after_steps, stays_at_the_end }
+import ./proofs/replaying { after_steps, ending_of, stays_at_the_end }
 import ./proofs/sweeping {
   a_worse_verdict_covers_a_milder, another_cut_is_no_worse, is_left_with, is_no_worse, is_one_cut,
   is_same_setup, is_two_cuts, lists_grow, one_cut_is_no_worse, one_cut_spoils_the_recovery,
@@ -84,7 +84,7 @@ pub fn Sweep.try_point(edit self, steps: Size) -> Failure? {
   // If a cut here can leave an update half applied, nobody is told anything milder.
   claim every fates: List<Fate> {
     if fates.size == point.device.cache.size
-        and verdict_on(point.after_cut(fates).finished()).whole == :broken {
+        and ending_of(point.after_cut(fates)).whole == :broken {
       result is some(failure) and failure.verdict.whole == :broken
     }
   }
@@ -122,7 +122,7 @@ fn Sweep.try_choices(
   }
 
   claim every fates in choices {
-    is_no_worse(verdict_on(terminal.after_cut(fates).finished()), shown_for(result))
+    is_no_worse(ending_of(terminal.after_cut(fates)), shown_for(result))
   }
 
   var worst: Failure? = none
@@ -133,7 +133,7 @@ fn Sweep.try_choices(
     }
 
     invariant every earlier in choices[..tried] {
-      is_no_worse(verdict_on(terminal.after_cut(earlier).finished()), shown_for(worst))
+      is_no_worse(ending_of(terminal.after_cut(earlier)), shown_for(worst))
     }
 
     worst = worse_of(worst, @try_fates(terminal, Cut { steps, fates }))
@@ -153,7 +153,7 @@ fn Sweep.try_fates(edit self, terminal: Terminal, cut: Cut) -> Failure? {
 
   remains = remains_after(terminal, cut.fates)
 
-  // An earlier cut with these remains left this very terminal.
+  // An earlier cut with these remains left a terminal that recovers just as this one does.
   proof remains_are_all_there_is(terminal.after_cut(cut.fates), remains, @frames[0])
   if @sound.has(remains) { return none }
   verdict = verdict_on(terminal.after_cut(cut.fates).finished())
@@ -273,6 +273,8 @@ fn severity(finding: Failure?) -> Int {
 
 // Most cuts are only looked up, so this doesn't copy the whole terminal.
 fn remains_after(terminal: Terminal, fates: [Fate]) -> Remains {
+  claim is_left_with(terminal.after_cut(fates), result, terminal)
+
   flash = terminal.device.after_cut(fates).flash
   Remains {
     settings: flash.settings,

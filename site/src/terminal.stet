@@ -1,15 +1,19 @@
 // A terminal that works through a script, and whose plug can be pulled at any moment.
 import ./device { Device, Fate }
 import ./procedure { Procedure }
-import ./proofs/ending { max_page_steps, max_update_steps, recovery_steps_left, update_steps_left }
+import ./proofs/alike { after_recovery_step }
+import ./proofs/ending { max_page_steps, max_steps_for, recovery_steps_left, update_steps_left }
 import ./proofs/recovering { finished_recovery_has_arrived, leaves_no_work }
 import ./proofs/replaying
-import ./proofs/running { any_moment_is_safe, goal_of, is_at_rest, is_on_track }
+import ./proofs/running {
+  any_erase_is_quiet, any_moment_is_safe, erases_safely, goal_of, is_at_rest, is_on_track,
+  others_are_ready,
+}
 import ./proofs/safety { page_of }
 import ./proofs/trust { trusts_only_whole_records }
-import ./proofs/writing { has_answered }
+import ./proofs/writing { has_answered, has_erasing_left }
 import ./recovery { Recovery }
-import ./script { Script, Values }
+import ./script { Script, Values, max_updates }
 import ./writer { Writer }
 
 // What's running, with all that it has in RAM.
@@ -34,6 +38,21 @@ pub type Terminal {
     @device.flash.settings == @script.states[@current + 1]
       or (@device.flash.settings == @script.states[@current] and @acknowledged <= @current)
   }
+  // With the full procedure, storage stays just as the earlier updates left it while a page is
+  // erased, and through any cuts and recoveries that follow.
+  claim if @procedure.is_full() and is_erasing_page(@procedure, @served, @current) {
+    @device.flash.settings == @script.states[@current]
+      and every write in @device.cache { write is not :setting(_, _) }
+  }
+  // Nor is an earlier update ever redone or undone. Recovery holds no record at all after a cut
+  // erase, and otherwise only the latest update's old and new values.
+  claim if @procedure.is_full() and @memory is :recovering(recovery) {
+    every entry in recovery.entries {
+      not is_erasing_page(@procedure, @served, @current)
+        and entry.before == @script.states[@current][entry.setting]
+        and entry.after == @script.states[@current + 1][entry.setting]
+    }
+  }
   // Whichever flushes are skipped, recovery acts on no entry or mark that's half-written.
   claim if @memory is :recovering(recovery) { trusts_only_whole_records(recovery, @device) }
   // Once a recovery has finished, no later cut or step changes flash. So running recovery twice
@@ -47,22 +66,38 @@ pub type Terminal {
     }
   }
   // The rest are what the proofs of those need from one step to the next.
-  claim @device.flash.journal.size == @script.updates.size
+  claim @served.size
+    == @device.flash.journal.size
+    == @procedure.journal.page_count(@script.updates.size)
+  claim every page, update in @served {
+    @procedure.journal.page_for(update) == page and (update <= @current or update == page)
+  }
   claim match @memory {
     :writing(writer) => (@acknowledged > @current) == has_answered(writer, @procedure.order)
+      and is_erasing_page(@procedure, @served, @current) == has_erasing_left(writer)
     :recovering(recovery) => leaves_no_work(recovery, @device)
   }
   claim if @procedure.is_full() {
-    goal = goal_of(@script, @current)
-    (@acknowledged <= @current or page_of(goal, @device.flash).is_committed())
-      and is_on_track(goal, @memory, @device, @procedure.order)
+    goal = goal_of(@script, @procedure.journal, @current)
+    if is_erasing_page(@procedure, @served, @current) {
+      @acknowledged == @current and erases_safely(goal, @memory, @device)
+    } else {
+      (@acknowledged <= @current or page_of(goal, @device.flash).is_committed())
+        and is_on_track(goal, @memory, @device, @procedure.order)
+    }
   }
+  claim if @procedure.is_full() and @memory is :writing(_) {
+    others_are_ready(@script, @served, @current, @device.flash)
+  }
+  // A step adds at most one write to the cache, so no step can run out of room.
+  claim @device.cache.size + steps_left_in(@script, @procedure, @memory, @current)
+    <= max_steps_for(max_updates, :one_page)
   claim every pub method { @script == old @script and @procedure == old @procedure }
 
 pub fn Terminal.new(script: Script, procedure: Procedure) -> Terminal {
   claim never panics
   claim result.script == script and result.procedure == procedure
-  claim result.steps_left() <= max_update_steps * script.updates.size
+  claim result.steps_left() <= max_steps_for(script.updates.size, procedure.journal)
 
   pages = procedure.journal.page_count(script.updates.size)
   Terminal {
@@ -93,6 +128,14 @@ pub fn Terminal.step(edit self) {
       old @acknowledged
     }
 
+  // A recovery hands no page on, so a cut erase counts as one however often it's recovered from.
+  claim if old @memory is :recovering(_) { @served == old @served }
+
+  claim if old @memory is :recovering(recovery) {
+    (stepped, device) = after_recovery_step(recovery, old @device, @procedure)
+    @memory == :recovering(stepped) and @device == device
+  }
+
   if @is_between_updates() { @begin_next_update() }
   @step_firmware()
 }
@@ -109,7 +152,11 @@ fn Terminal.step_firmware(edit self) {
       recovery.step(edit @device, @procedure)
 
       // This is where rule 1 comes from.
-      proof finished_recovery_has_arrived(goal_of(@script, @current), recovery, @device)
+      proof finished_recovery_has_arrived(
+        goal_of(@script, @procedure.journal, @current),
+        recovery,
+        @device,
+      )
     }
   }
 }
@@ -118,7 +165,7 @@ fn Terminal.begin_next_update(edit self) {
   require @is_between_updates()
 
   @current += 1
-  earlier = @served[@current_page()]
+  earlier = @served[@procedure.journal.page_for(@current)]
   @memory =
     :writing(if earlier == @current { Writer() } else { Writer.reusing(@script.updates[earlier]) })
 }
@@ -127,7 +174,11 @@ pub fn Terminal.current_page(self) -> Size { @procedure.journal.page_for(@curren
 
 // The latest update has been received, but its page hasn't passed to it. A cut leaves this as it
 // is.
-pub fn Terminal.is_erasing(self) -> Bool { @served[@current_page()] != @current }
+pub fn Terminal.is_erasing(self) -> Bool { is_erasing_page(@procedure, @served, @current) }
+
+fn is_erasing_page(procedure: Procedure, served: [Size], current: Size) -> Bool {
+  served.get(procedure.journal.page_for(current)) != current
+}
 
 fn Terminal.is_between_updates(self) -> Bool {
   @memory is :writing(writer) and writer.next is none and @current + 1 < @script.updates.size
@@ -144,14 +195,16 @@ pub fn Terminal.pull_plug(edit self, fates: [Fate]) {
   claim terminates
 
   // A recovery always starts, and takes at most this many steps.
-  claim @has_next_step() and @steps_left() <= max_page_steps * @script.updates.size
+  claim @has_next_step() and @steps_left() <= max_page_steps * @device.flash.journal.size
 
   // Memory is wiped, and the host forgets nothing.
   claim @device == (old @device).after_cut(fates)
   claim @device.cache.is_empty() and @memory == :recovering(Recovery())
-  claim @acknowledged == old @acknowledged and @current == old @current
+  claim @acknowledged == old @acknowledged and @current == old @current and @served == old @served
 
-  proof any_moment_is_safe(goal_of(@script, @current), @memory, @device, @procedure.order)
+  spec goal = goal_of(@script, @procedure.journal, @current)
+  proof any_moment_is_safe(goal, @memory, @device, @procedure.order)
+  proof any_erase_is_quiet(goal, @memory, @device)
   @device.lose_power(fates)
   @memory = :recovering(Recovery())
 }
@@ -213,10 +266,15 @@ pub fn Terminal.has_next_step(self) -> Bool {
 pub spec fn Terminal.steps_left(self) -> Int {
   claim result >= 0
 
-  match @memory {
-    :writing(writer) => update_steps_left(writer, @procedure.order)
-      + (@script.updates.size - @current - 1) * max_update_steps
-    :recovering(recovery) => recovery_steps_left(recovery, @script.updates.size)
+  steps_left_in(@script, @procedure, @memory, @current)
+}
+
+spec fn steps_left_in(script: Script, procedure: Procedure, memory: Memory, current: Size) -> Int {
+  match memory {
+    :writing(writer) => update_steps_left(writer, procedure.order)
+      + max_steps_for(script.updates.size - current - 1, procedure.journal)
+    :recovering(recovery) =>
+      recovery_steps_left(recovery, procedure.journal.page_count(script.updates.size))
   }
 }
 

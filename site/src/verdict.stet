@@ -130,6 +130,7 @@ fn states_of_any_updates(script: Script, count: Size) -> List<Values> {
   var states: List<Values> = [script.states[0]]
   for at, update in script.updates[..count] {
     invariant every stored: Values { states.has(stored) == is_whole_or_absent(script, at, stored) }
+    invariant states.size <= 1 << at
 
     prove every before: Values, after: Values {
       is_wholly_applied(update, before, after) == (after == update.applied_to(before))
@@ -162,6 +163,9 @@ fn has_acknowledged_values(script: Script, promise: Promise, stored: Values) -> 
   claim result == acknowledged_values_survive(script, promise, stored)
 
   states = acceptable_states(script, promise)
-  changes = script.updates[..promise.acknowledged].flat_map(update => update.changes)
-  changes.all(change => states.any(state => state[change.setting] == stored[change.setting]))
+  script.updates[..promise.acknowledged].all(update => {
+    update.changes.all(
+      change => states.any(state => state[change.setting] == stored[change.setting])
+    )
+  })
 }

@@ -3,8 +3,11 @@ import ./cell { Entry, Setting }
 import ./device { Device, Slot, close_slot, commit_slot }
 import ./procedure { Flush, Order, Procedure }
 import ./proofs/ending { update_steps_left }
-import ./proofs/safety { Goal, keeps_promise }
-import ./proofs/writing { describes, flush_does_its_job, has_answered, writer_is_on_track }
+import ./proofs/erasing { erase_is_on_track, erases_land }
+import ./proofs/safety { Goal, keeps_promise, others_are_unchanged }
+import ./proofs/writing {
+  describes, flush_does_its_job, has_answered, has_erasing_left, writer_is_on_track,
+}
 import ./script { Update, is_wholly_applied, max_changes }
 
 pub type Step =
@@ -96,18 +99,39 @@ pub fn Writer.step(
   claim has_answered(self, procedure.order)
     == (has_answered(old self, procedure.order) or old @next is some(:acknowledge))
 
+  claim has_erasing_left(self)
+    == (has_erasing_left(old self) and old @next is not some(:flush_erased_close))
+
+  claim device.cache.size <= old device.cache.size + (if old @next is none { 0 } else { 1 })
   claim device.flash.journal.size == old device.flash.journal.size
   claim every goal: Goal {
     if procedure.is_full()
-        and goal.page == page
-        and is_wholly_applied(update, goal.before, goal.after)
+        and is_goal_of(goal, update, page)
         and writer_is_on_track(goal, old self, old device, procedure.order) {
       writer_is_on_track(goal, self, device, procedure.order)
         and keeps_promise(goal, old device.flash, device.flash)
+        and others_are_unchanged(goal, old device.flash, device.flash)
     }
   } by {
     if old @next is some(:flush(_)) {
       flush_does_its_job(goal, old self, old device, procedure.order, device.flash)
+    }
+  }
+
+  claim every goal: Goal {
+    if procedure.is_full()
+        and is_goal_of(goal, update, page)
+        and erase_is_on_track(goal, old self, old device) {
+      others_are_unchanged(goal, old device.flash, device.flash)
+        and if has_erasing_left(self) {
+          erase_is_on_track(goal, self, device)
+        } else {
+          writer_is_on_track(goal, self, device, procedure.order)
+        }
+    }
+  } by {
+    if old @next is some(:flush(:erased) | :flush_erased_close) {
+      erases_land(goal, old self, old device, device.flash)
     }
   }
 
@@ -130,6 +154,12 @@ pub fn Writer.step(
   if @next is none { @entries.clear() }
 }
 
+spec fn is_goal_of(goal: Goal, update: Update, page: Size) -> Bool {
+  goal.page == page
+    and goal.record_count == update.changes.size
+    and is_wholly_applied(update, goal.before, goal.after)
+}
+
 // The setting that the earlier update's record in this slot is about, if it wrote one there.
 pub fn Writer.stale_setting(self, slot: Slot) -> Setting? { (try @stale).get(slot) }
 
@@ -137,6 +167,7 @@ fn entries_for(update: Update, device: Device) -> List<Entry> {
   claim every goal: Goal {
     if device.cache.is_empty()
         and device.flash.settings == goal.before
+        and goal.record_count == update.changes.size
         and is_wholly_applied(update, goal.before, goal.after) {
       describes(goal, result)
     }

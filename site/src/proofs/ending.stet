@@ -1,6 +1,6 @@
 // Why the script and every recovery come to an end, whichever flushes are skipped. Each of these
 // is a limit on the steps that are left, and gets smaller with every step.
-import ../procedure { Order }
+import ../procedure { JournalSize, Order }
 import ../recovery { Recovery }
 import ../script { max_changes }
 import ../writer { Writer }
@@ -15,6 +15,11 @@ pub const max_erase_steps = max_changes + 4
 // A page is inspected, read and decided on, and each entry is restored. Then come a flush, the
 // close mark and another flush.
 pub const max_page_steps = max_changes + 6
+
+// The most steps that this many whole updates can take.
+pub spec fn max_steps_for(updates: Int, journal: JournalSize) -> Int {
+  updates * max_update_steps + if journal == :page_each { 0 } else { updates * max_erase_steps }
+}
 
 pub spec fn update_steps_left(writer: Writer, order: Order) -> Int {
   // The three steps that commit and acknowledge an update come before its stores, or after them.

@@ -1,6 +1,6 @@
 // All that the proofs know of what a flush or a cut does to flash.
 import ../cell { Cell, Entry, erased, max_settings }
-import ../device { Device, Flash, Write, page_size }
+import ../device { Device, Fate, Flash, Write, page_size }
 import ../script { Values }
 
 // Only the places that `writes` name have changed. Such a setting may now hold anything, and such a
@@ -55,6 +55,20 @@ pub spec fn is_same_place(a: Write, b: Write) -> Bool {
     ) => page == other_page and slot == other_slot
     else => false
   }
+}
+
+// Flash once the first `count` writes have met their fates, in order. Any with none has the
+// `usual`.
+pub spec fn after_writes(
+  was: Flash,
+  writes: [Write],
+  count: Int,
+  fates: [Fate],
+  usual: Fate,
+) -> Flash {
+  write = writes.get(count - 1) else return was
+  after_writes(was, writes, count - 1, fates, usual)
+    .after_write(write, fates.get(count - 1) else usual)
 }
 
 pub spec fn is_flushed(device: Device, now: Flash) -> Bool {

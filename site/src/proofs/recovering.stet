@@ -4,7 +4,9 @@ import ../device { Device, Flash, Page, Write, close_slot }
 import ../recovery { Recovery, needs_work, remedy_for }
 import ../script { max_changes }
 import ./hardware { has_stores, is_flushed, stores_land }
-import ./safety { Goal, destination, is_only_mark, is_recoverable, is_safe, is_storing, page_of }
+import ./safety {
+  Goal, destination, is_accurate, is_only_mark, is_recoverable, is_safe, is_storing, page_of,
+}
 import ./stages
 
 // This holds whichever flushes are skipped: a page that recovery has passed needs no more work.
@@ -13,6 +15,7 @@ pub spec fn leaves_no_work(recovery: Recovery, device: Device) -> Bool {
   recovery.page <= journal.size
     and (every page in 0..recovery.page { not needs_work(journal[page]) })
     and (recovery.next is none) == (recovery.page == journal.size)
+    and (recovery.next is none | some(:inspect) or needs_work(journal[recovery.page]))
     and match recovery.next {
       none | some(:inspect | :read | :decide) => cache.is_empty()
       some(:flush_close) => cache.last() == :journal(recovery.page, close_slot, :close)
@@ -21,7 +24,7 @@ pub spec fn leaves_no_work(recovery: Recovery, device: Device) -> Bool {
     }
 }
 
-spec fn are_settings(writes: [Write]) -> Bool {
+pub spec fn are_settings(writes: [Write]) -> Bool {
   every write in writes { write is :setting(_, _) }
 }
 
@@ -41,16 +44,18 @@ pub spec fn recovery_is_on_track(goal: Goal, recovery: Recovery, device: Device)
   may_restore = is_read and recovery.remedy == remedy_for(page)
   may_close = is_open and device.flash.settings == wanted
 
-  is_recoverable(goal, device.flash) and match recovery.next {
-    none | some(:inspect) => cache.is_empty()
-    some(:read) => is_open and cache.is_empty()
-    some(:decide) => is_read and cache.is_empty()
-    some(:restore(at)) =>
-      may_restore and at < entries.size and has_stores(cache, entries, at, wanted)
-    some(:flush_restored) => may_restore and has_stores(cache, entries, entries.size, wanted)
-    some(:close) => may_close and cache.is_empty()
-    some(:flush_close) => may_close and is_only_mark(goal, cache, close_slot)
-  }
+  is_recoverable(goal, device.flash)
+    and (every entry in entries { is_accurate(goal, entry) })
+    and match recovery.next {
+      none | some(:inspect) => cache.is_empty()
+      some(:read) => is_open and cache.is_empty()
+      some(:decide) => is_read and cache.is_empty()
+      some(:restore(at)) =>
+        may_restore and at < entries.size and has_stores(cache, entries, at, wanted)
+      some(:flush_restored) => may_restore and has_stores(cache, entries, entries.size, wanted)
+      some(:close) => may_close and cache.is_empty()
+      some(:flush_close) => may_close and is_only_mark(goal, cache, close_slot)
+    }
 }
 
 // These are the page's whole entries, and nothing else.

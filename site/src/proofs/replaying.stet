@@ -1,6 +1,7 @@
 // Where some steps and cuts lead, by taking them one at a time on a terminal.
 import ../history { Cut }
 import ../terminal { Terminal }
+import ../verdict { Verdict, verdict_on }
 
 // A spec function can't make a call that edits a terminal, so this one is ordinary code.
 pub fn after_step(start: Terminal) -> Terminal {
@@ -20,6 +21,11 @@ pub spec fn after_steps(start: Terminal, count: Int) -> Terminal {
 pub spec fn after_cuts(start: Terminal, cuts: [Cut]) -> Terminal {
   cut = cuts.last() else return start
   after_steps(after_cuts(start, cuts[..cuts.size - 1]), cut.steps).after_cut(cut.fates)
+}
+
+// The verdict once every step that's left has been taken.
+pub spec fn ending_of(terminal: Terminal) -> Verdict {
+  verdict_on(after_steps(terminal, terminal.steps_left()))
 }
 
 // Steps past the end do nothing.

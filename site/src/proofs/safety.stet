@@ -1,11 +1,12 @@
 // Why the full procedure is safe. Flash is always recoverable, and the cache only ever holds writes
 // that keep it so, whichever of them land or tear.
-import ../cell { Entry, max_settings }
+import ../cell { Entry, erased, max_settings }
 import ../device { Device, Flash, Page, Write, close_slot, commit_slot }
 import ../script { Values, max_changes }
 
-// The update that's under way: its journal page, and the two states that storage may end in.
-pub data Goal { page: Int, before: Values, after: Values }
+// The update that's under way: its journal page, how many records it has, and the two states that
+// storage may end in.
+pub data Goal { page: Int, record_count: Int, before: Values, after: Values }
 
 pub spec fn page_of(goal: Goal, flash: Flash) -> Page { flash.journal.get(goal.page) else Page {} }
 
@@ -25,10 +26,25 @@ pub spec fn is_logged(page: Page, setting: Int) -> Bool {
 }
 
 pub spec fn is_recoverable(goal: Goal, flash: Flash) -> Bool {
-  0 <= goal.page < flash.journal.size
-    and (every earlier in 0..goal.page { flash.journal[earlier].is_closed() })
-    and (every later in goal.page + 1..flash.journal.size { flash.journal[later].is_blank() })
-    and page_is_recoverable(goal, flash)
+  others_are_finished(goal, flash) and page_is_recoverable(goal, flash)
+}
+
+// Recovery will pass over every page but this update's.
+pub spec fn others_are_finished(goal: Goal, flash: Flash) -> Bool {
+  0 <= goal.page < flash.journal.size and every other in 0..flash.journal.size {
+    other == goal.page or flash.journal[other].is_closed() or flash.journal[other].is_blank()
+  }
+}
+
+pub spec fn others_are_unchanged(goal: Goal, was: Flash, now: Flash) -> Bool {
+  now.journal.size == was.journal.size and every other in 0..now.journal.size {
+    other == goal.page or now.journal[other] == was.journal[other]
+  }
+}
+
+// So erasing this many records, and the two marks, leaves the page blank.
+pub spec fn uses_only(page: Page, record_count: Int) -> Bool {
+  every slot in 0..max_changes { slot < record_count or page.cells[slot] == erased }
 }
 
 // The entries that can be read are accurate, and each setting is either right already or has one.

@@ -4,13 +4,13 @@ import ../device { Device, Flash, close_slot, commit_slot, page_size }
 import ./hardware { may_follow }
 import ./safety {
   Goal, is_closing, is_committing, is_logged, is_logging, is_recoverable, is_safe, is_storing,
-  keeps_promise, page_is_recoverable, page_of,
+  keeps_promise, others_are_unchanged, page_is_recoverable, page_of,
 }
 
 // Neither a flush nor a cut can harm a safe device.
 pub proof fn stays_recoverable(goal: Goal, device: Device, now: Flash) {
   require is_safe(goal, device) and may_follow(device.flash, device.cache, now)
-  claim keeps_promise(goal, device.flash, now)
+  claim keeps_promise(goal, device.flash, now) and others_are_unchanged(goal, device.flash, now)
 
   prove every other in 0..now.journal.size {
     other == goal.page or now.journal[other] == device.flash.journal[other]

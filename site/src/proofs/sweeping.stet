@@ -5,10 +5,11 @@ import ../history { Cut }
 import ../recovery { Recovery, work_on }
 import ../sweep { Failure, Remains }
 import ../terminal { Terminal }
-import ../verdict { Verdict, promise_of, verdict_on }
-import ./replaying { after_cuts, after_steps }
+import ../verdict { Verdict, promise_of }
+import ./alike { a_cut_keeps_them_alike, are_alike, steps_keep_them_alike, they_end_alike }
+import ./replaying { after_cuts, after_steps, ending_of }
 
-pub spec fn recovers(cut: Terminal) -> Bool { verdict_on(cut.finished()).is_sound() }
+pub spec fn recovers(cut: Terminal) -> Bool { ending_of(cut).is_sound() }
 
 // Recovery is sound if the plug is pulled now, whatever becomes of each waiting write.
 pub spec fn survives_one_cut(terminal: Terminal) -> Bool {
@@ -35,8 +36,7 @@ pub spec fn survives_two_cuts(terminal: Terminal) -> Bool {
 
 // Making the failure's cuts, and letting the last recovery finish, gives its verdict.
 pub spec fn really_happens(failure: Failure, start: Terminal) -> Bool {
-  verdict_on(after_cuts(start, failure.cuts).finished()) == failure.verdict
-    and not failure.verdict.is_sound()
+  ending_of(after_cuts(start, failure.cuts)) == failure.verdict and not failure.verdict.is_sound()
 }
 
 // From worst to mildest, an update is half applied, is lost or half applied, or is lost.
@@ -54,7 +54,7 @@ pub spec fn one_cut_is_no_worse(terminal: Terminal, shown: Verdict) -> Bool {
   opaque
   every fates: List<Fate> {
     if fates.size == terminal.device.cache.size {
-      is_no_worse(verdict_on(terminal.after_cut(fates).finished()), shown)
+      is_no_worse(ending_of(terminal.after_cut(fates)), shown)
     }
   }
 }
@@ -87,7 +87,7 @@ pub spec fn is_one_cut(failure: Failure, terminal: Terminal, steps: Int) -> Bool
   failure.cuts is [cut]
     and cut.steps == steps
     and cut.fates.size == terminal.device.cache.size
-    and verdict_on(terminal.after_cut(cut.fates).finished()) == failure.verdict
+    and ending_of(terminal.after_cut(cut.fates)) == failure.verdict
     and not failure.verdict.is_sound()
 }
 
@@ -95,8 +95,8 @@ pub spec fn is_two_cuts(failure: Failure, terminal: Terminal, steps: Int) -> Boo
   failure.cuts is [first, second]
     and first.steps == steps
     and first.fates.size == terminal.device.cache.size
-    and verdict_on(
-      after_steps(terminal.after_cut(first.fates), second.steps).after_cut(second.fates).finished()
+    and ending_of(
+      after_steps(terminal.after_cut(first.fates), second.steps).after_cut(second.fates)
     ) == failure.verdict
     and not failure.verdict.is_sound()
 }
@@ -119,7 +119,38 @@ pub spec fn is_left_with(cut: Terminal, remains: Remains, start: Terminal) -> Bo
 pub proof fn remains_are_all_there_is(cut: Terminal, remains: Remains, start: Terminal) {
   require is_left_with(cut, remains, start)
   claim every other: Terminal {
-    if is_left_with(other, remains, start) { other == cut }
+    if is_left_with(other, remains, start) {
+      recovers(other) == recovers(cut) and survives_another_cut(other) == survives_another_cut(cut)
+    }
+  } by {
+    prove are_alike(other, cut) and are_alike(cut, other)
+    they_end_alike(other, cut)
+    both_survive_another_cut(other, cut)
+    both_survive_another_cut(cut, other)
+  }
+}
+
+proof fn both_survive_one_cut(a: Terminal, b: Terminal) {
+  require are_alike(a, b)
+  claim if survives_one_cut(a) { survives_one_cut(b) }
+
+  prove every fates: List<Fate> {
+    recovers(a.after_cut(fates)) == recovers(b.after_cut(fates))
+  } by {
+    a_cut_keeps_them_alike(a, b, fates)
+    they_end_alike(a.after_cut(fates), b.after_cut(fates))
+  }
+}
+
+proof fn both_survive_another_cut(a: Terminal, b: Terminal) {
+  require are_alike(a, b)
+  claim if survives_another_cut(a) { survives_another_cut(b) }
+
+  prove every steps: Size {
+    if survives_one_cut(after_steps(a, steps)) { survives_one_cut(after_steps(b, steps)) }
+  } by {
+    steps_keep_them_alike(a, b, steps)
+    both_survive_one_cut(after_steps(a, steps), after_steps(b, steps))
   }
 }
 

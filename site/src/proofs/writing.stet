@@ -1,4 +1,4 @@
-// What's true before each step of an update, under the full procedure.
+// What's true before each step of an update once it has its page, under the full procedure.
 import ../cell { Entry, max_settings }
 import ../device { Device, Flash, Page, Write, close_slot, commit_slot }
 import ../procedure { Order }
@@ -7,7 +7,7 @@ import ../writer { Writer }
 import ./hardware { has_stores, holds, is_flushed, stores_land }
 import ./safety {
   Goal, is_accurate, is_closing, is_logged, is_logging, is_only_mark, is_recoverable, is_safe,
-  page_of,
+  others_are_unchanged, page_of, uses_only,
 }
 import ./stages
 
@@ -24,8 +24,8 @@ pub spec fn writer_is_on_track(goal: Goal, writer: Writer, device: Device, order
   may_mark = is_journaled and (order == :mark_first or settings == goal.after)
   may_close = is_marked and settings == goal.after
 
-  is_recoverable(goal, device.flash) and match writer.next {
-    some(:receive) => is_untouched and cache.is_empty()
+  is_recoverable(goal, device.flash) and uses_only(page, goal.record_count) and match writer.next {
+    some(:receive) => writer.stale is none and is_untouched and cache.is_empty()
     some(:log(at)) => may_log and at < entries.size and has_logs(goal, cache, entries, at)
     some(:flush(:records)) => may_log and has_logs(goal, cache, entries, entries.size)
     some(:commit) => may_mark and is_unmarked and cache.is_empty()
@@ -51,9 +51,20 @@ pub spec fn has_answered(writer: Writer, order: Order) -> Bool {
   }
 }
 
+// Whether the page has still to be erased, whichever flushes are skipped.
+pub spec fn has_erasing_left(writer: Writer) -> Bool {
+  match writer.next {
+    some(:receive) => writer.stale is not none
+    some(:erase_record(_) | :erase_commit | :flush(:erased)) => true
+    some(:erase_close | :flush_erased_close) => true
+    else => false
+  }
+}
+
 // The entries in RAM are accurate, and cover every setting that the update changes.
 pub spec fn describes(goal: Goal, entries: [Entry]) -> Bool {
-  entries.size <= max_changes
+  entries.size == goal.record_count
+    and entries.size <= max_changes
     and (every entry in entries { is_accurate(goal, entry) })
     and every setting in 0..max_settings {
       goal.before[setting] == goal.after[setting]
@@ -116,7 +127,8 @@ pub proof fn flush_does_its_job(
   require writer_is_on_track(goal, writer, device, order) and is_flushed(device, now)
 
   spec (was, page) = (page_of(goal, device.flash), page_of(goal, now))
-  claim is_recoverable(goal, now)
+  claim is_recoverable(goal, now) and others_are_unchanged(goal, device.flash, now)
+  claim uses_only(page, goal.record_count)
   claim match writer.next {
     some(:flush(:records)) =>
       has_entries(page, writer.entries) and not page.is_committed() and not page.is_closed()
@@ -150,7 +162,7 @@ pub proof fn flush_does_its_job(
 proof fn logs_land(goal: Goal, entries: [Entry], device: Device, now: Flash) {
   require 0 <= goal.page < device.flash.journal.size and page_of(goal, device.flash).is_blank()
   require has_logs(goal, device.cache, entries, entries.size) and is_flushed(device, now)
-  claim has_entries(page_of(goal, now), entries)
+  claim has_entries(page_of(goal, now), entries) and uses_only(page_of(goal, now), entries.size)
 
   prove every at in 0..entries.size { holds(now, device.cache[at]) }
 }
