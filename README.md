@@ -51,21 +51,21 @@ A script has up to 8 settings and 5 updates, each with 1 to 4 changes. Values ar
 Writes wait in a volatile cache until a flush. A cut gives each its own fate, so a later write can
 land while an earlier one is lost. A torn write leaves its second half erased.
 
-Each update has a journal page, with a record of the old and new value for each change, a commit
+Each update uses a journal page, with a record of the old and new value for each change, a commit
 mark and a close mark. All of those end with a count of their zero bits, which a torn write can't
 match. Recovery redoes an open page that has a commit mark, undoes one that hasn't, and closes it.
 
-Updates take the journal's pages in turn, so with two, updates 1, 3 and 5 use page 1. An update whose
-page was used before erases it, just after being received:
+Updates take the journal's pages in turn, so with two, updates 1, 3 and 5 use page 1. An update
+whose page was used before erases it, just after being received:
 
 1. It erases each of the earlier update's records, first to last, and then the commit mark.
 2. It flushes the erased records.
 3. It erases the close mark, which until now has kept recovery away from what was left.
 4. It flushes that, and only then does the page pass to the new update.
 
-An erase waits in the cache like a write, and the two take effect in the order they were made. A torn
-erase wipes only the cell's second half, so a written cell is left torn and a blank one stays blank.
-Recovery starts at page 1, whichever update that serves, and never erases.
+An erase waits in the cache like a write, and the two take effect in the order they were made. A
+torn erase wipes only the cell's second half, so a written cell is left torn and a blank one stays
+blank. Recovery starts at page 1, whichever update that serves, and never erases.
 
 Where the script reuses no page, the switch for the erased records is disabled and counts as on, and
 the sweep has no row for it. If it was off, it's off again once a page is reused.
@@ -83,26 +83,32 @@ The brief left these open, and real firmware may differ:
 
 ## The rules, and what's proved
 
-These are proved of the same code that the page steps, for every script and either order.
+These are proved of the same code that the page steps, for every script, either order and every
+size of journal.
 
 1. **With the full procedure, recovery leaves each update wholly applied or wholly absent, and every
    acknowledged update survives.** After a recovery, storage holds exactly the result of the
    script's first so many updates, which include all that were acknowledged. That's for any number
    of cuts at any steps, and any fates of the waiting writes. With no cut, every update is
    acknowledged and stored. See the claims in terminal.stet, and on `Script` in script.stet.
-2. **A half-written journal record is never trusted,** whichever flushes are skipped. A record or a
-   mark with any of its bits left unwritten can't be read, and a whole one always can (cell.stet).
-   Recovery passes over a page only if it's blank or its close mark can be read. It redoes any other
-   just if the commit mark can be read, and writes only values from records that it could read
-   (proofs/trust.stet).
+2. **A half-written or half-erased record is never trusted,** whichever flushes are skipped. A
+   record or a mark with any of its bits left unwritten or erased can't be read, and a whole one
+   always can (cell.stet). Recovery passes over a page only if it's blank or its close mark can be
+   read. It redoes any other just if the commit mark can be read, and writes only values from
+   records that it could read (proofs/trust.stet).
 3. **Running recovery twice leaves the same stored values as running it once,** whichever flushes
    are skipped. Once a recovery has finished, no later cut or step changes flash (`Terminal`).
+4. **With the full procedure, a cut during an erase changes no stored setting,** whatever its fates
+   and however often its recovery is cut. Nor is an earlier update ever redone or undone. After a
+   cut erase recovery reads no record, and after any other cut only the latest update's old and new
+   values (`Terminal`, and proofs/erasing.stet for why).
 
 These are proved too, whichever flushes are skipped:
 
 - **Every recovery finishes** unless it's cut, in at most 10 steps for each journal page. So does
-  the script, in at most 16 for each update. No step or cut panics, and a cut wipes memory
-  (`Terminal.step`, `Terminal.pull_plug`, `frames_from`).
+  the script, in at most 16 for each update, or 24 with one or two pages. No step or cut panics, a
+  cut wipes memory, and recovery never erases (`Terminal.step`, `Terminal.pull_plug`,
+  `frames_from`).
 - **The first two ticks follow from the stored values** (`judge`). Both are given just when storage
   holds a state that rule 1 allows.
   - "Each update is whole or absent" is crossed just when no choice of whole updates, from those
@@ -121,7 +127,8 @@ These are proved too, whichever flushes are skipped:
 - **The sweep gives the worst failure at each point.** Where it gives one cut, no other fates for
   that cut end in a worse verdict. Where it gives two, no other fates for either do, wherever in the
   recovery the second comes (`Sweep.try_point`, and `is_no_worse` for the order).
-- **No text makes the parser panic,** and `parse_value` accepts no number that looks like a torn one.
+- **No text makes the parser panic,** and `parse_value` accepts no number that looks like a torn
+  one.
 
 ## Where the proofs stop
 
@@ -131,18 +138,19 @@ They suppose that memory doesn't run out, and hold for the model above, which is
 These are only tested:
 
 - That a script's text is read rightly. Generated scripts are written out and read back.
-- That a cut does to each write what its fate says. The proofs would also hold of a cut that did
-  less harm, so it's compared with a plain model.
-- That the steps come in the order described, and that each switch skips its own flush. The points
-  at which each skip fails were worked out by hand.
-- That with the full procedure, a recovery that's cut and run again ends as an uncut one would.
-  Rule 1 allows either outcome for an unacknowledged update, and rule 3 is about a finished recovery.
+- That a cut does to each write or erase what its fate says. The proofs would also hold of a cut
+  that did less harm, so it's compared with a plain model.
+- That the steps come in the order described, that updates take the pages in turn, and that each
+  switch skips its own flush. The points at which each skip fails were worked out by hand.
+- That with the full procedure, a recovery that's cut and run again ends as an uncut one would. Rule
+  1 allows either outcome for an unacknowledged update, and rule 3 is about a finished recovery.
 - That a third cut fails at no point where two can't, so that "Always recovers" is true with flushes
   skipped. The sweep is compared with a search of any number of cuts, on small generated scripts.
 - That a square has the same cuts, whichever points were swept before it.
-- That the sweep ends in a reasonable time. The largest script is swept under all 64 procedures. On
-  generated scripts, a cut of more than six writes always leaves an update half applied by one of
-  the few fates that are tried first, so the rest needn't be.
+- That the sweep ends in a reasonable time. The largest script is swept at every size, in either
+  order and with every set of skips. On generated scripts, a cut of more than six writes, or eight
+  during an erase, always leaves an update half applied by one of the few fates that are tried
+  first, so the rest needn't be.
 - That the wrong settings are measured from the nearest allowed state.
 - The page itself: its buttons and history, the scripts that it keeps, the sweep's results as
   they're gathered, and all that it draws and says. Page tests read back the values, the journal,
@@ -171,6 +179,6 @@ It's all in site/src.
 | app, views/ | What it draws |
 
 It uses Stet's look, icons, dialog, tooltips, shortcuts, code_view and data_table. The sweep's map
-isn't a data_table, since it's a picture with up to 81 columns and nothing to sort. The same
+isn't a data_table, since it's a picture with up to 113 columns and nothing to sort. The same
 failures are in a data_table below it. There's no extra/sortable, since updates are put in order by
 editing the script's text.

@@ -27,7 +27,7 @@ view Explanation() {
   </p>
   <h3>"The journal"</h3>
   <p>
-    "Each update has a page, with a record of the old and new value for each change, a commit mark and a close mark. "
+    "Each update uses a page, with a record of the old and new value for each change, a commit mark and a close mark. "
     "Each of those is drawn as its bytes: a tag, the old value, the new value and a count of the zero bits in those three. "
     "A torn write has too few zeros, so its count never matches."
   </p>
