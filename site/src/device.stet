@@ -118,7 +118,6 @@ pub fn Device.flush(edit self) {
 
   for at, write in @cache {
     invariant may_follow(old @flash, @cache[..at], @flash) and has_landed(@cache[..at], @flash)
-    invariant @flash == after_writes(old @flash, @cache, at, [], :landed)
 
     @flash.receive(write, :landed)
   }

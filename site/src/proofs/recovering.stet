@@ -86,7 +86,6 @@ pub proof fn restoring_finishes_the_update(
   claim page_of(goal, now) == page_of(goal, device.flash)
   claim now.settings == destination(goal, now)
 
-  recovery_is_safe(goal, recovery, device)
   stages.storing_is_safe(goal, device, now)
   stores_land(device, recovery.entries, destination(goal, device.flash), now)
   prove every setting in 0..max_settings {

@@ -49,6 +49,7 @@ pub spec fn erases_safely(goal: Goal, memory: Memory, device: Device) -> Bool {
 pub proof fn any_erase_is_quiet(goal: Goal, memory: Memory, device: Device) {
   claim if erases_safely(goal, memory, device) { is_quiet(device) }
 
+  // For a recovery, that's part of restoring nothing.
   if erases_safely(goal, memory, device) and memory is :writing(writer) {
     erase_is_quiet(goal, writer, device)
   }

@@ -125,6 +125,8 @@ pub proof fn remains_are_all_there_is(cut: Terminal, remains: Remains, start: Te
   } by {
     prove are_alike(other, cut) and are_alike(cut, other)
     they_end_alike(other, cut)
+
+    // Each survives another cut if the other does.
     both_survive_another_cut(other, cut)
     both_survive_another_cut(cut, other)
   }

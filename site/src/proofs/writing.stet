@@ -152,7 +152,6 @@ pub proof fn flush_does_its_job(
     some(:flush(:settings)) => {
       stages.storing_is_safe(goal, device, now)
       stores_land(device, writer.entries, goal.after, now)
-      prove every setting in 0..max_settings { now.settings[setting] == goal.after[setting] }
     }
     some(:flush(:close)) => stages.closing_is_safe(goal, device, now)
     else => {}
