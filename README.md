@@ -43,13 +43,23 @@ script's text Tab indents, so press Escape to leave it, and again to close the e
       key_slot = 2
       key_check = 7733
 
-A script has up to 8 settings and 5 updates, each with 1 to 4 changes. Values are whole numbers from
-0 to 999999999.
+A script has up to 8 settings and 5 updates, each with 1 to 4 changes. A value is any whole number
+from 0 that fits in 32 bits. Write it in decimal, or as `0x` or `0X` and one to eight hex digits of
+either case.
+
+A setting whose starting value is written in hex is a hex setting, and the page shows all its values
+as `0x` and eight capital digits. Other settings are shown in decimal. How an update spells its
+value makes no difference, and the editor keeps the text as it was typed.
 
 ## The model
 
 Writes wait in a volatile cache until a flush. A cut gives each its own fate, so a later write can
 land while an earlier one is lost. A torn write leaves its second half erased.
+
+So a torn setting begins with 0xFFFF, but a real value may too. A stored value is marked as torn,
+and shown in hex whatever its setting, just when neither the start nor any update received so far
+gave it to that setting. Tearing a value from 0xFFFF0000 up leaves it whole, and does no harm. A
+tear that leaves one of the setting's earlier values is shown and judged as that value.
 
 Each update uses a journal page, with a record of the old and new value for each change, a commit
 mark and a close mark. All of those end with a count of their zero bits, which a torn write can't
