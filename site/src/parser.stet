@@ -64,9 +64,7 @@ fn Reader.begin_update(edit self, title: Str) fails Mistake {
     fail @mistake("List the settings first, as in “key_slot = 1”.")
   }
 
-  if @updates.size == max_updates {
-    fail @mistake("The journal has room for {max_updates} updates.")
-  }
+  if @updates.size == max_updates { fail @mistake("A script has up to {max_updates} updates.") }
 
   if title.is_empty() {
     fail @mistake("Give the update a title, as in “update Rotate the key”.")

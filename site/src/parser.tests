@@ -55,7 +55,7 @@ test "the limits are exact" {
   expect complaint(settings + "more = 0") == "9: Storage has room for 8 settings."
   expect complaint(settings + four_changes + "s4 = 1")
     == "14: A journal page has room for 4 changes."
-  expect complaint(settings + four_changes.repeat(6)) == "34: The journal has room for 5 updates."
+  expect complaint(settings + four_changes.repeat(6)) == "34: A script has up to 5 updates."
 }
 
 test "any text gives a script or a mistake on one of its lines" (text: Text) {
