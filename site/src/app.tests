@@ -91,6 +91,22 @@ test "a cut wipes memory and tears the newest write, which recovery then redoes"
   expect stored(tab) == "2 7733 826 50 100" and first_page(tab)[3] == "CLOSE"
 }
 
+test "a real value that begins with 0xFFFF isn't shown as torn, and tearing it does no harm" {
+  tab = open_with("expiry = 4294967295\nupdate Go\nexpiry = 4294901760")
+  expect stored(tab) == "4294967295" and tab.count(css(".torn")) == 0
+  cut_after(tab, 7)
+  expect fates(tab) == ["torn"] and stored(tab) == "4294901760" and tab.count(css(".torn")) == 0
+  expect first_page(tab)[0] == "expiry 4294967295 → 4294901760"
+}
+
+test "a torn value is shown as torn, even if a later update will send the same bits" {
+  tab = open_with("a = 1\nupdate Go\na = 2\nupdate On\na = 4294901762")
+  cut_after(tab, 7)
+  expect stored(tab) == "0xFFFF0002" and tab.texts(css(".torn dt")) == ["a"]
+  tab.click("Go to step 20")
+  expect stored(tab) == "4294901762" and tab.count(css(".torn")) == 0
+}
+
 test "a torn record never reaches working memory" {
   tab = open_tab("/")
   cut_after(tab, 3)

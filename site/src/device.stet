@@ -74,9 +74,6 @@ pub fn Flash.after_write(take self, write: Write, fate: Fate) -> Flash {
   self
 }
 
-// Whether a setting's value can only be the remains of a torn write.
-pub fn is_garbage(value: u32) -> Bool { (value & unwritten_half) == unwritten_half }
-
 pub type Device { pub readonly flash: Flash, pub readonly cache: List<Write> = [] }
   claim not @flash.journal.is_empty()
   claim every write in @cache { @flash.has_place_for(write) }

@@ -25,7 +25,6 @@ test "a cut can land a later write and lose an earlier one" {
   var device = device_with_three_writes()
   device.lose_power([:lost, :torn, :landed])
   expect device.flash.settings[..3] == [1, 0xFFFF_0304, 3] and device.cache.is_empty()
-  expect is_garbage(device.flash.settings[1]) and not is_garbage(999_999_999)
   expect device.flash.journal[1].is_committed() and not device.flash.journal[1].is_closed()
 }
 

@@ -5,7 +5,7 @@ import ./procedure { Flush, Procedure }
 import ./recovery { Recovery, remedy_for, restored_value, trusted_entries }
 import ./script { Script }
 import ./terminal { Terminal }
-import ./wording { cell_name, count_text, flushed, value_text, write_text }
+import ./wording { cell_name, count_text, flushed, stored_text, write_text }
 import ./writer { Writer }
 
 // A longer list of writes is only counted, but erases are always named.
@@ -154,7 +154,7 @@ fn restoring(terminal: Terminal, recovery: Recovery, at: Size) -> Caption {
     detail: if found == wanted {
       "Storage has that value already. Writing it again does no harm, which is why recovery can start over as often as it has to."
     } else {
-      "Storage has {value_text(found)}. The record's {if is_redo { "new" } else { "old" }} value replaces it, by way of the cache."
+      "Storage has {stored_text(found, entry.setting, terminal)}. The record's {if is_redo { "new" } else { "old" }} value replaces it, by way of the cache."
     },
   }
 }

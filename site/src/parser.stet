@@ -7,11 +7,9 @@
 //       key_slot = 2
 //       key_check = 7733
 import ./cell { Setting, max_settings }
-import ./device { is_garbage }
 import ./script { Change, Script, Update, Values, max_changes, max_updates }
 
-// No value has its top two bytes all ones, so a torn one can't be mistaken for a real one.
-pub const max_value = 999_999_999
+const max_hex_digits = 8
 const max_name_size = 16
 const max_title_length = 40
 
@@ -85,15 +83,15 @@ fn Reader.end_update(self) fails Mistake {
 }
 
 fn Reader.assign(edit self, statement: Str) fails Mistake {
-  (name, some(digits)) =
+  (name, some(written)) =
     statement.cut('=') else fail @mistake("Write “name = number”, or “update” and a title.")
 
   if not is_name(name.trim()) {
     fail @mistake("A name is 1 to {max_name_size} letters, digits or underscores.")
   }
 
-  value = parse_value(digits.trim())
-    else fail @mistake("A value is a whole number from 0 to {max_value}.")
+  value = parse_value(written.trim())
+    else fail @mistake("A value is a whole number that fits in 32 bits, such as 4021 or 0xFB5.")
 
   if @updates.is_empty() { @declare(name.trim(), value) } else { @change(name.trim(), value) }
 }
@@ -140,9 +138,11 @@ fn is_name(text: Str) -> Bool {
     and text.bytes.all(byte => byte is 'a'..='z' | 'A'..='Z' | '0'..='9' | '_')
 }
 
-fn parse_value(digits: Str) -> u32? {
-  claim if result is some(value) { not is_garbage(value) }
+fn parse_value(written: Str) -> u32? {
+  digits = hex_digits_in(written) else return u32.of(try written.parse_digits(10))
+  if digits.size <= max_hex_digits { u32.of(try digits.parse_digits(16)) } else { none }
+}
 
-  number = try digits.parse_digits(10)
-  if number <= max_value { u32.of(number) } else { none }
+fn hex_digits_in(written: Str) -> Str? {
+  written.strip_prefix("0x") else written.strip_prefix("0X")
 }

@@ -44,8 +44,47 @@ test "a mistake is reported on its own line" {
 }
 
 test "a value has to be a whole number that fits" {
-  value = each("", "-1", "1.5", "ten", "1000000000", "99999999999999999999999")
-  expect complaint("a = {value}") == "1: A value is a whole number from 0 to 999999999."
+  value = each(
+    "",
+    "-1",
+    "+1",
+    "1.5",
+    "ten",
+    "99999999999999999999999",
+    "4294967296",
+    "0x100000000",
+    "0x000000001",
+    "0x",
+    "0x12G4",
+    "-0x1",
+    "0x-1",
+    "0x+1",
+    "0x 12",
+    "0x0x1",
+    "00x1",
+    "1_000",
+    "FB5",
+  )
+
+  message = "A value is a whole number that fits in 32 bits, such as 4021 or 0xFB5."
+  expect complaint("a = {value}") == "1: {message}"
+  expect complaint("a = 1\nupdate Go\na = {value}") == "3: {message}"
+}
+
+test "a value may use all 32 bits, in decimal or in hex of either case" {
+  (written, value) = each(
+    ("010", 10),
+    ("00000000000000000000007", 7),
+    ("1000000000", 1_000_000_000),
+    ("4294967295", 4_294_967_295),
+    ("0x0", 0),
+    ("0x00000010", 16),
+    ("0XfB5", 4021),
+    ("0xFFFFffff", 4_294_967_295),
+  )
+
+  script = parse("a = {written}\nupdate Go\na = {written}")
+  expect script.states.map(state => Int(state[0])) == [value, value]
 }
 
 test "the limits are exact" {
@@ -65,10 +104,19 @@ test "any text gives a script or a mistake on one of its lines" (text: Text) {
   }
 }
 
-type Value = u32 where it <= 999_999_999
+type Spelling = decimal | short_hex | padded_hex
+data Value { number: u32, spelling: Spelling }
 type Initial = List<Value> where 1 <= it.size <= 8
 type Changes = List<(u8, Value)> where 1 <= it.size <= 4
 type Updates = List<Changes> where 1 <= it.size <= 5
+
+fn spelled(value: Value) -> Text {
+  match value.spelling {
+    :decimal => "{value.number}"
+    :short_hex => "0x{Int(value.number).hex(1)}"
+    :padded_hex => "0X{Int(value.number).hex(8).upper_ascii()}"
+  }
+}
 
 // The proofs begin with a Script, so they can't see a line that's read wrongly.
 test "any script that's written out is read back with the states that it describes" (
@@ -77,16 +125,16 @@ test "any script that's written out is read back with the states that it describ
 ) {
   var text = "", values: Values = [0; 8]
   for setting, value in initial {
-    text.add("s{setting} = {value}\n")
-    values[setting] = value
+    text.add("s{setting} = {spelled(value)}\n")
+    values[setting] = value.number
   }
 
   var states: List<Values> = [values]
   for at, changes in updates {
     text.add("\nupdate Number {at} # s0 = 1\n")
     for setting, value in Map.of(changes, change => (change.0 % initial.size, change.1)) {
-      text.add("  s{setting} = {value}\n")
-      values[setting] = value
+      text.add("  s{setting} = {spelled(value)}\n")
+      values[setting] = value.number
     }
 
     states.push(values)

@@ -1,4 +1,5 @@
 // A terminal that works through a script, and whose plug can be pulled at any moment.
+import ./cell { Setting }
 import ./device { Device, Fate }
 import ./procedure { Procedure }
 import ./proofs/alike { after_recovery_step }
@@ -280,6 +281,12 @@ spec fn steps_left_in(script: Script, procedure: Procedure, memory: Memory, curr
 
 pub fn Terminal.is_recovered(self) -> Bool {
   @memory is :recovering(recovery) and recovery.next is none
+}
+
+// Whether a setting's stored value can only be the remains of a torn write. Its bits don't say,
+// since a real value may begin with 0xFFFF too. But nothing else leaves one that was never sent.
+pub fn Terminal.is_torn(self, setting: Setting, value: u32) -> Bool {
+  @script.states[..@current + 2].all(state => state[setting] != value)
 }
 
 // What storage would hold if the power were cut now, and a whole recovery ran.

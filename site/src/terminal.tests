@@ -157,3 +157,19 @@ test "with the full procedure, no cut of an erase or of its recovery changes a s
     }
   }
 }
+
+// The examples have no value that begins with 0xFFFF, so there the bits do say which are torn.
+test "a stored value is called torn just when a tear left it" (
+  procedure: Procedure,
+  steps: u8,
+  cuts: List<(List<Fate>, u8)>,
+) {
+  var terminal = some_point(steps, procedure)
+  for (fates, more_steps) in cuts {
+    terminal.pull_plug(fates)
+    for _ in 0..more_steps % 12 { terminal.step() }
+    for setting, value in terminal.device.flash.settings {
+      expect terminal.is_torn(setting, value) == (value >= 0xFFFF_0000)
+    }
+  }
+}

@@ -1,14 +1,20 @@
 // What the page calls values, writes and flushes.
 import ./cell { Entry, Setting }
-import ./device { Slot, Write, commit_slot, is_garbage }
+import ./device { Slot, Write, commit_slot }
 import ./parser { parse }
 import ./procedure { Flush, JournalSize, Order, Procedure }
 import ./script { Script }
+import ./terminal { Terminal }
 import ./verdict { Verdict }
 
-pub fn value_text(value: u32) -> Text {
-  if is_garbage(value) { "0x{Int(value).hex(8).upper_ascii()}" } else { "{value}" }
+pub fn value_text(value: u32) -> Text { "{value}" }
+
+// For a value that was found in storage. A torn one is in hex, which shows its erased half.
+pub fn stored_text(value: u32, setting: Setting, terminal: Terminal) -> Text {
+  if terminal.is_torn(setting, value) { hex_text(value) } else { value_text(value) }
 }
+
+fn hex_text(value: u32) -> Text { "0x{Int(value).hex(8).upper_ascii()}" }
 
 pub fn change_text(entry: Entry) -> Text {
   "{value_text(entry.before)} → {value_text(entry.after)}"

@@ -2,8 +2,8 @@
 import icons { Icon }
 import ../bench
 import ../cell { Cell, Setting, erased }
-import ../device { Page, Slot, close_slot, commit_slot, is_garbage }
-import ../wording { change_text, value_text }
+import ../device { Page, Slot, close_slot, commit_slot }
+import ../wording { change_text, stored_text }
 
 live flash = bench.terminal.device.flash
 live cache = bench.terminal.device.cache
@@ -37,13 +37,13 @@ view StoredSetting(setting: Setting, name: Str) {
 
   <div
     class="place"
-    class.torn={is_garbage(@value)}
+    class.torn={bench.terminal.is_torn(setting, @value)}
     class.wrong={bench.wrong_settings.any(wrong => wrong.setting == setting)}
     class.fresh={@value != @earlier_flash.settings[setting]}
     class.awaited={@cache.any(write => write is :setting(target, _) and target == setting)}
   >
     <dt>{name}</dt>
-    <dd>{value_text(@value)}</dd>
+    <dd>{stored_text(@value, setting, bench.terminal)}</dd>
   </div>
 }
 

@@ -2,7 +2,7 @@
 import icons { Icon }
 import ../bench
 import ../verdict { Difference, Tick, Verdict }
-import ../wording { failure_text, value_text }
+import ../wording { failure_text, stored_text }
 
 pub view Outcome(verdict: Verdict) {
   live stored = bench.terminal.device.flash.settings
@@ -53,7 +53,8 @@ pub view Outcome(verdict: Verdict) {
 }
 
 fn difference_text(wrong: Difference) -> Text {
-  "{bench.script.names[wrong.setting]} is {value_text(wrong.found)}, where {wrong.wanted} belongs."
+  found = stored_text(wrong.found, wrong.setting, bench.terminal)
+  "{bench.script.names[wrong.setting]} is {found}, where {wrong.wanted} belongs."
 }
 
 view Rules(verdict: Verdict) {
