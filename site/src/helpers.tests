@@ -18,6 +18,20 @@ pub const set_and_clear = """
     debug = 0
   """
 
+// Each setting has an update that spells its value in another way than the start does.
+pub const key_and_image = """
+  image_crc = 0xcbf43926
+  key_check = 0X8CA64D
+  key_expiry = 1798761600
+
+  update Load the new key
+    key_check = 0xd5d44f
+    key_expiry = 0x6D182000
+
+  update Boot the new image
+    image_crc = 3735928559
+  """
+
 pub fn open_with(script: Str) -> BrowserTab {
   tab = open_tab("/")
   tab.store(:local, "script", json.encode(Text(script)))

@@ -5,7 +5,9 @@ import ./procedure { Flush, Procedure }
 import ./recovery { Recovery, remedy_for, restored_value, trusted_entries }
 import ./script { Script }
 import ./terminal { Terminal }
-import ./wording { cell_name, count_text, flushed, stored_text, write_text }
+import ./wording {
+  assignment_text, cell_name, count_text, flushed, stored_text, value_text, write_text,
+}
 import ./writer { Writer }
 
 // A longer list of writes is only counted, but erases are always named.
@@ -42,10 +44,12 @@ fn writing(terminal: Terminal, writer: Writer) -> Caption {
     }
     :log(at) => {
       entry = writer.entries[at]
+      before = value_text(entry.before, entry.setting, terminal.script)
+      after = value_text(entry.after, entry.setting, terminal.script)
       Caption {
         kind: :write,
         title: "Journal {names[entry.setting]}",
-        detail: "The record has the old value, {entry.before}, and the new one, {entry.after}, so that recovery can go either way. For now it's only in the cache.",
+        detail: "The record has the old value, {before}, and the new one, {after}, so that recovery can go either way. For now it's only in the cache.",
       }
     }
     :commit => Caption {
@@ -62,7 +66,7 @@ fn writing(terminal: Terminal, writer: Writer) -> Caption {
       entry = writer.entries[at]
       Caption {
         kind: :write,
-        title: "Store {names[entry.setting]} = {entry.after}",
+        title: "Store {assignment_text(entry.setting, entry.after, terminal.script)}",
         detail: "This overwrites the setting in place. A cut could leave the old value, the new one or garbage, and only the journal can put that right.",
       }
     }
@@ -150,7 +154,7 @@ fn restoring(terminal: Terminal, recovery: Recovery, at: Size) -> Caption {
   (found, wanted) = (terminal.device.read(entry.setting), restored_value(entry, is_redo))
   Caption {
     kind: :write,
-    title: "{if is_redo { "Redo" } else { "Undo" }} {terminal.script.names[entry.setting]} = {wanted}",
+    title: "{if is_redo { "Redo" } else { "Undo" }} {assignment_text(entry.setting, wanted, terminal.script)}",
     detail: if found == wanted {
       "Storage has that value already. Writing it again does no harm, which is why recovery can start over as often as it has to."
     } else {

@@ -1,7 +1,7 @@
 // Reads a script from text such as this, where # starts a comment.
 //
 //     key_slot = 1
-//     key_check = 4021
+//     key_check = 0xFB5
 //
 //     update Rotate the PIN key
 //       key_slot = 2
@@ -18,6 +18,7 @@ pub data Mistake { line: Size, message: Text }
 
 type Reader {
   names: List<Text> = [],
+  hex_settings: List<Setting> = [],
   initial: Values = [0; max_settings],
   updates: List<Update> = [],
   line: Size = 1,
@@ -93,16 +94,21 @@ fn Reader.assign(edit self, statement: Str) fails Mistake {
   value = parse_value(written.trim())
     else fail @mistake("A value is a whole number that fits in 32 bits, such as 4021 or 0xFB5.")
 
-  if @updates.is_empty() { @declare(name.trim(), value) } else { @change(name.trim(), value) }
+  if @updates.is_empty() {
+    @declare(name.trim(), value, hex_digits_in(written.trim()) is not none)
+  } else {
+    @change(name.trim(), value)
+  }
 }
 
-fn Reader.declare(edit self, name: Str, value: u32) fails Mistake {
+fn Reader.declare(edit self, name: Str, value: u32, is_hex: Bool) fails Mistake {
   if @position_of(name) is not none { fail @mistake("{name} is listed twice.") }
   if @names.size == max_settings {
     fail @mistake("Storage has room for {max_settings} settings.")
   }
 
   @initial[@names.size] = value
+  if is_hex { @hex_settings.push(@names.size) }
   @names.push(name)
 }
 
@@ -124,7 +130,7 @@ fn Reader.finish(self) -> Script fails Mistake {
     fail @mistake("Add an update, as in “update Rotate the key”.")
   }
 
-  Script(@names, @initial, @updates)
+  Script(@names, @hex_settings, @initial, @updates)
 }
 
 fn Reader.position_of(self, name: Str) -> Setting? {

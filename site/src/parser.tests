@@ -142,6 +142,10 @@ test "any script that's written out is read back with the states that it describ
 
   script = parse(text)
   expect script.states == states
+  for setting, value in initial {
+    expect script.hex_settings.has(setting) == (value.spelling != :decimal)
+  }
+
   expect script.names == List.filled_by(initial.size, setting => "s{setting}")
   expect script.updates.map(update => update.title)
     == List.filled_by(updates.size, at => "Number {at}")

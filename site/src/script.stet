@@ -46,6 +46,8 @@ pub spec fn is_wholly_applied(update: Update, before: Values, after: Values) -> 
 
 pub type Script {
   pub readonly names: List<Text>,
+  // Those whose starting value was written in hex. Only the page's wording reads this.
+  pub readonly hex_settings: List<Setting>,
   pub readonly updates: List<Update>,
   // What storage should hold after no updates, after one, and so on.
   pub readonly states: List<Values>,
@@ -55,11 +57,11 @@ pub type Script {
     is_wholly_applied(@updates[at], @states[at], @states[at + 1])
   }
 
-pub fn Script.new(names: [Text], initial: Values, updates: [Update]) -> Script {
+pub fn Script.new(names: [Text], hex_settings: [Setting], initial: Values, updates: [Update]) -> Script {
   require 1 <= updates.size <= max_updates
   claim result.updates == updates and result.states[0] == initial
 
   var states: List<Values> = [initial]
   for at, update in updates { states.push(update.applied_to(states[at])) }
-  Script { names, updates, states }
+  Script { names, hex_settings, updates, states }
 }

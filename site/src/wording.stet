@@ -7,22 +7,32 @@ import ./script { Script }
 import ./terminal { Terminal }
 import ./verdict { Verdict }
 
-pub fn value_text(value: u32) -> Text { "{value}" }
+pub fn value_text(value: u32, setting: Setting, script: Script) -> Text {
+  if script.hex_settings.has(setting) { hex_text(value) } else { "{value}" }
+}
 
 // For a value that was found in storage. A torn one is in hex, which shows its erased half.
 pub fn stored_text(value: u32, setting: Setting, terminal: Terminal) -> Text {
-  if terminal.is_torn(setting, value) { hex_text(value) } else { value_text(value) }
+  if terminal.is_torn(setting, value) {
+    hex_text(value)
+  } else {
+    value_text(value, setting, terminal.script)
+  }
 }
 
 fn hex_text(value: u32) -> Text { "0x{Int(value).hex(8).upper_ascii()}" }
 
-pub fn change_text(entry: Entry) -> Text {
-  "{value_text(entry.before)} → {value_text(entry.after)}"
+pub fn change_text(entry: Entry, script: Script) -> Text {
+  "{value_text(entry.before, entry.setting, script)} → {value_text(entry.after, entry.setting, script)}"
+}
+
+pub fn assignment_text(setting: Setting, value: u32, script: Script) -> Text {
+  "{script.names[setting]} = {value_text(value, setting, script)}"
 }
 
 pub fn write_text(write: Write, script: Script) -> Text {
   match write {
-    :setting(setting, value) => "{script.names[setting]} = {value_text(value)}"
+    :setting(setting, value) => assignment_text(setting, value, script)
     :journal(_, _, :entry(entry)) => "{script.names[entry.setting]} record"
     :journal(_, _, :commit) => "commit mark"
     :journal(_, _, :close) => "close mark"

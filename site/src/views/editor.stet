@@ -53,7 +53,9 @@ view Editor(edit draft: Text, draft_id: Str, on.choose: Text, on.cancel, on.use)
 
   <h2>"Your script"</h2>
   <p class="note">
-    "List up to {max_settings} settings, and then up to {max_updates} updates that each change 1 to {max_changes} of them. All that you write is kept in this browser."
+    "List up to {max_settings} settings, and then up to {max_updates} updates that each change 1 to {max_changes} of them. "
+    "A value is a whole number that fits in 32 bits, in decimal or as 0x and 1 to 8 hex digits. A setting that starts in hex is shown in hex. "
+    "All that you write is kept in this browser."
   </p>
   <div class="examples">
     <span class="note">"Start from"</span>

@@ -92,7 +92,7 @@ view JournalCell(page: Size, slot: Slot, cell: Cell, purpose: Str) {
     <span class="meaning">
       match cell.read() {
         some(:entry(entry)) => <span>"{bench.script.names[entry.setting]} "</span><span>
-          {change_text(entry)}
+          {change_text(entry, bench.script)}
         </span>
         some(:commit) => <b>"COMMIT"</b>
         some(:close) => <b>"CLOSE"</b>

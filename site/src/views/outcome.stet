@@ -2,7 +2,7 @@
 import icons { Icon }
 import ../bench
 import ../verdict { Difference, Tick, Verdict }
-import ../wording { failure_text, stored_text }
+import ../wording { failure_text, stored_text, value_text }
 
 pub view Outcome(verdict: Verdict) {
   live stored = bench.terminal.device.flash.settings
@@ -54,7 +54,8 @@ pub view Outcome(verdict: Verdict) {
 
 fn difference_text(wrong: Difference) -> Text {
   found = stored_text(wrong.found, wrong.setting, bench.terminal)
-  "{bench.script.names[wrong.setting]} is {found}, where {wrong.wanted} belongs."
+  wanted = value_text(wrong.wanted, wrong.setting, bench.script)
+  "{bench.script.names[wrong.setting]} is {found}, where {wanted} belongs."
 }
 
 view Rules(verdict: Verdict) {
