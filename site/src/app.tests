@@ -1,7 +1,7 @@
 import test_tabs { BrowserTab, css, open_tab, wait }
 import ./helpers {
-  cache, choose_fate, cut_after, fates, finish, first_page, headline, lock_and_unlock, open_with,
-  step, stored, working_memory,
+  cache, choose_fate, cut_after, fates, finish, first_page, headline, largest_script,
+  lock_and_unlock, open_with, step, stored, working_memory,
 }
 
 with test_tabs
@@ -323,7 +323,9 @@ test "the keys leave the bench alone while a dialog is open" {
 test "the widest names and titles fit a phone at every step" {
   set_time_limit(2m)
   (name, title) = ("W".repeat(16), "W".repeat(40))
-  tab = open_with("{name} = 999999999\nupdate {title}\n{name} = 888888888")
+  tab = open_with(
+    "{name} = {each("4000000000", "0xDDDDDDDD")}\nupdate {title}\n{name} = 3888888888"
+  )
   tab.resize(360, 740)
   for key in "right right right right right right right x".split(' ') {
     tab.press(key)
@@ -334,6 +336,34 @@ test "the widest names and titles fit a phone at every step" {
     step(tab, 1)
     expect not tab.overflows_horizontally(css("html"))
   }
+}
+
+test "the longest values stay inside their boxes, and the editor's buttons on the screen" {
+  set_time_limit(2m)
+  tab = open_with(largest_script())
+  cut_after(tab, 28)
+  step(tab, 5)
+  for width in [320, 360, 390, 460, 700, 1100, 1280] {
+    tab.resize(width, 740)
+    for box in [
+      "html",
+      ".settings > :nth-child(1) dd",
+      ".settings > :nth-child(2) dd",
+      ".settings .torn dd",
+      ".page:first-child li:first-child .meaning",
+      ".working li:first-child",
+      ".cache li",
+      ".caught:first-child",
+    ] {
+      expect not tab.overflows_horizontally(css(box))
+    }
+  }
+
+  tab.resize(360, 740)
+  tab.click("Edit the script")
+  wait(1s)
+  (dialog, button) = (tab.bounding_box(css("dialog")), tab.bounding_box("Use this script"))
+  expect button.y + button.height + 8.0 <= dialog.y + dialog.height
 }
 
 // Goes round with Tab, and presses Escape where Tab alone doesn't move on, as in a code field.

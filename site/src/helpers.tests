@@ -72,11 +72,14 @@ pub fn finish(tab: BrowserTab) {
 // Every limit is reached: the most settings, updates and changes, and the longest names and values.
 pub fn largest_script() -> Text {
   var text = ""
-  for setting in 0..8 { text.add("a_long_setting_{setting} = 999999999\n") }
+  for setting in 0..8 { 
+    text.add("a_long_setting_{setting} = {if setting % 2 == 0 { "0xDDDDDDDD" } else { "4000000000" }}\n")
+  }
+
   for update in 0..5 {
     text.add("update A rather long title, for update number {update}\n")
     for change in 0..4 {
-      text.add("a_long_setting_{(update + change * 2) % 8} = {987_654_320 + update}\n")
+      text.add("a_long_setting_{(update + change * 2) % 8} = {3_987_654_320 + update}\n")
     }
   }
 

@@ -8,3 +8,9 @@
 .check { min-height: 1.5rem; margin-block: 0.5rem }
 footer { display: flex; align-items: center; justify-content: flex-end; gap: 0.5rem }
 footer .note { margin-inline-end: auto }
+
+/* The hint takes more lines here, and the buttons have to stay in sight. */
+@media (max-width: 28rem) {
+  .editor { --code-max-height: min(28rem, 50dvh - 3rem) }
+  .editor:has(.kept) { --code-max-height: min(28rem, 50dvh - 8.5rem) }
+}

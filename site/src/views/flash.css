@@ -4,7 +4,7 @@ h2 :global(svg) { color: var(--durable) }
 .settings { display: grid; grid-template-columns: repeat(auto-fit, minmax(7rem, 1fr)); gap: 0.375rem }
 dt { color: var(--muted-foreground); font-size: 0.75rem; overflow-wrap: anywhere }
 dd { font-size: 1.25rem; font-weight: 650 }
-.torn dd { font-size: 0.95rem; line-height: 1.875rem }
+dd.long { font-size: 0.95rem; line-height: 1.875rem }
 
 .journal { display: grid; grid-template-columns: repeat(auto-fit, minmax(10.25rem, 1fr)); gap: 0.625rem }
 .page { max-width: 20rem }
@@ -46,7 +46,7 @@ h4 { display: flex; align-items: center; gap: 0.5rem; height: 1.5rem; margin: 0;
   .flash { padding-inline: 0.625rem }
   .settings { grid-template-columns: repeat(auto-fit, minmax(6rem, 1fr)) }
   dd { font-size: 0.95rem }
-  .torn dd { font-size: 0.8rem; line-height: inherit }
+  dd.long { font-size: 0.8rem; line-height: inherit }
   .journal { grid-template-columns: repeat(2, minmax(0, 1fr)); gap: 0.375rem }
   .place { padding-inline: 0.3rem }
   .bytes { font-size: 0.58rem }

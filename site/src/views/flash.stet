@@ -5,6 +5,9 @@ import ../cell { Cell, Setting, erased }
 import ../device { Page, Slot, close_slot, commit_slot }
 import ../wording { change_text, stored_text }
 
+// A longer value needs smaller type to fit the narrowest box.
+const max_large_digits = 7
+
 live flash = bench.terminal.device.flash
 live cache = bench.terminal.device.cache
 
@@ -34,6 +37,7 @@ pub view FlashPanel() {
 
 view StoredSetting(setting: Setting, name: Str) {
   live value = @flash.settings[setting]
+  live shown = stored_text(@value, setting, bench.terminal)
 
   <div
     class="place"
@@ -43,7 +47,7 @@ view StoredSetting(setting: Setting, name: Str) {
     class.awaited={@cache.any(write => write is :setting(target, _) and target == setting)}
   >
     <dt>{name}</dt>
-    <dd>{stored_text(@value, setting, bench.terminal)}</dd>
+    <dd class.long={@shown.size > max_large_digits}>{@shown}</dd>
   </div>
 }
 
