@@ -55,7 +55,7 @@ spec fn Flash.has_place_for(self, write: Write) -> Bool {
 fn Flash.receive(edit self, write: Write, fate: Fate) {
   match (write, fate) {
     (_, :lost) => {}
-    (:setting(setting, value), :torn) => @settings[setting] = value | unwritten_half
+    (:setting(setting, value), :torn) => @settings[setting] = torn_value(value)
     (:setting(setting, value), :landed) => @settings[setting] = value
     (:journal(page, slot, record), :torn) => @journal[page].cells[slot] = Cell.torn(record)
     (:journal(page, slot, record), :landed) => @journal[page].cells[slot] = Cell.of(record)
@@ -73,6 +73,9 @@ pub fn Flash.after_write(take self, write: Write, fate: Fate) -> Flash {
   @receive(write, fate)
   self
 }
+
+// A value that begins with 0xFFFF is left whole.
+pub fn torn_value(value: u32) -> u32 { value | unwritten_half }
 
 pub type Device { pub readonly flash: Flash, pub readonly cache: List<Write> = [] }
   claim not @flash.journal.is_empty()

@@ -72,8 +72,10 @@ pub fn finish(tab: BrowserTab) {
 // Every limit is reached: the most settings, updates and changes, and the longest names and values.
 pub fn largest_script() -> Text {
   var text = ""
-  for setting in 0..8 { 
-    text.add("a_long_setting_{setting} = {if setting % 2 == 0 { "0xDDDDDDDD" } else { "4000000000" }}\n")
+  for setting in 0..8 {
+    text.add(
+      "a_long_setting_{setting} = {if setting % 2 == 0 { "0xDDDDDDDD" } else { "4000000000" }}\n"
+    )
   }
 
   for update in 0..5 {

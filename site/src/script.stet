@@ -57,7 +57,12 @@ pub type Script {
     is_wholly_applied(@updates[at], @states[at], @states[at + 1])
   }
 
-pub fn Script.new(names: [Text], hex_settings: [Setting], initial: Values, updates: [Update]) -> Script {
+pub fn Script.new(
+  names: [Text],
+  hex_settings: [Setting],
+  initial: Values,
+  updates: [Update],
+) -> Script {
   require 1 <= updates.size <= max_updates
   claim result.updates == updates and result.states[0] == initial
 

@@ -2,13 +2,14 @@
 // write, and if none fails, does the same at every point in the recovery that follows.
 import ./device { Fate, Write }
 import ./history { Cut, frames_from }
+import ./outlook { Branch }
 import ./procedure { Procedure }
 import ./proofs/replaying { after_steps, ending_of, stays_at_the_end }
 import ./proofs/sweeping {
   a_worse_verdict_covers_a_milder, another_cut_is_no_worse, is_left_with, is_no_worse, is_one_cut,
-  is_same_setup, is_two_cuts, lists_grow, one_cut_is_no_worse, one_cut_spoils_the_recovery,
-  really_happens, recovers, remains_are_all_there_is, shown_for, survives_another_cut,
-  survives_one_cut, survives_two_cuts, two_cuts_are_no_worse,
+  is_same_setup, is_two_cuts, one_cut_is_no_worse, one_cut_spoils_the_recovery, really_happens,
+  recovers, remains_are_all_there_is, survives_another_cut, survives_one_cut, survives_two_cuts,
+  two_cuts_are_no_worse,
 }
 import ./recovery { Work, work_on }
 import ./script { Script, Values }
@@ -105,8 +106,25 @@ fn Sweep.try_cut(edit self, terminal: Terminal, steps: Size) -> Failure? {
   claim one_cut_is_no_worse(terminal, shown_for(result))
 
   likely = @try_choices(terminal, steps, likely_fates(terminal.device.cache))
-  if cannot_be_worse(likely) { return likely }
-  worse_of(likely, @try_choices(terminal, steps, all_fates(terminal.device.cache.size)))
+  @try_branch(terminal, steps, Branch(terminal), likely)
+}
+
+// Returns the worst of `known` and all that one cut on this branch can cause.
+fn Sweep.try_branch(
+  edit self,
+  terminal: Terminal,
+  steps: Size,
+  branch: Branch,
+  take known: Failure?,
+) -> Failure? {
+  if not branch.may_end_worse(terminal, shown_for(known), false) { return known }
+  if branch.fates.size == terminal.device.cache.size {
+    return worse_of(known, @try_fates(terminal, Cut { steps, fates: branch.fates }))
+  }
+
+  var worst = known
+  for fork in branch.forks(terminal) { worst = @try_branch(terminal, steps, fork, worst) }
+  worst
 }
 
 fn Sweep.try_choices(
@@ -171,37 +189,37 @@ fn Sweep.try_two_cuts(edit self, terminal: Terminal, steps: Size) -> Failure? {
 
   claim two_cuts_are_no_worse(terminal, shown_for(result))
 
-  choices = all_fates(terminal.device.cache.size)
-  var worst: Failure? = none
-  for tried, fates in choices {
-    invariant @frames == old @frames
-    invariant if worst is some(failure) {
-      is_two_cuts(failure, terminal, steps)
-        and not terminal.procedure.is_full()
-        and not survives_two_cuts(terminal)
-    }
+  @try_branch_twice(terminal, steps, Branch(terminal), none)
+}
 
-    invariant every earlier in choices[..tried] {
-      another_cut_is_no_worse(terminal.after_cut(earlier), shown_for(worst))
-    }
-
-    invariant every earlier in choices[..tried] {
-      if worst is none { survives_another_cut(terminal.after_cut(earlier)) }
-    }
-
-    proof a_worse_verdict_covers_a_milder()
-    remains = remains_after(terminal, fates)
-    proof remains_are_all_there_is(terminal.after_cut(fates), remains, @frames[0])
-    if @sound_if_cut.has(remains) { continue }
-    if @try_cutting_recovery(terminal.after_cut(fates)) is some(second) {
-      worst = worse_of(worst, Failure { ..second, cuts: [Cut { steps, fates }] + second.cuts })
-      if cannot_be_worse(worst) { return worst }
-    } else {
-      _ = @sound_if_cut.add(remains)
-    }
+// Returns the worst of `known` and all that a cut on this branch, and then another, can cause.
+fn Sweep.try_branch_twice(
+  edit self,
+  terminal: Terminal,
+  steps: Size,
+  branch: Branch,
+  take known: Failure?,
+) -> Failure? {
+  if not branch.may_end_worse(terminal, shown_for(known), true) { return known }
+  if branch.fates.size == terminal.device.cache.size {
+    return worse_of(known, @try_fates_twice(terminal, Cut { steps, fates: branch.fates }))
   }
 
+  var worst = known
+  for fork in branch.forks(terminal) { worst = @try_branch_twice(terminal, steps, fork, worst) }
   worst
+}
+
+fn Sweep.try_fates_twice(edit self, terminal: Terminal, cut: Cut) -> Failure? {
+  remains = remains_after(terminal, cut.fates)
+  proof remains_are_all_there_is(terminal.after_cut(cut.fates), remains, @frames[0])
+  if @sound_if_cut.has(remains) { return none }
+  if @try_cutting_recovery(terminal.after_cut(cut.fates)) is some(second) {
+    return Failure { ..second, cuts: [cut] + second.cuts }
+  }
+
+  _ = @sound_if_cut.add(remains)
+  none
 }
 
 fn Sweep.try_cutting_recovery(edit self, take terminal: Terminal) -> Failure? {
@@ -256,19 +274,15 @@ fn Sweep.try_cutting_recovery(edit self, take terminal: Terminal) -> Failure? {
 
 // Of two that are equally bad, the first is kept.
 fn worse_of(take first: Failure?, take second: Failure?) -> Failure? {
-  if severity(second) > severity(first) { second } else { first }
+  if shown_for(second).severity() > shown_for(first).severity() { second } else { first }
 }
 
 // A search can stop at such a failure.
 fn cannot_be_worse(finding: Failure?) -> Bool { finding?.verdict.whole == :broken }
 
-fn severity(finding: Failure?) -> Int {
-  failure = finding else return 0
-  match failure.verdict.whole {
-    :kept => 1
-    :unclear => 2
-    :broken => 3
-  }
+// A point with no failure is shown as sound.
+fn shown_for(finding: Failure?) -> Verdict {
+  finding?.verdict else Verdict { whole: :kept, survival: :kept }
 }
 
 // Most cuts are only looked up, so this doesn't copy the whole terminal.
@@ -284,8 +298,8 @@ fn remains_after(terminal: Terminal, fates: [Fate]) -> Remains {
 }
 
 // With several flushes skipped, the cache can hold far too many writes to try every combination.
-// But then one write that's out of step with the rest is enough to leave an update half applied, so
-// those go first.
+// But then one write that's out of step with the rest is usually enough to leave an update half
+// applied, so those go first.
 fn likely_fates(cache: [Write]) -> List<List<Fate>> {
   claim every fates in result { fates.size == cache.size }
 
@@ -303,20 +317,6 @@ fn likely_fates(cache: [Write]) -> List<List<Fate>> {
   closing = cache.map(write => if write is :journal(_, _, :close) { Fate.landed } else { :lost })
   for at in 0..count {
     lists.push(List.filled_by(count, other => if other == at { :torn } else { closing[other] }))
-  }
-
-  lists
-}
-
-fn all_fates(count: Size) -> List<List<Fate>> {
-  claim every fates: List<Fate> { result.has(fates) == (fates.size == count) }
-
-  var lists: List<List<Fate>> = [[]]
-  for size in 0..count {
-    invariant every fates: List<Fate> { lists.has(fates) == (fates.size == size) }
-
-    proof lists_grow(lists, size)
-    lists = lists.flat_map(start => Fate.all.map(fate => start + [fate]))
   }
 
   lists

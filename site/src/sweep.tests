@@ -313,11 +313,11 @@ test "the largest script can be swept under every procedure" {
 type Bit = u8 where it < 2
 type LongUpdates = List<[Bit; 4]> where 1 <= it.size <= 5
 
-fn long_script(updates: LongUpdates) -> Script {
-  var text = "s0 = 0\ns1 = 0\ns2 = 0\ns3 = 0\n"
+fn long_script(updates: LongUpdates, base: Int = 0) -> Script {
+  var text = "s0 = {base}\ns1 = {base}\ns2 = {base}\ns3 = {base}\n"
   for values in updates {
     text.add("update Next\n")
-    for setting, value in values { text.add("s{setting} = {value}\n") }
+    for setting, value in values { text.add("s{setting} = {base + value}\n") }
   }
 
   parse(text)
@@ -342,12 +342,115 @@ test "no cut of more than six writes, or eight with erases, is tried in every co
   }
 }
 
-// This is the slowest point there is: nothing can fail, so all 6,561 fates are tried, and then cut
-// again. Page 1 is passed over, or has any of its 4 records to redo or undo. Page 2 has 3 states.
+// None of this point's 6,561 fates can fail, even if it's cut again. Page 1 is passed over, or has
+// any of its 4 records to redo or undo. Page 2 has 3 states.
 test "the recoveries from a cut of eight writes are only searched once for each kind" {
   script = long_script([[0; 4], [0; 4], [0; 4]])
   skipped: List<Flush> = [:commit, :close, :erased]
   var sweep = Sweep(script, Procedure { order: :store_first, journal: :two_pages, skipped })
   expect sweep.frames[40].device.cache.size == 8 and sweep.try_point(40) is none
+  frame = copy sweep.frames[40]
+  for code in 0..Int(3).pow(8) {
+    fates = List.filled_by(8, at => Fate.all[code / Int(3).pow(at) % 3])
+    expect sweep.try_fates_twice(frame, Cut { steps: 40, fates }) is none
+  }
+
   expect sweep.sound_if_cut.size == (1 + 16 * 2) * 3
+}
+
+// The rest have values that begin with 0xFFFF. A tear leaves those whole, so a cut of 50 writes may
+// have no likely fate that leaves an update half applied.
+const untearable = 0xFFFF_0000
+
+test "a script whose values can't be torn, and never change, fails nowhere" {
+  set_time_limit(2m)
+  script = long_script(List.filled(5, [0; 4]), base: 0xFFFF_FFFF)
+  procedure = procedure_numbered(each(Order.all), each(JournalSize.all), each(0..64))
+  expect findings(script, procedure).all(finding => finding is none)
+}
+
+test "an update of one setting that can't be torn is lost at worst" {
+  text = "a = 0xFFFFFFF0\n" + List.filled_by(5, at => "update Go\na = 0xFFFFFFF{at + 1}\n").join("")
+  found = squares(parse(text), Flush.all)
+  expect found.size == 1 and found.get((lost, 1)) == List.filled_by(45, at => Int(at) + 6)
+}
+
+test "a second cut is found behind 40 writes that can do no harm" {
+  same = "update Same\na = 0xFFFFFFFF\nb = 0xFFFFFFFF\nc = 0xFFFFFFFF\nd = 0xFFFFFFFF\n"
+  script = parse(
+    "a = 0xFFFFFFFF\nb = 0xFFFFFFFF\nc = 0xFFFFFFFF\nd = 0xFFFFFFFF\ne = 1\n"
+      + same.repeat(4)
+      + "update Last\ne = 2"
+  )
+
+  // Step 66 journals e, and only a recovery that skips its flush can leave that torn.
+  expect squares(script, Flush.all).get((half_applied, 2)) == [66, 67, 68, 69]
+  expect squares(script, [:records, :commit, :settings, :close]).keys().all(kind => kind.1 == 1)
+}
+
+// Goes the way that the sweep does, and counts the branches that it comes to.
+fn count_branches(terminal: Terminal, branch: Branch, edit worst: Verdict) -> Int {
+  if not branch.may_end_worse(terminal, worst, false) { return 1 }
+  if branch.fates.size == terminal.device.cache.size {
+    verdict = verdict_on(terminal.after_cut(branch.fates).finished())
+    if verdict.severity() > worst.severity() { worst = verdict }
+    return 1
+  }
+
+  var count = 1
+  for fork in branch.forks(terminal) { count += count_branches(terminal, fork, edit worst) }
+  count
+}
+
+// This takes seconds if a long cache's settings are lost before they're landed.
+test "a failure that needs an early write and a late record is found without a long search" {
+  text = """
+    s0 = 0xFFFF0001; s1 = 0xFFFF0001; s2 = 0xFFFF0000; s3 = 0xFFFF0000
+    s4 = 0xFFFF0000; s5 = 0xFFFF0000; s6 = 0xFFFF0001; s7 = 0xFFFF0001
+    update A; s4 = 0xFFFF0000; s5 = 0xFFFF0001
+    update B; s5 = 0xFFFF0001; s6 = 0xFFFF0001; s2 = 0xFFFF0000
+    update C; s1 = 0xFFFF0001; s7 = 0xFFFF0001; s4 = 0xFFFF0000; s6 = 0xFFFF0001
+    update D; s1 = 0xFFFF0001
+    update E; s5 = 0xFFFF0000; s2 = 0xFFFF0000; s3 = 0xFFFF0001; s6 = 0xFFFF0001
+    """
+
+  var sweep = Sweep(parse(text.replace(";", "\n")), Procedure { skipped: Flush.all })
+  expect sweep.try_point(63)?.verdict.whole == :broken
+  var worst = shown_for(none)
+  expect count_branches(sweep.frames[63], Branch(sweep.frames[63]), edit worst) < 1000
+  expect worst.whole == :broken
+}
+
+test "any script of values that can't be torn is swept under every procedure" (
+  updates: LongUpdates,
+  order: Order,
+  skips: u8,
+) {
+  set_time_limit(2m)
+  script = long_script(updates, base: untearable)
+  journal = each(JournalSize.all)
+
+  // The cache is longest with the first four flushes skipped.
+  for number in [skips % 64, (skips % 64) | 15] {
+    procedure = procedure_numbered(order, journal, number)
+    expect findings(script, procedure).size == frames_from(Terminal(script, procedure)).size
+  }
+}
+
+// Tearing either of the first two leaves one of the last two.
+type Lookalike = u8 where it < 4
+const lookalikes = [0, 1, untearable, untearable + 1]
+
+test "where a torn value can equal a real one, the sweep agrees with a slow search" (
+  values: [Lookalike; 5],
+  order: Order,
+  skips: u8,
+) {
+  set_time_limit(2m)
+  [a, b, c, d, e] = values.map(value => lookalikes[value]) else panic("there are five values")
+  script = parse("a = {a}\nb = {b}\nupdate Both\na = {c}\nb = {d}\nupdate One\na = {e}")
+  procedure =
+    procedure_numbered(order, each(JournalSize.page_each, JournalSize.one_page), skips % 64)
+  expect swept_squares(script, procedure)
+    == frames_from(Terminal(script, procedure)).map(worst_by_fewest_cuts)
 }

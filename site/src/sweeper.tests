@@ -245,6 +245,18 @@ test "the sweep gives a hex setting's values in hex, and finds the same in decim
     == ["Store key_check = 0x00D5D44F", "Lose commit mark, key_check = 0x00D5D44F."]
 }
 
+test "a script whose values can't be torn is swept with every flush skipped" {
+  set_time_limit(2m)
+  tab = open_with("crc = 0xFFFFFFFF\n" + "update Again\ncrc = 4294967295\n".repeat(5))
+  for flush in ["records", "commit mark", "settings", "close mark", "restored settings"] {
+    tab.click("the {flush}")
+  }
+
+  tab.click("Run the sweep")
+  finish_sweep(tab)
+  expect tallies(tab) == List.filled(7, Text("none fails"))
+}
+
 test "the largest script is swept, and fits a phone" {
   set_time_limit(4m)
   tab = open_tab("/")

@@ -24,6 +24,16 @@ pub data Verdict { whole: Tick, survival: Tick }
 
 pub fn Verdict.is_sound(self) -> Bool { @whole == :kept and @survival == :kept }
 
+// A worse failure has a higher number, and a sound verdict has 0.
+pub fn Verdict.severity(self) -> Int {
+  if @is_sound() { return 0 }
+  match @whole {
+    :kept => 1
+    :unclear => 2
+    :broken => 3
+  }
+}
+
 // The verdict that the page shows for a terminal that has recovered.
 pub fn verdict_on(terminal: Terminal) -> Verdict {
   claim never panics

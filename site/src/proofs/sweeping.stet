@@ -78,11 +78,6 @@ pub spec fn two_cuts_are_no_worse(terminal: Terminal, shown: Verdict) -> Bool {
 
 // The rest are what the proof needs along the way.
 
-// A point with no failure is shown as sound.
-pub spec fn shown_for(finding: Failure?) -> Verdict {
-  finding?.verdict else Verdict { whole: :kept, survival: :kept }
-}
-
 pub spec fn is_one_cut(failure: Failure, terminal: Terminal, steps: Int) -> Bool {
   failure.cuts is [cut]
     and cut.steps == steps
@@ -171,19 +166,5 @@ pub proof fn a_worse_verdict_covers_a_milder() {
     if another_cut_is_no_worse(cut, shown) and is_no_worse(shown, worse) {
       another_cut_is_no_worse(cut, worse)
     }
-  }
-}
-
-// Each longer list is a shorter one, with one more fate at its end.
-pub proof fn lists_grow(lists: [List<Fate>], size: Size) {
-  require every fates: List<Fate> { lists.has(fates) == (fates.size == size) }
-  claim every fates: List<Fate> {
-    if fates.size == size + 1 {
-      any start in lists {
-        any fate in Fate.all { fates == start + [fate] }
-      }
-    }
-  } by {
-    prove lists.has(fates[..size]) and fates == fates[..size] + [fates[size]]
   }
 }

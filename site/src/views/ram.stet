@@ -46,7 +46,8 @@ view Entries(entries: [Entry]) {
   <ul class="bare">
     for at, entry in entries key at {
       <li class="mono">
-        <span>"{bench.script.names[entry.setting]} "</span><span>{change_text(entry, bench.script)}</span>
+        <span>"{bench.script.names[entry.setting]} "</span>
+        <span>{change_text(entry, bench.script)}</span>
       </li>
     }
   </ul>

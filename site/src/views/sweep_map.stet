@@ -13,7 +13,7 @@ pub view SweepPanel() {
       <div>
         <h2>"Sweep every cut point"</h2>
         <p class="note">
-          "At each of this script's {sweeper.point_count} cut points, the sweep loses, tears and lands the waiting writes and erases in every combination. Where none of those fails, it cuts each recovery at every step too. "
+          "At each of this script's {sweeper.point_count} cut points, the sweep loses, tears and lands the waiting writes and erases in every combination that could matter. Where none of those fails, it cuts each recovery at every step too. "
           "A square shows the worst failure that one cut can cause there, or that two can if one can't. "
           "A half-applied update is the worst, then one that's lost or half applied, and then a lost one."
         </p>
