@@ -1,7 +1,15 @@
 // What could still come of a cut, once its first few writes have met their fates. The sweep uses
 // this to pass over fates that can't show it anything new.
-import ./cell { Record, max_settings }
+import ./cell { Cell, Entry, Record, max_settings }
 import ./device { Fate, Flash, Slot, Write, close_slot, commit_slot, torn_value }
+import ./proofs/confining { Limits, is_among, open_entry, restores_only }
+import ./proofs/hardware {
+  later_fates_do_not_matter, may_be_left, may_follow, may_leave, writes_leave,
+}
+import ./proofs/sweeping {
+  a_cut_within_limits_is_no_worse, branches_left, is_branch_of, is_mix, is_no_worse, is_pending,
+  is_ruled_out, no_mix_is_worse, passes_through,
+}
 import ./recovery { restored_value }
 import ./script { Change, Values, max_changes }
 import ./terminal { Terminal }
@@ -20,9 +28,66 @@ pub fn Branch.new(terminal: Terminal) -> Branch {
   Branch { fates: [], flash: terminal.device.flash }
 }
 
+// Takes the next fates that may end worse than `shown` from the pending branches, last one first.
+pub fn next_fates(
+  edit pending: List<Branch>,
+  terminal: Terminal,
+  shown: Verdict,
+  is_cut_twice: Bool,
+) -> List<Fate>? {
+  proved require every branch in pending { is_branch_of(branch, terminal) }
+  spec count = terminal.device.cache.size
+  claim never panics
+  claim terminates
+  claim every branch in pending { is_branch_of(branch, terminal) }
+  claim match result {
+    some(next) =>
+      next.size == count and branches_left(pending, count) < branches_left(old pending, count)
+    none => pending.is_empty()
+  }
+
+  // Any fates that it passes over are no worse, or leave just what the next do.
+  claim every fates: List<Fate> {
+    if fates.size == count and is_pending(old pending, terminal, fates) {
+      is_pending(pending, terminal, fates)
+        or is_ruled_out(terminal.after_cut(fates), shown, is_cut_twice)
+        or (result is some(next) and terminal.after_cut(next) == terminal.after_cut(fates))
+    }
+  }
+
+  while pending.pop() is some(branch) {
+    decreases branches_left(pending, count)
+    invariant branches_left(pending, count) <= branches_left(old pending, count)
+    invariant every other in pending { is_branch_of(other, terminal) }
+    invariant every fates: List<Fate> {
+      if fates.size == count and is_pending(old pending, terminal, fates) {
+        is_pending(pending, terminal, fates)
+          or is_ruled_out(terminal.after_cut(fates), shown, is_cut_twice)
+      }
+    }
+
+    if not branch.may_end_worse(terminal, shown, is_cut_twice) { continue }
+    if branch.fates.size == terminal.device.cache.size { return branch.fates }
+    pending.append(branch.forks(terminal).reversed())
+  }
+
+  none
+}
+
 // One for each fate of the next write, unless it leaves just what another does.
-pub fn Branch.forks(self, terminal: Terminal) -> List<Branch> {
+fn Branch.forks(self, terminal: Terminal) -> List<Branch> {
   require @fates.size < terminal.device.cache.size
+  proved require is_branch_of(self, terminal)
+  claim result.size <= 3
+  claim every fork in result {
+    is_branch_of(fork, terminal) and fork.fates.size == @fates.size + 1
+  }
+
+  claim every fates: List<Fate> {
+    if passes_through(self, terminal, fates) {
+      any fork in result { passes_through(fork, terminal, fates) }
+    }
+  }
 
   cache = terminal.device.cache
   write = cache[@fates.size]
@@ -33,6 +98,7 @@ pub fn Branch.forks(self, terminal: Terminal) -> List<Branch> {
   var forks = List<Branch>()
   for fate in if lands_first { [Fate.landed, :torn, :lost] } else { [Fate.lost, :torn, :landed] } {
     flash = @flash.after_write(write, fate)
+    proof later_fates_do_not_matter(terminal.device, @fates, fate, @fates.size)
     if forks.all(fork => fork.flash != flash) {
       forks.push(Branch { fates: @fates + [fate], flash })
     }
@@ -41,74 +107,140 @@ pub fn Branch.forks(self, terminal: Terminal) -> List<Branch> {
   forks
 }
 
-// It's false only if no fates for the other writes end worse than `shown`, even with a second cut
-// if `is_cut_twice`.
-pub fn Branch.may_end_worse(self, terminal: Terminal, shown: Verdict, is_cut_twice: Bool) -> Bool {
+// It may say yes where nothing is worse, which only costs time.
+fn Branch.may_end_worse(self, terminal: Terminal, shown: Verdict, is_cut_twice: Bool) -> Bool {
   require @fates.size <= terminal.device.cache.size
+  claim result or every fates: List<Fate> {
+    if passes_through(self, terminal, fates) {
+      is_ruled_out(terminal.after_cut(fates), shown, is_cut_twice)
+    }
+  }
 
-  if shown.whole == :broken { return false }
   waiting = terminal.device.cache[@fates.size..]
   if waiting.size < min_writes_to_rule_out { return true }
 
   // Recovery mends its own torn writes, unless it closes a page without flushing them.
   may_tear = is_cut_twice and terminal.procedure.skips(:restored)
   possible = possible_values(@flash, waiting, may_tear)
-  has_worse_mix(terminal, possible.keys(), @flash.settings, 0, shown)
+  if has_worse_mix(terminal, possible.keys(), @flash.settings, shown) { return true }
+
+  spec limits = Limits { possible, may_tear }
+  prove no_mix_is_worse(terminal, limits, shown)
+  prove every fates: List<Fate> {
+    if passes_through(self, terminal, fates) {
+      is_ruled_out(terminal.after_cut(fates), shown, is_cut_twice)
+    }
+  } by {
+    writes_leave(terminal.device, fates, @fates.size, terminal.device.cache.size)
+    a_cut_within_limits_is_no_worse(terminal.after_cut(fates), limits, shown)
+  }
+
+  false
 }
 
 // Each value that a setting could be left with: its own, a waiting one or one that's restored.
 fn possible_values(flash: Flash, waiting: [Write], may_tear: Bool) -> Set<Change> {
-  var possible = Set<Change>()
-  for setting in 0..max_settings {
-    _ = possible.add(Change { setting, value: flash.settings[setting] })
-  }
-
-  for write in waiting {
-    :setting(setting, value) = write else continue
-    _ = possible.add(Change { setting, value })
-    _ = possible.add(Change { setting, value: torn_value(value) })
-  }
-
-  for page in 0..flash.journal.size {
-    for change in restorable(flash, waiting, page) {
-      _ = possible.add(change)
-      if may_tear {
-        _ = possible.add(Change { ..change, value: torn_value(change.value) })
-      }
+  claim every now: Flash {
+    if may_be_left(flash, waiting, now) {
+      is_among(now.settings, result) and restores_only(now, Limits { possible: result, may_tear })
     }
   }
 
-  possible
+  var possible =
+    List.filled_by(max_settings, setting => Change { setting, value: flash.settings[setting] })
+  written = waiting.filter_map(change_made_by)
+  possible.extend(written)
+  possible.append(written.map(torn))
+  for page in 0..flash.journal.size {
+    invariant every now: Flash {
+      if may_be_left(flash, waiting, now) {
+        (every setting in 0..max_settings {
+          possible.has(Change { setting, value: now.settings[setting] })
+        })
+          and every earlier in 0..page {
+            every slot in 0..max_changes {
+              if open_entry(now.journal[earlier], slot) is some(entry) {
+                change = restoring(entry, now.journal[earlier].is_committed())
+                possible.has(change) and (not may_tear or possible.has(torn(change)))
+              }
+            }
+          }
+      }
+    }
+
+    restored = restorable(flash, waiting, page)
+    possible.extend(restored)
+    if may_tear { possible.append(restored.map(torn)) }
+  }
+
+  Set.of(possible)
+}
+
+fn change_made_by(write: Write) -> Change? {
+  if write is :setting(setting, value) { Change { setting, value } } else { none }
+}
+
+fn torn(change: Change) -> Change { Change { ..change, value: torn_value(change.value) } }
+
+fn restoring(entry: Entry, is_redo: Bool) -> Change {
+  Change { setting: entry.setting, value: restored_value(entry, is_redo) }
 }
 
 // All that recovery could write from this page.
 fn restorable(flash: Flash, waiting: [Write], page: Size) -> List<Change> {
   require page < flash.journal.size
+  claim every now: Flash {
+    every slot in 0..max_changes {
+      if may_follow(flash, waiting, now) and open_entry(now.journal[page], slot) is some(entry) {
+        result.has(restoring(entry, now.journal[page].is_committed()))
+      }
+    }
+  }
 
   if readings(flash, waiting, page, close_slot).all(mark => mark == :close) { return [] }
   marks = readings(flash, waiting, page, commit_slot)
+  (may_redo, may_undo) = (marks.any(mark => mark == :commit), marks.any(mark => mark != :commit))
   var changes = List<Change>()
   for slot in 0..max_changes {
-    for reading in readings(flash, waiting, page, slot) {
-      some(:entry(entry)) = reading else continue
-      for mark in marks {
-        changes.push(Change {
-          setting: entry.setting,
-          value: restored_value(entry, mark == :commit),
-        })
+    invariant every now: Flash {
+      every earlier in 0..slot {
+        if may_follow(flash, waiting, now)
+            and open_entry(now.journal[page], earlier) is some(entry) {
+          changes.has(restoring(entry, now.journal[page].is_committed()))
+        }
       }
+    }
+
+    entries = readings(flash, waiting, page, slot).filter_map(entry_in)
+    if may_redo { changes.append(entries.map(entry => restoring(entry, true))) }
+    if may_undo {
+      changes.append(entries.map(entry => restoring(entry, false)))
     }
   }
 
   changes
 }
 
+fn entry_in(reading: Record?) -> Entry? {
+  if reading is some(:entry(entry)) { entry } else { none }
+}
+
 // All that a cell could be read as after the cut.
 fn readings(flash: Flash, waiting: [Write], page: Size, slot: Slot) -> List<Record?> {
   require page < flash.journal.size
+  claim every now: Flash {
+    if may_follow(flash, waiting, now) { result.has(now.journal[page].cells[slot].read()) }
+  }
 
   var found: List<Record?> = [flash.journal[page].cells[slot].read()]
-  for write in waiting {
+  for at, write in waiting {
+    invariant found.has(flash.journal[page].cells[slot].read())
+    invariant every earlier in waiting[..at] {
+      every cell: Cell {
+        if may_leave(earlier, page, slot, cell) { found.has(cell.read()) }
+      }
+    }
+
     match write {
       :journal(its_page, its_slot, record) if its_page == page and its_slot == slot => {
         found.push(none)
@@ -122,25 +254,45 @@ fn readings(flash: Flash, waiting: [Write], page: Size, slot: Slot) -> List<Reco
   found
 }
 
-// Tries each possible value for the settings from `setting` on. Five updates have only 32 mixes
-// that aren't half applied, so this never goes on for long.
-fn has_worse_mix(
-  terminal: Terminal,
-  possible: [Change],
-  stored: Values,
-  setting: Size,
-  shown: Verdict,
-) -> Bool {
-  if setting >= max_settings {
-    return judge(terminal.script, promise_of(terminal), stored).severity() > shown.severity()
+// Tries `stored` with any of the changes made to it. Five updates have only 32 mixes that aren't
+// half applied, so this never goes on for long.
+fn has_worse_mix(terminal: Terminal, changes: [Change], stored: Values, shown: Verdict) -> Bool {
+  claim result or every mix: Values {
+    if is_mix(mix, stored, changes) { not is_worse(terminal, mix, shown) }
   }
 
-  for change in possible {
-    if change.setting != setting { continue }
-    var mix = stored
-    mix[setting] = change.value
-    if has_worse_mix(terminal, possible, mix, setting + 1, shown) { return true }
+  if is_worse(terminal, stored, shown) { return true }
+  var mixes: List<Values> = [stored]
+  for at, change in changes {
+    invariant every mix in mixes { not is_worse(terminal, mix, shown) }
+    invariant every mix: Values {
+      if is_mix(mix, stored, changes[..at]) { mixes.has(mix) }
+    }
+
+    unchanged = Change { ..change, value: stored[change.setting] }
+    if change == unchanged { continue }
+    prove every mix: Values {
+      if is_mix(mix, stored, changes[..at + 1]) {
+        mixes.has(mix)
+          or (mixes.has(changed(mix, unchanged))
+            and mix == changed(changed(mix, unchanged), change))
+      }
+    }
+
+    added =
+      mixes.filter(mix => mix[change.setting] == unchanged.value).map(mix => changed(mix, change))
+    if added.any(mix => is_worse(terminal, mix, shown)) { return true }
+    mixes.append(added)
   }
 
   false
+}
+
+fn changed(take values: Values, change: Change) -> Values {
+  values[change.setting] = change.value
+  values
+}
+
+fn is_worse(terminal: Terminal, stored: Values, shown: Verdict) -> Bool {
+  judge(terminal.script, promise_of(terminal), stored).severity() > shown.severity()
 }

@@ -2,11 +2,12 @@
 // write, and if none fails, does the same at every point in the recovery that follows.
 import ./device { Fate, Write }
 import ./history { Cut, frames_from }
-import ./outlook { Branch }
+import ./outlook { Branch, next_fates }
 import ./procedure { Procedure }
 import ./proofs/replaying { after_steps, ending_of, stays_at_the_end }
 import ./proofs/sweeping {
-  a_worse_verdict_covers_a_milder, another_cut_is_no_worse, is_left_with, is_no_worse, is_one_cut,
+  a_worse_verdict_covers_a_milder, another_cut_is_no_worse, branches_left, is_pending,
+  the_mildest_and_worst_verdicts, is_branch_of, is_left_with, is_no_worse, is_one_cut,
   is_same_setup, is_two_cuts, one_cut_is_no_worse, one_cut_spoils_the_recovery, really_happens,
   recovers, remains_are_all_there_is, survives_another_cut, survives_one_cut, survives_two_cuts,
   two_cuts_are_no_worse,
@@ -105,25 +106,25 @@ fn Sweep.try_cut(edit self, terminal: Terminal, steps: Size) -> Failure? {
 
   claim one_cut_is_no_worse(terminal, shown_for(result))
 
-  likely = @try_choices(terminal, steps, likely_fates(terminal.device.cache))
-  @try_branch(terminal, steps, Branch(terminal), likely)
-}
+  var worst = @try_choices(terminal, steps, likely_fates(terminal.device.cache))
+  var pending: List<Branch> = [Branch(terminal)]
+  while not cannot_be_worse(worst) {
+    decreases branches_left(pending, terminal.device.cache.size)
+    invariant @frames == old @frames and every branch in pending { is_branch_of(branch, terminal) }
+    invariant if worst is some(failure) {
+      is_one_cut(failure, terminal, steps) and not terminal.procedure.is_full()
+    }
 
-// Returns the worst of `known` and all that one cut on this branch can cause.
-fn Sweep.try_branch(
-  edit self,
-  terminal: Terminal,
-  steps: Size,
-  branch: Branch,
-  take known: Failure?,
-) -> Failure? {
-  if not branch.may_end_worse(terminal, shown_for(known), false) { return known }
-  if branch.fates.size == terminal.device.cache.size {
-    return worse_of(known, @try_fates(terminal, Cut { steps, fates: branch.fates }))
+    invariant every fates: List<Fate> {
+      if fates.size == terminal.device.cache.size and not is_pending(pending, terminal, fates) {
+        is_no_worse(ending_of(terminal.after_cut(fates)), shown_for(worst))
+      }
+    }
+
+    fates = next_fates(edit pending, terminal, shown_for(worst), false) else break
+    worst = worse_of(worst, @try_fates(terminal, Cut { steps, fates }))
   }
 
-  var worst = known
-  for fork in branch.forks(terminal) { worst = @try_branch(terminal, steps, fork, worst) }
   worst
 }
 
@@ -189,28 +190,41 @@ fn Sweep.try_two_cuts(edit self, terminal: Terminal, steps: Size) -> Failure? {
 
   claim two_cuts_are_no_worse(terminal, shown_for(result))
 
-  @try_branch_twice(terminal, steps, Branch(terminal), none)
-}
+  var worst: Failure? = none, pending: List<Branch> = [Branch(terminal)]
+  while not cannot_be_worse(worst) {
+    decreases branches_left(pending, terminal.device.cache.size)
+    invariant @frames == old @frames and every branch in pending { is_branch_of(branch, terminal) }
+    invariant if worst is some(failure) {
+      is_two_cuts(failure, terminal, steps)
+        and not terminal.procedure.is_full()
+        and not survives_two_cuts(terminal)
+    }
 
-// Returns the worst of `known` and all that a cut on this branch, and then another, can cause.
-fn Sweep.try_branch_twice(
-  edit self,
-  terminal: Terminal,
-  steps: Size,
-  branch: Branch,
-  take known: Failure?,
-) -> Failure? {
-  if not branch.may_end_worse(terminal, shown_for(known), true) { return known }
-  if branch.fates.size == terminal.device.cache.size {
-    return worse_of(known, @try_fates_twice(terminal, Cut { steps, fates: branch.fates }))
+    invariant every fates: List<Fate> {
+      if fates.size == terminal.device.cache.size and not is_pending(pending, terminal, fates) {
+        another_cut_is_no_worse(terminal.after_cut(fates), shown_for(worst))
+      }
+    }
+
+    proof a_worse_verdict_covers_a_milder()
+    fates = next_fates(edit pending, terminal, shown_for(worst), true) else break
+    worst = worse_of(worst, @try_fates_twice(terminal, Cut { steps, fates }))
   }
 
-  var worst = known
-  for fork in branch.forks(terminal) { worst = @try_branch_twice(terminal, steps, fork, worst) }
+  proof the_mildest_and_worst_verdicts(shown_for(worst))
   worst
 }
 
 fn Sweep.try_fates_twice(edit self, terminal: Terminal, cut: Cut) -> Failure? {
+  proved require is_same_setup(terminal, @frames[0])
+    and cut.fates.size == terminal.device.cache.size
+  claim if result is some(failure) {
+    is_two_cuts(failure, terminal, cut.steps) and not terminal.procedure.is_full()
+  }
+
+  claim (result is none) == survives_another_cut(terminal.after_cut(cut.fates))
+  claim another_cut_is_no_worse(terminal.after_cut(cut.fates), shown_for(result))
+
   remains = remains_after(terminal, cut.fates)
   proof remains_are_all_there_is(terminal.after_cut(cut.fates), remains, @frames[0])
   if @sound_if_cut.has(remains) { return none }

@@ -388,20 +388,6 @@ test "a second cut is found behind 40 writes that can do no harm" {
   expect squares(script, [:records, :commit, :settings, :close]).keys().all(kind => kind.1 == 1)
 }
 
-// Goes the way that the sweep does, and counts the branches that it comes to.
-fn count_branches(terminal: Terminal, branch: Branch, edit worst: Verdict) -> Int {
-  if not branch.may_end_worse(terminal, worst, false) { return 1 }
-  if branch.fates.size == terminal.device.cache.size {
-    verdict = verdict_on(terminal.after_cut(branch.fates).finished())
-    if verdict.severity() > worst.severity() { worst = verdict }
-    return 1
-  }
-
-  var count = 1
-  for fork in branch.forks(terminal) { count += count_branches(terminal, fork, edit worst) }
-  count
-}
-
 // This takes seconds if a long cache's settings are lost before they're landed.
 test "a failure that needs an early write and a late record is found without a long search" {
   text = """
@@ -416,9 +402,15 @@ test "a failure that needs an early write and a late record is found without a l
 
   var sweep = Sweep(parse(text.replace(";", "\n")), Procedure { skipped: Flush.all })
   expect sweep.try_point(63)?.verdict.whole == :broken
-  var worst = shown_for(none)
-  expect count_branches(sweep.frames[63], Branch(sweep.frames[63]), edit worst) < 1000
-  expect worst.whole == :broken
+
+  (frame, milder) = (sweep.frames[63], Verdict { whole: :unclear, survival: :unclear })
+  var pending: List<Branch> = [Branch(frame)]
+
+  // The last two writes' nine fates are all tried.
+  offered = List.filled_by(9, _ => next_fates(edit pending, frame, milder, false))
+  expect offered.any(next => {
+    next is some(fates) and verdict_on(frame.after_cut(fates).finished()).whole == :broken
+  })
 }
 
 test "any script of values that can't be torn is swept under every procedure" (

@@ -1,6 +1,6 @@
 // All that the proofs know of what a flush or a cut does to flash.
 import ../cell { Cell, Entry, erased, max_settings }
-import ../device { Device, Fate, Flash, Write, page_size }
+import ../device { Device, Fate, Flash, Write, page_size, torn_value }
 import ../script { Values }
 
 // Only the places that `writes` name have changed. Such a setting may now hold anything, and such a
@@ -19,7 +19,7 @@ pub spec fn may_follow(was: Flash, writes: [Write], now: Flash) -> Bool {
     }
 }
 
-spec fn may_leave(write: Write, page: Int, slot: Int, cell: Cell) -> Bool {
+pub spec fn may_leave(write: Write, page: Int, slot: Int, cell: Cell) -> Bool {
   match write {
     :setting(_, _) => false
     :journal(its_page, its_slot, record) =>
@@ -69,6 +69,38 @@ pub spec fn after_writes(
   write = writes.get(count - 1) else return was
   after_writes(was, writes, count - 1, fates, usual)
     .after_write(write, fates.get(count - 1) else usual)
+}
+
+// As `may_follow`, and a setting that has changed holds a value that was written to it, whole or
+// torn.
+pub spec fn may_be_left(was: Flash, writes: [Write], now: Flash) -> Bool {
+  may_follow(was, writes, now) and every setting in 0..max_settings {
+    now.settings[setting] == was.settings[setting] or any write in writes {
+      write is :setting(written, value)
+        and written == setting
+        and (now.settings[setting] == value or now.settings[setting] == torn_value(value))
+    }
+  }
+}
+
+// That's so of any stretch of the cache, in a cut.
+pub proof fn writes_leave(device: Device, fates: [Fate], from: Int, to: Int) {
+  require 0 <= from <= to <= device.cache.size
+  claim may_be_left(
+    after_writes(device.flash, device.cache, from, fates, :lost),
+    device.cache[from..to],
+    after_writes(device.flash, device.cache, to, fates, :lost),
+  )
+
+  if to > from { writes_leave(device, fates, from, to - 1) }
+}
+
+pub proof fn later_fates_do_not_matter(device: Device, fates: [Fate], fate: Fate, count: Int) {
+  require count <= fates.size
+  claim after_writes(device.flash, device.cache, count, fates + [fate], :lost)
+    == after_writes(device.flash, device.cache, count, fates, :lost)
+
+  if count > 0 { later_fates_do_not_matter(device, fates, fate, count - 1) }
 }
 
 pub spec fn is_flushed(device: Device, now: Flash) -> Bool {

@@ -35,3 +35,18 @@ pub proof fn stays_at_the_end(start: Terminal, end: Int, later: Int) {
 
   if later > end { stays_at_the_end(start, end, later - 1) }
 }
+
+// A recovery changes nothing that the host knows, and uses up a step each time until it ends.
+pub proof fn every_recovery_ends(start: Terminal, count: Int) {
+  require start.memory is :recovering(_) and count >= 0
+
+  spec now = after_steps(start, count)
+  claim now.memory is :recovering(_)
+    and now.script == start.script
+    and now.procedure == start.procedure
+  claim now.current == start.current and now.acknowledged == start.acknowledged
+  claim not now.has_next_step() or now.steps_left() + count <= start.steps_left()
+  claim if count >= start.steps_left() { not now.has_next_step() }
+
+  if count > 0 { every_recovery_ends(start, count - 1) }
+}

@@ -1,13 +1,21 @@
 // What a sweep is looking for, said by pulling a terminal's plug in every way, with no shortcuts
 // and nothing remembered.
+import ../cell { max_settings }
 import ../device { Fate }
 import ../history { Cut }
+import ../outlook { Branch }
 import ../recovery { Recovery, work_on }
 import ../sweep { Failure, Remains }
 import ../terminal { Terminal }
-import ../verdict { Verdict, promise_of }
+import ../verdict { Verdict, judge, promise_of }
+import ../script { Change, Values }
 import ./alike { a_cut_keeps_them_alike, are_alike, steps_keep_them_alike, they_end_alike }
-import ./replaying { after_cuts, after_steps, ending_of }
+import ./confining {
+  Limits, a_cut_stays_confined, ends_confined, is_among, is_confined, restores_only,
+  starts_confined, steps_stay_confined,
+}
+import ./hardware { after_writes }
+import ./replaying { after_cuts, after_steps, ending_of, every_recovery_ends }
 
 pub spec fn recovers(cut: Terminal) -> Bool { ending_of(cut).is_sound() }
 
@@ -166,5 +174,99 @@ pub proof fn a_worse_verdict_covers_a_milder() {
     if another_cut_is_no_worse(cut, shown) and is_no_worse(shown, worse) {
       another_cut_is_no_worse(cut, worse)
     }
+  }
+}
+
+// Only a sound recovery is no worse than a sound one, and none is worse than a half-applied update.
+pub proof fn the_mildest_and_worst_verdicts(shown: Verdict) {
+  claim every cut: Terminal {
+    if shown.is_sound() and another_cut_is_no_worse(cut, shown) { survives_another_cut(cut) }
+  }
+
+  claim every cut: Terminal {
+    if shown.whole == :broken { another_cut_is_no_worse(cut, shown) }
+  }
+}
+
+// These fates leave flash as the branch has it, once they've got as far.
+pub spec fn passes_through(branch: Branch, terminal: Terminal, fates: [Fate]) -> Bool {
+  device = terminal.device
+  branch.fates.size <= device.cache.size
+    and after_writes(device.flash, device.cache, branch.fates.size, fates, :lost) == branch.flash
+}
+
+pub spec fn is_branch_of(branch: Branch, terminal: Terminal) -> Bool {
+  passes_through(branch, terminal, branch.fates)
+}
+
+pub spec fn is_pending(pending: [Branch], terminal: Terminal, fates: [Fate]) -> Bool {
+  any branch in pending { passes_through(branch, terminal, fates) }
+}
+
+// The most branches that a search of `count` writes can still come to.
+pub spec fn branches_left(pending: [Branch], count: Int) -> Int {
+  pending.sum(branch => tree_size(count - branch.fates.size))
+}
+
+spec fn tree_size(writes: Int) -> Int {
+  claim result >= 1
+
+  if writes <= 0 { 1 } else { 1 + 3 * tree_size(writes - 1) }
+}
+
+pub spec fn is_ruled_out(cut: Terminal, shown: Verdict, is_cut_twice: Bool) -> Bool {
+  if is_cut_twice {
+    another_cut_is_no_worse(cut, shown)
+  } else {
+    is_no_worse(ending_of(cut), shown)
+  }
+}
+
+// Each setting is as it's stored, or as one of the changes leaves it.
+pub spec fn is_mix(mix: Values, stored: Values, changes: [Change]) -> Bool {
+  every setting in 0..max_settings {
+    mix[setting] == stored[setting] or changes.has(Change { setting, value: mix[setting] })
+  }
+}
+
+pub spec fn no_mix_is_worse(terminal: Terminal, limits: Limits, shown: Verdict) -> Bool {
+  every stored: Values {
+    if is_among(stored, limits.possible) {
+      is_no_worse(judge(terminal.script, promise_of(terminal), stored), shown)
+    }
+  }
+}
+
+proof fn a_confined_recovery_is_no_worse(terminal: Terminal, limits: Limits, shown: Verdict) {
+  require is_confined(terminal, limits) and no_mix_is_worse(terminal, limits, shown)
+  claim is_no_worse(ending_of(terminal), shown)
+
+  ends_confined(terminal, limits)
+  every_recovery_ends(terminal, terminal.steps_left())
+  spec stored = after_steps(terminal, terminal.steps_left()).device.flash.settings
+  prove ending_of(terminal) == judge(terminal.script, promise_of(terminal), stored)
+}
+
+// So a cut needn't be followed, if no mix of the values that it may end with is worse.
+pub proof fn a_cut_within_limits_is_no_worse(cut: Terminal, limits: Limits, shown: Verdict) {
+  require cut.memory == :recovering(Recovery()) and no_mix_is_worse(cut, limits, shown)
+  require is_among(cut.device.flash.settings, limits.possible)
+    and restores_only(cut.device.flash, limits)
+  claim is_no_worse(ending_of(cut), shown)
+  claim if limits.may_tear or not cut.procedure.skips(:restored) {
+    another_cut_is_no_worse(cut, shown)
+  }
+
+  starts_confined(cut, limits)
+  a_confined_recovery_is_no_worse(cut, limits, shown)
+  prove every steps: Size, fates: List<Fate> {
+    if limits.may_tear or not cut.procedure.skips(:restored) {
+      is_no_worse(ending_of(after_steps(cut, steps).after_cut(fates)), shown)
+    }
+  } by {
+    steps_stay_confined(cut, limits, steps)
+    every_recovery_ends(cut, steps)
+    a_cut_stays_confined(after_steps(cut, steps), limits, fates)
+    a_confined_recovery_is_no_worse(after_steps(cut, steps).after_cut(fates), limits, shown)
   }
 }
