@@ -152,3 +152,9 @@ fn parse_value(written: Str) -> u32? {
 fn hex_digits_in(written: Str) -> Str? {
   written.strip_prefix("0x") else written.strip_prefix("0X")
 }
+
+// Every 32-bit number can be written in decimal, and no other whole number can.
+pub proof fn decimal_values_are_read_exactly(number: Int) {
+  require 0 <= number <= Int.max_value()
+  claim parse_value("{number}") == u32.of(number)
+}

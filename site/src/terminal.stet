@@ -14,7 +14,7 @@ import ./proofs/safety { page_of }
 import ./proofs/trust { trusts_only_whole_records }
 import ./proofs/writing { has_answered, has_erasing_left }
 import ./recovery { Recovery }
-import ./script { Script, Values, max_updates }
+import ./script { Change, Script, Values, max_updates }
 import ./writer { Writer }
 
 // What's running, with all that it has in RAM.
@@ -286,6 +286,18 @@ pub fn Terminal.is_recovered(self) -> Bool {
 // Whether a setting's stored value can only be the remains of a torn write. Its bits don't say,
 // since a real value may begin with 0xFFFF too. But nothing else leaves one that was never sent.
 pub fn Terminal.is_torn(self, setting: Setting, value: u32) -> Bool {
+  claim never panics
+
+  // No value that the script began with, or that has been sent since, is called torn.
+  claim if value == @script.states[0][setting] { not result }
+  claim every at in 0..=@current {
+    if @script.updates[at].changes.has(Change { setting, value }) { not result }
+  }
+
+  claim if @procedure.is_full() and @is_recovered() and value == @device.flash.settings[setting] {
+    not result
+  }
+
   @script.states[..@current + 2].all(state => state[setting] != value)
 }
 
