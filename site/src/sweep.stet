@@ -1,5 +1,6 @@
 // Finds the worst that a cut can do at each point in a script. It tries every fate of every waiting
-// write, and if none fails, does the same at every point in the recovery that follows.
+// write that could matter, and if none fails, does the same at every point in the recovery that
+// follows.
 import ./device { Fate, Write }
 import ./history { Cut, frames_from }
 import ./outlook { Branch, next_fates }

@@ -123,7 +123,6 @@ proof fn records_stay(limits: Limits, recovery: Recovery, device: Device, now: F
   if recovery.next is some(:flush_close) {
     spec (was, page) = (device.flash.journal[recovery.page], now.journal[recovery.page])
     prove every slot in 0..close_slot { page.cells[slot] == was.cells[slot] }
-    prove page.is_committed() == was.is_committed()
     prove every slot in 0..max_changes {
       open_entry(page, slot) is none or open_entry(page, slot) == open_entry(was, slot)
     }
@@ -184,9 +183,6 @@ proof fn a_recovery_step_stays_within(
     records_stay(limits, recovery, device, next.1.flash)
     writes_are_within(limits, recovery, device)
     a_flush_is_within(limits, device, next.1.flash)
-    prove every entry in recovery.entries {
-      recovery.next is some(:flush_close) or is_written(device.cache, entry.setting)
-    }
 
     prove every slot in 0..max_changes {
       if open_entry(device.flash.journal[recovery.page], slot) is some(entry) {
@@ -200,8 +196,6 @@ proof fn a_recovery_step_stays_within(
         is_written(device.cache, setting)
       }
     }
-  } else {
-    prove next.1.flash == device.flash
   }
 }
 

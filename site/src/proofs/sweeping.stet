@@ -126,7 +126,6 @@ pub proof fn remains_are_all_there_is(cut: Terminal, remains: Remains, start: Te
       recovers(other) == recovers(cut) and survives_another_cut(other) == survives_another_cut(cut)
     }
   } by {
-    prove are_alike(other, cut) and are_alike(cut, other)
     they_end_alike(other, cut)
 
     // Each survives another cut if the other does.
@@ -243,8 +242,6 @@ proof fn a_confined_recovery_is_no_worse(terminal: Terminal, limits: Limits, sho
 
   ends_confined(terminal, limits)
   every_recovery_ends(terminal, terminal.steps_left())
-  spec stored = after_steps(terminal, terminal.steps_left()).device.flash.settings
-  prove ending_of(terminal) == judge(terminal.script, promise_of(terminal), stored)
 }
 
 // So a cut needn't be followed, if no mix of the values that it may end with is worse.
@@ -257,6 +254,7 @@ pub proof fn a_cut_within_limits_is_no_worse(cut: Terminal, limits: Limits, show
     another_cut_is_no_worse(cut, shown)
   }
 
+  // The recovery starts within the limits, and neither its steps nor a second cut take it out.
   starts_confined(cut, limits)
   a_confined_recovery_is_no_worse(cut, limits, shown)
   prove every steps: Size, fates: List<Fate> {
