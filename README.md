@@ -58,8 +58,9 @@ land while an earlier one is lost. A torn write leaves its second half erased.
 
 So a torn setting begins with 0xFFFF, but a real value may too. A stored value is marked as torn,
 and shown in hex whatever its setting, just when neither the start nor any update received so far
-gave it to that setting. Tearing a value from 0xFFFF0000 up leaves it whole, and does no harm. A
-tear that leaves one of the setting's earlier values is shown and judged as that value.
+gave it to that setting. A setting that's torn on its way to a value from 0xFFFF0000 up ends with
+that value, unharmed. A tear that leaves one of the setting's earlier values is shown and judged as
+that value.
 
 Each update uses a journal page, with a record of the old and new value for each change, a commit
 mark and a close mark. All of those end with a count of their zero bits, which a torn write can't
@@ -137,8 +138,11 @@ These are proved too, whichever flushes are skipped:
 - **The sweep gives the worst failure at each point.** Where it gives one cut, no other fates for
   that cut end in a worse verdict. Where it gives two, no other fates for either do, wherever in the
   recovery the second comes (`Sweep.try_point`, and `is_no_worse` for the order).
-- **No text makes the parser panic,** and `parse_value` accepts no number that looks like a torn
-  one.
+- **No text makes the parser panic.** A value in plain decimal is read as itself if it fits in 32
+  bits, and otherwise refused (`decimal_values_are_read_exactly`).
+- **A real value is never called torn,** if it's the setting's starting value or one that an update
+  has sent it so far. With the full procedure, no setting is called torn after a recovery
+  (`Terminal.is_torn`).
 
 ## Where the proofs stop
 
@@ -147,7 +151,9 @@ They suppose that memory doesn't run out, and hold for the model above, which is
 
 These are only tested:
 
-- That a script's text is read rightly. Generated scripts are written out and read back.
+- That a script's text is read rightly, hex values included, and that a value's spelling changes
+  only how its setting is shown. Generated scripts are written out in any spellings, and read back.
+- That a stored value which was never sent is called torn.
 - That a cut does to each write or erase what its fate says. The proofs would also hold of a cut
   that did less harm, so it's compared with a plain model.
 - That the steps come in the order described, that updates take the pages in turn, and that each
@@ -160,7 +166,9 @@ These are only tested:
 - That the sweep ends in a reasonable time. The largest script is swept at every size, in either
   order and with every set of skips. On generated scripts, a cut of more than six writes, or eight
   during an erase, always leaves an update half applied by one of the few fates that are tried
-  first, so the rest needn't be.
+  first, so the rest needn't be. That isn't so of values from 0xFFFF0000 up, which a tear leaves
+  whole. There the sweep relies on passing over fates that can't end worse than what it has found.
+  That's proved to miss nothing, and generated scripts of such values show that it's quick.
 - That the wrong settings are measured from the nearest allowed state.
 - The page itself: its buttons and history, the scripts that it keeps, the sweep's results as
   they're gathered, and all that it draws and says. Page tests read back the values, the journal,
@@ -183,7 +191,7 @@ It's all in site/src.
 | procedure, writer, recovery, terminal | The firmware, and the rules' claims |
 | proofs/ | What the claims' words mean, and why they hold. Start with safety.stet |
 | script, parser, examples | Scripts |
-| verdict, sweep, history | Judging a recovery, sweeping, and replaying |
+| verdict, sweep, outlook, history | Judging a recovery, sweeping, and replaying |
 | narration, wording | The page's sentences |
 | bench, sweeper, shelf, keys | The page's state |
 | app, views/ | What it draws |
