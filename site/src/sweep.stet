@@ -10,8 +10,8 @@ import ./proofs/sweeping {
   a_worse_verdict_covers_a_milder, another_cut_is_no_worse, branches_left, is_pending,
   the_mildest_and_worst_verdicts, is_branch_of, is_left_with, is_no_worse, is_one_cut,
   is_same_setup, is_two_cuts, one_cut_is_no_worse, one_cut_spoils_the_recovery, really_happens,
-  recovers, remains_are_all_there_is, survives_another_cut, survives_one_cut, survives_two_cuts,
-  two_cuts_are_no_worse,
+  recovers, remains_are_all_there_is, shown_for, survives_another_cut, survives_one_cut,
+  survives_two_cuts, two_cuts_are_no_worse,
 }
 import ./recovery { Work, work_on }
 import ./script { Script, Values }
@@ -122,7 +122,7 @@ fn Sweep.try_cut(edit self, terminal: Terminal, steps: Size) -> Failure? {
       }
     }
 
-    fates = next_fates(edit pending, terminal, shown_for(worst), false) else break
+    fates = next_fates(edit pending, terminal, verdict_of(worst), false) else break
     worst = worse_of(worst, @try_fates(terminal, Cut { steps, fates }))
   }
 
@@ -208,7 +208,7 @@ fn Sweep.try_two_cuts(edit self, terminal: Terminal, steps: Size) -> Failure? {
     }
 
     proof a_worse_verdict_covers_a_milder()
-    fates = next_fates(edit pending, terminal, shown_for(worst), true) else break
+    fates = next_fates(edit pending, terminal, verdict_of(worst), true) else break
     worst = worse_of(worst, @try_fates_twice(terminal, Cut { steps, fates }))
   }
 
@@ -289,14 +289,13 @@ fn Sweep.try_cutting_recovery(edit self, take terminal: Terminal) -> Failure? {
 
 // Of two that are equally bad, the first is kept.
 fn worse_of(take first: Failure?, take second: Failure?) -> Failure? {
-  if shown_for(second).severity() > shown_for(first).severity() { second } else { first }
+  if verdict_of(second).severity() > verdict_of(first).severity() { second } else { first }
 }
 
 // A search can stop at such a failure.
 fn cannot_be_worse(finding: Failure?) -> Bool { finding?.verdict.whole == :broken }
 
-// A point with no failure is shown as sound.
-fn shown_for(finding: Failure?) -> Verdict {
+fn verdict_of(finding: Failure?) -> Verdict {
   finding?.verdict else Verdict { whole: :kept, survival: :kept }
 }
 

@@ -86,6 +86,11 @@ pub spec fn two_cuts_are_no_worse(terminal: Terminal, shown: Verdict) -> Bool {
 
 // The rest are what the proof needs along the way.
 
+// A point with no failure is shown as sound.
+pub spec fn shown_for(finding: Failure?) -> Verdict {
+  finding?.verdict else Verdict { whole: :kept, survival: :kept }
+}
+
 pub spec fn is_one_cut(failure: Failure, terminal: Terminal, steps: Int) -> Bool {
   failure.cuts is [cut]
     and cut.steps == steps
