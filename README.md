@@ -98,10 +98,10 @@ These are proved of the same code that the page steps, for every script, either 
 size of journal.
 
 1. **With the full procedure, recovery leaves each update wholly applied or wholly absent, and every
-   acknowledged update survives.** After a recovery, storage holds exactly the result of the
-   script's first so many updates, which include all that were acknowledged. That's for any number
-   of cuts at any steps, and any fates of the waiting writes. With no cut, every update is
-   acknowledged and stored. See the claims in terminal.stet, and on `Script` in script.stet.
+   acknowledged update survives.** After a recovery, storage holds an *allowed state*: exactly the
+   result of the acknowledged updates, or of those and the one under way. That's for any number of
+   cuts at any steps, and any fates of the waiting writes. With no cut, every update is acknowledged
+   and stored. See the claims in terminal.stet, and on `Script` in script.stet.
 2. **A half-written or half-erased record is never trusted,** whichever flushes are skipped. A
    record or a mark with any of its bits left unwritten or erased can't be read, and a whole one
    always can (cell.stet). Recovery passes over a page only if it's blank or its close mark can be
@@ -120,39 +120,48 @@ These are proved too, whichever flushes are skipped:
   the script, in at most 16 for each update, or 24 with one or two pages. No step or cut panics, a
   cut wipes memory, and recovery never erases (`Terminal.step`, `Terminal.pull_plug`,
   `frames_from`).
-- **The first two ticks follow from the stored values** (`judge`). Both are given just when storage
-  holds a state that rule 1 allows.
+- **An outcome's first two ticks follow from the stored values** (`judge`). Both are given just when
+  storage holds an allowed state. Otherwise the recovery has failed.
   - "Each update is whole or absent" is crossed just when no choice of whole updates, from those
-    offered, would leave these values.
+    sent so far, would leave these values. It gets a question mark if one would, but so would part
+    of one update on top of all those before it.
   - "Every acknowledged update survives" is crossed just when a setting that an acknowledged update
-    changed has neither its promised value nor the next update's.
-  - In a failure, a rule that isn't crossed gets a question mark if the values could also mean that
-    it broke. For the first, that's when part of one update, on top of all those before it, would
-    leave them. For the second, it's when leaving out an acknowledged update would.
+    changed has neither its promised value nor one from the update under way. Short of that, it gets
+    a question mark if leaving out an acknowledged update would leave these values.
 - **The settings that are named as wrong** are just those that differ from one allowed state
   (`differences`).
 - **The sweep marks a point just when it can fail** by a cut there, or by that and a second cut
   after any step of the recovery, with any fates. It gives two cuts only if one can't fail, and
   replaying its cuts gives the verdict that it shows. It ends without a panic, and finds nothing
   under the full procedure (`Sweep.try_point`, `replay`).
-- **The sweep gives the worst failure at each point.** Where it gives one cut, no other fates for
-  that cut end in a worse verdict. Where it gives two, no other fates for either do, wherever in the
-  recovery the second comes (`Sweep.try_point`, and `is_no_worse` for the order).
-- **No text makes the parser panic.** A value in plain decimal is read as itself if it fits in 32
-  bits, and otherwise refused (`decimal_values_are_read_exactly`).
+- **A square shows the worst failure for its number of cuts.** If it has one cut, no other fates for
+  that cut end worse, though adding a second cut might. If it has two, no other pair of cuts that
+  begins there ends worse (`Sweep.try_point`, and `is_no_worse` for the order).
+- **No text makes the parser panic.** A decimal value of up to 18 digits, with no leading zero, is
+  read as itself if it fits in 32 bits, and otherwise refused (`decimal_values_are_read_exactly`).
 - **A real value is never called torn,** if it's the setting's starting value or one that an update
   has sent it so far. With the full procedure, no setting is called torn after a recovery
   (`Terminal.is_torn`).
 
 ## Where the proofs stop
 
-They begin with a script that has been read, and end with the values that the page is given to draw.
-They suppose that memory doesn't run out, and hold for the model above, which isn't a real chip.
+Apart from those two claims about the parser, the proofs begin with a script that has been read.
+They end with the values that the page is given to draw. They suppose that memory doesn't run out,
+and hold for the model above, which isn't a real chip.
+
+The ticks and the sweep judge only the stored values, and not how they got there. So a flush that
+looks spare in one script may be needed in another. With flushes skipped:
+
+- Losing an acknowledged update passes, if it leaves just what the update under way would have.
+- A tear of a value from 0xFFFF0000 up passes, since the model leaves that value whole.
+- A mix of lost and half-applied updates may leave just what a simpler failure would, and is then
+  named as that one.
 
 These are only tested:
 
-- That a script's text is read rightly, hex values included, and that a value's spelling changes
-  only how its setting is shown. Generated scripts are written out in any spellings, and read back.
+- That a script's text is read rightly: hex values, other decimal ones, and which setting and update
+  each belongs to. Also that a value's spelling changes only how its setting is shown. Generated
+  scripts are written out in any spellings, and read back.
 - That a stored value which was never sent is called torn.
 - That a cut does to each write or erase what its fate says. The proofs would also hold of a cut
   that did less harm, so it's compared with a plain model.
@@ -164,19 +173,12 @@ These are only tested:
   skipped. The sweep is compared with a search of any number of cuts, on small generated scripts.
 - That a square has the same cuts, whichever points were swept before it.
 - That the sweep ends in a reasonable time. The largest script is swept at every size, in either
-  order and with every set of skips. On generated scripts, a cut of more than six writes, or eight
-  during an erase, always leaves an update half applied by one of the few fates that are tried
-  first, so the rest needn't be. That isn't so of values from 0xFFFF0000 up, which a tear leaves
-  whole. There the sweep relies on passing over fates that can't end worse than what it has found.
-  That's proved to miss nothing, and generated scripts of such values show that it's quick.
+  order and with every set of skips. Generated scripts of values that can't be torn are swept too.
 - That the wrong settings are measured from the nearest allowed state.
 - The page itself: its buttons and history, the scripts that it keeps, the sweep's results as
   they're gathered, and all that it draws and says. Page tests read back the values, the journal,
   the cache, the ticks, the map and the table. The tick for torn records is always given, on the
   strength of rule 2.
-
-The ticks see only values. With several flushes skipped, a mix of lost and half-applied updates may
-leave just what a simpler failure would, and is then named as that one.
 
 The page's own code keeps guards, which are checked as it runs. They see that an index is in range,
 and that only a script that can be read is used.
