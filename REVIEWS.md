@@ -57,3 +57,56 @@
 
 Also noticed: `#` starts a comment even in a title, which neither the editor's hint nor README.md
 says. So "update Load key #1" and "update Load key #2" are both shown as "Load key".
+
+## 2027-01-09, a second look, of 1d1909d
+
+**No bug was found.** The code is the same as above. All of this ran the built page in Chromium.
+
+### What was tried
+
+- **The bench,** against a separate model, over 9,444 random moves on 69 scripts: steps, Back, up to
+  eight cuts, changing an earlier cut's fates, and every switch. After each, storage, the journal's
+  bytes, memory, the cache and the story's heading agreed. Play and 151 cuts in a row worked too.
+- **The sweep as the browser runs it,** with the procedure changed while it worked. On 98 small
+  scripts, all 17,534 squares with up to six waiting writes agreed with that model. Five updates
+  that repeat, toggle or change nothing were swept in 3 to 8 seconds, with five flushes skipped.
+- **The ticket's "same map as today",** against a build of 4ab442d. On 70 scripts of up to the
+  largest size, all 19,419 squares had the same step, verdict and number of cuts.
+- **The editor,** over 945 random moves, with Tab, cut, paste, redo and Japanese input. Nothing was
+  lost. Also odd numbers such as 2^64 + 1 and `0x+5`, a setting named `update`, and 1,000 scripts.
+- **The browser:** damaged or blocked storage, plain HTTP, coming back to the page, and killing it.
+- **The rest of the page:** the keys inside dialogs and fields, searching the failures, replaying
+  them once sorted, dark mode, a phone on its side, and 13 widths from 360 to 1920 px.
+
+### For the owner to decide
+
+1. **A browser that's killed loses its latest writing.** Use one script. Eight seconds later, type
+   another and use it, wait 30 seconds, and kill Chromium. The page reopens with the first script,
+   and the second isn't listed. After 70 seconds it's kept. The delay is the browser's, but
+   README.md says that writing is kept "as you type". Should it outlast a crash, or say it may not?
+
+2. **A half-applied update can get the tick for "whole or absent".** This is the gap in README.md
+   about a mix of failures.
+
+       a = 0
+       b = 0
+       update One
+         a = 1
+       update Two
+         b = 1
+       update Three
+         a = 0
+         b = 2
+
+   Skip the first four flushes, and cut after step 32. Land `a = 1` and `a = 0`, and lose the rest.
+   Half of update 3 is stored, but the page ticks that rule and says "An acknowledged update is
+   lost". The recovery still fails, and that point's square says half applied, so the harm is small.
+
+Also noticed:
+
+- A deleted script can still be used, and isn't kept for that. Open one of yours that isn't on the
+  bench, delete it from the list, and press "Use this script". Use an example next, and it's gone.
+- A replay forgets a disabled switch. Choose one page, skip the erased records' flush, choose a page
+  for each update, and click a square. With one page again that flush is on, though README.md says
+  "it's off again".
+- A cut's fates don't show their pages, so the example above has three rows called "commit mark".
