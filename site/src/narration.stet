@@ -1,12 +1,12 @@
 // Says what a step does, and why.
 import ./device { Fate, Page, Slot, Write, close_slot, commit_slot }
 import ./history { Outage, frames_from }
-import ./procedure { Flush, Procedure }
+import ./procedure { Flush, JournalSize, Procedure }
 import ./recovery { Recovery, remedy_for, restored_value, trusted_entries }
 import ./script { Script }
 import ./terminal { Terminal }
 import ./wording {
-  assignment_text, cell_name, count_text, flushed, stored_text, value_text, write_text,
+  assignment_text, cell_name, count_text, flushed, journal_text, stored_text, value_text, write_text,
 }
 import ./writer { Writer }
 
@@ -213,6 +213,11 @@ pub fn point_names(script: Script, procedure: Procedure) -> List<Text> {
   List.filled_by(frames.size, steps => {
     if steps == 0 { "The start" } else { caption(frames[steps - 1]).title }
   })
+}
+
+// The note for a flush that the sweep has skipped alone, without finding a failure.
+pub fn spare_text(flush: Flush, journal: JournalSize, script: Script) -> Text {
+  "Skipping the flush after {flushed(flush)}, and no other, breaks no rule in this script with {journal_text(journal).lower_ascii()}. Recovery makes up for it."
 }
 
 // How to cause a failure, as what each cut does to the writes that it catches.

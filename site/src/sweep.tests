@@ -2,6 +2,7 @@ import ./device { Flash }
 import ./examples { Example }
 import ./helpers { largest_script, lock_and_unlock, set_and_clear }
 import ./history { replay }
+import ./narration { spare_text }
 import ./parser { parse }
 import ./procedure { Flush, JournalSize, Order }
 import ./verdict { judge }
@@ -445,4 +446,42 @@ test "where a torn value can equal a real one, the sweep agrees with a slow sear
     procedure_numbered(order, each(JournalSize.page_each, JournalSize.one_page), skips % 64)
   expect swept_squares(script, procedure)
     == frames_from(Terminal(script, procedure)).map(worst_by_fewest_cuts)
+}
+
+// Some of these tear alike, some tear into others, and some can't be torn.
+type Awkward = u8 where it < 8
+const awkward = [0, 1, 2, 0x1_0000, 0xFFFE_FFFF, untearable, untearable + 1, 0xFFFF_FFFF]
+
+// The same updates of the same settings, but the script's lines take their values from this list.
+fn with_values(updates: Updates, values: [Int]) -> Script {
+  var text = "s0 = {values[0]}\ns1 = {values[1]}\ns2 = {values[2]}\n", used = 3
+  for changes in updates {
+    text.add("update Next\n")
+    for setting, _ in Map.of(changes, change => change) {
+      text.add("s{setting} = {values[used]}\n")
+      used += 1
+    }
+  }
+
+  parse(text)
+}
+
+test "recovery is never credited for a flush that the same updates need with other values" (
+  updates: Updates,
+  drawn: [[Awkward; 9]; 2],
+  order: Order,
+) {
+  set_time_limit(2m)
+  plain = with_values(updates, List.filled_by(9, at => Int(at)))
+  scripts = [plain] + drawn.map(picks => with_values(updates, picks.map(pick => awkward[pick])))
+  for procedure in Procedure { order, journal: each(JournalSize.all) }.comparisons(updates.size) {
+    [flush] = procedure.skipped else continue
+    spare = scripts.filter(script => findings(script, procedure).all(finding => finding is none))
+    credited = spare.filter(script => {
+      spare_text(flush, procedure.journal, script).ends_with("Recovery makes up for it.")
+    })
+
+    // Recovery gets the credit in some script just if the flush is spare in all of them.
+    expect credited.is_empty() == (spare.size < scripts.size)
+  }
 }

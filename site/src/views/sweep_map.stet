@@ -1,11 +1,11 @@
 // The sweep's results, with a row for each procedure and a square for each cut point.
 import icons { Icon }
 import ../bench
-import ../narration { point_names }
+import ../narration { point_names, spare_text }
 import ../procedure { Procedure }
 import ../sweep { Failure }
 import ../sweeper { Row }
-import ../wording { failure_text, flushed, journal_text, procedure_text }
+import ../wording { failure_text, procedure_text }
 
 pub view SweepPanel() {
   <section id="sweep" class="panel" aria-label="Sweep">
@@ -149,9 +149,7 @@ view Legend() {
 view SpareFlushes() {
   for row in sweeper.rows key row.procedure {
     if row.procedure.skipped is [flush] and row.failures().is_empty() {
-      <p class="spare">
-        "Skipping the flush after {flushed(flush)}, and no other, breaks no rule in this script with {journal_text(row.procedure.journal).lower_ascii()}. Recovery makes up for it."
-      </p>
+      <p class="spare">{spare_text(flush, row.procedure.journal, bench.script)}</p>
     }
   }
 }
