@@ -29,6 +29,11 @@ been tried in Chromium.
   1. An update is half applied.
   2. An update is lost or half applied.
   3. An acknowledged update is lost.
+- **Read the notes under the map.** There's one for each flush that can be skipped alone without a
+  failure. That may be luck, if a setting that an update changes has a value from 0xFFFF0000 up, or
+  the same value twice, counting the one that it starts with. The note names the first such setting
+  in the list, and the first of those reasons that fits. Only if there's none does it say that
+  recovery makes up for the flush.
 - **Edit the script** to enter your own settings and updates. All that you write is kept in your
   browser as you type, finished or not, and the editor lists it until you delete it. A reload
   brings back the script that was last used in any tab.
@@ -171,6 +176,8 @@ These are only tested:
   1 allows either outcome for an unacknowledged update, and rule 3 is about a finished recovery.
 - That a third cut fails at no point where two can't, so that "Always recovers" is true with flushes
   skipped. The sweep is compared with a search of any number of cuts, on small generated scripts.
+- That a flush which recovery is said to make up for isn't needed by the same updates with other
+  values. Small generated scripts are each swept with three sets of values.
 - That a square has the same cuts, whichever points were swept before it.
 - That the sweep ends in a reasonable time. The largest script is swept at every size, in either
   order and with every set of skips. Generated scripts of values that can't be torn are swept too.

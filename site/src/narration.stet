@@ -1,12 +1,13 @@
 // Says what a step does, and why.
-import ./device { Fate, Page, Slot, Write, close_slot, commit_slot }
+import ./device { Fate, Page, Slot, Write, close_slot, commit_slot, torn_value }
 import ./history { Outage, frames_from }
 import ./procedure { Flush, JournalSize, Procedure }
 import ./recovery { Recovery, remedy_for, restored_value, trusted_entries }
 import ./script { Script }
 import ./terminal { Terminal }
 import ./wording {
-  assignment_text, cell_name, count_text, flushed, journal_text, stored_text, value_text, write_text,
+  assignment_text, cell_name, count_text, flushed, journal_text, stored_text, value_text,
+  write_text,
 }
 import ./writer { Writer }
 
@@ -217,7 +218,27 @@ pub fn point_names(script: Script, procedure: Procedure) -> List<Text> {
 
 // The note for a flush that the sweep has skipped alone, without finding a failure.
 pub fn spare_text(flush: Flush, journal: JournalSize, script: Script) -> Text {
-  "Skipping the flush after {flushed(flush)}, and no other, breaks no rule in this script with {journal_text(journal).lower_ascii()}. Recovery makes up for it."
+  "Skipping the flush after {flushed(flush)}, and no other, breaks no rule in this script with {journal_text(journal).lower_ascii()}. {why_spare(script)}"
+}
+
+// The sweep judges only the stored values. It can miss a tear that leaves a value whole, or one
+// value standing in for its equal, so recovery gets the credit only where neither can happen.
+fn why_spare(script: Script) -> Text {
+  changes = script.updates.flat_map(update => update.changes)
+  for setting, name in script.names {
+    given = changes.filter(change => change.setting == setting).map(change => change.value)
+    if given.is_empty() { continue }
+    values = [script.states[0][setting]] + given
+    if values.any(value => torn_value(value) == value) {
+      return "That may be luck, since {name} has a value that a tear can't harm. Try values below 0xFFFF0000."
+    }
+
+    if Set.of(values).size < values.size {
+      return "That may be luck, since {name} has the same value twice. Try values that all differ."
+    }
+  }
+
+  "Recovery makes up for it."
 }
 
 // How to cause a failure, as what each cut does to the writes that it catches.

@@ -1,5 +1,6 @@
 import ./examples { Example }
 import ./history { Cut, midwrite, replay }
+import ./parser { parse }
 
 fn captions(procedure: Procedure, cuts: [Cut]) -> List<Caption> {
   frames = replay(Terminal(Example.firmware.script(), procedure), cuts).frames
@@ -98,4 +99,22 @@ test "erases are counted apart from writes, and a recipe names every one" {
     == "The cut caught 6 writes and 4 erases in the cache: 1 torn, 9 landed."
   expect recipe_text(outages, script)
     == "Tear erase of close mark. Land 6 writes, erase of key_slot record, erase of key_check record, erase of commit mark."
+}
+
+test "no example's spare flush is put down to luck" {
+  expect why_spare(each(Example.all).script()) == "Recovery makes up for it."
+}
+
+test "a value counts wherever its setting has it, and not where another does" {
+  (text, found) = each(
+    ("a = 0xFFFFFFFF\nupdate Go\na = 1", "a has a value that a tear can't harm"),
+    ("a = 1\nupdate Go\na = 1\nupdate On\na = 4294901760", "a has a value that a tear can't harm"),
+    (
+      "a = 1\nupdate Go\na = 2\nupdate On\na = 3\nupdate Back\na = 0x2",
+      "a has the same value twice",
+    ),
+    ("a = 1\nb = 2\nupdate Go\na = 2\nupdate On\nb = 1", "Recovery makes up for it"),
+  )
+
+  expect why_spare(parse(text)).contains(found)
 }
