@@ -39,6 +39,14 @@ pub fn open_with(script: Str) -> BrowserTab {
   tab
 }
 
+pub fn use_script(tab: BrowserTab, text: Str) {
+  tab.click("Edit the script")
+  tab.type("Script", text)
+  tab.click("Use this script")
+}
+
+pub fn shelved(tab: BrowserTab) -> List<Text> { tab.texts(css(".kept button:first-child")) }
+
 pub fn step(tab: BrowserTab, count: Int) {
   for _ in 0..count { tab.click("Step") }
 }

@@ -1,19 +1,11 @@
 import json
 import random
 import test_tabs { BrowserTab, becomes_true, css, open_tab }
-import ../helpers { cut_after, finish, stored }
+import ../helpers { cut_after, finish, shelved, stored, use_script }
 
 with test_tabs
 
 const tiny = "tip = 5\nfee = 6\nupdate Raise both\n  fee = 60\n  tip = 50"
-
-fn use_script(tab: BrowserTab, text: Str) {
-  tab.click("Edit the script")
-  tab.type("Script", text)
-  tab.click("Use this script")
-}
-
-fn shelved(tab: BrowserTab) -> List<Text> { tab.texts(css(".kept button:first-child")) }
 
 test "a new script starts the bench over, and outlasts a reload" {
   tab = open_tab("/")
