@@ -8,7 +8,7 @@ It's a page with no server, written in Stet. Stet's pages are experimental, and 
 been tried in Chromium.
 
     stet run      # serves it on port 8080, and needs Node 22.15 or later
-    stet test     # runs the tests, some of them in Chromium
+    stet test     # runs the tests, some of them in Chromium, and with --scripts, test/crash.mjs
     stet prove    # proves the claims
     stet release  # writes the site to site/dist
 
@@ -35,8 +35,9 @@ been tried in Chromium.
   in the list, and the first of those reasons that fits. Only if there's none does it say that
   recovery makes up for the flush.
 - **Edit the script** to enter your own settings and updates. All that you write is kept in your
-  browser as you type, finished or not, and the editor lists it until you delete it. A reload
-  brings back the script that was last used in any tab.
+  browser as you type, finished or not, and the editor lists it until you delete it or type over
+  it. A reload brings back the script that was last used in any tab. Whatever you typed, used or
+  deleted five seconds before the browser is killed outlasts that too.
 
 The keys are → and ← to step, P to play, X to pull the plug and R to start over. In the
 script's text Tab indents, so press Escape to leave it, and again to close the editor.
@@ -55,6 +56,10 @@ either case.
 A setting whose starting value is written in hex is a hex setting, and the page shows all its values
 as `0x` and eight capital digits. Other settings are shown in decimal. How an update spells its
 value makes no difference, and the editor keeps the text as it was typed.
+
+Scripts are kept in IndexedDB. Those that an earlier version of the page left in localStorage are
+copied as the page opens, in their order. So is its script in use, unless this version has one
+already. The old copies are never changed, even by deleting a script.
 
 ## The model
 
@@ -186,6 +191,9 @@ These are only tested:
   they're gathered, and all that it draws and says. Page tests read back the values, the journal,
   the cache, the ticks, the map and the table. The tick for torn records is always given, on the
   strength of rule 2.
+- That scripts outlast a crash. The list and the script in use are compared with a plain model
+  through random moves, and test/crash.mjs kills a real Chromium. Cutting the computer's own power
+  hasn't been tried.
 
 The page's own code keeps guards, which are checked as it runs. They see that an index is in range,
 and that only a script that can be read is used.

@@ -52,9 +52,10 @@ if (!chromium) {
   process.exit(0);
 }
 
-await serve(process.env.SITE, process.env.PORT);
+const server = await serve(process.env.SITE, process.env.PORT ?? 0);
+const url = `http://127.0.0.1:${server.address().port}`;
 for (const steps of [typingAndUsingOutlastACrash, deletingOutlastsACrash]) {
-  await withBrowser(process.env.URL, steps).catch((error) => {
+  await withBrowser(url, steps).catch((error) => {
     console.error(`${steps.name}: ${error.message}`);
     process.exitCode = 1;
   });

@@ -1,3 +1,6 @@
+/* Taller than the page will be, so that a reload can go back to where it was scrolled. */
+.placeholder { height: 400rem }
+
 header { display: flex; flex-wrap: wrap; align-items: center; justify-content: space-between; gap: 0.5rem 1rem }
 .actions { display: flex; flex-wrap: wrap; gap: 0.375rem }
 hgroup p { color: var(--muted-foreground) }

@@ -2,6 +2,7 @@ import icons { Icon }
 import widgets/dialog
 import widgets/shortcuts
 import widgets/tooltips
+import ./bench
 import ./keys
 import ./sweeper
 import ./views/controls { Controls }
@@ -15,7 +16,12 @@ import ./views/story { Story }
 import ./views/sweep_map { SweepPanel }
 import ./views/switches { Switches }
 
+// Nothing is drawn until the script is known, so that no other is shown or edited in its place.
 view Page() {
+  if bench.is_ready { <Workbench/> } else { <div class="placeholder"></div> }
+}
+
+view Workbench() {
   var listener = shortcuts.Listener()
 
   <main

@@ -1,5 +1,4 @@
 // The state of the bench: one terminal, and what has been done to it.
-import storage
 import ./device { Fate }
 import ./examples { Example }
 import ./history { Cut, History, frames_from, midwrite, replay }
@@ -12,11 +11,10 @@ import ./verdict { Difference, differences, promise_of, verdict_on }
 
 const step_time = 900ms
 
-// The saved script is only read as the page opens, so that another tab can't swap it partway
-// through.
-live saved_text = storage.slot("script", Text(Example.morning.text))
+// It's false for a moment after the page opens, until the saved script has been read.
+pub var is_ready = false
 
-pub var script_text = usable_text(@saved_text.value)
+pub var script_text = Text(Example.morning.text)
 pub live script = parse(@script_text) catch _ { panic("only a script that can be read is used") }
 
 // A skip that this script never comes to is remembered, and counts again once a page is reused.
@@ -53,12 +51,20 @@ pub live wrong_settings: List<Difference> = if @terminal.is_recovered() {
   []
 }
 
-fn usable_text(saved: Str) -> Text {
-  if mistake_in(saved) is none { saved } else { Example.morning.text }
-}
+// The saved script is only read as the page opens, so that another tab can't swap it partway
+// through.
+task open_saved_script {
+  run while not shelf.is_loading
 
-// The saved text may not be on the shelf, and if it has a mistake, it's not on the bench either.
-task shelve_saved_text { shelf.keep_copy(@saved_text.value) }
+  shelf.carry_over()
+  if shelf.last_used is some(text) {
+    // It may not be on the shelf, and if it has a mistake, it won't be on the bench either.
+    shelf.keep_copy(text)
+    if mistake_in(text) is none { @script_text = text }
+  }
+
+  @is_ready = true
+}
 
 fn before_each_step(frames: [Terminal]) -> List<Terminal> { frames[..frames.size - 1] }
 
@@ -106,7 +112,7 @@ pub fn set_script(text: Str) {
 
   go_to(0)
   @script_text = text
-  @saved_text.set(text)
+  shelf.set_last_used(text)
 }
 
 pub fn set_order(order: Order) { set_procedure(Procedure { ..@choices, order }) }

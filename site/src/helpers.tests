@@ -34,7 +34,7 @@ pub const key_and_image = """
 
 pub fn open_with(script: Str) -> BrowserTab {
   tab = open_tab("/")
-  tab.store(:local, "script", json.encode(Text(script)))
+  tab.store_file("chosen/script", json.encode(Text(script)).bytes)
   tab.reload()
   tab
 }

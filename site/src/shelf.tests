@@ -1,6 +1,7 @@
+import json
 import random
-import test_tabs { BrowserTab, css, open_tab }
-import ./helpers { shelved, stored }
+import test_tabs { BrowserTab, css, open_blank_tab, open_tab }
+import ./helpers { shelved, stored, use_script }
 
 with test_tabs
 
@@ -82,4 +83,78 @@ test "after any moves and crashes, the list and the script in use are those of a
     expect shelved(tab) == List.filled_by(model.shown().size, at => model.label(at)).reversed()
     expect stored(tab).cut(' ').0 == "{model.in_use}"
   }
+}
+
+const first = "a = 1\nupdate First\na = 2"
+const second = "a = 3\nupdate Second\na = 4"
+
+// Leaves what an earlier version of the page would. The ids are in the opposite order to the texts.
+fn keep_in_slots(tab: BrowserTab, texts: [Str], last_used: Str) {
+  fields = List.filled_by(texts.size, at => "\"{999 - at}\":{json.encode(Text(texts[at]))}")
+  tab.store(:local, "shelf", "\{\"texts\":\{{fields.join(",")}}}")
+  tab.store(:local, "script", json.encode(Text(last_used)))
+}
+
+fn upgraded_from(texts: [Str], last_used: Str) -> BrowserTab {
+  tab = open_blank_tab()
+  keep_in_slots(tab, texts, last_used)
+  tab.visit("/")
+  tab
+}
+
+fn listed(tab: BrowserTab) -> List<Text> {
+  tab.click("Edit the script")
+  shelved(tab)
+}
+
+test "an earlier version's scripts carry over, and one that's deleted stays so" {
+  tab = upgraded_from([first, second], second)
+  expect stored(tab) == "3" and listed(tab) == ["2. Second", "1. First"]
+  tab.click("Delete 1. First")
+  tab.click("Delete")
+  tab.reload()
+  expect stored(tab) == "3" and listed(tab) == ["1. Second"]
+}
+
+test "a long list keeps its order, and the script in use needn't be the newest" {
+  texts = List.filled_by(12, at => "a = {at}\nupdate T{at + 1}\na = 99")
+  tab = upgraded_from(texts.map(text => text[..]), texts[4])
+  tab.reload()
+  expect stored(tab) == "4"
+  expect listed(tab) == List.filled_by(12, at => "{12 - at}. T{12 - at}")
+}
+
+test "what's carried over outlasts a crash that sets the old slots back" {
+  tab = upgraded_from([first, second], second)
+  if each(true, false) {
+    crash(tab)
+  } else {
+    keep_in_slots(tab, [first], first)
+    tab.reload()
+  }
+
+  expect stored(tab) == "3" and listed(tab) == ["2. Second", "1. First"]
+}
+
+test "a script that's used after the carrying over stays in use, and is the newest" {
+  tab = upgraded_from([first], first)
+  use_script(tab, second)
+  tab.reload()
+  expect stored(tab) == "3" and listed(tab) == ["2. Second", "1. First"]
+}
+
+test "what's typed in a tab that still has an earlier version is carried over too" {
+  tab = upgraded_from([first, "a = "], first)
+  keep_in_slots(tab, [first, second], first)
+  tab.reload()
+  expect listed(tab) == ["3. Second", "2. Unfinished", "1. First"]
+}
+
+test "if storage is full, the page says so, and still has the earlier version's scripts" {
+  tab = open_blank_tab()
+  keep_in_slots(tab, [first, second], second)
+  tab.set_storage_full(true)
+  tab.visit("/")
+  expect tab.has_text(css("body"), "be saved")
+  expect stored(tab) == "3" and listed(tab) == ["2. Second", "1. First"]
 }

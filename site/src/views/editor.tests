@@ -54,10 +54,20 @@ test "Escape keeps a draft for later, and Cancel goes back to the script in use"
   expect tab.value("Script") == Example.morning.text and stored(tab) == "1 4021 826 50 100"
 }
 
+// Saves the script in use, either where this page does or where earlier versions did.
+fn save_and_reload(tab: BrowserTab, saved: Str, is_old: Bool) {
+  if is_old {
+    tab.store(:local, "script", saved)
+  } else {
+    tab.store_file("chosen/script", saved.bytes)
+  }
+
+  tab.reload()
+}
+
 test "saved text that isn't a script gives way to the first example" {
   tab = open_tab("/")
-  tab.store(:local, "script", each(`"nonsense"`, "[1"))
-  tab.reload()
+  save_and_reload(tab, each(`"nonsense"`, "[1"), each(true, false))
   expect stored(tab) == "1 4021 826 50 100"
 }
 
@@ -128,8 +138,7 @@ test "an unfinished draft outlasts a reload" {
 
 test "saved text with a mistake in it can still be had from the editor" {
   tab = open_tab("/")
-  tab.store(:local, "script", `"nonsense"`)
-  tab.reload()
+  save_and_reload(tab, `"nonsense"`, each(true, false))
   expect texts_on_offer(tab).has("nonsense")
 }
 
