@@ -158,3 +158,24 @@ test "if storage is full, the page says so, and still has the earlier version's 
   expect tab.has_text(css("body"), "be saved")
   expect stored(tab) == "3" and listed(tab) == ["2. Second", "1. First"]
 }
+
+test "a script that's deleted and then used is back on the list, once" {
+  set_time_limit(2m)
+  tab = open_tab("/")
+  tab.click("Edit the script")
+  tab.type("Script", "tip = 5\nupdate Raise the tip\ntip = 6")
+  tab.click("Cancel")
+  for label in [
+    "Edit the script", "1. Raise the tip", "Delete 1. Raise the tip", "Delete", "Use this script",
+    "Edit the script", "End of day", "Use this script",
+  ] {
+    tab.click(label)
+  }
+
+  expect listed(tab) == ["1. Raise the tip"]
+  tab.reload()
+  expect listed(tab) == ["1. Raise the tip"]
+  tab.click("1. Raise the tip")
+  tab.click("Use this script")
+  expect stored(tab) == "5" and listed(tab) == ["1. Raise the tip"]
+}
