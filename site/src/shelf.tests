@@ -35,10 +35,11 @@ fn Model.start_from(edit self, script: Int) {
   @is_typed = false
 }
 
-type Move = write | use | example | delete | cancel | reload | crash
+type Move = write | use | example | choose | delete | cancel | reload | crash
 
-// Makes the move on the page too. `number` is that of no script so far.
-fn Model.make_move(edit self, tab: BrowserTab, move: Move, number: Int) {
+// Makes the move on the page too. `number` is that of no script so far, and `place` is where the
+// one to choose or delete is listed.
+fn Model.make_move(edit self, tab: BrowserTab, move: Move, number: Int, place: Size?) {
   match move {
     :write => {
       tab.type("Script", "a={number}\nupdate {number}\na=0")
@@ -50,12 +51,17 @@ fn Model.make_move(edit self, tab: BrowserTab, move: Move, number: Int) {
     :use => {
       tab.click("Use this script")
       @in_use = @in_editor
+      if not (@listed + [morning, end_of_day]).has(@in_use) { @listed.push(@in_use) }
     }
     :example => {
       tab.click("End of day")
       @start_from(end_of_day)
     }
-    :delete => if @shown().find_last_where(script => script != @in_use) is some(at) {
+    :choose => if place is some(at) {
+      tab.click(@label(at))
+      @start_from(@listed[at])
+    }
+    :delete => if place is some(at) {
       tab.click("Delete {@label(at)}")
       tab.click("Delete")
       _ = @listed.remove(at)
@@ -71,17 +77,35 @@ fn Model.make_move(edit self, tab: BrowserTab, move: Move, number: Int) {
   }
 }
 
-// The moves come from seeds, since a test with parameters may give two pages the same UUIDs.
+// Each choice of these four moves, and then each way to leave the editor.
+fn every_visit() -> List<List<Move>> {
+  var visits: List<List<Move>> = [[]]
+  for move in [Move.example, :choose, :write, :delete] {
+    visits.append(visits.map(visit => visit + [move]))
+  }
+
+  [Move.use, :cancel, :reload, :crash].flat_map(last => visits.map(visit => visit + [last]))
+}
+
+// The order comes from a seed, since a test with parameters may give two pages the same UUIDs.
 test "after any moves and crashes, the list and the script in use are those of a plain model" {
   set_time_limit(4m)
-  var rng = random.new(each(0..4)), model = Model {}
-  choices = Move.all[..] + [Move.write, Move.write, Move.use]
+  var rng = random.new(1), visits = every_visit(), model = Model {}, number = 100
+  rng.shuffle(edit visits)
+  quarter = each(0..4)
   tab = open_tab("/")
   tab.click("Edit the script")
-  for number in 100..140 {
-    model.make_move(tab, choices[rng.below(choices.size)], number)
-    expect shelved(tab) == List.filled_by(model.shown().size, at => model.label(at)).reversed()
-    expect stored(tab).cut(' ').0 == "{model.in_use}"
+  stocking: List<Move> = [:write, :cancel, :write, :cancel, :write, :cancel]
+  for visit in [stocking] + visits[quarter * 16..][..16] {
+    // A visit's moves are all about one script, if there's any that can be deleted.
+    others = model.listed.filter(script => script != model.in_use)
+    place = if others.is_empty() { none } else { model.listed.find(others[rng.below(others.size)]) }
+    for move in visit {
+      number += 1
+      model.make_move(tab, move, number, place)
+      expect shelved(tab) == List.filled_by(model.shown().size, at => model.label(at)).reversed()
+      expect stored(tab).cut(' ').0 == "{model.in_use}"
+    }
   }
 }
 
