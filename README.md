@@ -36,8 +36,9 @@ been tried in Chromium.
   recovery makes up for the flush.
 - **Edit the script** to enter your own settings and updates. All that you write is kept in your
   browser as you type, finished or not, and the editor lists it until you delete it or type over
-  it. A reload brings back the script that was last used in any tab. Whatever you typed, used or
-  deleted five seconds before the browser is killed outlasts that too.
+  it. Using a script lists it as the newest, unless that text is listed already or is an example. A
+  reload brings back the script that was last used in any tab. Whatever you typed, used or deleted
+  five seconds before the browser is killed outlasts that too.
 
 The keys are → and ← to step, P to play, X to pull the plug and R to start over. In the
 script's text Tab indents, so press Escape to leave it, and again to close the editor.
@@ -191,9 +192,9 @@ These are only tested:
   they're gathered, and all that it draws and says. Page tests read back the values, the journal,
   the cache, the ticks, the map and the table. The tick for torn records is always given, on the
   strength of rule 2.
-- That scripts outlast a crash. The list and the script in use are compared with a plain model
-  through random moves, and test/crash.mjs kills a real Chromium. Cutting the computer's own power
-  hasn't been tried.
+- That scripts stay listed, and outlast a crash. The list and the script in use are compared with a
+  plain model through many visits to the editor, and test/crash.mjs kills a real Chromium. Cutting
+  the computer's own power hasn't been tried.
 
 The page's own code keeps guards, which are checked as it runs. They see that an index is in range,
 and that only a script that can be read is used.

@@ -112,7 +112,7 @@ pub fn set_script(text: Str) {
 
   go_to(0)
   @script_text = text
-  shelf.set_last_used(text)
+  shelf.keep_as_used(text)
 }
 
 pub fn set_order(order: Order) { set_procedure(Procedure { ..@choices, order }) }

@@ -48,7 +48,11 @@ pub fn keep_copy(text: Str) {
   if not @entries.all.any((_, entry) => entry.text == text) { keep_draft(page.uuid(), text) }
 }
 
-pub fn set_last_used(text: Str) { @chosen.set("script", text) }
+// It may have been deleted while the editor still had it open.
+pub fn keep_as_used(text: Str) {
+  keep_copy(text)
+  @chosen.set("script", text)
+}
 
 pub fn delete(id: Str) { @entries.change(id, entry => entry.text = none) }
 
@@ -67,5 +71,5 @@ pub fn carry_over() {
     if not @entries.all.has(id) { keep_draft(id, text) }
   }
 
-  if @last_used is none and @old_last_used.found is some(text) { set_last_used(text) }
+  if @last_used is none and @old_last_used.found is some(text) { keep_as_used(text) }
 }
