@@ -150,3 +150,33 @@ test "any script that's written out is read back with the states that it describ
   expect script.updates.map(update => update.title)
     == List.filled_by(updates.size, at => "Number {at}")
 }
+
+test "in a title, a # is kept just if a digit comes straight after it" {
+  (line, title) = each(
+    ("update Load key #2", "Load key #2"),
+    ("update Load key #2 # the spare", "Load key #2"),
+    ("update #2", "#2"),
+    ("update Go#2#3#", "Go#2#3"),
+    ("update Go # now", "Go"),
+    ("update Go #now", "Go"),
+    ("update Go # 2", "Go"),
+    ("update Go ##2", "Go"),
+    ("update Go # see #2", "Go"),
+    ("update Go #٢", "Go"),
+  )
+
+  expect parse("a = 1\n{line}\na = 2").updates[0].title == title
+}
+
+test "outside a title, every # starts a comment" {
+  script = parse("#1 of 2\na = 1\nupdate = 5 #6\nupdate Go\n#2\na = 2 #3\nupdate = 7#8")
+  expect script.states.map(state => (state[0], state[1])) == [(1, 5), (2, 7)]
+  expect complaint("a = 1\nupdate#2\na = 2")
+    == "2: Give the update a title, as in “update Rotate the key”."
+}
+
+test "a title's # and digits count toward its 40 characters" {
+  expect complaint("a = 1\nupdate {"x".repeat(37)} #2 # more\na = 2") == "none"
+  expect complaint("a = 1\nupdate {"x".repeat(38)} #2\na = 2")
+    == "2: Keep the title to 40 characters."
+}
