@@ -180,3 +180,37 @@ test "a title's # and digits count toward its 40 characters" {
   expect complaint("a = 1\nupdate {"x".repeat(38)} #2\na = 2")
     == "2: Keep the title to 40 characters."
 }
+
+// Text is built from these, so that a # comes before and after every kind of thing.
+type Piece = u8 where it < 9
+const pieces: List<Text> = ["Go", "é", " ", "\t", "7", "#2", "#0", "=", "#"]
+
+// None of these leaves a # that would start a comment.
+type TitlePieces = List<Piece> where it.size <= 12 and it.all(piece => piece != 8)
+
+fn joined(picks: [Piece]) -> Text { picks.map(pick => pieces[pick]).join("") }
+
+test "any title is read back whole, and no comment shows in it or changes a value" (
+  middle: TitlePieces,
+  comment: List<Piece>,
+) {
+  (title, rest) = (each("Go", "#1") + joined(middle), joined(comment))
+  ending = each("", "#", "# {rest}", "#x{rest}", " ##{rest}")
+  script = parse("#{rest}\na = 1#{rest}\n  update {title}{ending}\na = 2 #{rest}")
+  expect script.updates.map(update => update.title) == [Text(title.trim())]
+  expect script.states.map(state => state[0]) == [1, 2]
+}
+
+// Any # used to start a comment, and scripts that were written then are still kept.
+test "cutting each line at its first # changes nothing of a script but its titles" (
+  after_update: List<Piece>,
+  after_value: List<Piece>,
+) {
+  text = "update = 1\nupdate Go\nupdate = 2{joined(after_value)}\nupdate {joined(after_update)}"
+    + each("", "\nupdate = 3")
+
+  whole = parse(text) catch _ { return }
+  cut = parse(text.lines().map(line => line.cut('#').0).join("\n")) catch _ { return }
+  expect whole.states == cut.states and whole.names == cut.names
+  expect whole.updates.map(update => update.changes) == cut.updates.map(update => update.changes)
+}
