@@ -54,13 +54,20 @@ A script has up to 8 settings and 5 updates, each with 1 to 4 changes. A value i
 from 0 that fits in 32 bits. Write it in decimal, or as `0x` or `0X` and one to eight hex digits of
 either case.
 
+A title has up to 40 characters. In a title, a `#` with a digit straight after it is part of the
+title, and counts toward those. Every other `#` starts a comment, which runs to the end of the line.
+So `update Load key #2 # the spare` is titled "Load key #2". The editor leaves such a script
+uncolored, since its colors would show the `#2` as a comment.
+
 A setting whose starting value is written in hex is a hex setting, and the page shows all its values
 as `0x` and eight capital digits. Other settings are shown in decimal. How an update spells its
 value makes no difference, and the editor keeps the text as it was typed.
 
 Scripts are kept in IndexedDB. Those that an earlier version of the page left in localStorage are
 copied as the page opens, in their order. So is its script in use, unless this version has one
-already. The old copies are never changed, even by deleting a script.
+already. The old copies are never changed, even by deleting a script. If the script in use can no
+longer be read, as when a `#2` makes a title too long, the page opens with the first example, and
+lists that script as "Unfinished".
 
 ## The model
 
@@ -170,9 +177,9 @@ looks spare in one script may be needed in another. With flushes skipped:
 
 These are only tested:
 
-- That a script's text is read rightly: hex values, other decimal ones, and which setting and update
-  each belongs to. Also that a value's spelling changes only how its setting is shown. Generated
-  scripts are written out in any spellings, and read back.
+- That a script's text is read rightly: titles, comments, hex values, other decimal ones, and which
+  setting and update each belongs to. Also that a value's spelling changes only how its setting is
+  shown. Generated scripts are written out in any spellings, and read back.
 - That a stored value which was never sent is called torn.
 - That a cut does to each write or erase what its fate says. The proofs would also hold of a cut
   that did less harm, so it's compared with a plain model.

@@ -1,4 +1,5 @@
-// Reads a script from text such as this, where # starts a comment.
+// Reads a script from text such as this. A # starts a comment, unless it's in a title and has a
+// digit straight after it.
 //
 //     key_slot = 1
 //     key_check = 0xFB5
@@ -35,7 +36,7 @@ pub fn parse(text: Str) -> Script fails Mistake {
     statement = line.cut('#').0.trim()
     if statement.is_empty() { continue }
     reader.line = index + 1
-    if title_in(statement) is some(title) {
+    if title_in(line) is some(title) {
       reader.begin_update(title)
     } else {
       reader.assign(statement)
@@ -51,10 +52,15 @@ pub fn mistake_in(text: Str) -> Mistake? {
 }
 
 // A line such as "update = 3" is about a setting, and has no title.
-fn title_in(statement: Str) -> Str? {
-  rest = try statement.strip_prefix("update")
-  if not rest.is_empty() and not rest[0].is_space() { return none }
-  if rest.trim().starts_with("=") { none } else { rest.trim() }
+pub fn title_in(line: Str) -> Str? {
+  rest = try line.trim().strip_prefix("update")
+  if rest.is_empty() or rest[0] == '#' { return "" }
+  if not rest[0].is_space() or rest.trim().starts_with("=") { return none }
+  for at, byte in rest.bytes {
+    if byte == '#' and rest.bytes.get(at + 1) is not some('0'..='9') { return rest[..at].trim() }
+  }
+
+  rest.trim()
 }
 
 fn Reader.begin_update(edit self, title: Str) fails Mistake {

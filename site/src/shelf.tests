@@ -203,3 +203,11 @@ test "a script that's deleted and then used is back on the list, once" {
   tab.click("Use this script")
   expect stored(tab) == "5" and listed(tab) == ["1. Raise the tip"]
 }
+
+test "a kept script whose title is now too long is still on offer" {
+  long = "a = 7\nupdate {"x".repeat(38)} #2\na = 8"
+  tab = upgraded_from([long, first], long)
+  expect stored(tab) == "1 4021 826 50 100" and listed(tab) == ["2. First", "1. Unfinished"]
+  tab.click("1. Unfinished")
+  expect tab.value("Script") == long and tab.is_visible("Line 2: Keep the title to 40 characters.")
+}

@@ -6,7 +6,7 @@ import widgets/dialog
 import ../bench
 import ../cell { max_settings }
 import ../examples { Example }
-import ../parser { Mistake, mistake_in }
+import ../parser { Mistake, mistake_in, title_in }
 import ../script { max_changes, max_updates }
 import ../shelf
 
@@ -51,10 +51,14 @@ view Editor(edit draft: Text, draft_id: Str, on.choose: Text, on.cancel, on.use)
   live mistake = mistake_in(@draft)
   live marks: List<Mark> = if @mistake is some(found) { [mark_for(found, @draft)] } else { [] }
 
+  // TOML's colors would show part of such a title as a comment.
+  live has_hash_in_title = @draft.lines().any(line => title_in(line)?.has('#') == true)
+
   <h2>"Your script"</h2>
   <p class="note">
     "List up to {max_settings} settings, and then up to {max_updates} updates that each change 1 to {max_changes} of them. "
     "A value is a whole number that fits in 32 bits, in decimal or as 0x and 1 to 8 hex digits. A setting that starts in hex is shown in hex. "
+    "A # starts a comment, but in a title, a # with a digit straight after it is part of the title. "
     "All that you write is kept in this browser."
   </p>
   <div class="examples">
@@ -70,7 +74,7 @@ view Editor(edit draft: Text, draft_id: Str, on.choose: Text, on.cancel, on.use)
   <CodeField
     aria-label="Script"
     value={edit @draft}
-    language="toml"
+    language={if @has_hash_in_title { "" } else { "toml" }}
     marks={@marks}
     autofocus
     on.input={shelf.keep_draft(draft_id, value)}

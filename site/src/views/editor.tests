@@ -224,3 +224,22 @@ test "whatever is done in two tabs, nothing that was written is lost" {
   offered = texts_on_offer(open_tab("/"))
   expect written.filter(text => not offered.has(text)) == []
 }
+
+test "the hint gives the rule for #, and a title keeps its number wherever it's shown" {
+  set_time_limit(2m)
+  tab = open_tab("/")
+  tab.click("Edit the script")
+  expect tab.has_text(
+    css("dialog"),
+    "A # starts a comment, but in a title, a # with a digit straight after it is part of the title.",
+  )
+  comments = css("dialog [class*=comment]")
+  tab.type("Script", "a = 1 #1\nupdate Load key\na = 2")
+  expect tab.texts(comments) == ["#1"]
+  tab.type("Script", "a = 1\nupdate Load key #1\na = 2\nupdate Load key #2\na = 3")
+  expect tab.texts(comments).is_empty()
+  tab.click("Use this script")
+  expect tab.texts(css(".map-head .update")) == ["1. Load key #1", "2. Load key #2"]
+  tab.click("Edit the script")
+  expect shelved(tab) == ["1. Load key #1"]
+}
