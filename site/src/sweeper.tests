@@ -300,3 +300,18 @@ test "with one page, the largest script's timeline and map are still usable on a
   expect headline(tab) == "An update is half applied"
   expect not tab.overflows_horizontally(css("html"))
 }
+
+test "a recipe whose first cut catches nothing begins by saying so" {
+  tab = open_with("a = 1\nupdate Go\na = 2")
+  tab.click("Run the sweep")
+  finish_sweep(tab)
+  recipes = [2, 3, 5, 6, 8].map(steps => {
+    label = "Replay step {steps}, Skip flushing the restored settings"
+    if not tab.is_visible(label) { tab.click("Next page") }
+    tab.texts(css(".failures tbody tr:has([aria-label='{label}']) .recipe")).join("|")
+  })
+
+  second_cut = "Then cut after recovery step 6. Tear a = 1. Land close mark."
+  expect recipes[..2] == ["Land a record. {second_cut}", "No writes are waiting. {second_cut}"]
+  expect recipes[2..].all(recipe => recipe.starts_with("No writes are waiting. Then cut after"))
+}
