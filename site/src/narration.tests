@@ -118,3 +118,30 @@ test "a value counts wherever its setting has it, and not where another does" {
 
   expect why_spare(parse(text)).contains(found)
 }
+
+type Pauses = List<(u8, Fate)> where 1 <= it.size <= 2
+
+test "any recipe begins with what its first cut finds, and goes on to each later cut" (
+  procedure: Procedure,
+  pauses: Pauses,
+) {
+  start = Terminal(Example.morning.script(), procedure)
+  var cuts = List<Cut>(), waiting = List<Size>()
+  for (pause, fate) in pauses {
+    frames = replay(start, cuts).frames
+    steps = pause % frames.size
+    waiting.push(frames[steps].device.cache.size)
+    cuts.push(Cut { steps, fates: List.filled(frames[steps].device.cache.size, fate) })
+  }
+
+  recipe = recipe_text(replay(start, cuts).outages, start.script)
+  parts = recipe.split_text(" Then cut after recovery step ").list()
+  expect parts.size == cuts.size
+  if waiting[0] == 0 {
+    expect parts[0] == "No writes are waiting."
+  } else {
+    expect parts[0].cut(' ').0 == ["Lose", "Tear", "Land"][Int(pauses[0].1)]
+  }
+
+  expect not parts[1..].any(part => part.contains("waiting"))
+}
