@@ -25,7 +25,8 @@ been tried in Chromium.
   skipped. A square shows the worst failure that one cut can cause there, over all its fates. If one
   can't fail, it shows the worst with a second cut anywhere in the recovery. So where one cut fails,
   a second might do worse than the square says. The table below the map has the same failures, and
-  either can replay them on the bench. From worst to mildest, they are:
+  either can replay them on the bench. A recipe there begins "No writes are waiting." if its first
+  cut catches nothing. From worst to mildest, the failures are:
   1. An update is half applied.
   2. An update is lost or half applied.
   3. An acknowledged update is lost.

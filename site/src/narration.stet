@@ -247,6 +247,8 @@ pub fn recipe_text(outages: [Outage], script: Script) -> Text {
   for at, outage in outages {
     if at > 0 {
       sentences.push("Then cut after recovery step {outage.steps}.")
+    } else if outage.caught.is_empty() {
+      sentences.push("No writes are waiting.")
     }
 
     for (verb, fate) in [("Lose", Fate.lost), ("Tear", Fate.torn), ("Land", Fate.landed)] {
