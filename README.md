@@ -98,7 +98,8 @@ torn erase wipes only the cell's second half, so a written cell is left torn and
 blank. Recovery starts at page 1, whichever update that serves, and never erases.
 
 Where the script reuses no page, the switch for the erased records is disabled and counts as on, and
-the sweep has no row for it. If it was off, it's off again once a page is reused.
+the sweep has no row for it. If it was off, it's off again once a page is reused, unless there has
+been a replay meanwhile. A replay sets every switch to its row's, even a disabled one.
 
 The brief left these open, and real firmware may differ:
 

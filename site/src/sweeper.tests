@@ -315,3 +315,16 @@ test "a recipe whose first cut catches nothing begins by saying so" {
   expect recipes[..2] == ["Land a record. {second_cut}", "No writes are waiting. {second_cut}"]
   expect recipes[2..].all(recipe => recipe.starts_with("No writes are waiting. Then cut after"))
 }
+
+test "a replay sets every switch to its row's, even a disabled one" {
+  tab = open_with("a = 1\nupdate Go\na = 2\nupdate On\na = 3")
+  for label in ["One page", "the erased records", "A page for each update", "Run the sweep"] {
+    tab.click(label)
+  }
+
+  finish_sweep(tab)
+  is_replayed = each(true, false)
+  if is_replayed { tab.click(square("Full procedure", 3)) }
+  tab.click("One page")
+  expect tab.is_checked("the erased records") == is_replayed
+}
