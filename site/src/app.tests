@@ -1,7 +1,7 @@
 import test_tabs { BrowserTab, css, open_tab, wait }
 import ./helpers {
   cache, choose_fate, cut_after, fates, finish, first_page, headline, largest_script,
-  lock_and_unlock, open_with, step, stored, working_memory,
+  lock_and_unlock, open_with, step, stored, story_text, working_memory,
 }
 
 with test_tabs
@@ -89,6 +89,26 @@ test "a cut wipes memory and tears the newest write, which recovery then redoes"
   expect tab.is_visible("Plan: redo page 1") and tab.is_visible("Recovery step 3 of 10")
   finish(tab)
   expect stored(tab) == "2 7733 826 50 100" and first_page(tab)[3] == "CLOSE"
+}
+
+test "a cut that catches nothing says so, and an update with no commit mark is undone" {
+  tab = open_tab("/")
+  cut_after(tab, 4)
+  expect tab.texts(css(".cut-card .note")) == ["No writes were waiting."]
+  expect story_text(tab).starts_with("The cache was empty, so flash is as it was.")
+  finish(tab)
+  expect headline(tab) == "Update 1 is wholly absent"
+  expect story_text(tab) == "It was never acknowledged, so the host still has it to send again."
+}
+
+test "a cut's card speaks of erases only if it caught some" {
+  tab = open_tab("/")
+  cut_after(tab, 9)
+  expect tab.texts(css(".cut-card .note")) == ["Choose how far each write had got."]
+  tab.click("One page")
+  cut_after(tab, 15)
+  expect tab.texts(css(".cut-card .note")) == ["Choose how far each write or erase had got."]
+  expect story_text(tab).starts_with("The cut caught 2 erases in the cache: 1 torn, 1 landed.")
 }
 
 test "a real value that begins with 0xFFFF isn't shown as torn, and tearing it does no harm" {
@@ -218,6 +238,22 @@ test "skipping the records' flush can leave an update half applied" {
   expect tab.texts(css(".rules .broken")) == ["Each update is whole or absent"]
 }
 
+test "running recovery again doesn't mend a half-applied update" {
+  tab = open_tab("/")
+  tab.click("the records")
+  cut_after(tab, 5)
+  choose_fate(tab, "key_check record", "lost")
+  choose_fate(tab, "commit mark", "landed")
+  expect fates(tab) == ["landed", "lost", "landed"]
+  finish(tab)
+  tab.click("Run recovery again")
+  wait(10s)
+  expect tab.texts(css(".steps .taken .what"))
+    == ["Page 1 is closed", "Page 2 is blank", "Page 3 is blank"]
+  expect stored(tab) == "2 4021 826 50 100" and headline(tab) == "An update is half applied"
+  expect tab.texts(css(".rules .broken")) == ["Each update is whole or absent"]
+}
+
 test "skipping the commit mark's flush can lose an acknowledged update" {
   tab = open_tab("/")
   tab.click("the commit mark")
@@ -297,6 +333,14 @@ test "the terminal's display follows it through a cut, and its plug can be pulle
   expect tab.texts(css(".terminal text")) == ["RECOVERING", "PLEASE WAIT"]
   finish(tab)
   expect tab.texts(css(".terminal text")) == ["READY", "RECOVERED"]
+}
+
+test "the terminal's display is ready for a card at the start, and has saved all at the end" {
+  tab = open_tab("/")
+  expect tab.texts(css(".terminal text")) == ["READY", "TAP CARD"]
+  expect headline(tab) == "3 updates to save, and a plug that can go at any moment"
+  tab.click("Go to step 38")
+  expect tab.texts(css(".terminal text")) == ["READY", "ALL SAVED"]
 }
 
 test "the keys drive the bench, and do nothing past either end" {

@@ -53,6 +53,8 @@ pub fn step(tab: BrowserTab, count: Int) {
 
 pub fn headline(tab: BrowserTab) -> Text { tab.texts(css(".story h2")).join("|") }
 
+pub fn story_text(tab: BrowserTab) -> Text { tab.texts(css(".story .detail")).join("|") }
+
 pub fn stored(tab: BrowserTab) -> Text { tab.texts(css(".settings dd")).join(" ") }
 
 pub fn cache(tab: BrowserTab) -> List<Text> { tab.texts(css(".cache li")) }

@@ -301,16 +301,18 @@ test "with one page, the largest script's timeline and map are still usable on a
   expect not tab.overflows_horizontally(css("html"))
 }
 
+// Turns the table's pages until it comes to this failure.
+fn recipe(tab: BrowserTab, procedure: Str, steps: Int) -> Text {
+  label = "Replay step {steps}, {procedure}"
+  while not tab.is_visible(label) { tab.click("Next page") }
+  tab.texts(css(".failures tbody tr:has([aria-label='{label}']) .recipe")).join("|")
+}
+
 test "a recipe whose first cut catches nothing begins by saying so" {
   tab = open_with("a = 1\nupdate Go\na = 2")
   tab.click("Run the sweep")
   finish_sweep(tab)
-  recipes = [2, 3, 5, 6, 8].map(steps => {
-    label = "Replay step {steps}, Skip flushing the restored settings"
-    if not tab.is_visible(label) { tab.click("Next page") }
-    tab.texts(css(".failures tbody tr:has([aria-label='{label}']) .recipe")).join("|")
-  })
-
+  recipes = [2, 3, 5, 6, 8].map(steps => recipe(tab, "Skip flushing the restored settings", steps))
   second_cut = "Then cut after recovery step 6. Tear a = 1. Land close mark."
   expect recipes[..2] == ["Land a record. {second_cut}", "No writes are waiting. {second_cut}"]
   expect recipes[2..].all(recipe => recipe.starts_with("No writes are waiting. Then cut after"))
@@ -327,4 +329,35 @@ test "a replay sets every switch to its row's, even a disabled one" {
   if is_replayed { tab.click(square("Full procedure", 3)) }
   tab.click("One page")
   expect tab.is_checked("the erased records") == is_replayed
+}
+
+test "a square's label gives its step and its result, and says if that takes a second cut" {
+  tab = open_with("a = 1\nupdate Go\na = 2")
+  tab.click("Run the sweep")
+  finish_sweep(tab)
+  expect tab.attribute(square("Skip flushing the restored settings", 0), "aria-label")
+    == "Step 0, The start: Always recovers"
+  expect tab.attribute(square("Skip flushing the restored settings", 3), "aria-label")
+    == "Step 3, Flush the records: An update is half applied, after a second cut"
+}
+
+test "if nothing fails, the table says so, and every flush has a note" {
+  tab = open_with("a = 0xFFFFFFFF\nupdate Go\na = 0xFFFFFFFF")
+  tab.click("Run the sweep")
+  finish_sweep(tab)
+  expect tab.count(css(".spare")) == 5 and tab.has_text(css(".failures"), "No cut point fails.")
+}
+
+test "with a long cache, a recipe has one write that's out of step with the rest" {
+  set_time_limit(2m)
+  tab = open_tab("/")
+  for flush in ["records", "commit mark", "settings", "close mark"] { tab.click("the {flush}") }
+  tab.click("Run the sweep")
+  finish_sweep(tab)
+  expect tallies(tab).last() == "34 of 39 fail"
+  expect [7, 9, 38].map(steps => recipe(tab, "Your 4 skips together", steps)) == [
+    "Lose key_slot record. Land key_check record, commit mark.",
+    "Lose key_slot record, key_check record, commit mark, key_check = 7733. Land key_slot = 2.",
+    "Lose 19 writes. Land key_slot = 2.",
+  ]
 }

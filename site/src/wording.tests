@@ -1,12 +1,10 @@
 import test_tabs { BrowserTab, css, open_tab }
 import ./helpers {
   cache, choose_fate, cut_after, finish, headline, key_and_image, open_with, step, stored,
-  working_memory,
+  story_text, working_memory,
 }
 
 with test_tabs
-
-fn narration(tab: BrowserTab) -> Text { tab.texts(css(".story .detail")).join("|") }
 
 test "storage shows each setting as its starting value was written, and the text is kept" {
   tab = open_tab("/")
@@ -31,7 +29,7 @@ test "leading zeros don't make a hex setting, and a small hex value is padded" {
 test "the narration, the listing, memory, the cache and the journal follow the setting" {
   tab = open_with(key_and_image)
   step(tab, 2)
-  expect narration(tab)
+  expect story_text(tab)
     .starts_with("The record has the old value, 0x008CA64D, and the new one, 0x00D5D44F,")
   expect working_memory(tab)
     == ["key_check 0x008CA64D → 0x00D5D44F", "key_expiry 1798761600 → 1830297600"]
@@ -49,7 +47,7 @@ test "a redo and an undo give a hex setting's values in hex" {
   cut_after(tab, 18)
   step(tab, 5)
   expect headline(tab) == "Redo image_crc = 0xDEADBEEF"
-  expect narration(tab).starts_with("Storage has 0xCBF43926.")
+  expect story_text(tab).starts_with("Storage has 0xCBF43926.")
   finish(tab)
   expect headline(tab) == "Update 2 is wholly applied"
   cut_after(tab, 4)
@@ -65,11 +63,11 @@ test "the fates and the outcome follow the setting, but a torn value is always i
   choose_fate(tab, "close mark", "landed")
   finish(tab)
   expect headline(tab) == "An update is half applied"
-  expect narration(tab) == "key_check is 0x008CA64D, where 0x00D5D44F belongs."
+  expect story_text(tab) == "key_check is 0x008CA64D, where 0x00D5D44F belongs."
   choose_fate(tab, "key_check = 0x00D5D44F", "torn")
   choose_fate(tab, "key_expiry = 1830297600", "torn")
   finish(tab)
   expect tab.texts(css(".torn dt")) == ["key_check", "key_expiry"]
-  expect narration(tab)
+  expect story_text(tab)
     == "key_check is 0xFFFFD44F, where 0x00D5D44F belongs. key_expiry is 0xFFFF2000, where 1830297600 belongs."
 }

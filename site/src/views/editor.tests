@@ -41,6 +41,17 @@ test "a mistake is named, and keeps the script from being used" {
   expect stored(tab) == "41 17 52380 40"
 }
 
+test "a name has up to 16 characters, may be a number, and differs from another by its case" {
+  tab = open_tab("/")
+  tab.click("Edit the script")
+  tab.type("Script", "abcdefghijklmnop = 1\nupdate Go\nabcdefghijklmnop = 2")
+  expect tab.is_visible("The script is ready to run.")
+  tab.type("Script", "abcdefghijklmnopq = 1\nupdate Go\nabcdefghijklmnopq = 2")
+  expect tab.is_visible("Line 1: A name is 1 to 16 letters, digits or underscores.")
+  tab.type("Script", "A = 1\na = 2\n7 = 3\nupdate Go\na = 5\n7 = 4")
+  expect tab.is_visible("The script is ready to run.")
+}
+
 test "Escape keeps a draft for later, and Cancel goes back to the script in use" {
   tab = open_tab("/")
   tab.click("Edit the script")
