@@ -16,10 +16,14 @@ import ./proofs/sweeping {
 import ./recovery { Work, work_on }
 import ./script { Script, Values }
 import ./terminal { Terminal }
-import ./verdict { Promise, Verdict, promise_of, verdict_on }
+import ./verdict { FailureKind, Promise, Verdict, promise_of, verdict_on }
 
 // The cuts that lead to a failure, which the bench can replay.
 pub data Failure { cuts: List<Cut>, verdict: Verdict }
+
+pub fn Failure.kind(self) -> FailureKind {
+  @verdict.failure_kind() else panic("a failure's verdict is never sound")
+}
 
 // All that matters of what a cut leaves. The fates of a page's erases multiply into thousands of
 // journals, but recovery can tell only a few dozen of them apart.
@@ -293,7 +297,9 @@ fn worse_of(take first: Failure?, take second: Failure?) -> Failure? {
 }
 
 // A search can stop at such a failure.
-fn cannot_be_worse(finding: Failure?) -> Bool { finding?.verdict.whole == :broken }
+fn cannot_be_worse(finding: Failure?) -> Bool {
+  verdict_of(finding).failure_kind() == :half_applied
+}
 
 fn verdict_of(finding: Failure?) -> Verdict {
   finding?.verdict else Verdict { whole: :kept, survival: :kept }

@@ -59,7 +59,7 @@ fn squares(
   var points = Map<(Text, Int), List<Int>>()
   for steps, finding in findings(script, Procedure { journal, skipped }) {
     failure = finding else continue
-    points.get_or_insert((failure_text(failure.verdict), failure.cuts.size), []).push(steps)
+    points.get_or_insert((failure_text(failure.kind()), failure.cuts.size), []).push(steps)
   }
 
   points
@@ -143,7 +143,8 @@ const mildest_first: List<Text> = [lost, either, half_applied]
 const worst_rank = 3
 
 fn rank_of(verdict: Verdict) -> Int {
-  1 + (mildest_first.find(failure_text(verdict)) else panic("the heading has no rank"))
+  kind = verdict.failure_kind() else panic("the bench sees no failure")
+  1 + (mildest_first.find(failure_text(kind)) else panic("the heading has no rank"))
 }
 
 // How badly a recovery ended, or 0 if it didn't fail. This has its own idea of a failure, and only
@@ -402,7 +403,7 @@ test "a failure that needs an early write and a late record is found without a l
     """
 
   var sweep = Sweep(parse(text.replace(";", "\n")), Procedure { skipped: Flush.all })
-  expect sweep.try_point(63)?.verdict.whole == :broken
+  expect sweep.try_point(63)?.kind() == :half_applied
 
   (frame, milder) = (sweep.frames[63], Verdict { whole: :unclear, survival: :unclear })
   var pending: List<Branch> = [Branch(frame)]
@@ -410,7 +411,8 @@ test "a failure that needs an early write and a late record is found without a l
   // The last two writes' nine fates are all tried.
   offered = List.filled_by(9, _ => next_fates(edit pending, frame, milder, false))
   expect offered.any(next => {
-    next is some(fates) and verdict_on(frame.after_cut(fates).finished()).whole == :broken
+    next is some(fates)
+      and verdict_on(frame.after_cut(fates).finished()).failure_kind() == :half_applied
   })
 }
 

@@ -33,7 +33,7 @@ test "the map counts and marks the failures of each skipped flush" {
   ]
 
   for steps in [5, 18, 31] {
-    expect tab.count(square("Skip flushing the records", steps, ".split")) == 1
+    expect tab.count(square("Skip flushing the records", steps, ".half-applied")) == 1
   }
 
   expect tab.count(square("Skip flushing the commit mark", 7, ".lost")) == 1
@@ -46,7 +46,7 @@ test "a square, its line in the table and their replays all give the worst failu
   set_time_limit(2m)
   tab = swept_tab()
   expect tab.texts(css(".intro .note"))[0].contains("A square shows the worst failure that one cut")
-  tab.click(square("Skip flushing the settings", 11, ".split"))
+  tab.click(square("Skip flushing the settings", 11, ".half-applied"))
   finish(tab)
   expect headline(tab) == "An update is half applied"
 
@@ -64,8 +64,10 @@ test "a failure that could be of either kind has a square of its own" {
   tab = open_with(set_and_clear)
   tab.click("Run the sweep")
   finish_sweep(tab)
-  expect tab.attribute(square("Skip flushing the records", 25, ".unclear"), "aria-label")
-    == "Step 25, Write the commit mark: An update is lost or half applied"
+  expect tab.attribute(
+    square("Skip flushing the records", 25, ".lost-or-half-applied"),
+    "aria-label",
+  ) == "Step 25, Write the commit mark: An update is lost or half applied"
   expect tab.count(square("Skip flushing the commit mark", 6, ".lost")) == 1
 }
 
@@ -124,7 +126,7 @@ test "with one page, every flush is needed, and the erased records have a row" {
   expect tab.count(css(".spare")) == 0
   expect tab.attribute(square("Skip flushing the close mark", 37), "aria-label")
     == "Step 37, Erase the commit mark: An update is half applied"
-  tab.click(square("Skip flushing the erased records", 18, ".split"))
+  tab.click(square("Skip flushing the erased records", 18, ".half-applied"))
   expect tab.is_visible("Cut after step 18") and not tab.is_checked("the erased records")
   finish(tab)
   expect headline(tab) == "An update is half applied"
@@ -295,7 +297,7 @@ test "with one page, the largest script's timeline and map are still usable on a
   tops = [0, 16, 17, 40, 41].map(steps => tab.bounding_box(square("Full procedure", steps)).y)
   expect tops[0] == tops[1] < tops[2] and tops[2] == tops[3] < tops[4]
 
-  tab.click(square("Skip flushing the erased records", 96, ".split"))
+  tab.click(square("Skip flushing the erased records", 96, ".half-applied"))
   finish(tab)
   expect headline(tab) == "An update is half applied"
   expect not tab.overflows_horizontally(css("html"))

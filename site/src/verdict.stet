@@ -24,15 +24,25 @@ pub data Verdict { whole: Tick, survival: Tick }
 
 pub fn Verdict.is_sound(self) -> Bool { @whole == :kept and @survival == :kept }
 
-// A worse failure has a higher number, and a sound verdict has 0.
-pub fn Verdict.severity(self) -> Int {
-  if @is_sound() { return 0 }
+// The three ways that a recovery can fail. A worse one has a higher severity.
+pub table FailureKind  | severity: Int {
+  lost                 | 1
+  lost_or_half_applied | 2
+  half_applied         | 3
+}
+
+// A failure in which every update is whole or absent can only be the loss of an acknowledged one.
+pub fn Verdict.failure_kind(self) -> FailureKind? {
+  if @is_sound() { return none }
   match @whole {
-    :kept => 1
-    :unclear => 2
-    :broken => 3
+    :kept => :lost
+    :unclear => :lost_or_half_applied
+    :broken => :half_applied
   }
 }
+
+// A sound verdict is milder than any failure.
+pub fn Verdict.severity(self) -> Int { @failure_kind()?.severity else 0 }
 
 // The verdict that the page shows for a terminal that has recovered.
 pub fn verdict_on(terminal: Terminal) -> Verdict {

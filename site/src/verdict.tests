@@ -3,8 +3,8 @@ import ./parser { parse }
 
 const sound = Verdict { whole: :kept, survival: :kept }
 const lost = Verdict { whole: :kept, survival: :broken }
-const split = Verdict { whole: :broken, survival: :kept }
-const split_and_lost = Verdict { whole: :broken, survival: :broken }
+const half_applied = Verdict { whole: :broken, survival: :kept }
+const half_applied_and_lost = Verdict { whole: :broken, survival: :broken }
 
 // The first update has been acknowledged, and the second hasn't.
 const midway = Promise { offered: 2, acknowledged: 1 }
@@ -22,9 +22,16 @@ test "an acknowledged update may not be absent, even under a later one" {
 }
 
 test "part of an update, or garbage, is never whole" {
-  expect judged([2, 7733, 392, 50, 100, 0, 0, 0]) == split
-  expect judged([2, 7733, 0xFFFF_0188, 50, 100, 0, 0, 0]) == split
-  expect judged([2, 4021, 826, 50, 100, 0, 0, 0]) == split_and_lost
+  expect judged([2, 7733, 392, 50, 100, 0, 0, 0]) == half_applied
+  expect judged([2, 7733, 0xFFFF_0188, 50, 100, 0, 0, 0]) == half_applied
+  expect judged([2, 4021, 826, 50, 100, 0, 0, 0]) == half_applied_and_lost
+}
+
+test "a failure's kind goes by whether each update is whole, and a sound verdict has none" {
+  unclear = Verdict { whole: :unclear, survival: each(Tick.unclear, Tick.broken) }
+  verdicts = [sound, lost, unclear, half_applied, half_applied_and_lost]
+  expect verdicts.map(verdict => verdict.failure_kind())
+    == [none, some(:lost), some(:lost_or_half_applied), some(:half_applied), some(:half_applied)]
 }
 
 test "differences are from the nearest acceptable state" {
@@ -35,13 +42,13 @@ test "differences are from the nearest acceptable state" {
 test "with nothing acknowledged, nothing can be lost" {
   promise = Promise { offered: 1, acknowledged: 0 }
   expect judge(Example.morning.script(), promise, [0xFFFF_0002, 4021, 826, 50, 100, 0, 0, 0])
-    == split
+    == half_applied
 }
 
 test "a setting that two updates change may have the newer value, but not an older one" {
   (script, promise) = (Example.morning.script(), Promise { offered: 3, acknowledged: 2 })
-  expect judge(script, promise, [2, 7733, 392, 0, 15000, 0, 0, 0]) == split
-  expect judge(script, promise, [2, 7733, 392, 50, 15000, 0, 0, 0]) == split_and_lost
+  expect judge(script, promise, [2, 7733, 392, 0, 15000, 0, 0, 0]) == half_applied
+  expect judge(script, promise, [2, 7733, 392, 50, 15000, 0, 0, 0]) == half_applied_and_lost
 }
 
 test "values that a lost update or half of one would leave are blamed on neither" {

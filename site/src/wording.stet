@@ -5,7 +5,7 @@ import ./parser { parse }
 import ./procedure { Flush, JournalSize, Order, Procedure }
 import ./script { Script }
 import ./terminal { Terminal }
-import ./verdict { Verdict }
+import ./verdict { FailureKind }
 
 pub fn value_text(value: u32, setting: Setting, script: Script) -> Text {
   if script.hex_settings.has(setting) { hex_text(value) } else { "{value}" }
@@ -83,12 +83,10 @@ pub table flushed(flush: Flush) -> Str {
   :erased   => "the erased records"
 }
 
-pub fn failure_text(verdict: Verdict) -> Str {
-  match verdict.whole {
-    :kept => "An acknowledged update is lost"
-    :broken => "An update is half applied"
-    :unclear => "An update is lost or half applied"
-  }
+pub table failure_text(kind: FailureKind) -> Str {
+  :lost                 => "An acknowledged update is lost"
+  :lost_or_half_applied => "An update is lost or half applied"
+  :half_applied         => "An update is half applied"
 }
 
 pub fn procedure_text(procedure: Procedure) -> Text {

@@ -47,7 +47,8 @@ pub spec fn really_happens(failure: Failure, start: Terminal) -> Bool {
   ending_of(after_cuts(start, failure.cuts)) == failure.verdict and not failure.verdict.is_sound()
 }
 
-// From worst to mildest, an update is half applied, is lost or half applied, or is lost.
+// From worst to mildest, an update is half applied, is lost or half applied, or is lost. This is
+// worded on the ticks and not on `FailureKind`, so that a slip there can't change it too.
 pub spec fn is_no_worse(verdict: Verdict, shown: Verdict) -> Bool {
   verdict.is_sound()
     or (not shown.is_sound() and match shown.whole {

@@ -76,7 +76,7 @@ fn line_for(row: Size, procedure: Procedure, failure: Failure, names: [Text]) ->
       replay(Terminal(bench.script, procedure), failure.cuts).outages,
       bench.script,
     ),
-    result: failure_text(failure.verdict),
+    result: failure_text(failure.kind()),
   }
 }
 

@@ -12,11 +12,20 @@ pub view Outcome(verdict: Verdict) {
 
   <div class="outcome">
     <div class="summary">
-      if verdict.is_sound() and @is_applied and @is_absent {
+      if verdict.failure_kind() is some(kind) {
+        <p class="overline danger">"Recovery failed"</p>
+        <h2>{failure_text(kind)}</h2>
+        <p class="detail">
+          {bench.wrong_settings.map(difference_text).join(" ")}
+          if kind == :lost_or_half_applied {
+            " Losing an acknowledged update would leave these values, and so would half of one that puts an old value back."
+          }
+        </p>
+      } else if @is_applied and @is_absent {
         <p class="overline success">"Recovered"</p>
         <h2>"Update {@number} changes no value"</h2>
         <p class="detail">"Storage is the same whether it's applied or absent."</p>
-      } else if verdict.is_sound() {
+      } else {
         <p class="overline success">"Recovered"</p>
         <h2>"Update {@number} is wholly {if @is_applied { "applied" } else { "absent" }}"</h2>
         <p class="detail">
@@ -26,15 +35,6 @@ pub view Outcome(verdict: Verdict) {
             "The host was told that it was saved, and it is."
           } else {
             "The host hadn't been told yet, so either outcome would have been fair."
-          }
-        </p>
-      } else {
-        <p class="overline danger">"Recovery failed"</p>
-        <h2>{failure_text(verdict)}</h2>
-        <p class="detail">
-          {bench.wrong_settings.map(difference_text).join(" ")}
-          if verdict.whole == :unclear {
-            " Losing an acknowledged update would leave these values, and so would half of one that puts an old value back."
           }
         </p>
       }

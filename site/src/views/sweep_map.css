@@ -48,13 +48,13 @@ h2 { font-size: 1.125rem }
 }
 
 .safe { background: color-mix(in oklab, var(--success-mark) 32%, var(--card)) }
-.split { --color: #d12f35 }
+.half-applied { --color: #d12f35 }
 .lost { --color: #8040d8 }
-.unclear { --color: #b04a00 }
-.split, .lost, .unclear { background: var(--color) }
-.split::before { content: "½" }
+.lost-or-half-applied { --color: #b04a00 }
+.half-applied, .lost, .lost-or-half-applied { background: var(--color) }
+.half-applied::before { content: "½" }
 .lost::before { content: "×" }
-.unclear::before { content: "?" }
+.lost-or-half-applied::before { content: "?" }
 .twice { background: color-mix(in oklab, var(--color) 18%, var(--card)); box-shadow: inset 0 0 0 1.5px var(--color); color: var(--foreground) }
 .twice::before { content: "2" }
 button.square:hover { outline: 2px solid var(--foreground) }

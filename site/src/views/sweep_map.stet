@@ -98,16 +98,17 @@ view MapRow(row: Row) {
 
 // The squares are for a pointer. The table of failures has the same replays for the keyboard.
 view Square(procedure: Procedure, steps: Size, name: Str, failure: Failure?) {
-  live result = failure.map(found => failure_text(found.verdict)) else "Always recovers"
+  live kind = failure.map(found => found.kind())
+  live result = @kind.map(failure_text) else "Always recovers"
   live cuts = if failure?.cuts.size == 2 { ", after a second cut" } else { "" }
   live label = "Step {steps}, {name}: {@result}{@cuts}"
 
   <button
     class="plain square"
     class.safe={failure is none}
-    class.split={failure?.verdict.whole == :broken}
-    class.lost={failure?.verdict.whole == :kept}
-    class.unclear={failure?.verdict.whole == :unclear}
+    class.half-applied={@kind == :half_applied}
+    class.lost={@kind == :lost}
+    class.lost-or-half-applied={@kind == :lost_or_half_applied}
     class.twice={failure?.cuts.size == 2}
     class.opening={opens_an_update(steps)}
     tabindex="-1"
@@ -138,10 +139,10 @@ pub fn show_on_bench(procedure: Procedure, steps: Size, failure: Failure?) {
 view Legend() {
   <ul class="bare legend note">
     <li><span class="square safe"></span>"Always recovers"</li>
-    <li><span class="square split"></span>"An update is half applied"</li>
+    <li><span class="square half-applied"></span>"An update is half applied"</li>
     <li><span class="square lost"></span>"An acknowledged update is lost"</li>
-    <li><span class="square unclear"></span>"The values could mean either"</li>
-    <li><span class="square split twice"></span>"Only if recovery is cut too"</li>
+    <li><span class="square lost-or-half-applied"></span>"The values could mean either"</li>
+    <li><span class="square half-applied twice"></span>"Only if recovery is cut too"</li>
   </ul>
 }
 
