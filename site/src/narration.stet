@@ -151,15 +151,16 @@ fn deciding(page: Page) -> Caption {
 
 fn restoring(terminal: Terminal, recovery: Recovery, at: Size) -> Caption {
   entry = recovery.entries[at]
-  is_redo = recovery.remedy == :redo
-  (found, wanted) = (terminal.device.read(entry.setting), restored_value(entry, is_redo))
+  remedy = recovery.decided_remedy()
+  (verb, age) = if remedy == :redo { ("Redo", "new") } else { ("Undo", "old") }
+  (found, wanted) = (terminal.device.read(entry.setting), restored_value(entry, remedy))
   Caption {
     kind: :write,
-    title: "{if is_redo { "Redo" } else { "Undo" }} {assignment_text(entry.setting, wanted, terminal.script)}",
+    title: "{verb} {assignment_text(entry.setting, wanted, terminal.script)}",
     detail: if found == wanted {
       "Storage has that value already. Writing it again does no harm, which is why recovery can start over as often as it has to."
     } else {
-      "Storage has {stored_text(found, entry.setting, terminal)}. The record's {if is_redo { "new" } else { "old" }} value replaces it, by way of the cache."
+      "Storage has {stored_text(found, entry.setting, terminal)}. The record's {age} value replaces it, by way of the cache."
     },
   }
 }

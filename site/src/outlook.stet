@@ -10,7 +10,7 @@ import ./proofs/sweeping {
   a_cut_within_limits_is_no_worse, branches_left, is_branch_of, is_mix, is_no_worse, is_pending,
   is_ruled_out, no_mix_is_worse, passes_through,
 }
-import ./recovery { restored_value }
+import ./recovery { Remedy, remedy_for, restored_value }
 import ./script { Change, Values, max_changes }
 import ./terminal { Terminal }
 import ./verdict { Verdict, judge, promise_of }
@@ -160,7 +160,7 @@ fn possible_values(flash: Flash, waiting: [Write], may_tear: Bool) -> Set<Change
           and every earlier in 0..page {
             every slot in 0..max_changes {
               if open_entry(now.journal[earlier], slot) is some(entry) {
-                change = restoring(entry, now.journal[earlier].is_committed())
+                change = restoring(entry, remedy_for(now.journal[earlier]))
                 possible.has(change) and (not may_tear or possible.has(torn(change)))
               }
             }
@@ -182,8 +182,8 @@ fn change_made_by(write: Write) -> Change? {
 
 fn torn(change: Change) -> Change { Change { ..change, value: torn_value(change.value) } }
 
-fn restoring(entry: Entry, is_redo: Bool) -> Change {
-  Change { setting: entry.setting, value: restored_value(entry, is_redo) }
+fn restoring(entry: Entry, remedy: Remedy) -> Change {
+  Change { setting: entry.setting, value: restored_value(entry, remedy) }
 }
 
 // All that recovery could write from this page.
@@ -192,7 +192,7 @@ fn restorable(flash: Flash, waiting: [Write], page: Size) -> List<Change> {
   claim every now: Flash {
     every slot in 0..max_changes {
       if may_follow(flash, waiting, now) and open_entry(now.journal[page], slot) is some(entry) {
-        result.has(restoring(entry, now.journal[page].is_committed()))
+        result.has(restoring(entry, remedy_for(now.journal[page])))
       }
     }
   }
@@ -206,16 +206,14 @@ fn restorable(flash: Flash, waiting: [Write], page: Size) -> List<Change> {
       every earlier in 0..slot {
         if may_follow(flash, waiting, now)
             and open_entry(now.journal[page], earlier) is some(entry) {
-          changes.has(restoring(entry, now.journal[page].is_committed()))
+          changes.has(restoring(entry, remedy_for(now.journal[page])))
         }
       }
     }
 
     entries = readings(flash, waiting, page, slot).filter_map(entry_in)
-    if may_redo { changes.append(entries.map(entry => restoring(entry, true))) }
-    if may_undo {
-      changes.append(entries.map(entry => restoring(entry, false)))
-    }
+    if may_redo { changes.append(entries.map(entry => restoring(entry, :redo))) }
+    if may_undo { changes.append(entries.map(entry => restoring(entry, :undo))) }
   }
 
   changes

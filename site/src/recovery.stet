@@ -33,7 +33,7 @@ pub type Recovery {
   pub readonly next: Step? = :inspect,
 }
   claim @entries.size <= max_changes
-  claim if @next is some(:restore(at)) { at < @entries.size }
+  claim if @next is some(:restore(at)) { at < @entries.size and @remedy is not none }
 
 pub fn Recovery.new() -> Recovery { Recovery {} }
 
@@ -114,7 +114,7 @@ pub fn Recovery.step(edit self, edit device: Device, procedure: Procedure) {
     }
     :restore(at) => {
       entry = @entries[at]
-      device.write(:setting(entry.setting, restored_value(entry, @remedy == :redo)))
+      device.write(:setting(entry.setting, restored_value(entry, @decided_remedy())))
       @restore_from(at + 1)
     }
     :flush_restored => {
@@ -150,8 +150,11 @@ pub fn remedy_for(page: Page) -> Remedy {
   if page.is_committed() { :redo } else { :undo }
 }
 
-pub fn restored_value(entry: Entry, is_redo: Bool) -> u32 {
-  if is_redo { entry.after } else { entry.before }
+pub fn restored_value(entry: Entry, remedy: Remedy) -> u32 {
+  match remedy {
+    :redo => entry.after
+    :undo => entry.before
+  }
 }
 
 // The entries whose check holds.
@@ -167,6 +170,10 @@ pub fn trusted_entries(page: Page) -> List<Entry> {
   }
 
   entries
+}
+
+pub fn Recovery.decided_remedy(self) -> Remedy {
+  @remedy else panic("nothing is restored before the remedy is decided")
 }
 
 fn Recovery.restore_from(edit self, at: Size) {

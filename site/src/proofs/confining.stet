@@ -3,7 +3,7 @@
 import ../cell { Entry, max_settings }
 import ../device { Device, Fate, Flash, Page, Write, close_slot, torn_value }
 import ../procedure { Procedure }
-import ../recovery { Recovery, restored_value }
+import ../recovery { Recovery, remedy_for, restored_value }
 import ../script { Change, Values, max_changes }
 import ../terminal { Terminal }
 import ./alike { after_recovery_step }
@@ -38,7 +38,7 @@ pub spec fn restores_only(flash: Flash, limits: Limits) -> Bool {
   every at in 0..flash.journal.size {
     every slot in 0..max_changes {
       if open_entry(flash.journal[at], slot) is some(entry) {
-        may_restore(limits, entry.setting, restored_value(entry, flash.journal[at].is_committed()))
+        may_restore(limits, entry.setting, restored_value(entry, remedy_for(flash.journal[at])))
       }
     }
   }
@@ -147,7 +147,7 @@ proof fn writes_are_within(limits: Limits, recovery: Recovery, device: Device) {
     }
 
     prove every entry in recovery.entries {
-      may_restore(limits, entry.setting, restored_value(entry, page.is_committed()))
+      may_restore(limits, entry.setting, restored_value(entry, remedy_for(page)))
         and has_record_of(page, entry.setting)
     }
   }
