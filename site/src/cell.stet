@@ -3,7 +3,7 @@
 // Erased flash is all ones, and writing turns some of them to zeros. So a write that's cut short
 // can only leave too few zeros. Each cell ends with a count of the zeros before it (a Berger code).
 // A cut makes the real count smaller or the written one larger, and the two never agree again. A
-// CRC would let a few torn records through by chance.
+// CRC would let a few torn cells through by chance.
 
 pub const max_settings = 8
 
@@ -16,10 +16,11 @@ const erased_word: u32 = 0xFFFF_FFFF
 pub type Setting = Int where 0 <= it < max_settings
 
 // What an update does to one setting. Either value is enough to put the setting right.
-pub data Entry { setting: Setting, before: u32, after: u32 }
+pub data Record { setting: Setting, before: u32, after: u32 }
 
-// A commit mark says that an update is to be kept, and a close mark that it needs no more work.
-pub type Record = entry(Entry) | commit | close
+// A cell holds a record or a mark. A commit mark says that an update is to be kept, and a close
+// mark that it needs no more work.
+pub type Content = record(Record) | commit | close
 
 pub data Cell { tag: u8, before: u32, after: u32, check: u8 }
 
@@ -34,11 +35,11 @@ pub const erased = Cell {
 // through an erase does.
 const second_half = Cell { tag: 0, before: 0, after: erased_word, check: erased_byte }
 
-pub fn Cell.of(record: Record) -> Cell {
-  claim result.read() == record
+pub fn Cell.of(content: Content) -> Cell {
+  claim result.read() == content
 
-  (tag, before, after) = match record {
-    :entry(entry) => (u8(entry.setting), entry.before, entry.after)
+  (tag, before, after) = match content {
+    :record(record) => (u8(record.setting), record.before, record.after)
     :commit => (commit_tag, u32(0), u32(0))
     :close => (close_tag, u32(0), u32(0))
   }
@@ -46,11 +47,11 @@ pub fn Cell.of(record: Record) -> Cell {
   Cell { tag, before, after, check: u8(count_zeros(tag, before, after)) }
 }
 
-// What's left of a record when the power goes halfway through writing it.
-pub fn Cell.torn(record: Record) -> Cell {
-  claim is_half_written(result, record) and result.read() is none
+// What's left of a record or a mark when the power goes halfway through writing it.
+pub fn Cell.torn(content: Content) -> Cell {
+  claim is_half_written(result, content) and result.read() is none
 
-  Cell.of(record).with_unwritten(second_half)
+  Cell.of(content).with_unwritten(second_half)
 }
 
 // What's left of a cell when the power goes halfway through erasing it.
@@ -62,12 +63,12 @@ pub fn Cell.half_erased(self) -> Cell {
   @with_unwritten(second_half)
 }
 
-// The only way to get a record from a cell. It's none if the cell is erased or torn.
-pub fn Cell.read(self) -> Record? {
+// The only way to get a record or a mark from a cell. It's none if the cell is erased or torn.
+pub fn Cell.read(self) -> Content? {
   if @check != count_zeros(@tag, @before, @after) { return none }
   if @tag == commit_tag { return :commit }
   if @tag == close_tag { return :close }
-  :entry(Entry { setting: try Setting.of(@tag), before: @before, after: @after })
+  :record(Record { setting: try Setting.of(@tag), before: @before, after: @after })
 }
 
 pub fn Cell.is_torn(self) -> Bool { self != erased and @read() is none }
@@ -104,9 +105,9 @@ fn zeros_in_word(word: u32) -> Int {
 
 fn zeros_in_byte(byte: u8) -> Int { 8 - Int(byte.count_ones()) }
 
-// The cell has all of the record's ones, and is still missing at least one of its zeros.
-pub spec fn is_half_written(cell: Cell, record: Record) -> Bool {
-  whole = Cell.of(record)
+// The cell has all of the content's ones, and is still missing at least one of its zeros.
+pub spec fn is_half_written(cell: Cell, content: Content) -> Bool {
+  whole = Cell.of(content)
   cell != whole
     and (whole.tag | cell.tag) == cell.tag
     and (whole.before | cell.before) == cell.before
@@ -114,10 +115,10 @@ pub spec fn is_half_written(cell: Cell, record: Record) -> Bool {
     and (whole.check | cell.check) == cell.check
 }
 
-// A half-written record is never trusted, whichever of its bits were left unwritten.
-pub proof fn torn_records_are_refused(cell: Cell, record: Record) {
-  spec whole = Cell.of(record)
-  claim if is_half_written(cell, record) { cell.read() is none }
+// A half-written record or mark is never trusted, whichever of its bits were left unwritten.
+pub proof fn torn_cells_are_refused(cell: Cell, content: Content) {
+  spec whole = Cell.of(content)
+  claim if is_half_written(cell, content) { cell.read() is none }
 
   byte_loses_zeros(whole.tag, cell.tag)
   word_loses_zeros(whole.before, cell.before)

@@ -1,5 +1,5 @@
 // The hardware: flash that outlasts a power cut, behind a write cache that doesn't.
-import ./cell { Cell, Record, Setting, erased, is_half_written, torn_records_are_refused }
+import ./cell { Cell, Content, Setting, erased, is_half_written, torn_cells_are_refused }
 import ./proofs/erasing { is_quiet, is_spent, stays_quiet }
 import ./proofs/hardware { after_writes, has_landed, may_follow }
 import ./proofs/safety { Goal, is_safe, keeps_promise }
@@ -30,8 +30,8 @@ pub proof fn only_whole_marks_count(page: Page) {
   claim if is_half_written(commit, :commit) { not page.is_committed() }
   claim if is_half_written(close, :close) { not page.is_closed() }
 
-  torn_records_are_refused(commit, :commit)
-  torn_records_are_refused(close, :close)
+  torn_cells_are_refused(commit, :commit)
+  torn_cells_are_refused(close, :close)
 }
 
 pub fn Page.is_blank(self) -> Bool { @cells.all(cell => cell == erased) }
@@ -40,7 +40,7 @@ pub fn Page.is_blank(self) -> Bool { @cells.all(cell => cell == erased) }
 // and is none for a mark.
 pub type Write =
   | setting(setting: Setting, value: u32)
-  | journal(page: Size, slot: Slot, record: Record)
+  | journal(page: Size, slot: Slot, content: Content)
   | erase(page: Size, slot: Slot, setting: Setting?)
 
 // The chip works through its cache in any order that it likes, so each write has a fate of its own.
@@ -57,8 +57,8 @@ fn Flash.receive(edit self, write: Write, fate: Fate) {
     (_, :lost) => {}
     (:setting(setting, value), :torn) => @settings[setting] = torn_value(value)
     (:setting(setting, value), :landed) => @settings[setting] = value
-    (:journal(page, slot, record), :torn) => @journal[page].cells[slot] = Cell.torn(record)
-    (:journal(page, slot, record), :landed) => @journal[page].cells[slot] = Cell.of(record)
+    (:journal(page, slot, content), :torn) => @journal[page].cells[slot] = Cell.torn(content)
+    (:journal(page, slot, content), :landed) => @journal[page].cells[slot] = Cell.of(content)
     (:erase(page, slot, _), :torn) =>
       @journal[page].cells[slot] = @journal[page].cells[slot].half_erased()
     (:erase(page, slot, _), :landed) => @journal[page].cells[slot] = erased

@@ -41,12 +41,12 @@ type Place = u8 where it < 2
 // The proofs allow for whatever a cut leaves, so they'd hold of one that tore nothing.
 test "after a cut, each place has what became of the last write to it that wasn't lost" (
   settings: List<(Place, u32, Fate)>,
-  records: List<(Place, Record, Fate)>,
+  cells: List<(Place, Content, Fate)>,
 ) {
   var device = Device([1, 2, 3, 0, 0, 0, 0, 0], 2), wanted = copy device.flash
   for (setting, value, _) in settings { device.write(:setting(setting, value)) }
-  for (page, record, _) in records { device.write(:journal(page, 3, record)) }
-  device.lose_power(settings.map(write => write.2) + records.map(write => write.2))
+  for (page, content, _) in cells { device.write(:journal(page, 3, content)) }
+  device.lose_power(settings.map(write => write.2) + cells.map(write => write.2))
 
   for place in 0..2 {
     if settings.last_where(write => write.0 == place and write.2 != :lost)
@@ -54,12 +54,12 @@ test "after a cut, each place has what became of the last write to it that wasn'
       wanted.settings[place] = if fate == :torn { 0xFFFF_0000 + value % 0x1_0000 } else { value }
     }
 
-    if records.last_where(write => write.0 == place and write.2 != :lost)
-        is some((_, record, fate)) {
+    if cells.last_where(write => write.0 == place and write.2 != :lost)
+        is some((_, content, fate)) {
       wanted.journal[place].cells[3] = if fate == :torn {
-        Cell.torn(record)
+        Cell.torn(content)
       } else {
-        Cell.of(record)
+        Cell.of(content)
       }
     }
   }
@@ -67,32 +67,34 @@ test "after a cut, each place has what became of the last write to it that wasn'
   expect device.flash == wanted and device.cache.is_empty()
 }
 
-test "an erase that's lost, torn or landed leaves a cell whole, torn or blank" (record: Record) {
+test "an erase that's lost, torn or landed leaves a cell whole, torn or blank" (content: Content) {
   var device = Device([0; 8], 1)
-  for slot in 0..3 { device.write(:journal(0, slot, record)) }
+  for slot in 0..3 { device.write(:journal(0, slot, content)) }
   device.flush()
   for slot in 0..4 { device.write(:erase(0, slot, none)) }
   device.lose_power([:lost, :torn, :landed, :torn])
   cells = device.flash.journal[0].cells
-  expect cells[0].read() == record and cells[1].is_torn() and cells[2] == erased
-  expect cells[1].bytes() == Cell.of(record).bytes()[..5] + List.filled(5, u8(0xFF))
+  expect cells[0].read() == content and cells[1].is_torn() and cells[2] == erased
+  expect cells[1].bytes() == Cell.of(content).bytes()[..5] + List.filled(5, u8(0xFF))
 
   // This one was blank already.
   expect cells[3] == erased
 }
 
-// Each has a record to write, or none to erase. A cell is modeled as its ten bytes.
+// Each has a record or a mark to write, or none to erase. A cell is modeled as its ten bytes.
 test "writes and erases of one cell take effect in the order that they were made" (
-  waiting: List<(Record?, Fate)>,
+  waiting: List<(Content?, Fate)>,
 ) {
   blank = List.filled(10, u8(0xFF))
   var device = Device([0; 8], 2), wanted = copy blank
   for (written, fate) in waiting {
-    device.write(if written is some(record) { :journal(1, 3, record) } else { :erase(1, 3, none) })
+    device.write(
+      if written is some(content) { :journal(1, 3, content) } else { :erase(1, 3, none) }
+    )
     match (written, fate) {
       (_, :lost) => {}
-      (some(record), :torn) => wanted = Cell.of(record).bytes()[..5] + blank[5..]
-      (some(record), :landed) => wanted = Cell.of(record).bytes()
+      (some(content), :torn) => wanted = Cell.of(content).bytes()[..5] + blank[5..]
+      (some(content), :landed) => wanted = Cell.of(content).bytes()
       (none, :torn) => wanted = wanted[..5] + blank[5..]
       (none, :landed) => wanted = blank
     }

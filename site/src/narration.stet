@@ -2,7 +2,7 @@
 import ./device { Fate, Page, Slot, Write, close_slot, commit_slot, torn_value }
 import ./history { Outage, frames_from }
 import ./procedure { Flush, JournalSize, Procedure }
-import ./recovery { Recovery, remedy_for, restored_value, trusted_entries }
+import ./recovery { Recovery, remedy_for, restored_value, trusted_records }
 import ./script { Script }
 import ./terminal { Terminal }
 import ./wording {
@@ -44,12 +44,12 @@ fn writing(terminal: Terminal, writer: Writer) -> Caption {
       detail: "The firmware waits for {count_text(terminal.device.cache)} to reach flash. Page {terminal.current_page() + 1} is now blank, and passes to update {number}.",
     }
     :log(at) => {
-      entry = writer.entries[at]
-      before = value_text(entry.before, entry.setting, terminal.script)
-      after = value_text(entry.after, entry.setting, terminal.script)
+      record = writer.records[at]
+      before = value_text(record.before, record.setting, terminal.script)
+      after = value_text(record.after, record.setting, terminal.script)
       Caption {
         kind: :write,
-        title: "Journal {names[entry.setting]}",
+        title: "Journal {names[record.setting]}",
         detail: "The record has the old value, {before}, and the new one, {after}, so that recovery can go either way. For now it's only in the cache.",
       }
     }
@@ -64,10 +64,10 @@ fn writing(terminal: Terminal, writer: Writer) -> Caption {
       detail: "The host is told that the update is saved, and won't send it again. From here on, it has to survive any cut.",
     }
     :store(at) => {
-      entry = writer.entries[at]
+      record = writer.records[at]
       Caption {
         kind: :write,
-        title: "Store {assignment_text(entry.setting, entry.after, terminal.script)}",
+        title: "Store {assignment_text(record.setting, record.after, terminal.script)}",
         detail: "This overwrites the setting in place. A cut could leave the old value, the new one or garbage, and only the journal can put that right.",
       }
     }
@@ -121,7 +121,7 @@ fn inspecting(page: Page, number: Int) -> Caption {
 }
 
 fn reading(page: Page) -> Caption {
-  whole = trusted_entries(page).size.with_noun("whole record", "whole records")
+  whole = trusted_records(page).size.with_noun("whole record", "whole records")
   torn = page.cells.count(cell => cell.is_torn())
   Caption {
     kind: :think,
@@ -150,17 +150,17 @@ fn deciding(page: Page) -> Caption {
 }
 
 fn restoring(terminal: Terminal, recovery: Recovery, at: Size) -> Caption {
-  entry = recovery.entries[at]
+  record = recovery.records[at]
   remedy = recovery.decided_remedy()
   (verb, age) = if remedy == :redo { ("Redo", "new") } else { ("Undo", "old") }
-  (found, wanted) = (terminal.device.read(entry.setting), restored_value(entry, remedy))
+  (found, wanted) = (terminal.device.read(record.setting), restored_value(record, remedy))
   Caption {
     kind: :write,
-    title: "{verb} {assignment_text(entry.setting, wanted, terminal.script)}",
+    title: "{verb} {assignment_text(record.setting, wanted, terminal.script)}",
     detail: if found == wanted {
       "Storage has that value already. Writing it again does no harm, which is why recovery can start over as often as it has to."
     } else {
-      "Storage has {stored_text(found, entry.setting, terminal)}. The record's {age} value replaces it, by way of the cache."
+      "Storage has {stored_text(found, record.setting, terminal)}. The record's {age} value replaces it, by way of the cache."
     },
   }
 }

@@ -1,8 +1,8 @@
 // What could still come of a cut, once its first few writes have met their fates. The sweep uses
 // this to pass over fates that can't show it anything new.
-import ./cell { Cell, Entry, Record, max_settings }
+import ./cell { Cell, Content, Record, max_settings }
 import ./device { Fate, Flash, Slot, Write, close_slot, commit_slot, torn_value }
-import ./proofs/confining { Limits, is_among, open_entry, restores_only }
+import ./proofs/confining { Limits, is_among, open_record, restores_only }
 import ./proofs/hardware {
   later_fates_do_not_matter, may_be_left, may_follow, may_leave, writes_leave,
 }
@@ -159,8 +159,8 @@ fn possible_values(flash: Flash, waiting: [Write], may_tear: Bool) -> Set<Change
         })
           and every earlier in 0..page {
             every slot in 0..max_changes {
-              if open_entry(now.journal[earlier], slot) is some(entry) {
-                change = restoring(entry, remedy_for(now.journal[earlier]))
+              if open_record(now.journal[earlier], slot) is some(record) {
+                change = restoring(record, remedy_for(now.journal[earlier]))
                 possible.has(change) and (not may_tear or possible.has(torn(change)))
               }
             }
@@ -182,8 +182,8 @@ fn change_made_by(write: Write) -> Change? {
 
 fn torn(change: Change) -> Change { Change { ..change, value: torn_value(change.value) } }
 
-fn restoring(entry: Entry, remedy: Remedy) -> Change {
-  Change { setting: entry.setting, value: restored_value(entry, remedy) }
+fn restoring(record: Record, remedy: Remedy) -> Change {
+  Change { setting: record.setting, value: restored_value(record, remedy) }
 }
 
 // All that recovery could write from this page.
@@ -191,8 +191,8 @@ fn restorable(flash: Flash, waiting: [Write], page: Size) -> List<Change> {
   require page < flash.journal.size
   claim every now: Flash {
     every slot in 0..max_changes {
-      if may_follow(flash, waiting, now) and open_entry(now.journal[page], slot) is some(entry) {
-        result.has(restoring(entry, remedy_for(now.journal[page])))
+      if may_follow(flash, waiting, now) and open_record(now.journal[page], slot) is some(record) {
+        result.has(restoring(record, remedy_for(now.journal[page])))
       }
     }
   }
@@ -205,32 +205,32 @@ fn restorable(flash: Flash, waiting: [Write], page: Size) -> List<Change> {
     invariant every now: Flash {
       every earlier in 0..slot {
         if may_follow(flash, waiting, now)
-            and open_entry(now.journal[page], earlier) is some(entry) {
-          changes.has(restoring(entry, remedy_for(now.journal[page])))
+            and open_record(now.journal[page], earlier) is some(record) {
+          changes.has(restoring(record, remedy_for(now.journal[page])))
         }
       }
     }
 
-    entries = readings(flash, waiting, page, slot).filter_map(entry_in)
-    if may_redo { changes.append(entries.map(entry => restoring(entry, :redo))) }
-    if may_undo { changes.append(entries.map(entry => restoring(entry, :undo))) }
+    records = readings(flash, waiting, page, slot).filter_map(record_in)
+    if may_redo { changes.append(records.map(record => restoring(record, :redo))) }
+    if may_undo { changes.append(records.map(record => restoring(record, :undo))) }
   }
 
   changes
 }
 
-fn entry_in(reading: Record?) -> Entry? {
-  if reading is some(:entry(entry)) { entry } else { none }
+fn record_in(reading: Content?) -> Record? {
+  if reading is some(:record(record)) { record } else { none }
 }
 
 // All that a cell could be read as after the cut.
-fn readings(flash: Flash, waiting: [Write], page: Size, slot: Slot) -> List<Record?> {
+fn readings(flash: Flash, waiting: [Write], page: Size, slot: Slot) -> List<Content?> {
   require page < flash.journal.size
   claim every now: Flash {
     if may_follow(flash, waiting, now) { result.has(now.journal[page].cells[slot].read()) }
   }
 
-  var found: List<Record?> = [flash.journal[page].cells[slot].read()]
+  var found: List<Content?> = [flash.journal[page].cells[slot].read()]
   for at, write in waiting {
     invariant found.has(flash.journal[page].cells[slot].read())
     invariant every earlier in waiting[..at] {
@@ -240,9 +240,9 @@ fn readings(flash: Flash, waiting: [Write], page: Size, slot: Slot) -> List<Reco
     }
 
     match write {
-      :journal(its_page, its_slot, record) if its_page == page and its_slot == slot => {
+      :journal(its_page, its_slot, content) if its_page == page and its_slot == slot => {
         found.push(none)
-        found.push(record)
+        found.push(content)
       }
       :erase(its_page, its_slot, _) if its_page == page and its_slot == slot => found.push(none)
       else => {}

@@ -1,9 +1,9 @@
 // The firmware that runs when the power returns. It's never given the script, so all that it knows
 // comes from flash.
-import ./cell { Entry }
+import ./cell { Record }
 import ./device { Device, Page, close_slot }
 import ./procedure { Procedure }
-import ./proofs/alike { entries_in }
+import ./proofs/alike { records_in }
 import ./proofs/ending { recovery_steps_left }
 import ./proofs/erasing { restores_nothing, stays_quiet }
 import ./proofs/recovering {
@@ -20,7 +20,7 @@ pub type Step =
   | inspect
   | read
   | decide
-  | restore(entry: Size)
+  | restore(record: Size)
   | flush_restored
   | close
   | flush_close
@@ -28,12 +28,12 @@ pub type Step =
 // All of this is in RAM. `next` is none once the last page has been dealt with.
 pub type Recovery {
   pub readonly page: Size = 0,
-  pub readonly entries: List<Entry> = [],
+  pub readonly records: List<Record> = [],
   pub readonly remedy: Remedy? = none,
   pub readonly next: Step? = :inspect,
 }
-  claim @entries.size <= max_changes
-  claim if @next is some(:restore(at)) { at < @entries.size and @remedy is not none }
+  claim @records.size <= max_changes
+  claim if @next is some(:restore(at)) { at < @records.size and @remedy is not none }
 
 pub fn Recovery.new() -> Recovery { Recovery {} }
 
@@ -80,19 +80,19 @@ pub fn Recovery.step(edit self, edit device: Device, procedure: Procedure) {
     trusts_only_whole_records(self, device)
   }
 
-  // Whichever flushes are skipped, the only values that it writes are from entries in its RAM, and
-  // those only ever come from whole records.
+  // Whichever flushes are skipped, the only values that it writes are from records in its RAM, and
+  // those only ever come from whole cells.
   claim every write in device.cache {
-    (old device.cache).has(write) or write is :journal(_, _, :close) or any entry in old @entries {
-      write == :setting(entry.setting, entry.before)
-        or write == :setting(entry.setting, entry.after)
+    (old device.cache).has(write) or write is :journal(_, _, :close) or any record in old @records {
+      write == :setting(record.setting, record.before)
+        or write == :setting(record.setting, record.after)
     }
   }
 
-  claim @entries == old @entries
-    or @entries.is_empty()
+  claim @records == old @records
+    or @records.is_empty()
     or (old @page < old device.flash.journal.size
-      and were_read((old device).flash.journal[old @page], @entries))
+      and were_read((old device).flash.journal[old @page], @records))
 
   // A recovery with nothing to do writes nothing.
   claim if is_idle(old self, old device) { device == old device and is_idle(self, device) }
@@ -105,7 +105,7 @@ pub fn Recovery.step(edit self, edit device: Device, procedure: Procedure) {
       @turn_page(device)
     }
     :read => {
-      @entries = trusted_entries(device.flash.journal[@page])
+      @records = trusted_records(device.flash.journal[@page])
       @next = :decide
     }
     :decide => {
@@ -113,8 +113,8 @@ pub fn Recovery.step(edit self, edit device: Device, procedure: Procedure) {
       @restore_from(0)
     }
     :restore(at) => {
-      entry = @entries[at]
-      device.write(:setting(entry.setting, restored_value(entry, @decided_remedy())))
+      record = @records[at]
+      device.write(:setting(record.setting, restored_value(record, @decided_remedy())))
       @restore_from(at + 1)
     }
     :flush_restored => {
@@ -134,11 +134,11 @@ pub fn Recovery.step(edit self, edit device: Device, procedure: Procedure) {
 
 // All that recovery makes of a page. It can't tell a torn record from a blank one, and doesn't look
 // at what a closed page holds.
-pub data Work { entries: List<Entry>, remedy: Remedy }
+pub data Work { records: List<Record>, remedy: Remedy }
 
 pub fn work_on(page: Page) -> Work? {
   if needs_work(page) {
-    Work { entries: trusted_entries(page), remedy: remedy_for(page) }
+    Work { records: trusted_records(page), remedy: remedy_for(page) }
   } else {
     none
   }
@@ -150,26 +150,26 @@ pub fn remedy_for(page: Page) -> Remedy {
   if page.is_committed() { :redo } else { :undo }
 }
 
-pub fn restored_value(entry: Entry, remedy: Remedy) -> u32 {
+pub fn restored_value(record: Record, remedy: Remedy) -> u32 {
   match remedy {
-    :redo => entry.after
-    :undo => entry.before
+    :redo => record.after
+    :undo => record.before
   }
 }
 
-// The entries whose check holds.
-pub fn trusted_entries(page: Page) -> List<Entry> {
+// The records whose check holds.
+pub fn trusted_records(page: Page) -> List<Record> {
   claim were_read(page, result) and result.size <= max_changes
-  claim result == entries_in(page, max_changes)
+  claim result == records_in(page, max_changes)
 
-  var entries = List<Entry>()
+  var records = List<Record>()
   for slot in 0..max_changes {
-    invariant entries == entries_in(page, slot)
+    invariant records == records_in(page, slot)
 
-    if page.cells[slot].read() is some(:entry(entry)) { entries.push(entry) }
+    if page.cells[slot].read() is some(:record(record)) { records.push(record) }
   }
 
-  entries
+  records
 }
 
 pub fn Recovery.decided_remedy(self) -> Remedy {
@@ -177,7 +177,7 @@ pub fn Recovery.decided_remedy(self) -> Remedy {
 }
 
 fn Recovery.restore_from(edit self, at: Size) {
-  @next = if at < @entries.size { :restore(at) } else { :flush_restored }
+  @next = if at < @records.size { :restore(at) } else { :flush_restored }
 }
 
 fn Recovery.turn_page(edit self, device: Device) {

@@ -5,14 +5,14 @@ fn recover(edit device: Device, procedure: Procedure) {
   while recovery.next is not none { recovery.step(edit device, procedure) }
 }
 
-// Two entries are in the journal, and the first setting has already been stored.
-fn interrupted(second_entry: Fate, mark: Fate) -> Device {
+// Two records are in the journal, and the first setting has already been stored.
+fn interrupted(second_record: Fate, mark: Fate) -> Device {
   var device = Device([1, 2, 3, 0, 0, 0, 0, 0], 2)
-  device.write(:journal(0, 0, :entry(Entry { setting: 0, before: 1, after: 10 })))
-  device.write(:journal(0, 1, :entry(Entry { setting: 2, before: 3, after: 30 })))
+  device.write(:journal(0, 0, :record(Record { setting: 0, before: 1, after: 10 })))
+  device.write(:journal(0, 1, :record(Record { setting: 2, before: 3, after: 30 })))
   device.write(:journal(0, commit_slot, :commit))
   device.write(:setting(0, 10))
-  device.lose_power([:landed, second_entry, mark, :landed])
+  device.lose_power([:landed, second_record, mark, :landed])
   device
 }
 
@@ -29,7 +29,7 @@ test "an update whose mark is missing or torn is undone" {
   expect device.flash.settings[..3] == [1, 2, 3] and device.flash.journal[0].is_closed()
 }
 
-test "a torn entry isn't used, even under a commit mark" {
+test "a torn record isn't used, even under a commit mark" {
   var device = interrupted(:torn, :landed)
   recover(edit device, Procedure {})
   expect device.flash.settings[..3] == [10, 2, 3]

@@ -48,13 +48,13 @@ pub type Terminal {
   // Nor is an earlier update ever redone or undone. Recovery holds no record at all after a cut
   // erase, and otherwise only the latest update's old and new values.
   claim if @procedure.is_full() and @memory is :recovering(recovery) {
-    every entry in recovery.entries {
+    every record in recovery.records {
       not is_erasing_page(@procedure, @served, @current)
-        and entry.before == @script.states[@current][entry.setting]
-        and entry.after == @script.states[@current + 1][entry.setting]
+        and record.before == @script.states[@current][record.setting]
+        and record.after == @script.states[@current + 1][record.setting]
     }
   }
-  // Whichever flushes are skipped, recovery acts on no entry or mark that's half-written.
+  // Whichever flushes are skipped, recovery acts on no record or mark that's half-written.
   claim if @memory is :recovering(recovery) { trusts_only_whole_records(recovery, @device) }
   // Once a recovery has finished, no later cut or step changes flash. So running recovery twice
   // leaves the same values as running it once, whichever flushes are skipped.

@@ -1,5 +1,5 @@
 // What the page calls values, writes and flushes.
-import ./cell { Entry, Setting }
+import ./cell { Record, Setting }
 import ./device { Slot, Write, commit_slot }
 import ./parser { parse }
 import ./procedure { Flush, JournalSize, Order, Procedure }
@@ -22,8 +22,8 @@ pub fn stored_text(value: u32, setting: Setting, terminal: Terminal) -> Text {
 
 fn hex_text(value: u32) -> Text { "0x{Int(value).hex(8).upper_ascii()}" }
 
-pub fn change_text(entry: Entry, script: Script) -> Text {
-  "{value_text(entry.before, entry.setting, script)} → {value_text(entry.after, entry.setting, script)}"
+pub fn change_text(record: Record, script: Script) -> Text {
+  "{value_text(record.before, record.setting, script)} → {value_text(record.after, record.setting, script)}"
 }
 
 pub fn assignment_text(setting: Setting, value: u32, script: Script) -> Text {
@@ -33,7 +33,7 @@ pub fn assignment_text(setting: Setting, value: u32, script: Script) -> Text {
 pub fn write_text(write: Write, script: Script) -> Text {
   match write {
     :setting(setting, value) => assignment_text(setting, value, script)
-    :journal(_, _, :entry(entry)) => "{script.names[entry.setting]} record"
+    :journal(_, _, :record(record)) => "{script.names[record.setting]} record"
     :journal(_, _, :commit) => "commit mark"
     :journal(_, _, :close) => "close mark"
     :erase(_, slot, setting) => "erase of {cell_name(slot, setting, script)}"

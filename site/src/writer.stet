@@ -1,5 +1,5 @@
 // The firmware that carries out an update, one step at a time.
-import ./cell { Entry, Setting }
+import ./cell { Record, Setting }
 import ./device { Device, Slot, close_slot, commit_slot }
 import ./procedure { Flush, Order, Procedure }
 import ./proofs/ending { update_steps_left }
@@ -27,19 +27,19 @@ pub type Step =
 pub type Writer {
   // The settings whose records an earlier update wrote on the page, or none if it was never used.
   pub readonly stale: List<Setting>?,
-  pub readonly entries: List<Entry>,
+  pub readonly records: List<Record>,
   pub readonly next: Step?,
 }
   claim if @stale is some(stale) { stale.size <= max_changes }
   claim if @next is some(:erase_record(at)) { @stale is some(stale) and at < stale.size }
-  claim @entries.size <= max_changes
-  claim if @next is some(:log(at) | :store(at)) { at < @entries.size }
+  claim @records.size <= max_changes
+  claim if @next is some(:log(at) | :store(at)) { at < @records.size }
 
-pub fn Writer.new() -> Writer { Writer { stale: none, entries: [], next: :receive } }
+pub fn Writer.new() -> Writer { Writer { stale: none, records: [], next: :receive } }
 
 // For an update whose page still has what `earlier` wrote.
 pub fn Writer.reusing(earlier: Update) -> Writer {
-  Writer { stale: earlier.changes.map(change => change.setting), entries: [], next: :receive }
+  Writer { stale: earlier.changes.map(change => change.setting), records: [], next: :receive }
 }
 
 // The whole procedure, as the step that follows each one.
@@ -137,21 +137,21 @@ pub fn Writer.step(
 
   step = @next else return
   match step {
-    :receive => @entries = entries_for(update, device)
+    :receive => @records = records_for(update, device)
     :erase_record(slot) => device.write(:erase(page, slot, @stale_setting(slot)))
     :erase_commit => device.write(:erase(page, commit_slot, none))
     :erase_close => device.write(:erase(page, close_slot, none))
     :flush_erased_close => device.flush()
-    :log(change) => device.write(:journal(page, change, :entry(@entries[change])))
+    :log(change) => device.write(:journal(page, change, :record(@records[change])))
     :commit => device.write(:journal(page, commit_slot, :commit))
     :acknowledge => {}
-    :store(change) => device.write(:setting(@entries[change].setting, @entries[change].after))
+    :store(change) => device.write(:setting(@records[change].setting, @records[change].after))
     :close => device.write(:journal(page, close_slot, :close))
     :flush(flush) => if not procedure.skips(flush) { device.flush() }
   }
 
-  @next = step_after(step, @stale?.size, @entries.size, procedure.order)
-  if @next is none { @entries.clear() }
+  @next = step_after(step, @stale?.size, @records.size, procedure.order)
+  if @next is none { @records.clear() }
 }
 
 spec fn is_goal_of(goal: Goal, update: Update, page: Size) -> Bool {
@@ -163,7 +163,7 @@ spec fn is_goal_of(goal: Goal, update: Update, page: Size) -> Bool {
 // The setting that the earlier update's record in this slot is about, if it wrote one there.
 pub fn Writer.stale_setting(self, slot: Slot) -> Setting? { (try @stale).get(slot) }
 
-fn entries_for(update: Update, device: Device) -> List<Entry> {
+fn records_for(update: Update, device: Device) -> List<Record> {
   claim every goal: Goal {
     if device.cache.is_empty()
         and device.flash.settings == goal.before
@@ -173,7 +173,7 @@ fn entries_for(update: Update, device: Device) -> List<Entry> {
     }
   }
 
-  update.changes.map(change => Entry {
+  update.changes.map(change => Record {
     setting: change.setting,
     before: device.read(change.setting),
     after: change.value,

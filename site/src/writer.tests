@@ -51,8 +51,8 @@ test "a finished update is in storage, and its old and new values are in the jou
   device = write_first_update(Procedure { order: each(Order.all) })
   expect device.flash.settings[..3] == [2, 7733, 826] and device.cache.is_empty()
   expect device.flash.journal[0].cells.map(cell => cell.read()) == [
-    some(:entry(Entry { setting: 0, before: 1, after: 2 })),
-    some(:entry(Entry { setting: 1, before: 4021, after: 7733 })),
+    some(:record(Record { setting: 0, before: 1, after: 2 })),
+    some(:record(Record { setting: 1, before: 4021, after: 7733 })),
     none,
     none,
     some(:commit),

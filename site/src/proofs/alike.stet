@@ -1,6 +1,6 @@
 // Two recoveries that find the same work to do take the same steps, and leave the same settings,
 // however they're cut. That's why the sweep only has to follow one of them.
-import ../cell { Entry }
+import ../cell { Record }
 import ../device { Device, Fate, Flash, Page, Write, close_slot }
 import ../procedure { Procedure }
 import ../recovery { Recovery, needs_work, work_on }
@@ -27,18 +27,18 @@ pub spec fn are_alike(a: Terminal, b: Terminal) -> Bool {
     and look_alike(a.device.flash, b.device.flash)
 }
 
-// The whole entries in the page's first `count` cells.
-pub spec fn entries_in(page: Page, count: Int) -> [Entry] {
+// The whole records in the page's first `count` cells.
+pub spec fn records_in(page: Page, count: Int) -> [Record] {
   cell = page.cells.get(count - 1) else return []
-  earlier = entries_in(page, count - 1)
-  if cell.read() is some(:entry(entry)) { earlier + [entry] } else { earlier }
+  earlier = records_in(page, count - 1)
+  if cell.read() is some(:record(record)) { earlier + [record] } else { earlier }
 }
 
-proof fn same_cells_have_the_same_entries(a: Page, b: Page, count: Int) {
+proof fn same_cells_have_the_same_records(a: Page, b: Page, count: Int) {
   require 0 <= count <= max_changes and every slot in 0..count { a.cells[slot] == b.cells[slot] }
-  claim entries_in(a, count) == entries_in(b, count)
+  claim records_in(a, count) == records_in(b, count)
 
-  if count > 0 { same_cells_have_the_same_entries(a, b, count - 1) }
+  if count > 0 { same_cells_have_the_same_records(a, b, count - 1) }
 }
 
 proof fn stores_do_the_same(
@@ -71,7 +71,7 @@ proof fn closing_does_the_same(was: Flash, page: Size, fate: Fate) {
       == if at == page and fate == :landed { none } else { work_on(was.journal[at]) }
   }
 
-  same_cells_have_the_same_entries(was.journal[page], now.journal[page], max_changes)
+  same_cells_have_the_same_records(was.journal[page], now.journal[page], max_changes)
 }
 
 // Recovery's cache has some settings, and then perhaps a close mark.

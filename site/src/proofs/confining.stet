@@ -1,6 +1,6 @@
 // Recovery makes up no value. Whichever flushes are skipped, it leaves each setting as it was found
 // or as a record restores it. A cut can add a torn value to those only if recovery skips its flush.
-import ../cell { Entry, max_settings }
+import ../cell { Record, max_settings }
 import ../device { Device, Fate, Flash, Page, Write, close_slot, torn_value }
 import ../procedure { Procedure }
 import ../recovery { Recovery, remedy_for, restored_value }
@@ -25,10 +25,10 @@ pub spec fn may_restore(limits: Limits, setting: Int, value: u32) -> Bool {
     and (not limits.may_tear or limits.possible.has(Change { setting, value: torn_value(value) }))
 }
 
-// The entry that recovery would restore from this slot.
-pub spec fn open_entry(page: Page, slot: Int) -> Entry? {
-  if not page.is_closed() and page.cells.get(slot)?.read() is some(:entry(entry)) {
-    entry
+// The record that recovery would restore from this slot.
+pub spec fn open_record(page: Page, slot: Int) -> Record? {
+  if not page.is_closed() and page.cells.get(slot)?.read() is some(:record(record)) {
+    record
   } else {
     none
   }
@@ -37,8 +37,8 @@ pub spec fn open_entry(page: Page, slot: Int) -> Entry? {
 pub spec fn restores_only(flash: Flash, limits: Limits) -> Bool {
   every at in 0..flash.journal.size {
     every slot in 0..max_changes {
-      if open_entry(flash.journal[at], slot) is some(entry) {
-        may_restore(limits, entry.setting, restored_value(entry, remedy_for(flash.journal[at])))
+      if open_record(flash.journal[at], slot) is some(record) {
+        may_restore(limits, record.setting, restored_value(record, remedy_for(flash.journal[at])))
       }
     }
   }
@@ -53,7 +53,7 @@ spec fn awaits_a_record(setting: Int, recovery: Recovery, flash: Flash) -> Bool 
 }
 
 spec fn has_record_of(page: Page, setting: Int) -> Bool {
-  any slot in 0..max_changes { open_entry(page, slot)?.setting == setting }
+  any slot in 0..max_changes { open_record(page, slot)?.setting == setting }
 }
 
 spec fn is_written(cache: [Write], setting: Int) -> Bool {
@@ -61,8 +61,8 @@ spec fn is_written(cache: [Write], setting: Int) -> Bool {
 }
 
 spec fn has_restored(recovery: Recovery, cache: [Write], count: Int) -> Bool {
-  every at in 0..recovery.entries.size {
-    at >= count or is_written(cache, recovery.entries[at].setting)
+  every at in 0..recovery.records.size {
+    at >= count or is_written(cache, recovery.records[at].setting)
   }
 }
 
@@ -124,7 +124,7 @@ proof fn records_stay(limits: Limits, recovery: Recovery, device: Device, now: F
     spec (was, page) = (device.flash.journal[recovery.page], now.journal[recovery.page])
     prove every slot in 0..close_slot { page.cells[slot] == was.cells[slot] }
     prove every slot in 0..max_changes {
-      open_entry(page, slot) is none or open_entry(page, slot) == open_entry(was, slot)
+      open_record(page, slot) is none or open_record(page, slot) == open_record(was, slot)
     }
   }
 }
@@ -142,13 +142,13 @@ proof fn writes_are_within(limits: Limits, recovery: Recovery, device: Device) {
   if recovery.next is some(:restore(_) | :flush_restored | :close | :flush_close) {
     spec page = device.flash.journal[recovery.page]
     prove (recovery.remedy == :redo) == page.is_committed()
-    prove every entry in recovery.entries {
-      any slot in 0..max_changes { open_entry(page, slot) == entry }
+    prove every record in recovery.records {
+      any slot in 0..max_changes { open_record(page, slot) == record }
     }
 
-    prove every entry in recovery.entries {
-      may_restore(limits, entry.setting, restored_value(entry, remedy_for(page)))
-        and has_record_of(page, entry.setting)
+    prove every record in recovery.records {
+      may_restore(limits, record.setting, restored_value(record, remedy_for(page)))
+        and has_record_of(page, record.setting)
     }
   }
 }
@@ -185,8 +185,8 @@ proof fn a_recovery_step_stays_within(
     a_flush_is_within(limits, device, next.1.flash)
 
     prove every slot in 0..max_changes {
-      if open_entry(device.flash.journal[recovery.page], slot) is some(entry) {
-        recovery.entries.has(entry)
+      if open_record(device.flash.journal[recovery.page], slot) is some(record) {
+        recovery.records.has(record)
       }
     }
 

@@ -12,7 +12,7 @@ pub const max_update_steps = 2 * max_changes + 8
 // Reusing a page adds an erase for each record and each mark, and two flushes.
 pub const max_erase_steps = max_changes + 4
 
-// A page is inspected, read and decided on, and each entry is restored. Then come a flush, the
+// A page is inspected, read and decided on, and each record is restored. Then come a flush, the
 // close mark and another flush.
 pub const max_page_steps = max_changes + 6
 

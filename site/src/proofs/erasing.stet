@@ -9,14 +9,14 @@ import ./hardware { holds, is_flushed, may_follow }
 import ./safety { Goal, others_are_finished, others_are_unchanged, page_of, uses_only }
 import ./writing { describes }
 
-pub spec fn has_no_entries(page: Page) -> Bool {
-  every slot in 0..max_changes { page.cells[slot].read() is not some(:entry(_)) }
+pub spec fn has_no_records(page: Page) -> Bool {
+  every slot in 0..max_changes { page.cells[slot].read() is not some(:record(_)) }
 }
 
 // No page has a record that recovery would read.
 pub spec fn is_spent(flash: Flash) -> Bool {
   every at in 0..flash.journal.size {
-    flash.journal[at].is_closed() or has_no_entries(flash.journal[at])
+    flash.journal[at].is_closed() or has_no_records(flash.journal[at])
   }
 }
 
@@ -25,9 +25,9 @@ spec fn is_harmless(write: Write, flash: Flash) -> Bool {
   match write {
     :setting(_, _) => false
     :journal(page, slot, _) =>
-      slot == close_slot and page < flash.journal.size and has_no_entries(flash.journal[page])
+      slot == close_slot and page < flash.journal.size and has_no_records(flash.journal[page])
     :erase(page, slot, _) =>
-      slot != close_slot or (page < flash.journal.size and has_no_entries(flash.journal[page]))
+      slot != close_slot or (page < flash.journal.size and has_no_records(flash.journal[page]))
   }
 }
 
@@ -40,15 +40,15 @@ pub proof fn stays_quiet(device: Device, now: Flash) {
   require is_quiet(device) and may_follow(device.flash, device.cache, now)
   claim now.settings == device.flash.settings and is_spent(now)
   claim every at in 0..now.journal.size {
-    if has_no_entries(device.flash.journal[at]) { has_no_entries(now.journal[at]) }
+    if has_no_records(device.flash.journal[at]) { has_no_records(now.journal[at]) }
   }
 }
 
 // What's true before each step of the recovery from a cut erase.
 pub spec fn restores_nothing(recovery: Recovery, device: Device) -> Bool {
-  is_quiet(device) and recovery.entries.is_empty() and match recovery.next {
+  is_quiet(device) and recovery.records.is_empty() and match recovery.next {
     none | some(:inspect) => true
-    else => device.flash.journal.get(recovery.page) is some(page) and has_no_entries(page)
+    else => device.flash.journal.get(recovery.page) is some(page) and has_no_records(page)
   }
 }
 
@@ -60,7 +60,7 @@ pub spec fn erase_is_on_track(goal: Goal, writer: Writer, device: Device) -> Boo
 
   others_are_finished(goal, device.flash)
     and device.flash.settings == goal.before
-    and (writer.next is some(:receive) or describes(goal, writer.entries))
+    and (writer.next is some(:receive) or describes(goal, writer.records))
     and match writer.next {
       some(:receive) => is_hidden and cache.is_empty()
       some(:erase_record(at)) => is_hidden and has_erases(goal, device, at)

@@ -1,10 +1,10 @@
 // All that the proofs know of what a flush or a cut does to flash.
-import ../cell { Cell, Entry, erased, max_settings }
+import ../cell { Cell, Record, erased, max_settings }
 import ../device { Device, Fate, Flash, Write, page_size, torn_value }
 import ../script { Values }
 
 // Only the places that `writes` name have changed. Such a setting may now hold anything, and such a
-// journal cell holds its record or nothing that can be read.
+// journal cell holds what was written or nothing that can be read.
 pub spec fn may_follow(was: Flash, writes: [Write], now: Flash) -> Bool {
   now.journal.size == was.journal.size
     and (every setting in 0..max_settings {
@@ -22,8 +22,8 @@ pub spec fn may_follow(was: Flash, writes: [Write], now: Flash) -> Bool {
 pub spec fn may_leave(write: Write, page: Int, slot: Int, cell: Cell) -> Bool {
   match write {
     :setting(_, _) => false
-    :journal(its_page, its_slot, record) =>
-      its_page == page and its_slot == slot and (cell.read() is none or cell.read() == record)
+    :journal(its_page, its_slot, content) =>
+      its_page == page and its_slot == slot and (cell.read() is none or cell.read() == content)
     :erase(its_page, its_slot, _) => its_page == page and its_slot == slot and cell.read() is none
   }
 }
@@ -40,8 +40,8 @@ pub spec fn has_landed(writes: [Write], flash: Flash) -> Bool {
 pub spec fn holds(flash: Flash, write: Write) -> Bool {
   match write {
     :setting(setting, value) => flash.settings[setting] == value
-    :journal(page, slot, record) =>
-      page < flash.journal.size and flash.journal[page].cells[slot].read() == record
+    :journal(page, slot, content) =>
+      page < flash.journal.size and flash.journal[page].cells[slot].read() == content
     :erase(page, slot, _) => page < flash.journal.size and flash.journal[page].cells[slot] == erased
   }
 }
@@ -107,16 +107,16 @@ pub spec fn is_flushed(device: Device, now: Flash) -> Bool {
   may_follow(device.flash, device.cache, now) and has_landed(device.cache, now)
 }
 
-// The cache holds just the writes that give the first `count` entries' settings these values.
-pub spec fn has_stores(cache: [Write], entries: [Entry], count: Int, values: Values) -> Bool {
-  cache.size == count and count <= entries.size and every at in 0..count {
-    cache[at] == :setting(entries[at].setting, values[entries[at].setting])
+// The cache holds just the writes that give the first `count` records' settings these values.
+pub spec fn has_stores(cache: [Write], records: [Record], count: Int, values: Values) -> Bool {
+  cache.size == count and count <= records.size and every at in 0..count {
+    cache[at] == :setting(records[at].setting, values[records[at].setting])
   }
 }
 
-pub proof fn stores_land(device: Device, entries: [Entry], values: Values, now: Flash) {
-  require has_stores(device.cache, entries, entries.size, values) and is_flushed(device, now)
-  claim every entry in entries { now.settings[entry.setting] == values[entry.setting] }
+pub proof fn stores_land(device: Device, records: [Record], values: Values, now: Flash) {
+  require has_stores(device.cache, records, records.size, values) and is_flushed(device, now)
+  claim every record in records { now.settings[record.setting] == values[record.setting] }
   claim every setting in 0..max_settings {
     now.settings[setting] == device.flash.settings[setting]
       or now.settings[setting] == values[setting]

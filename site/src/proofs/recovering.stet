@@ -1,5 +1,5 @@
 // What's true before each step of a recovery.
-import ../cell { Entry, max_settings }
+import ../cell { Record, max_settings }
 import ../device { Device, Flash, Page, Write, close_slot }
 import ../recovery { Recovery, needs_work, remedy_for }
 import ../script { max_changes }
@@ -36,35 +36,35 @@ pub spec fn is_idle(recovery: Recovery, device: Device) -> Bool {
 
 // Under the full procedure, the only page with work to do is that of the update which was cut.
 pub spec fn recovery_is_on_track(goal: Goal, recovery: Recovery, device: Device) -> Bool {
-  (entries, cache) = (recovery.entries, device.cache)
+  (records, cache) = (recovery.records, device.cache)
   page = page_of(goal, device.flash)
   wanted = destination(goal, device.flash)
   is_open = recovery.page == goal.page and needs_work(page)
-  is_read = is_open and were_read(page, entries)
+  is_read = is_open and were_read(page, records)
   may_restore = is_read and recovery.remedy == remedy_for(page)
   may_close = is_open and device.flash.settings == wanted
 
   is_recoverable(goal, device.flash)
-    and (every entry in entries { is_accurate(goal, entry) })
+    and (every record in records { is_accurate(goal, record) })
     and match recovery.next {
       none | some(:inspect) => cache.is_empty()
       some(:read) => is_open and cache.is_empty()
       some(:decide) => is_read and cache.is_empty()
       some(:restore(at)) =>
-        may_restore and at < entries.size and has_stores(cache, entries, at, wanted)
-      some(:flush_restored) => may_restore and has_stores(cache, entries, entries.size, wanted)
+        may_restore and at < records.size and has_stores(cache, records, at, wanted)
+      some(:flush_restored) => may_restore and has_stores(cache, records, records.size, wanted)
       some(:close) => may_close and cache.is_empty()
       some(:flush_close) => may_close and is_only_mark(goal, cache, close_slot)
     }
 }
 
-// These are the page's whole entries, and nothing else.
-pub spec fn were_read(page: Page, entries: [Entry]) -> Bool {
-  (every entry in entries {
-    any slot in 0..max_changes { page.cells[slot].read() == :entry(entry) }
+// These are the page's whole records, and nothing else.
+pub spec fn were_read(page: Page, records: [Record]) -> Bool {
+  (every record in records {
+    any slot in 0..max_changes { page.cells[slot].read() == :record(record) }
   })
     and every slot in 0..max_changes {
-      if page.cells[slot].read() is some(:entry(entry)) { entries.has(entry) }
+      if page.cells[slot].read() is some(:record(record)) { records.has(record) }
     }
 }
 
@@ -87,7 +87,7 @@ pub proof fn restoring_finishes_the_update(
   claim now.settings == destination(goal, now)
 
   stages.storing_is_safe(goal, device, now)
-  stores_land(device, recovery.entries, destination(goal, device.flash), now)
+  stores_land(device, recovery.records, destination(goal, device.flash), now)
   prove every setting in 0..max_settings {
     now.settings[setting] == destination(goal, now)[setting]
   }
@@ -99,7 +99,7 @@ pub proof fn closing_finishes_the_page(recovery: Recovery, device: Device, now: 
   claim every page in 0..=recovery.page { not needs_work(now.journal[page]) }
 }
 
-// A page that needs no work is closed or blank, so none of the settings is waiting on an entry.
+// A page that needs no work is closed or blank, so none of the settings is waiting on a record.
 pub proof fn finished_recovery_has_arrived(goal: Goal, recovery: Recovery, device: Device) {
   claim if recovery.next is none
       and recovery_is_on_track(goal, recovery, device)

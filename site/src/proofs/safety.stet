@@ -1,6 +1,6 @@
 // Why the full procedure is safe. Flash is always recoverable, and the cache only ever holds writes
 // that keep it so, whichever of them land or tear.
-import ../cell { Entry, erased, max_settings }
+import ../cell { Record, erased, max_settings }
 import ../device { Device, Flash, Page, Write, close_slot, commit_slot }
 import ../script { Values, max_changes }
 
@@ -15,13 +15,13 @@ pub spec fn destination(goal: Goal, flash: Flash) -> Values {
   if page_of(goal, flash).is_committed() { goal.after } else { goal.before }
 }
 
-pub spec fn is_accurate(goal: Goal, entry: Entry) -> Bool {
-  entry.before == goal.before[entry.setting] and entry.after == goal.after[entry.setting]
+pub spec fn is_accurate(goal: Goal, record: Record) -> Bool {
+  record.before == goal.before[record.setting] and record.after == goal.after[record.setting]
 }
 
 pub spec fn is_logged(page: Page, setting: Int) -> Bool {
   any slot in 0..max_changes {
-    page.cells[slot].read() is some(:entry(entry)) and entry.setting == setting
+    page.cells[slot].read() is some(:record(record)) and record.setting == setting
   }
 }
 
@@ -47,11 +47,11 @@ pub spec fn uses_only(page: Page, record_count: Int) -> Bool {
   every slot in 0..max_changes { slot < record_count or page.cells[slot] == erased }
 }
 
-// The entries that can be read are accurate, and each setting is either right already or has one.
+// The records that can be read are accurate, and each setting is either right already or has one.
 pub spec fn page_is_recoverable(goal: Goal, flash: Flash) -> Bool {
   page = page_of(goal, flash)
   (every slot in 0..max_changes {
-    if page.cells[slot].read() is some(:entry(entry)) { is_accurate(goal, entry) }
+    if page.cells[slot].read() is some(:record(record)) { is_accurate(goal, record) }
   })
     and every setting in 0..max_settings {
       flash.settings[setting] == destination(goal, flash)[setting]
@@ -73,10 +73,10 @@ pub spec fn is_logging(goal: Goal, device: Device) -> Bool {
   not page_of(goal, device.flash).is_committed()
     and device.flash.settings == goal.before
     and every write in device.cache {
-      write is :journal(page, slot, :entry(entry))
+      write is :journal(page, slot, :record(record))
         and page == goal.page
         and slot < max_changes
-        and is_accurate(goal, entry)
+        and is_accurate(goal, record)
     }
 }
 
@@ -113,8 +113,8 @@ pub spec fn keeps_promise(goal: Goal, was: Flash, now: Flash) -> Bool {
 // The cache holds just the commit mark or the close mark, whichever belongs in this slot.
 pub spec fn is_only_mark(goal: Goal, cache: [Write], wanted: Int) -> Bool {
   cache.size == 1
-    and cache[0] is :journal(page, slot, record)
+    and cache[0] is :journal(page, slot, content)
     and page == goal.page
     and slot == wanted
-    and record == if wanted == commit_slot { :commit } else { :close }
+    and content == if wanted == commit_slot { :commit } else { :close }
 }

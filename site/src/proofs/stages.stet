@@ -27,7 +27,7 @@ pub proof fn stays_recoverable(goal: Goal, device: Device, now: Flash) {
   }
 }
 
-// No setting has been touched yet, so it doesn't matter which entries survive.
+// No setting has been touched yet, so it doesn't matter which records survive.
 pub proof fn logging_is_safe(goal: Goal, device: Device, now: Flash) {
   require is_recoverable(goal, device.flash) and is_logging(goal, device)
   require may_follow(device.flash, device.cache, now)
@@ -56,7 +56,7 @@ pub proof fn committing_is_safe(goal: Goal, device: Device, now: Flash) {
   }
 }
 
-// Each setting that may be damaged has an entry to put it right.
+// Each setting that may be damaged has a record to put it right.
 pub proof fn storing_is_safe(goal: Goal, device: Device, now: Flash) {
   require is_recoverable(goal, device.flash) and is_storing(goal, device)
   require may_follow(device.flash, device.cache, now)

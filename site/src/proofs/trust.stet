@@ -21,23 +21,23 @@ spec fn may_be_passed(page: Page) -> Bool {
   page.cells[close_slot].read() == :close or every cell in page.cells { cell == erased }
 }
 
-// RAM has the page's whole entries, and the plan is a redo just if the commit mark is whole.
+// RAM has the page's whole records, and the plan is a redo just if the commit mark is whole.
 spec fn has_read_truly(recovery: Recovery, page: Page) -> Bool {
   match recovery.next {
     none | some(:inspect | :read) => true
-    some(:decide) => were_read(page, recovery.entries)
-    else => were_read(page, recovery.entries)
+    some(:decide) => were_read(page, recovery.records)
+    else => were_read(page, recovery.records)
       and recovery.remedy == if page.cells[commit_slot].read() == :commit { :redo } else { :undo }
   }
 }
 
 spec fn may_be_written(write: Write, recovery: Recovery) -> Bool {
   match write {
-    :journal(page, slot, record) =>
-      page == recovery.page and slot == close_slot and record == :close
-    :setting(setting, value) => any entry in recovery.entries {
-      setting == entry.setting
-        and value == if recovery.remedy == :redo { entry.after } else { entry.before }
+    :journal(page, slot, content) =>
+      page == recovery.page and slot == close_slot and content == :close
+    :setting(setting, value) => any record in recovery.records {
+      setting == record.setting
+        and value == if recovery.remedy == :redo { record.after } else { record.before }
     }
     :erase(_, _, _) => false
   }

@@ -1,5 +1,5 @@
 // What's true before each step of an update once it has its page, under the full procedure.
-import ../cell { Entry, max_settings }
+import ../cell { Record, max_settings }
 import ../device { Device, Flash, Page, Write, close_slot, commit_slot }
 import ../procedure { Order }
 import ../script { max_changes }
@@ -12,28 +12,28 @@ import ./safety {
 import ./stages
 
 pub spec fn writer_is_on_track(goal: Goal, writer: Writer, device: Device, order: Order) -> Bool {
-  (entries, cache, settings) = (writer.entries, device.cache, device.flash.settings)
+  (records, cache, settings) = (writer.records, device.cache, device.flash.settings)
   page = page_of(goal, device.flash)
   is_untouched = page.is_blank() and settings == goal.before
   is_unmarked = not page.is_committed() and not page.is_closed()
   is_marked = page.is_committed() and not page.is_closed()
-  is_journaled = describes(goal, entries) and has_entries(page, entries)
+  is_journaled = describes(goal, records) and has_records(page, records)
 
-  may_log = describes(goal, entries) and is_untouched
+  may_log = describes(goal, records) and is_untouched
   may_store = is_journaled and if order == :mark_first { is_marked } else { is_unmarked }
   may_mark = is_journaled and (order == :mark_first or settings == goal.after)
   may_close = is_marked and settings == goal.after
 
   is_recoverable(goal, device.flash) and uses_only(page, goal.record_count) and match writer.next {
     some(:receive) => writer.stale is none and is_untouched and cache.is_empty()
-    some(:log(at)) => may_log and at < entries.size and has_logs(goal, cache, entries, at)
-    some(:flush(:records)) => may_log and has_logs(goal, cache, entries, entries.size)
+    some(:log(at)) => may_log and at < records.size and has_logs(goal, cache, records, at)
+    some(:flush(:records)) => may_log and has_logs(goal, cache, records, records.size)
     some(:commit) => may_mark and is_unmarked and cache.is_empty()
     some(:flush(:commit)) => may_mark and is_unmarked and is_only_mark(goal, cache, commit_slot)
     some(:acknowledge) => may_mark and is_marked and cache.is_empty()
     some(:store(at)) =>
-      may_store and at < entries.size and has_stores(cache, entries, at, goal.after)
-    some(:flush(:settings)) => may_store and has_stores(cache, entries, entries.size, goal.after)
+      may_store and at < records.size and has_stores(cache, records, at, goal.after)
+    some(:flush(:settings)) => may_store and has_stores(cache, records, records.size, goal.after)
     some(:close) => may_close and cache.is_empty()
     some(:flush(:close)) => may_close and is_only_mark(goal, cache, close_slot)
     some(:erase_record(_) | :erase_commit | :erase_close | :flush_erased_close) => false
@@ -61,35 +61,35 @@ pub spec fn has_erasing_left(writer: Writer) -> Bool {
   }
 }
 
-// The entries in RAM are accurate, and cover every setting that the update changes.
-pub spec fn describes(goal: Goal, entries: [Entry]) -> Bool {
-  entries.size == goal.record_count
-    and entries.size <= max_changes
-    and (every entry in entries { is_accurate(goal, entry) })
+// The records in RAM are accurate, and cover every setting that the update changes.
+pub spec fn describes(goal: Goal, records: [Record]) -> Bool {
+  records.size == goal.record_count
+    and records.size <= max_changes
+    and (every record in records { is_accurate(goal, record) })
     and every setting in 0..max_settings {
       goal.before[setting] == goal.after[setting]
-        or any entry in entries { entry.setting == setting }
+        or any record in records { record.setting == setting }
     }
 }
 
-// The page has each of these entries whole, and no others.
-spec fn has_entries(page: Page, entries: [Entry]) -> Bool {
+// The page has each of these records whole, and no others.
+spec fn has_records(page: Page, records: [Record]) -> Bool {
   every slot in 0..max_changes {
-    if slot < entries.size {
-      page.cells[slot].read() == :entry(entries[slot])
+    if slot < records.size {
+      page.cells[slot].read() == :record(records[slot])
     } else {
       page.cells[slot].read() is none
     }
   }
 }
 
-// The cache holds just the journal writes for the first `count` entries.
-spec fn has_logs(goal: Goal, cache: [Write], entries: [Entry], count: Int) -> Bool {
-  cache.size == count and count <= entries.size and every at in 0..count {
-    cache[at] is :journal(page, slot, :entry(entry))
+// The cache holds just the journal writes for the first `count` records.
+spec fn has_logs(goal: Goal, cache: [Write], records: [Record], count: Int) -> Bool {
+  cache.size == count and count <= records.size and every at in 0..count {
+    cache[at] is :journal(page, slot, :record(record))
       and page == goal.page
       and slot == at
-      and entry == entries[at]
+      and record == records[at]
   }
 }
 
@@ -101,19 +101,19 @@ pub proof fn writer_is_safe(goal: Goal, writer: Writer, device: Device, order: O
   match writer.next {
     some(:log(_) | :flush(:records)) => prove is_logging(goal, device)
     some(:flush(:commit)) => {
-      entries_are_logged(page_of(goal, device.flash), writer.entries)
+      records_are_logged(page_of(goal, device.flash), writer.records)
     }
     some(:store(_) | :flush(:settings)) => {
-      entries_are_logged(page_of(goal, device.flash), writer.entries)
+      records_are_logged(page_of(goal, device.flash), writer.records)
     }
     some(:flush(:close)) => prove is_closing(goal, device)
     else => {}
   }
 }
 
-proof fn entries_are_logged(page: Page, entries: [Entry]) {
-  require has_entries(page, entries) and entries.size <= max_changes
-  claim every entry in entries { is_logged(page, entry.setting) }
+proof fn records_are_logged(page: Page, records: [Record]) {
+  require has_records(page, records) and records.size <= max_changes
+  claim every record in records { is_logged(page, record.setting) }
 }
 
 // Each flush establishes what the step after it relies on.
@@ -131,8 +131,8 @@ pub proof fn flush_does_its_job(
   claim uses_only(page, goal.record_count)
   claim match writer.next {
     some(:flush(:records)) =>
-      has_entries(page, writer.entries) and not page.is_committed() and not page.is_closed()
-    some(:flush(:commit)) => has_entries(page, writer.entries)
+      has_records(page, writer.records) and not page.is_committed() and not page.is_closed()
+    some(:flush(:commit)) => has_records(page, writer.records)
       and page.is_committed()
       and not page.is_closed()
       and now.settings == device.flash.settings
@@ -144,24 +144,24 @@ pub proof fn flush_does_its_job(
   writer_is_safe(goal, writer, device, order)
   stages.stays_recoverable(goal, device, now)
   match writer.next {
-    some(:flush(:records)) => logs_land(goal, writer.entries, device, now)
+    some(:flush(:records)) => logs_land(goal, writer.records, device, now)
     some(:flush(:commit)) => {
       stages.committing_is_safe(goal, device, now)
-      prove has_entries(page, writer.entries)
+      prove has_records(page, writer.records)
     }
     some(:flush(:settings)) => {
       stages.storing_is_safe(goal, device, now)
-      stores_land(device, writer.entries, goal.after, now)
+      stores_land(device, writer.records, goal.after, now)
     }
     some(:flush(:close)) => stages.closing_is_safe(goal, device, now)
     else => {}
   }
 }
 
-proof fn logs_land(goal: Goal, entries: [Entry], device: Device, now: Flash) {
+proof fn logs_land(goal: Goal, records: [Record], device: Device, now: Flash) {
   require 0 <= goal.page < device.flash.journal.size and page_of(goal, device.flash).is_blank()
-  require has_logs(goal, device.cache, entries, entries.size) and is_flushed(device, now)
-  claim has_entries(page_of(goal, now), entries) and uses_only(page_of(goal, now), entries.size)
+  require has_logs(goal, device.cache, records, records.size) and is_flushed(device, now)
+  claim has_records(page_of(goal, now), records) and uses_only(page_of(goal, now), records.size)
 
-  prove every at in 0..entries.size { holds(now, device.cache[at]) }
+  prove every at in 0..records.size { holds(now, device.cache[at]) }
 }

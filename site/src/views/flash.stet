@@ -95,8 +95,8 @@ view JournalCell(page: Size, slot: Slot, cell: Cell, purpose: Str) {
   >
     <span class="meaning">
       match cell.read() {
-        some(:entry(entry)) => <span>"{bench.script.names[entry.setting]} "</span><span>
-          {change_text(entry, bench.script)}
+        some(:record(record)) => <span>"{bench.script.names[record.setting]} "</span><span>
+          {change_text(record, bench.script)}
         </span>
         some(:commit) => <b>"COMMIT"</b>
         some(:close) => <b>"CLOSE"</b>

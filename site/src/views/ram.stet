@@ -1,7 +1,7 @@
 // Volatile memory: the firmware's working data, and the writes that haven't reached flash.
 import icons { Icon }
 import ../bench
-import ../cell { Entry }
+import ../cell { Record }
 import ../wording { change_text, destination_text, write_text }
 
 pub view RamPanel() {
@@ -17,9 +17,9 @@ pub view RamPanel() {
     <h3 class="overline">"Working memory"</h3>
     <div class="working">
       match bench.terminal.memory {
-        :writing(writer) => <Entries entries={writer.entries}/>
+        :writing(writer) => <Records records={writer.records}/>
         :recovering(recovery) => {
-          <Entries entries={recovery.entries}/>
+          <Records records={recovery.records}/>
           if recovery.remedy is some(remedy) {
             <p class="mono plan">"Plan: {remedy.name} page {recovery.page + 1}"</p>
           }
@@ -41,13 +41,13 @@ pub view RamPanel() {
   </section>
 }
 
-view Entries(entries: [Entry]) {
-  if entries.is_empty() { <p class="note vacant">"Empty."</p> }
+view Records(records: [Record]) {
+  if records.is_empty() { <p class="note vacant">"Empty."</p> }
   <ul class="bare">
-    for at, entry in entries key at {
+    for at, record in records key at {
       <li class="mono">
-        <span>"{bench.script.names[entry.setting]} "</span>
-        <span>{change_text(entry, bench.script)}</span>
+        <span>"{bench.script.names[record.setting]} "</span>
+        <span>{change_text(record, bench.script)}</span>
       </li>
     }
   </ul>
