@@ -43,7 +43,7 @@ fn writing(terminal: Terminal, writer: Writer) -> Caption {
       title: "Flush the erased close mark",
       detail: "The firmware waits for {count_text(terminal.device.cache)} to reach flash. Page {terminal.current_page() + 1} is now blank, and passes to update {number}.",
     }
-    :log(at) => {
+    :journal(at) => {
       record = writer.records[at]
       before = value_text(record.before, record.setting, terminal.script)
       after = value_text(record.after, record.setting, terminal.script)

@@ -212,8 +212,13 @@ fn restorable(flash: Flash, waiting: [Write], page: Size) -> List<Change> {
     }
 
     records = readings(flash, waiting, page, slot).filter_map(record_in)
-    if may_redo { changes.append(records.map(record => restoring(record, :redo))) }
-    if may_undo { changes.append(records.map(record => restoring(record, :undo))) }
+    if may_redo {
+      changes.append(records.map(record => restoring(record, :redo)))
+    }
+
+    if may_undo {
+      changes.append(records.map(record => restoring(record, :undo)))
+    }
   }
 
   changes

@@ -150,8 +150,8 @@ fn rank_of(verdict: Verdict) -> Int {
 // How badly a recovery ended, or 0 if it didn't fail. This has its own idea of a failure, and only
 // asks the bench what to call one.
 fn rank_at_end(last: Terminal) -> Int {
-  acceptable = last.script.states[last.acknowledged..last.current + 2]
-  if acceptable.has(last.device.flash.settings) { 0 } else { rank_of(verdict_on(last)) }
+  allowed = last.script.states[last.acknowledged..last.current + 2]
+  if allowed.has(last.device.flash.settings) { 0 } else { rank_of(verdict_on(last)) }
 }
 
 // The slow way: it drives the bench's own terminal, and remembers nothing.

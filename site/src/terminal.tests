@@ -55,7 +55,7 @@ test "without the flush after the records, a mark can vouch for a record that's 
   expect terminal.device.flash.settings[..2] == [2, 4021]
 }
 
-test "any cuts leave a state that the host can accept" (
+test "any cuts leave an allowed state" (
   order: Order,
   journal: JournalSize,
   steps: u8,
@@ -68,8 +68,8 @@ test "any cuts leave a state that the host can accept" (
   }
 
   finish(edit terminal)
-  acceptable = terminal.script.states[terminal.acknowledged..terminal.current + 2]
-  expect acceptable.has(terminal.device.flash.settings)
+  allowed = terminal.script.states[terminal.acknowledged..terminal.current + 2]
+  expect allowed.has(terminal.device.flash.settings)
 }
 
 test "once a recovery has finished, more cuts and recoveries leave flash alone" (

@@ -79,7 +79,7 @@ pub fn judge(script: Script, promise: Promise, stored: Values) -> Verdict {
 
   claim if promise.acknowledged == 0 { result.survival == :kept }
 
-  if acceptable_states(script, promise).has(stored) {
+  if allowed_states(script, promise).has(stored) {
     return Verdict { whole: :kept, survival: :kept }
   }
 
@@ -98,7 +98,7 @@ table tick(may_hold: Bool, may_be_broken: Bool) -> Tick {
   true  | false => :kept
 }
 
-// A setting that differs from the nearest state that the host could accept.
+// A setting that differs from the nearest allowed state.
 pub data Difference { setting: Setting, found: u32, wanted: u32 }
 
 pub fn differences(script: Script, promise: Promise, stored: Values) -> List<Difference> {
@@ -109,8 +109,8 @@ pub fn differences(script: Script, promise: Promise, stored: Values) -> List<Dif
     lists_differences(result, stored, script.states[count])
   }
 
-  candidates = acceptable_states(script, promise).map(state => compare(stored, state))
-  candidates.min_by(found => found.size) else panic("some state is always acceptable")
+  candidates = allowed_states(script, promise).map(state => compare(stored, state))
+  candidates.min_by(found => found.size) else panic("some state is always allowed")
 }
 
 spec fn lists_differences(listed: [Difference], stored: Values, state: Values) -> Bool {
@@ -136,7 +136,8 @@ fn compare(stored: Values, state: Values) -> List<Difference> {
   found
 }
 
-fn acceptable_states(script: Script, promise: Promise) -> [Values] {
+// The result of the acknowledged updates, and of those and any that is under way.
+fn allowed_states(script: Script, promise: Promise) -> [Values] {
   script.states[promise.acknowledged..promise.offered + 1]
 }
 
@@ -182,7 +183,7 @@ fn has_acknowledged_values(script: Script, promise: Promise, stored: Values) -> 
   require promise.offered < script.states.size
   claim result == acknowledged_values_survive(script, promise, stored)
 
-  states = acceptable_states(script, promise)
+  states = allowed_states(script, promise)
   script.updates[..promise.acknowledged].all(update => {
     update.changes.all(
       change => states.any(state => state[change.setting] == stored[change.setting])

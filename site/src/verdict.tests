@@ -34,7 +34,7 @@ test "a failure's kind goes by whether each update is whole, and a sound verdict
     == [none, some(:lost), some(:lost_or_half_applied), some(:half_applied), some(:half_applied)]
 }
 
-test "differences are from the nearest acceptable state" {
+test "differences are from the nearest allowed state" {
   expect differences(Example.morning.script(), midway, [2, 7733, 392, 9000, 100, 0, 0, 0])
     == [Difference { setting: 4, found: 100, wanted: 15000 }]
 }

@@ -16,7 +16,7 @@ pub type Step =
   | erase_commit
   | erase_close
   | flush_erased_close
-  | log(change: Slot)
+  | journal(change: Slot)
   | commit
   | acknowledge
   | store(change: Slot)
@@ -33,7 +33,7 @@ pub type Writer {
   claim if @stale is some(stale) { stale.size <= max_changes }
   claim if @next is some(:erase_record(at)) { @stale is some(stale) and at < stale.size }
   claim @records.size <= max_changes
-  claim if @next is some(:log(at) | :store(at)) { at < @records.size }
+  claim if @next is some(:journal(at) | :store(at)) { at < @records.size }
 
 pub fn Writer.new() -> Writer { Writer { stale: none, records: [], next: :receive } }
 
@@ -46,7 +46,7 @@ pub fn Writer.reusing(earlier: Update) -> Writer {
 fn step_after(step: Step, stale_count: Size?, change_count: Size, order: Order) -> Step? {
   match (step, order) {
     (:receive, _) => if stale_count is none {
-      log_from(0, change_count)
+      journal_from(0, change_count)
     } else {
       erase_from(0, stale_count)
     }
@@ -54,8 +54,8 @@ fn step_after(step: Step, stale_count: Size?, change_count: Size, order: Order) 
     (:erase_commit, _) => :flush(:erased)
     (:flush(:erased), _) => :erase_close
     (:erase_close, _) => :flush_erased_close
-    (:flush_erased_close, _) => log_from(0, change_count)
-    (:log(change), _) => log_from(change + 1, change_count)
+    (:flush_erased_close, _) => journal_from(0, change_count)
+    (:journal(change), _) => journal_from(change + 1, change_count)
     (:flush(:records), :mark_first) => :commit
     (:flush(:records), :store_first) => store_from(0, change_count)
     (:commit, _) => :flush(:commit)
@@ -74,8 +74,8 @@ fn erase_from(slot: Size, stale_count: Size?) -> Step {
   if stale_count is some(count) and slot < count { :erase_record(slot) } else { :erase_commit }
 }
 
-fn log_from(change: Size, change_count: Size) -> Step {
-  if change < change_count { :log(change) } else { :flush(:records) }
+fn journal_from(change: Size, change_count: Size) -> Step {
+  if change < change_count { :journal(change) } else { :flush(:records) }
 }
 
 fn store_from(change: Size, change_count: Size) -> Step {
@@ -142,7 +142,7 @@ pub fn Writer.step(
     :erase_commit => device.write(:erase(page, commit_slot, none))
     :erase_close => device.write(:erase(page, close_slot, none))
     :flush_erased_close => device.flush()
-    :log(change) => device.write(:journal(page, change, :record(@records[change])))
+    :journal(change) => device.write(:journal(page, change, :record(@records[change])))
     :commit => device.write(:journal(page, commit_slot, :commit))
     :acknowledge => {}
     :store(change) => device.write(:setting(@records[change].setting, @records[change].after))

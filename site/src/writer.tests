@@ -20,7 +20,7 @@ fn write_first_update(procedure: Procedure) -> Device {
 
 test "marking first journals, marks, answers, stores and closes, with a flush after each write" {
   expect steps_of(Example.firmware.script().updates[0], :mark_first) == [
-    :receive, :log(0), :log(1), :flush(:records),
+    :receive, :journal(0), :journal(1), :flush(:records),
     :commit, :flush(:commit), :acknowledge,
     :store(0), :store(1), :flush(:settings),
     :close, :flush(:close),
@@ -29,7 +29,7 @@ test "marking first journals, marks, answers, stores and closes, with a flush af
 
 test "storing first moves the settings ahead of the mark" {
   expect steps_of(Example.firmware.script().updates[0], :store_first) == [
-    :receive, :log(0), :log(1), :flush(:records),
+    :receive, :journal(0), :journal(1), :flush(:records),
     :store(0), :store(1), :flush(:settings),
     :commit, :flush(:commit), :acknowledge,
     :close, :flush(:close),

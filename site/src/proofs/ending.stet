@@ -5,8 +5,8 @@ import ../recovery { Recovery }
 import ../script { max_changes }
 import ../writer { Writer }
 
-// Each change is logged and stored. There are also two marks, four flushes, and two words with the
-// host.
+// Each change is journaled and stored. There are also two marks, four flushes, and two words with
+// the host.
 pub const max_update_steps = 2 * max_changes + 8
 
 // Reusing a page adds an erase for each record and each mark, and two flushes.
@@ -31,7 +31,7 @@ pub spec fn update_steps_left(writer: Writer, order: Order) -> Int {
     some(:flush(:erased)) => max_update_steps + 2
     some(:erase_close) => max_update_steps + 1
     some(:flush_erased_close) => max_update_steps
-    some(:log(at)) => max_update_steps - 1 - at
+    some(:journal(at)) => max_update_steps - 1 - at
     some(:flush(:records)) => max_update_steps - 1 - max_changes
     some(:commit) => after_answer + 3
     some(:flush(:commit)) => after_answer + 2

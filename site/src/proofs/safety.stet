@@ -19,7 +19,7 @@ pub spec fn is_accurate(goal: Goal, record: Record) -> Bool {
   record.before == goal.before[record.setting] and record.after == goal.after[record.setting]
 }
 
-pub spec fn is_logged(page: Page, setting: Int) -> Bool {
+pub spec fn is_recorded(page: Page, setting: Int) -> Bool {
   any slot in 0..max_changes {
     page.cells[slot].read() is some(:record(record)) and record.setting == setting
   }
@@ -55,7 +55,7 @@ pub spec fn page_is_recoverable(goal: Goal, flash: Flash) -> Bool {
   })
     and every setting in 0..max_settings {
       flash.settings[setting] == destination(goal, flash)[setting]
-        or (not page.is_closed() and is_logged(page, setting))
+        or (not page.is_closed() and is_recorded(page, setting))
     }
 }
 
@@ -63,13 +63,13 @@ pub spec fn page_is_recoverable(goal: Goal, flash: Flash) -> Bool {
 pub spec fn is_safe(goal: Goal, device: Device) -> Bool {
   is_recoverable(goal, device.flash)
     and (device.cache.is_empty()
-      or is_logging(goal, device)
+      or is_journaling(goal, device)
       or is_committing(goal, device)
       or is_storing(goal, device)
       or is_closing(goal, device))
 }
 
-pub spec fn is_logging(goal: Goal, device: Device) -> Bool {
+pub spec fn is_journaling(goal: Goal, device: Device) -> Bool {
   not page_of(goal, device.flash).is_committed()
     and device.flash.settings == goal.before
     and every write in device.cache {
@@ -85,7 +85,7 @@ pub spec fn is_committing(goal: Goal, device: Device) -> Bool {
   not page.is_committed()
     and not page.is_closed()
     and (every setting in 0..max_settings {
-      goal.before[setting] == goal.after[setting] or is_logged(page, setting)
+      goal.before[setting] == goal.after[setting] or is_recorded(page, setting)
     })
     and every write in device.cache {
       write is :journal(at, slot, :commit) and at == goal.page and slot == commit_slot
@@ -95,7 +95,7 @@ pub spec fn is_committing(goal: Goal, device: Device) -> Bool {
 pub spec fn is_storing(goal: Goal, device: Device) -> Bool {
   page = page_of(goal, device.flash)
   not page.is_closed()
-    and every write in device.cache { write is :setting(setting, _) and is_logged(page, setting) }
+    and every write in device.cache { write is :setting(setting, _) and is_recorded(page, setting) }
 }
 
 pub spec fn is_closing(goal: Goal, device: Device) -> Bool {

@@ -3,7 +3,7 @@ import ../cell { max_settings }
 import ../device { Device, Flash, close_slot, commit_slot, page_size }
 import ./hardware { may_follow }
 import ./safety {
-  Goal, is_closing, is_committing, is_logged, is_logging, is_recoverable, is_safe, is_storing,
+  Goal, is_closing, is_committing, is_journaling, is_recorded, is_recoverable, is_safe, is_storing,
   keeps_promise, others_are_unchanged, page_is_recoverable, page_of,
 }
 
@@ -16,8 +16,8 @@ pub proof fn stays_recoverable(goal: Goal, device: Device, now: Flash) {
     other == goal.page or now.journal[other] == device.flash.journal[other]
   }
 
-  if is_logging(goal, device) {
-    logging_is_safe(goal, device, now)
+  if is_journaling(goal, device) {
+    journaling_is_safe(goal, device, now)
   } else if is_committing(goal, device) {
     committing_is_safe(goal, device, now)
   } else if is_storing(goal, device) {
@@ -28,8 +28,8 @@ pub proof fn stays_recoverable(goal: Goal, device: Device, now: Flash) {
 }
 
 // No setting has been touched yet, so it doesn't matter which records survive.
-pub proof fn logging_is_safe(goal: Goal, device: Device, now: Flash) {
-  require is_recoverable(goal, device.flash) and is_logging(goal, device)
+pub proof fn journaling_is_safe(goal: Goal, device: Device, now: Flash) {
+  require is_recoverable(goal, device.flash) and is_journaling(goal, device)
   require may_follow(device.flash, device.cache, now)
   claim now.settings == goal.before and page_is_recoverable(goal, now)
   claim same_cell(goal, device.flash, now, commit_slot)
@@ -52,7 +52,7 @@ pub proof fn committing_is_safe(goal: Goal, device: Device, now: Flash) {
   }
 
   prove every setting in 0..max_settings {
-    is_logged(page_of(goal, now), setting) == is_logged(page_of(goal, device.flash), setting)
+    is_recorded(page_of(goal, now), setting) == is_recorded(page_of(goal, device.flash), setting)
   }
 }
 

@@ -6,7 +6,7 @@ import ../script { max_changes }
 import ../writer { Writer }
 import ./hardware { has_stores, holds, is_flushed, stores_land }
 import ./safety {
-  Goal, is_accurate, is_closing, is_logged, is_logging, is_only_mark, is_recoverable, is_safe,
+  Goal, is_accurate, is_closing, is_journaling, is_only_mark, is_recorded, is_recoverable, is_safe,
   others_are_unchanged, page_of, uses_only,
 }
 import ./stages
@@ -19,15 +19,16 @@ pub spec fn writer_is_on_track(goal: Goal, writer: Writer, device: Device, order
   is_marked = page.is_committed() and not page.is_closed()
   is_journaled = describes(goal, records) and has_records(page, records)
 
-  may_log = describes(goal, records) and is_untouched
+  may_journal = describes(goal, records) and is_untouched
   may_store = is_journaled and if order == :mark_first { is_marked } else { is_unmarked }
   may_mark = is_journaled and (order == :mark_first or settings == goal.after)
   may_close = is_marked and settings == goal.after
 
   is_recoverable(goal, device.flash) and uses_only(page, goal.record_count) and match writer.next {
     some(:receive) => writer.stale is none and is_untouched and cache.is_empty()
-    some(:log(at)) => may_log and at < records.size and has_logs(goal, cache, records, at)
-    some(:flush(:records)) => may_log and has_logs(goal, cache, records, records.size)
+    some(:journal(at)) =>
+      may_journal and at < records.size and has_record_writes(goal, cache, records, at)
+    some(:flush(:records)) => may_journal and has_record_writes(goal, cache, records, records.size)
     some(:commit) => may_mark and is_unmarked and cache.is_empty()
     some(:flush(:commit)) => may_mark and is_unmarked and is_only_mark(goal, cache, commit_slot)
     some(:acknowledge) => may_mark and is_marked and cache.is_empty()
@@ -84,7 +85,7 @@ spec fn has_records(page: Page, records: [Record]) -> Bool {
 }
 
 // The cache holds just the journal writes for the first `count` records.
-spec fn has_logs(goal: Goal, cache: [Write], records: [Record], count: Int) -> Bool {
+spec fn has_record_writes(goal: Goal, cache: [Write], records: [Record], count: Int) -> Bool {
   cache.size == count and count <= records.size and every at in 0..count {
     cache[at] is :journal(page, slot, :record(record))
       and page == goal.page
@@ -99,21 +100,21 @@ pub proof fn writer_is_safe(goal: Goal, writer: Writer, device: Device, order: O
   claim is_safe(goal, device)
 
   match writer.next {
-    some(:log(_) | :flush(:records)) => prove is_logging(goal, device)
+    some(:journal(_) | :flush(:records)) => prove is_journaling(goal, device)
     some(:flush(:commit)) => {
-      records_are_logged(page_of(goal, device.flash), writer.records)
+      each_setting_is_recorded(page_of(goal, device.flash), writer.records)
     }
     some(:store(_) | :flush(:settings)) => {
-      records_are_logged(page_of(goal, device.flash), writer.records)
+      each_setting_is_recorded(page_of(goal, device.flash), writer.records)
     }
     some(:flush(:close)) => prove is_closing(goal, device)
     else => {}
   }
 }
 
-proof fn records_are_logged(page: Page, records: [Record]) {
+proof fn each_setting_is_recorded(page: Page, records: [Record]) {
   require has_records(page, records) and records.size <= max_changes
-  claim every record in records { is_logged(page, record.setting) }
+  claim every record in records { is_recorded(page, record.setting) }
 }
 
 // Each flush establishes what the step after it relies on.
@@ -144,7 +145,7 @@ pub proof fn flush_does_its_job(
   writer_is_safe(goal, writer, device, order)
   stages.stays_recoverable(goal, device, now)
   match writer.next {
-    some(:flush(:records)) => logs_land(goal, writer.records, device, now)
+    some(:flush(:records)) => records_land(goal, writer.records, device, now)
     some(:flush(:commit)) => {
       stages.committing_is_safe(goal, device, now)
       prove has_records(page, writer.records)
@@ -158,9 +159,9 @@ pub proof fn flush_does_its_job(
   }
 }
 
-proof fn logs_land(goal: Goal, records: [Record], device: Device, now: Flash) {
+proof fn records_land(goal: Goal, records: [Record], device: Device, now: Flash) {
   require 0 <= goal.page < device.flash.journal.size and page_of(goal, device.flash).is_blank()
-  require has_logs(goal, device.cache, records, records.size) and is_flushed(device, now)
+  require has_record_writes(goal, device.cache, records, records.size) and is_flushed(device, now)
   claim has_records(page_of(goal, now), records) and uses_only(page_of(goal, now), records.size)
 
   prove every at in 0..records.size { holds(now, device.cache[at]) }
