@@ -56,13 +56,7 @@ pub live wrong_settings: List<Difference> = if @terminal.is_recovered() {
 task open_saved_script {
   run while not shelf.is_loading
 
-  shelf.carry_over()
-  if shelf.last_used is some(text) {
-    // It may not be on the shelf, and if it has a mistake, it won't be on the bench either.
-    shelf.keep_copy(text)
-    if mistake_in(text) is none { @script_text = text }
-  }
-
+  if shelf.open() is some(text) { @script_text = text }
   @is_ready = true
 }
 

@@ -112,6 +112,16 @@ test "after any moves and crashes, the list and the script in use are those of a
 const first = "a = 1\nupdate First\na = 2"
 const second = "a = 3\nupdate Second\na = 4"
 
+test "scripts that a browser has in IndexedDB open in their order, without a deleted one" {
+  tab = open_tab("/")
+  tab.store_file("scripts/a", `{"place":3,"text":"a = 3\nupdate Second\na = 4"}`.bytes)
+  tab.store_file("scripts/b", `{"place":2,"text":null}`.bytes)
+  tab.store_file("scripts/c", `{"place":1,"text":"a = 1\nupdate First\na = 2"}`.bytes)
+  tab.store_file("chosen/script", json.encode(Text(first)).bytes)
+  tab.reload()
+  expect stored(tab) == "1" and listed(tab) == ["2. Second", "1. First"]
+}
+
 // Leaves what an earlier version of the page would. The ids are in the opposite order to the texts.
 fn keep_in_slots(tab: BrowserTab, texts: [Str], last_used: Str) {
   fields = List.filled_by(texts.size, at => "\"{999 - at}\":{json.encode(Text(texts[at]))}")
