@@ -1,5 +1,4 @@
-// Reads a script from text such as this. A # starts a comment, unless it's in a title and has a
-// digit straight after it.
+// Reads a script from text such as this.
 //
 //     key_slot = 1
 //     key_check = 0xFB5
@@ -33,10 +32,10 @@ pub fn parse(text: Str) -> Script fails Mistake {
 
   var reader = Reader {}
   for index, line in text.lines() {
-    statement = line.cut('#').0.trim()
+    statement = without_comment(line)
     if statement.is_empty() { continue }
     reader.line = index + 1
-    if title_in(line) is some(title) {
+    if title_in(statement) is some(title) {
       reader.begin_update(title)
     } else {
       reader.assign(statement)
@@ -51,16 +50,24 @@ pub fn mistake_in(text: Str) -> Mistake? {
   none
 }
 
-// A line such as "update = 3" is about a setting, and has no title.
-pub fn title_in(line: Str) -> Str? {
-  rest = try line.trim().strip_prefix("update")
-  if rest.is_empty() or rest[0] == '#' { return "" }
-  if not rest[0].is_space() or rest.trim().starts_with("=") { return none }
-  for at, byte in rest.bytes {
-    if byte == '#' and rest.bytes.get(at + 1) is not some('0'..='9') { return rest[..at].trim() }
+// A # starts a comment, unless it's in a title and has a digit straight after it.
+pub fn without_comment(line: Str) -> Str {
+  has_title = title_in(line) is not none
+  for at, byte in line.bytes {
+    if byte != '#' { continue }
+    is_title_number = has_title and line.bytes.get(at + 1) is some('0'..='9')
+    if not is_title_number { return line[..at].trim() }
   }
 
-  rest.trim()
+  line.trim()
+}
+
+// A title is what follows the word "update", and a space sets it apart. A line such as "update = 3"
+// is about a setting, and has none.
+fn title_in(line: Str) -> Str? {
+  rest = try line.trim().strip_prefix("update")
+  is_whole_word = rest.is_empty() or rest[0].is_space()
+  if is_whole_word and not rest.trim().starts_with("=") { rest.trim() } else { none }
 }
 
 fn Reader.begin_update(edit self, title: Str) fails Mistake {

@@ -6,7 +6,7 @@ import widgets/dialog
 import ../bench
 import ../cell { max_settings }
 import ../examples { Example }
-import ../parser { Mistake, mistake_in, title_in }
+import ../parser { Mistake, mistake_in, without_comment }
 import ../script { max_changes, max_updates }
 import ../shelf
 
@@ -52,7 +52,7 @@ view Editor(edit draft: Text, draft_id: Str, on.choose: Text, on.cancel, on.use)
   live marks: List<Mark> = if @mistake is some(found) { [mark_for(found, @draft)] } else { [] }
 
   // TOML's colors would show part of such a title as a comment.
-  live has_hash_in_title = @draft.lines().any(line => title_in(line)?.has('#') == true)
+  live has_hash_in_title = @draft.lines().any(line => without_comment(line).has('#'))
 
   <h2>"Your script"</h2>
   <p class="note">
