@@ -1,18 +1,11 @@
-// Says what a step does, and why.
-import ./device { Fate, Page, Slot, Write, close_slot, commit_slot, torn_value }
-import ./history { Outage, frames_from }
-import ./procedure { Flush, JournalSize, Procedure }
+// Says what a step or a cut does, and why.
+import ./device { Fate, Page, Slot, close_slot, commit_slot }
+import ./history { Outage }
+import ./procedure { Flush }
 import ./recovery { Recovery, remedy_for, restored_value, trusted_records }
-import ./script { Script }
 import ./terminal { Terminal }
-import ./wording {
-  assignment_text, cell_name, count_text, flushed, journal_text, stored_text, value_text,
-  write_text,
-}
+import ./wording { assignment_text, cell_name, count_text, flushed, stored_text, value_text }
 import ./writer { Writer }
-
-// A longer list of writes is only counted, but erases are always named.
-const max_named = 4
 
 // The timeline and the listing draw each kind of step in their own way.
 pub type Kind = think | write | erase | flush | skipped | answer
@@ -207,64 +200,4 @@ pub fn damage_text(outage: Outage) -> Text {
   })
 
   "The cut caught {count_text(outage.caught.map(caught => caught.0))} in the cache: {tallies.join(", ")}."
-}
-
-// The name of each cut point in a script, which is that of the step before it.
-pub fn point_names(script: Script, procedure: Procedure) -> List<Text> {
-  frames = frames_from(Terminal(script, procedure))
-  List.filled_by(frames.size, steps => {
-    if steps == 0 { "The start" } else { caption(frames[steps - 1]).title }
-  })
-}
-
-// The note for a flush that the sweep has skipped alone, without finding a failure.
-pub fn spare_text(flush: Flush, journal: JournalSize, script: Script) -> Text {
-  "Skipping the flush after {flushed(flush)}, and no other, breaks no rule in this script with {journal_text(journal).lower_ascii()}. {why_spare(script)}"
-}
-
-// The sweep judges only the stored values. It can miss a tear that leaves a value whole, or one
-// value standing in for its equal, so recovery gets the credit only where neither can happen.
-fn why_spare(script: Script) -> Text {
-  changes = script.updates.flat_map(update => update.changes)
-  for setting, name in script.names {
-    given = changes.filter(change => change.setting == setting).map(change => change.value)
-    if given.is_empty() { continue }
-    values = [script.states[0][setting]] + given
-    if values.any(value => torn_value(value) == value) {
-      return "That may be luck, since {name} has a value that a tear can't harm. Try values below 0xFFFF0000."
-    }
-
-    if Set.of(values).size < values.size {
-      return "That may be luck, since {name} has the same value twice. Try values that all differ."
-    }
-  }
-
-  "Recovery makes up for it."
-}
-
-// How to cause a failure, as what each cut does to the writes that it catches.
-pub fn recipe_text(outages: [Outage], script: Script) -> Text {
-  var sentences = List<Text>()
-  for at, outage in outages {
-    if at > 0 {
-      sentences.push("Then cut after recovery step {outage.steps}.")
-    } else if outage.caught.is_empty() {
-      sentences.push("No writes are waiting.")
-    }
-
-    for (verb, fate) in [("Lose", Fate.lost), ("Tear", Fate.torn), ("Land", Fate.landed)] {
-      writes = outage.caught.filter(caught => caught.1 == fate).map(caught => caught.0)
-      if not writes.is_empty() { sentences.push("{verb} {list_text(writes, script)}.") }
-    }
-  }
-
-  sentences.join(" ")
-}
-
-// No write is made while an erase is waiting, so the erases come last.
-fn list_text(waiting: [Write], script: Script) -> Text {
-  write_count = waiting.count(write => write is not :erase(_, _, _))
-  names = waiting.map(write => write_text(write, script))
-  if write_count <= max_named { return names.join(", ") }
-  (["{write_count} writes"] + names[write_count..]).join(", ")
 }

@@ -2,9 +2,9 @@ import ./device { Flash }
 import ./examples { Example }
 import ./helpers { largest_script, lock_and_unlock, set_and_clear }
 import ./history { replay }
-import ./narration { spare_text }
 import ./parser { parse }
 import ./procedure { Flush, JournalSize, Order }
+import ./sweep_text { spare_text }
 import ./verdict { judge }
 import ./wording { failure_text }
 

@@ -3,9 +3,9 @@ import fields
 import extra/data_table { DataTable, Query }
 import ../bench
 import ../history { replay }
-import ../narration { point_names, recipe_text }
 import ../procedure { Procedure }
 import ../sweep { Failure }
+import ../sweep_text { point_names, recipe_text }
 import ../sweeper
 import ../terminal { Terminal }
 import ../wording { failure_text, procedure_text }

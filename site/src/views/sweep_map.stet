@@ -1,9 +1,9 @@
 // The sweep's results, with a row for each procedure and a square for each cut point.
 import icons { Icon }
 import ../bench
-import ../narration { point_names, spare_text }
 import ../procedure { Procedure }
 import ../sweep { Failure }
+import ../sweep_text { point_names, spare_text }
 import ../sweeper { Row }
 import ../wording { failure_text, procedure_text }
 
