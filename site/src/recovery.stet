@@ -177,6 +177,8 @@ pub fn Recovery.decided_remedy(self) -> Remedy {
 }
 
 fn Recovery.restore_from(edit self, at: Size) {
+  proved require @remedy is not none
+
   @next = if at < @records.size { :restore(at) } else { :flush_restored }
 }
 
