@@ -1,25 +1,22 @@
-// What could still come of a cut, once its first few writes have met their fates. The sweep uses
-// this to pass over fates that can't show it anything new.
+// What could still come of a cut, once its first few writes have met their fates. It lets a search
+// pass over whole branches, and is what makes a long cache searchable.
 import ./cell { Cell, Content, Record, max_settings }
 import ./device { Fate, Flash, Slot, Write, close_slot, commit_slot, torn_value }
 import ./proofs/confining { Limits, is_among, open_record, restores_only }
-import ./proofs/hardware {
-  later_fates_do_not_matter, may_be_left, may_follow, may_leave, writes_leave,
-}
+import ./proofs/hardware { may_be_left, may_follow, may_leave, writes_leave }
 import ./proofs/sweeping {
-  a_cut_within_limits_is_no_worse, branches_left, is_branch_of, is_mix, is_no_worse, is_pending,
-  is_ruled_out, no_mix_is_worse, passes_through,
+  a_cut_within_limits_is_no_worse, is_mix, is_ruled_out, no_mix_is_worse, passes_through,
 }
 import ./recovery { Remedy, remedy_for, restored_value }
 import ./script { Change, Values, max_changes }
 import ./terminal { Terminal }
 import ./verdict { Verdict, judge, promise_of }
 
-// A cache of up to this many writes is quick to search in any order.
-const max_short_cache = 8
-
 // The fates of fewer writes than this are quicker to try than to rule out.
 const min_writes_to_rule_out = 3
+
+// Whether the recovery from a cut is left to finish, or is cut too.
+pub type CutCount = one_cut | two_cuts
 
 // The fates of the first writes in the cache, and flash as those leave it.
 pub data Branch { fates: List<Fate>, flash: Flash }
@@ -28,91 +25,12 @@ pub fn Branch.new(terminal: Terminal) -> Branch {
   Branch { fates: [], flash: terminal.device.flash }
 }
 
-// Takes the next fates that may end worse than `shown` from the pending branches, last one first.
-pub fn next_fates(
-  edit pending: List<Branch>,
-  terminal: Terminal,
-  shown: Verdict,
-  is_cut_twice: Bool,
-) -> List<Fate>? {
-  proved require every branch in pending { is_branch_of(branch, terminal) }
-  spec count = terminal.device.cache.size
-  claim never panics
-  claim terminates
-  claim every branch in pending { is_branch_of(branch, terminal) }
-  claim match result {
-    some(next) =>
-      next.size == count and branches_left(pending, count) < branches_left(old pending, count)
-    none => pending.is_empty()
-  }
-
-  // Any fates that it passes over are no worse, or leave just what the next do.
-  claim every fates: List<Fate> {
-    if fates.size == count and is_pending(old pending, terminal, fates) {
-      is_pending(pending, terminal, fates)
-        or is_ruled_out(terminal.after_cut(fates), shown, is_cut_twice)
-        or (result is some(next) and terminal.after_cut(next) == terminal.after_cut(fates))
-    }
-  }
-
-  while pending.pop() is some(branch) {
-    decreases branches_left(pending, count)
-    invariant branches_left(pending, count) <= branches_left(old pending, count)
-    invariant every other in pending { is_branch_of(other, terminal) }
-    invariant every fates: List<Fate> {
-      if fates.size == count and is_pending(old pending, terminal, fates) {
-        is_pending(pending, terminal, fates)
-          or is_ruled_out(terminal.after_cut(fates), shown, is_cut_twice)
-      }
-    }
-
-    if not branch.may_end_worse(terminal, shown, is_cut_twice) { continue }
-    if branch.fates.size == terminal.device.cache.size { return branch.fates }
-    pending.append(branch.forks(terminal).reversed())
-  }
-
-  none
-}
-
-// One for each fate of the next write, unless it leaves just what another does.
-fn Branch.forks(self, terminal: Terminal) -> List<Branch> {
-  require @fates.size < terminal.device.cache.size
-  proved require is_branch_of(self, terminal)
-  claim result.size <= 3
-  claim every fork in result {
-    is_branch_of(fork, terminal) and fork.fates.size == @fates.size + 1
-  }
-
-  claim every fates: List<Fate> {
-    if passes_through(self, terminal, fates) {
-      any fork in result { passes_through(fork, terminal, fates) }
-    }
-  }
-
-  cache = terminal.device.cache
-  write = cache[@fates.size]
-
-  // A lost setting can seem to be replaceable by a record far down a long cache, and only there
-  // turn out not to be. So landing it comes first.
-  lands_first = cache.size > max_short_cache and write is :setting(_, _)
-  var forks = List<Branch>()
-  for fate in if lands_first { [Fate.landed, :torn, :lost] } else { [Fate.lost, :torn, :landed] } {
-    flash = @flash.after_write(write, fate)
-    proof later_fates_do_not_matter(terminal.device, @fates, fate, @fates.size)
-    if forks.all(fork => fork.flash != flash) {
-      forks.push(Branch { fates: @fates + [fate], flash })
-    }
-  }
-
-  forks
-}
-
-// It may say yes where nothing is worse, which only costs time.
-fn Branch.may_end_worse(self, terminal: Terminal, shown: Verdict, is_cut_twice: Bool) -> Bool {
+// Whether any fates for the other writes could end worse than `shown`. It may say yes where nothing is worse, which only costs time.
+pub fn Branch.may_end_worse(self, terminal: Terminal, shown: Verdict, cuts: CutCount) -> Bool {
   require @fates.size <= terminal.device.cache.size
   claim result or every fates: List<Fate> {
     if passes_through(self, terminal, fates) {
-      is_ruled_out(terminal.after_cut(fates), shown, is_cut_twice)
+      is_ruled_out(terminal.after_cut(fates), shown, cuts)
     }
   }
 
@@ -120,7 +38,7 @@ fn Branch.may_end_worse(self, terminal: Terminal, shown: Verdict, is_cut_twice: 
   if waiting.size < min_writes_to_rule_out { return true }
 
   // Recovery mends its own torn writes, unless it closes a page without flushing them.
-  may_tear = is_cut_twice and terminal.procedure.skips(:restored)
+  may_tear = cuts == :two_cuts and terminal.procedure.skips(:restored)
   possible = possible_values(@flash, waiting, may_tear)
   if has_worse_mix(terminal, possible.keys(), @flash.settings, shown) { return true }
 
@@ -128,7 +46,7 @@ fn Branch.may_end_worse(self, terminal: Terminal, shown: Verdict, is_cut_twice: 
   prove no_mix_is_worse(terminal, limits, shown)
   prove every fates: List<Fate> {
     if passes_through(self, terminal, fates) {
-      is_ruled_out(terminal.after_cut(fates), shown, is_cut_twice)
+      is_ruled_out(terminal.after_cut(fates), shown, cuts)
     }
   } by {
     writes_leave(terminal.device, fates, @fates.size, terminal.device.cache.size)

@@ -1,17 +1,24 @@
-// Finds the worst that a cut can do at each point in a script. It tries every fate of every waiting
-// write that could matter, and if none fails, does the same at every point in the recovery that
-// follows.
-import ./device { Fate, Write }
+// Finds the worst that a cut can do at each point in a script. The search reads from the top:
+//
+//     try_point                    one cut here, or two if one can't fail
+//       worst_by_one_cut           for each choice of fates:
+//         failure_from               let the recovery finish, and judge it
+//       worst_by_two_cuts          for each choice of fates for the first:
+//         worst_beginning_with       unless such a recovery is known to survive a cut:
+//           worst_in_recovery          after each of its steps, worst_by_one_cut
+//
+// The choices come from a FateSearch. Of several that are equally bad, the first is shown.
+import ./device { Fate }
+import ./fate_search { FateSearch }
 import ./history { Cut, frames_from }
-import ./outlook { Branch, next_fates }
 import ./procedure { Procedure }
 import ./proofs/replaying { after_steps, ending_of, stays_at_the_end }
 import ./proofs/sweeping {
-  a_worse_verdict_covers_a_milder, another_cut_is_no_worse, branches_left, is_pending,
-  the_mildest_and_worst_verdicts, is_branch_of, is_left_with, is_no_worse, is_one_cut,
-  is_same_setup, is_two_cuts, one_cut_is_no_worse, one_cut_spoils_the_recovery, really_happens,
-  recovers, remains_are_all_there_is, shown_for, survives_another_cut, survives_one_cut,
-  survives_two_cuts, two_cuts_are_no_worse,
+  a_worse_verdict_covers_a_milder, another_cut_is_no_worse, choices_left, is_left_with, is_no_worse,
+  is_one_cut, is_pending, is_same_setup, is_search_of, is_two_cuts, one_cut_is_no_worse,
+  one_cut_spoils_the_recovery, really_happens, recovers, remains_are_all_there_is, shown_for,
+  survives_another_cut, survives_one_cut, survives_two_cuts, the_mildest_and_worst_verdicts,
+  two_cuts_are_no_worse,
 }
 import ./recovery { Work, work_on }
 import ./script { Script, Values }
@@ -99,10 +106,10 @@ pub fn Sweep.try_point(edit self, steps: Size) -> Failure? {
   claim if start.procedure.is_full() { result is none }
 
   terminal = copy @frames[steps]
-  @try_cut(terminal, steps) else @try_two_cuts(terminal, steps)
+  @worst_by_one_cut(terminal, steps) else @worst_by_two_cuts(terminal, steps)
 }
 
-fn Sweep.try_cut(edit self, terminal: Terminal, steps: Size) -> Failure? {
+fn Sweep.worst_by_one_cut(edit self, terminal: Terminal, steps: Size) -> Failure? {
   proved require is_same_setup(terminal, @frames[0])
   claim (result is none) == survives_one_cut(terminal)
   claim if result is some(failure) {
@@ -111,63 +118,30 @@ fn Sweep.try_cut(edit self, terminal: Terminal, steps: Size) -> Failure? {
 
   claim one_cut_is_no_worse(terminal, shown_for(result))
 
-  var worst = @try_choices(terminal, steps, likely_fates(terminal.device.cache))
-  var pending: List<Branch> = [Branch(terminal)]
+  var worst: Failure? = none, search = FateSearch(terminal, :one_cut)
   while not cannot_be_worse(worst) {
-    decreases branches_left(pending, terminal.device.cache.size)
-    invariant @frames == old @frames and every branch in pending { is_branch_of(branch, terminal) }
+    decreases choices_left(search, terminal.device.cache.size)
+    invariant @frames == old @frames and is_search_of(search, terminal, :one_cut)
     invariant if worst is some(failure) {
       is_one_cut(failure, terminal, steps) and not terminal.procedure.is_full()
     }
 
     invariant every fates: List<Fate> {
-      if fates.size == terminal.device.cache.size and not is_pending(pending, terminal, fates) {
+      if fates.size == terminal.device.cache.size
+          and not is_pending(search.branches, terminal, fates) {
         is_no_worse(ending_of(terminal.after_cut(fates)), shown_for(worst))
       }
     }
 
-    fates = next_fates(edit pending, terminal, verdict_of(worst), false) else break
-    worst = worse_of(worst, @try_fates(terminal, Cut { steps, fates }))
+    fates = search.next(terminal, verdict_of(worst)) else break
+    worst = worse_of(worst, @failure_from(terminal, Cut { steps, fates }))
   }
 
   worst
 }
 
-fn Sweep.try_choices(
-  edit self,
-  terminal: Terminal,
-  steps: Size,
-  choices: [List<Fate>],
-) -> Failure? {
-  proved require is_same_setup(terminal, @frames[0])
-    and every fates in choices { fates.size == terminal.device.cache.size }
-  claim if result is some(failure) {
-    is_one_cut(failure, terminal, steps) and not terminal.procedure.is_full()
-  }
-
-  claim every fates in choices {
-    is_no_worse(ending_of(terminal.after_cut(fates)), shown_for(result))
-  }
-
-  var worst: Failure? = none
-  for tried, fates in choices {
-    invariant @frames == old @frames
-    invariant if worst is some(failure) {
-      is_one_cut(failure, terminal, steps) and not terminal.procedure.is_full()
-    }
-
-    invariant every earlier in choices[..tried] {
-      is_no_worse(ending_of(terminal.after_cut(earlier)), shown_for(worst))
-    }
-
-    worst = worse_of(worst, @try_fates(terminal, Cut { steps, fates }))
-    if cannot_be_worse(worst) { return worst }
-  }
-
-  worst
-}
-
-fn Sweep.try_fates(edit self, terminal: Terminal, cut: Cut) -> Failure? {
+// What this one cut leads to, once its recovery has finished.
+fn Sweep.failure_from(edit self, terminal: Terminal, cut: Cut) -> Failure? {
   proved require is_same_setup(terminal, @frames[0])
     and cut.fates.size == terminal.device.cache.size
   claim (result is none) == recovers(terminal.after_cut(cut.fates))
@@ -186,7 +160,7 @@ fn Sweep.try_fates(edit self, terminal: Terminal, cut: Cut) -> Failure? {
   none
 }
 
-fn Sweep.try_two_cuts(edit self, terminal: Terminal, steps: Size) -> Failure? {
+fn Sweep.worst_by_two_cuts(edit self, terminal: Terminal, steps: Size) -> Failure? {
   proved require is_same_setup(terminal, @frames[0])
   claim (result is none) == survives_two_cuts(terminal)
   claim if result is some(failure) {
@@ -195,10 +169,10 @@ fn Sweep.try_two_cuts(edit self, terminal: Terminal, steps: Size) -> Failure? {
 
   claim two_cuts_are_no_worse(terminal, shown_for(result))
 
-  var worst: Failure? = none, pending: List<Branch> = [Branch(terminal)]
+  var worst: Failure? = none, search = FateSearch(terminal, :two_cuts)
   while not cannot_be_worse(worst) {
-    decreases branches_left(pending, terminal.device.cache.size)
-    invariant @frames == old @frames and every branch in pending { is_branch_of(branch, terminal) }
+    decreases choices_left(search, terminal.device.cache.size)
+    invariant @frames == old @frames and is_search_of(search, terminal, :two_cuts)
     invariant if worst is some(failure) {
       is_two_cuts(failure, terminal, steps)
         and not terminal.procedure.is_full()
@@ -206,21 +180,23 @@ fn Sweep.try_two_cuts(edit self, terminal: Terminal, steps: Size) -> Failure? {
     }
 
     invariant every fates: List<Fate> {
-      if fates.size == terminal.device.cache.size and not is_pending(pending, terminal, fates) {
+      if fates.size == terminal.device.cache.size
+          and not is_pending(search.branches, terminal, fates) {
         another_cut_is_no_worse(terminal.after_cut(fates), shown_for(worst))
       }
     }
 
     proof a_worse_verdict_covers_a_milder()
-    fates = next_fates(edit pending, terminal, verdict_of(worst), true) else break
-    worst = worse_of(worst, @try_fates_twice(terminal, Cut { steps, fates }))
+    fates = search.next(terminal, verdict_of(worst)) else break
+    worst = worse_of(worst, @worst_beginning_with(terminal, Cut { steps, fates }))
   }
 
   proof the_mildest_and_worst_verdicts(shown_for(worst))
   worst
 }
 
-fn Sweep.try_fates_twice(edit self, terminal: Terminal, cut: Cut) -> Failure? {
+// The worst pair of cuts that has this one first.
+fn Sweep.worst_beginning_with(edit self, terminal: Terminal, cut: Cut) -> Failure? {
   proved require is_same_setup(terminal, @frames[0])
     and cut.fates.size == terminal.device.cache.size
   claim if result is some(failure) {
@@ -233,7 +209,7 @@ fn Sweep.try_fates_twice(edit self, terminal: Terminal, cut: Cut) -> Failure? {
   remains = remains_after(terminal, cut.fates)
   proof remains_are_all_there_is(terminal.after_cut(cut.fates), remains, @frames[0])
   if @sound_if_cut.has(remains) { return none }
-  if @try_cutting_recovery(terminal.after_cut(cut.fates)) is some(second) {
+  if @worst_in_recovery(terminal.after_cut(cut.fates)) is some(second) {
     return Failure { ..second, cuts: [cut] + second.cuts }
   }
 
@@ -241,7 +217,8 @@ fn Sweep.try_fates_twice(edit self, terminal: Terminal, cut: Cut) -> Failure? {
   none
 }
 
-fn Sweep.try_cutting_recovery(edit self, take terminal: Terminal) -> Failure? {
+// The worst that one cut can do after any step of this recovery.
+fn Sweep.worst_in_recovery(edit self, take terminal: Terminal) -> Failure? {
   proved require is_same_setup(terminal, @frames[0]) and terminal.has_next_step()
   claim terminates
   claim (result is none) == survives_another_cut(terminal)
@@ -275,7 +252,7 @@ fn Sweep.try_cutting_recovery(edit self, take terminal: Terminal) -> Failure? {
 
     terminal.step()
     steps += 1
-    found = @try_cut(terminal, steps)
+    found = @worst_by_one_cut(terminal, steps)
     proof if found is not none { one_cut_spoils_the_recovery(old terminal, steps) }
 
     worst = worse_of(worst, found)
@@ -315,29 +292,4 @@ fn remains_after(terminal: Terminal, fates: [Fate]) -> Remains {
     work: flash.journal.map(work_on),
     promise: promise_of(terminal),
   }
-}
-
-// With several flushes skipped, the cache can hold far too many writes to try every combination.
-// But then one write that's out of step with the rest is usually enough to leave an update half
-// applied, so those go first.
-fn likely_fates(cache: [Write]) -> List<List<Fate>> {
-  claim every fates in result { fates.size == cache.size }
-
-  count = cache.size
-  var lists = List<List<Fate>>()
-  for usual in [Fate.lost, Fate.landed] {
-    for odd in [Fate.lost, Fate.landed, Fate.torn] {
-      for at in 0..count {
-        lists.push(List.filled_by(count, other => if other == at { odd } else { usual }))
-      }
-    }
-  }
-
-  // Recovery may mend a torn setting from another update's page, but not if only close marks land.
-  closing = cache.map(write => if write is :journal(_, _, :close) { Fate.landed } else { :lost })
-  for at in 0..count {
-    lists.push(List.filled_by(count, other => if other == at { :torn } else { closing[other] }))
-  }
-
-  lists
 }

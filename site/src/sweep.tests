@@ -1,5 +1,6 @@
 import ./device { Flash }
 import ./examples { Example }
+import ./fate_search { simple_fates }
 import ./helpers { largest_script, lock_and_unlock, set_and_clear }
 import ./history { replay }
 import ./parser { parse }
@@ -302,7 +303,7 @@ test "a lost update isn't excused by a later one that the terminal hasn't receiv
   expect not judge(script, promise_of(terminal), terminal.device.flash.settings).is_sound()
 }
 
-// Its cache can hold 50 writes, so this only ends if the likely fates find the worst failure first.
+// Its cache can hold 50 writes, which is far too many to try in every combination.
 test "the largest script can be swept under every procedure" {
   set_time_limit(2m)
   (journal, points) =
@@ -325,9 +326,9 @@ fn long_script(updates: LongUpdates, base: Int = 0) -> Script {
   parse(text)
 }
 
-// Each write triples the combinations, and the page can't answer while a point is being tried. A
-// page's six erases may wait behind two marks, with no setting among them to tear.
-test "no cut of more than six writes, or eight with erases, is tried in every combination" (
+// So a long cache's recipe is a simple one, and the search stops there. A page's six erases may
+// wait behind two marks, with no setting among them to tear.
+test "simple fates half apply an update in any cut of more than six writes, or eight with erases" (
   updates: LongUpdates,
   order: Order,
 ) {
@@ -339,7 +340,9 @@ test "no cut of more than six writes, or eight with erases, is tried in every co
     for steps, frame in copy sweep.frames {
       cache = frame.device.cache
       if cache.size <= (if frame.is_erasing() { 8 } else { 6 }) { continue }
-      expect cannot_be_worse(sweep.try_choices(frame, steps, likely_fates(cache)))
+      expect simple_fates(cache).any(fates => {
+        sweep.failure_from(frame, Cut { steps, fates })?.kind() == :half_applied
+      })
     }
   }
 }
@@ -354,7 +357,7 @@ test "the recoveries from a cut of eight writes are only searched once for each 
   frame = copy sweep.frames[40]
   for code in 0..Int(3).pow(8) {
     fates = List.filled_by(8, at => Fate.all[code / Int(3).pow(at) % 3])
-    expect sweep.try_fates_twice(frame, Cut { steps: 40, fates }) is none
+    expect sweep.worst_beginning_with(frame, Cut { steps: 40, fates }) is none
   }
 
   expect sweep.sound_if_cut.size == (1 + 16 * 2) * 3
@@ -406,10 +409,10 @@ test "a failure that needs an early write and a late record is found without a l
   expect sweep.try_point(63)?.kind() == :half_applied
 
   (frame, milder) = (sweep.frames[63], Verdict { whole: :unclear, survival: :unclear })
-  var pending: List<Branch> = [Branch(frame)]
+  var search = FateSearch { ..FateSearch(frame, :one_cut), simple: [] }
 
   // The last two writes' nine fates are all tried.
-  offered = List.filled_by(9, _ => next_fates(edit pending, frame, milder, false))
+  offered = List.filled_by(9, _ => search.next(frame, milder))
   expect offered.any(next => {
     next is some(fates)
       and verdict_on(frame.after_cut(fates).finished()).failure_kind() == :half_applied

@@ -2,8 +2,9 @@
 // and nothing remembered.
 import ../cell { max_settings }
 import ../device { Fate }
+import ../fate_search { FateSearch }
 import ../history { Cut }
-import ../outlook { Branch }
+import ../outlook { Branch, CutCount }
 import ../recovery { Recovery, work_on }
 import ../sweep { Failure, Remains }
 import ../terminal { Terminal }
@@ -208,9 +209,15 @@ pub spec fn is_pending(pending: [Branch], terminal: Terminal, fates: [Fate]) -> 
   any branch in pending { passes_through(branch, terminal, fates) }
 }
 
-// The most branches that a search of `count` writes can still come to.
-pub spec fn branches_left(pending: [Branch], count: Int) -> Int {
-  pending.sum(branch => tree_size(count - branch.fates.size))
+pub spec fn is_search_of(search: FateSearch, terminal: Terminal, cuts: CutCount) -> Bool {
+  search.cuts == cuts
+    and (every fates in search.simple { fates.size == terminal.device.cache.size })
+    and every branch in search.branches { is_branch_of(branch, terminal) }
+}
+
+// The most simple fates and branches that a search of `count` writes can still come to.
+pub spec fn choices_left(search: FateSearch, count: Int) -> Int {
+  search.simple.size + search.branches.sum(branch => tree_size(count - branch.fates.size))
 }
 
 spec fn tree_size(writes: Int) -> Int {
@@ -219,11 +226,10 @@ spec fn tree_size(writes: Int) -> Int {
   if writes <= 0 { 1 } else { 1 + 3 * tree_size(writes - 1) }
 }
 
-pub spec fn is_ruled_out(cut: Terminal, shown: Verdict, is_cut_twice: Bool) -> Bool {
-  if is_cut_twice {
-    another_cut_is_no_worse(cut, shown)
-  } else {
-    is_no_worse(ending_of(cut), shown)
+pub spec fn is_ruled_out(cut: Terminal, shown: Verdict, cuts: CutCount) -> Bool {
+  match cuts {
+    :one_cut => is_no_worse(ending_of(cut), shown)
+    :two_cuts => another_cut_is_no_worse(cut, shown)
   }
 }
 
