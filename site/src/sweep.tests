@@ -5,6 +5,10 @@ import ./helpers { largest_script, lock_and_unlock, set_and_clear }
 import ./history { replay }
 import ./parser { parse }
 import ./procedure { Flush, JournalSize, Order }
+import ./sweep_helpers {
+  LongUpdates, SmallUpdates, every_choice_of_fates, findings, long_script, procedure_numbered,
+  script_of, small_script, untearable,
+}
 import ./sweep_text { spare_text }
 import ./verdict { judge }
 import ./wording { failure_text }
@@ -12,11 +16,6 @@ import ./wording { failure_text }
 const half_applied = "An update is half applied"
 const either = "An update is lost or half applied"
 const lost = "An acknowledged update is lost"
-
-fn findings(script: Script, procedure: Procedure) -> List<Failure?> {
-  var sweep = Sweep(script, procedure)
-  List.filled_by(sweep.point_count(), steps => sweep.try_point(steps))
-}
 
 fn failing_points(order: Order, skipped: List<Flush>) -> List<Int> {
   found = findings(Example.firmware.script(), Procedure { order, skipped })
@@ -157,11 +156,10 @@ fn rank_at_end(last: Terminal) -> Int {
 
 // The slow way: it drives the bench's own terminal, and remembers nothing.
 fn worst_by(terminal: Terminal, cuts_left: Int) -> Int {
-  count = terminal.device.cache.size
   var worst = 0
-  for code in 0..Int(3).pow(count) {
+  for fates in every_choice_of_fates(terminal) {
     var cut = copy terminal
-    cut.pull_plug(List.filled_by(count, at => Fate.all[code / Int(3).pow(at) % 3]))
+    cut.pull_plug(fates)
     while cut.has_next_step() {
       cut.step()
       if cuts_left > 1 { worst = max(worst, worst_by(cut, cuts_left - 1)) }
@@ -183,15 +181,6 @@ fn slow_square(terminal: Terminal) -> Square? {
   }
 
   none
-}
-
-// Each of the 64 sets of skips has a number.
-fn procedure_numbered(order: Order, journal: JournalSize, number: Int) -> Procedure {
-  Procedure {
-    order,
-    journal,
-    skipped: Flush.all.filter(flush => ((number >> Int(flush)) & 1) == 1),
-  }
 }
 
 test "for every procedure, the sweep agrees with a slow search" {
@@ -226,10 +215,9 @@ fn worst_by_fewest_cuts(start: Terminal) -> Square? {
   while not moments.is_empty() and rank == 0 {
     cuts += 1
     for moment in replace(edit moments, []) {
-      count = moment.device.cache.size
-      for code in 0..Int(3).pow(count) {
+      for fates in every_choice_of_fates(moment) {
         var cut = copy moment
-        cut.pull_plug(List.filled_by(count, at => Fate.all[code / Int(3).pow(at) % 3]))
+        cut.pull_plug(fates)
         if not seen.add(cut.device.flash) { continue }
         moments.append(frames_from(cut))
         rank = max(rank, rank_at_end(moments[moments.size - 1]))
@@ -241,24 +229,9 @@ fn worst_by_fewest_cuts(start: Terminal) -> Square? {
   if rank > 0 { Square { cuts, rank } } else { none }
 }
 
-// With so few settings and values, updates often overlap, undo each other or change nothing.
-type Small = u8 where it < 3
-type Changes = List<(Small, Small)> where 1 <= it.size <= 2
-type Updates = List<Changes> where 1 <= it.size <= 3
-
-fn small_script(updates: Updates) -> Script {
-  var text = "s0 = 0\ns1 = 1\ns2 = 2\n"
-  for changes in updates {
-    text.add("update Next\n")
-    for setting, value in Map.of(changes, change => change) { text.add("s{setting} = {value}\n") }
-  }
-
-  parse(text)
-}
-
 // The page says "Always recovers" of a point that survives two cuts.
 test "for any script, the sweep finds the worst of the fewest cuts, and a third finds no more" (
-  updates: Updates,
+  updates: SmallUpdates,
   order: Order,
   skips: u8,
 ) {
@@ -271,7 +244,7 @@ test "for any script, the sweep finds the worst of the fewest cuts, and a third 
 
 // The page starts a new sweep partway along a row if it's interrupted.
 test "a square has the same cuts, whichever points were swept before it" (
-  updates: Updates,
+  updates: SmallUpdates,
   order: Order,
   skips: u8,
 ) {
@@ -312,20 +285,6 @@ test "the largest script can be swept under every procedure" {
   expect findings(parse(largest_script()), procedure).size == points
 }
 
-// Few of these changes change a value, so often only a torn setting leaves an update half applied.
-type Bit = u8 where it < 2
-type LongUpdates = List<[Bit; 4]> where 1 <= it.size <= 5
-
-fn long_script(updates: LongUpdates, base: Int = 0) -> Script {
-  var text = "s0 = {base}\ns1 = {base}\ns2 = {base}\ns3 = {base}\n"
-  for values in updates {
-    text.add("update Next\n")
-    for setting, value in values { text.add("s{setting} = {base + value}\n") }
-  }
-
-  parse(text)
-}
-
 // So a long cache's recipe is a simple one, and the search stops there. A page's six erases may
 // wait behind two marks, with no setting among them to tear.
 test "simple fates half apply an update in any cut of more than six writes, or eight with erases" (
@@ -355,17 +314,12 @@ test "the recoveries from a cut of eight writes are only searched once for each 
   var sweep = Sweep(script, Procedure { order: :store_first, journal: :two_pages, skipped })
   expect sweep.frames[40].device.cache.size == 8 and sweep.try_point(40) is none
   frame = copy sweep.frames[40]
-  for code in 0..Int(3).pow(8) {
-    fates = List.filled_by(8, at => Fate.all[code / Int(3).pow(at) % 3])
+  for fates in every_choice_of_fates(frame) {
     expect sweep.worst_beginning_with(frame, Cut { steps: 40, fates }) is none
   }
 
   expect sweep.sound_if_cut.size == (1 + 16 * 2) * 3
 }
-
-// The rest have values that begin with 0xFFFF. A tear leaves those whole, so a cut of 50 writes may
-// have no likely fate that leaves an update half applied.
-const untearable = 0xFFFF_0000
 
 test "a script whose values can't be torn, and never change, fails nowhere" {
   set_time_limit(2m)
@@ -457,22 +411,17 @@ test "where a torn value can equal a real one, the sweep agrees with a slow sear
 type Awkward = u8 where it < 8
 const awkward = [0, 1, 2, 0x1_0000, 0xFFFE_FFFF, untearable, untearable + 1, 0xFFFF_FFFF]
 
-// The same updates of the same settings, but the script's lines take their values from this list.
-fn with_values(updates: Updates, values: [Int]) -> Script {
-  var text = "s0 = {values[0]}\ns1 = {values[1]}\ns2 = {values[2]}\n", used = 3
-  for changes in updates {
-    text.add("update Next\n")
-    for setting, _ in Map.of(changes, change => change) {
-      text.add("s{setting} = {values[used]}\n")
-      used += 1
-    }
-  }
-
-  parse(text)
+// The same updates of the same settings, but with three starting values from this list, and then
+// two for each update.
+fn with_values(updates: SmallUpdates, values: [Int]) -> Script {
+  script_of(values[..3], List.filled_by(updates.size, update => {
+    changes = updates[update]
+    List.filled_by(changes.size, at => (Int(changes[at].0), values[3 + 2 * update + at]))
+  }))
 }
 
 test "recovery is never credited for a flush that the same updates need with other values" (
-  updates: Updates,
+  updates: SmallUpdates,
   drawn: [[Awkward; 9]; 2],
   order: Order,
 ) {
