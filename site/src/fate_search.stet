@@ -17,8 +17,8 @@ import ./verdict { Verdict }
 // A cache of up to this many writes is quick to search in any order.
 const max_short_cache = 8
 
-// What's still to be tried, in two stacks. `simple` goes first, and only decides which cut is shown,
-// since the tree in `branches` has those fates too.
+// What's still to be tried, in two stacks. `simple` goes first, and only decides which cut is
+// shown, since the tree in `branches` has those fates too.
 pub data FateSearch { cuts: CutCount, simple: List<List<Fate>>, branches: List<Branch> }
 
 // The first of two cuts has only the tree.

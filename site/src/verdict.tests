@@ -1,5 +1,7 @@
 import ./examples { Example }
+import ./history { frames_from }
 import ./parser { parse }
+import ./procedure { Flush, Procedure }
 
 const sound = Verdict { whole: :kept, survival: :kept }
 const lost = Verdict { whole: :kept, survival: :broken }
@@ -62,4 +64,11 @@ test "values that a lost update or half of one would leave are blamed on neither
 
   // Until the second is offered, it can't be to blame.
   expect judge(script, Promise { offered: 1, acknowledged: 1 }, stored) == lost
+}
+
+test "a lost update isn't excused by a later one that the terminal hasn't received" {
+  script = parse("a = 1\nupdate There\na = 2\nupdate And back\na = 1")
+  var terminal = copy frames_from(Terminal(script, Procedure { skipped: Flush.all }))[10]
+  terminal.pull_plug([:lost, :lost, :lost, :lost])
+  expect not judge(script, promise_of(terminal), terminal.device.flash.settings).is_sound()
 }
