@@ -1,5 +1,5 @@
 import json
-import test_tabs { BrowserTab, css, open_tab }
+import test_tabs { BrowserTab, css, open_tab, wait }
 
 // Half of the second update leaves the values that the script began with.
 pub const lock_and_unlock =
@@ -77,6 +77,28 @@ pub fn fates(tab: BrowserTab) -> List<Text> { tab.texts(css(".caught [aria-press
 
 pub fn finish(tab: BrowserTab) {
   while not tab.is_disabled("Step") { tab.click("Step") }
+}
+
+pub fn is_swept(tab: BrowserTab) -> Bool {
+  tab.is_visible("Done. Choose any square to replay it.") and tab.count(css(".failures")) == 1
+}
+
+pub fn finish_sweep(tab: BrowserTab) {
+  wait(10s)
+  expect is_swept(tab)
+}
+
+pub fn run_sweep(tab: BrowserTab) {
+  tab.click("Run the sweep")
+  finish_sweep(tab)
+}
+
+pub fn tallies(tab: BrowserTab) -> List<Text> { tab.texts(css(".tally")) }
+
+pub fn notes(tab: BrowserTab) -> List<Text> { tab.texts(css(".spare")) }
+
+pub fn square(procedure: Str, steps: Int, kind: Str = "") -> Text {
+  css(".map-row[aria-label='{procedure}'] .square:nth-child({steps + 1}){kind}")
 }
 
 // Every limit is reached: the most settings, updates and changes, and the longest names and values.

@@ -1,34 +1,17 @@
-import json
 import test_tabs { BrowserTab, css, open_tab, wait }
 import ./helpers {
-  fates, finish, headline, key_and_image, largest_script, open_with, set_and_clear, stored,
+  fates, finish, finish_sweep, headline, is_swept, key_and_image, largest_script, notes, open_with,
+  run_sweep, set_and_clear, square, stored, tallies,
 }
 
 with test_tabs
 
-const done = "Done. Choose any square to replay it."
-
-fn swept_tab() -> BrowserTab {
-  tab = open_tab("/")
-  tab.click("Run the sweep")
-  finish_sweep(tab)
-  tab
-}
-
-fn finish_sweep(tab: BrowserTab) {
-  wait(10s)
-  expect tab.is_visible(done)
-}
-
-fn square(procedure: Str, steps: Int, kind: Str = "") -> Text {
-  css(".map-row[aria-label='{procedure}'] .square:nth-child({steps + 1}){kind}")
-}
-
 // The updates have 2, 3 and 2 changes. sweep.tests has the failing points for one update.
 test "the map counts and marks the failures of each skipped flush" {
   set_time_limit(2m)
-  tab = swept_tab()
-  expect tab.texts(css(".tally")) == [
+  tab = open_tab("/")
+  run_sweep(tab)
+  expect tallies(tab) == [
     "none fails", "3 of 39 fail", "10 of 39 fail", "3 of 39 fail", "none fails", "32 of 39 fail",
   ]
 
@@ -44,7 +27,8 @@ test "the map counts and marks the failures of each skipped flush" {
 
 test "a square, its line in the table and their replays all give the worst failure" {
   set_time_limit(2m)
-  tab = swept_tab()
+  tab = open_tab("/")
+  run_sweep(tab)
   expect tab.texts(css(".intro .note"))[0].contains("A square shows the worst failure that one cut")
   tab.click(square("Skip flushing the settings", 11, ".half-applied"))
   finish(tab)
@@ -62,8 +46,7 @@ test "a square, its line in the table and their replays all give the worst failu
 test "a failure that could be of either kind has a square of its own" {
   set_time_limit(2m)
   tab = open_with(set_and_clear)
-  tab.click("Run the sweep")
-  finish_sweep(tab)
+  run_sweep(tab)
   expect tab.attribute(
     square("Skip flushing the records", 25, ".lost-or-half-applied"),
     "aria-label",
@@ -73,7 +56,8 @@ test "a failure that could be of either kind has a square of its own" {
 
 test "a square replays its cut on the bench, under its own procedure" {
   set_time_limit(2m)
-  tab = swept_tab()
+  tab = open_tab("/")
+  run_sweep(tab)
   tab.click(square("Skip flushing the commit mark", 7))
   expect tab.is_visible("Cut after step 7") and fates(tab) == ["lost"]
   expect not tab.is_checked("the commit mark")
@@ -101,29 +85,26 @@ test "the sweep follows the procedure, even if that changes partway through" {
   tab.click("the settings")
   tab.click("the close mark")
   finish_sweep(tab)
-  expect tab.texts(css(".spare")).map(text => Text(text.cut(',').0))
+  expect notes(tab).map(text => Text(text.cut(',').0))
     == ["Skipping the flush after the settings", "Skipping the flush after the close mark"]
   expect tab.texts(css(".current .name")) == ["Your 2 skips together"]
-  expect tab.texts(css(".tally")) == [
+  expect tallies(tab) == [
     "none fails", "7 of 39 fail", "6 of 39 fail", "none fails", "none fails", "32 of 39 fail",
     "none fails",
   ]
 }
 
-fn tallies(tab: BrowserTab) -> List<Text> { tab.texts(css(".tally")) }
-
 test "with one page, every flush is needed, and the erased records have a row" {
   set_time_limit(2m)
   tab = open_tab("/")
   tab.click("One page")
-  tab.click("Run the sweep")
-  finish_sweep(tab)
+  run_sweep(tab)
   expect tallies(tab) == [
     "none fails", "3 of 52 fail", "10 of 52 fail", "3 of 52 fail", "2 of 52 fail", "32 of 52 fail",
     "2 of 52 fail",
   ]
 
-  expect tab.count(css(".spare")) == 0
+  expect notes(tab).is_empty()
   expect tab.attribute(square("Skip flushing the close mark", 37), "aria-label")
     == "Step 37, Erase the commit mark: An update is half applied"
   tab.click(square("Skip flushing the erased records", 18, ".half-applied"))
@@ -164,7 +145,7 @@ test "the sweep follows the journal's size, and says for which a flush is spare"
     "1 of 45 fail",
   ]
 
-  expect tab.texts(css(".spare")) == [
+  expect notes(tab) == [
     "Skipping the flush after the close mark, and no other, breaks no rule in this script with two pages. Recovery makes up for it.",
   ]
 
@@ -179,12 +160,13 @@ test "the sweep follows the journal's size, and says for which a flush is spare"
 
   // This size has been swept already.
   tab.click("Two pages")
-  expect tab.is_visible(done) and tab.count(css(".map .safe")) == 7 * 45 - 49
+  expect is_swept(tab) and tab.count(css(".map .safe")) == 7 * 45 - 49
 }
 
 test "the table says how to cause each failure, and replays it" {
   set_time_limit(2m)
-  tab = swept_tab()
+  tab = open_tab("/")
+  run_sweep(tab)
   expect tab.texts(css(".failures tbody tr:has([aria-label^='Replay step 18,']) td"))[..5] == [
     "Skip flushing the records",
     "18",
@@ -235,8 +217,7 @@ test "the sweep gives a hex setting's values in hex, and finds the same in decim
   expect stored(other) == "3421780262 9217613 1798761600"
   for swept in [tab, other] {
     swept.click(journal)
-    swept.click("Run the sweep")
-    finish_sweep(swept)
+    run_sweep(swept)
     expect tallies(swept).join(", ") == wanted
   }
 
@@ -254,20 +235,16 @@ test "a script whose values can't be torn is swept with every flush skipped" {
     tab.click("the {flush}")
   }
 
-  tab.click("Run the sweep")
-  finish_sweep(tab)
+  run_sweep(tab)
   expect tallies(tab) == List.filled(7, Text("none fails"))
 }
 
 test "the largest script is swept, and fits a phone" {
   set_time_limit(4m)
-  tab = open_tab("/")
+  tab = open_with(largest_script())
   tab.resize(360, 740)
-  tab.store(:local, "script", json.encode(largest_script()))
-  tab.reload()
-  tab.click("Run the sweep")
-  finish_sweep(tab)
-  expect tab.texts(css(".tally")) == [
+  run_sweep(tab)
+  expect tallies(tab) == [
     "none fails", "5 of 81 fail", "25 of 81 fail", "5 of 81 fail", "none fails", "70 of 81 fail",
   ]
 
@@ -281,8 +258,7 @@ test "with one page, the largest script's timeline and map are still usable on a
   tab = open_with(largest_script())
   tab.resize(360, 740)
   tab.click("One page")
-  tab.click("Run the sweep")
-  finish_sweep(tab)
+  run_sweep(tab)
   expect tallies(tab) == [
     "none fails", "5 of 113 fail", "25 of 113 fail", "5 of 113 fail", "4 of 113 fail",
     "70 of 113 fail", "4 of 113 fail",
@@ -312,8 +288,7 @@ fn recipe(tab: BrowserTab, procedure: Str, steps: Int) -> Text {
 
 test "a recipe whose first cut catches nothing begins by saying so" {
   tab = open_with("a = 1\nupdate Go\na = 2")
-  tab.click("Run the sweep")
-  finish_sweep(tab)
+  run_sweep(tab)
   recipes = [2, 3, 5, 6, 8].map(steps => recipe(tab, "Skip flushing the restored settings", steps))
   second_cut = "Then cut after recovery step 6. Tear a = 1. Land close mark."
   expect recipes[..2] == ["Land a record. {second_cut}", "No writes are waiting. {second_cut}"]
@@ -322,11 +297,8 @@ test "a recipe whose first cut catches nothing begins by saying so" {
 
 test "a replay sets every switch to its row's, even a disabled one" {
   tab = open_with("a = 1\nupdate Go\na = 2\nupdate On\na = 3")
-  for label in ["One page", "the erased records", "A page for each update", "Run the sweep"] {
-    tab.click(label)
-  }
-
-  finish_sweep(tab)
+  for label in ["One page", "the erased records", "A page for each update"] { tab.click(label) }
+  run_sweep(tab)
   is_replayed = each(true, false)
   if is_replayed { tab.click(square("Full procedure", 3)) }
   tab.click("One page")
@@ -335,8 +307,7 @@ test "a replay sets every switch to its row's, even a disabled one" {
 
 test "a square's label gives its step and its result, and says if that takes a second cut" {
   tab = open_with("a = 1\nupdate Go\na = 2")
-  tab.click("Run the sweep")
-  finish_sweep(tab)
+  run_sweep(tab)
   expect tab.attribute(square("Skip flushing the restored settings", 0), "aria-label")
     == "Step 0, The start: Always recovers"
   expect tab.attribute(square("Skip flushing the restored settings", 3), "aria-label")
@@ -345,17 +316,15 @@ test "a square's label gives its step and its result, and says if that takes a s
 
 test "if nothing fails, the table says so, and every flush has a note" {
   tab = open_with("a = 0xFFFFFFFF\nupdate Go\na = 0xFFFFFFFF")
-  tab.click("Run the sweep")
-  finish_sweep(tab)
-  expect tab.count(css(".spare")) == 5 and tab.has_text(css(".failures"), "No cut point fails.")
+  run_sweep(tab)
+  expect notes(tab).size == 5 and tab.has_text(css(".failures"), "No cut point fails.")
 }
 
 test "with a long cache, a recipe has one write that's out of step with the rest" {
   set_time_limit(2m)
   tab = open_tab("/")
   for flush in ["records", "commit mark", "settings", "close mark"] { tab.click("the {flush}") }
-  tab.click("Run the sweep")
-  finish_sweep(tab)
+  run_sweep(tab)
   expect tallies(tab).last() == "34 of 39 fail"
   expect [7, 9, 38].map(steps => recipe(tab, "Your 4 skips together", steps)) == [
     "Lose key_slot record. Land key_check record, commit mark.",

@@ -1,7 +1,7 @@
 import json
 import random
 import test_tabs { BrowserTab, becomes_true, css, open_tab }
-import ../helpers { cut_after, finish, shelved, stored, use_script }
+import ../helpers { cut_after, finish, finish_sweep, shelved, stored, tallies, use_script }
 
 with test_tabs
 
@@ -96,8 +96,8 @@ test "a sweep's results never outlast their script" {
   tab.click("Run the sweep")
   expect becomes_true(1m, () => tab.is_visible("10 of 39 fail"))
   use_script(tab, tiny)
-  expect becomes_true(1m, () => tab.count(css(".failures")) == 1)
-  expect tab.texts(css(".tally"))
+  finish_sweep(tab)
+  expect tallies(tab)
     == ["none fails", "1 of 13 fail", "3 of 13 fail", "1 of 13 fail", "none fails", "10 of 13 fail"]
 }
 
