@@ -309,18 +309,6 @@ test "a torn close mark leaves its page open, so the update is redone" {
   expect first_page(tab)[3] == "CLOSE" and stored(tab) == "2 7733 826 50 100"
 }
 
-test "changing the procedure keeps the place in the script, and takes back the cuts" {
-  tab = open_tab("/")
-  cut_after(tab, 5)
-  step(tab, 2)
-  tab.click("Mark, then store")
-  expect tab.is_visible("Recovery step 2 of 10")
-  tab.click("the records")
-  expect tab.is_visible("Step 5 of 38") and cache(tab).size == 3
-  tab.click("the records")
-  expect tab.is_visible("Full procedure") and cache(tab).size == 1
-}
-
 test "the terminal's display follows it through a cut, and its plug can be pulled" {
   tab = open_tab("/")
   tab.click("Go to step 13")

@@ -32,6 +32,8 @@ pub const key_and_image = """
     image_crc = 3735928559
   """
 
+pub const tip_and_fee = "tip = 5\nfee = 6\nupdate Raise both\n  fee = 60\n  tip = 50"
+
 pub fn open_with(script: Str) -> BrowserTab {
   tab = open_tab("/")
   tab.store_file("chosen/script", json.encode(Text(script)).bytes)

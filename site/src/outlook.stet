@@ -25,7 +25,8 @@ pub fn Branch.new(terminal: Terminal) -> Branch {
   Branch { fates: [], flash: terminal.device.flash }
 }
 
-// Whether any fates for the other writes could end worse than `shown`. It may say yes where nothing is worse, which only costs time.
+// Whether any fates for the other writes could end worse than `shown`. It may say yes where nothing
+// is worse, which only costs time.
 pub fn Branch.may_end_worse(self, terminal: Terminal, shown: Verdict, cuts: CutCount) -> Bool {
   require @fates.size <= terminal.device.cache.size
   claim result or every fates: List<Fate> {

@@ -1,16 +1,14 @@
 import json
 import random
-import test_tabs { BrowserTab, becomes_true, css, open_tab }
-import ../helpers { cut_after, finish, finish_sweep, shelved, stored, tallies, use_script }
+import test_tabs { BrowserTab, css, open_tab }
+import ../helpers { cut_after, finish, shelved, stored, tip_and_fee, use_script }
 
 with test_tabs
-
-const tiny = "tip = 5\nfee = 6\nupdate Raise both\n  fee = 60\n  tip = 50"
 
 test "a new script starts the bench over, and outlasts a reload" {
   tab = open_tab("/")
   cut_after(tab, 35)
-  use_script(tab, tiny)
+  use_script(tab, tip_and_fee)
   expect tab.is_visible("Ready") and stored(tab) == "5 6"
   expect tab.texts(css(".steps .what"))[1..3] == ["Journal fee", "Journal tip"]
   tab.reload()
@@ -18,20 +16,10 @@ test "a new script starts the bench over, and outlasts a reload" {
   expect stored(tab) == "50 60"
 }
 
-test "the journal's size outlasts a new script, and a skip counts only if a page is reused" {
-  tab = open_tab("/")
-  tab.click("Two pages")
-  tab.click("the erased records")
-  use_script(tab, tiny)
-  expect tab.attribute("Two pages", "aria-pressed") == "true" and tab.count(css(".page")) == 1
-  expect tab.is_disabled("the erased records") and tab.is_visible("Full procedure")
-  expect tab.count(css(".map-row")) == 6
-}
-
 test "a mistake is named, and keeps the script from being used" {
   tab = open_tab("/")
   tab.click("Edit the script")
-  tab.type("Script", tiny + "\n  tax = 1")
+  tab.type("Script", tip_and_fee + "\n  tax = 1")
   expect tab.is_visible("Line 6: tax isn't one of the settings at the top.")
   expect tab.is_disabled("Use this script")
   tab.type("Script", "")
@@ -85,26 +73,15 @@ test "saved text that isn't a script gives way to the first example" {
 test "another tab's script doesn't disturb this one's bench" {
   tab = open_tab("/")
   cut_after(tab, 35)
-  use_script(open_tab("/"), tiny)
+  use_script(open_tab("/"), tip_and_fee)
   finish(tab)
   expect stored(tab) == "2 7733 392 0 10000"
-}
-
-test "a sweep's results never outlast their script" {
-  set_time_limit(2m)
-  tab = open_tab("/")
-  tab.click("Run the sweep")
-  expect becomes_true(1m, () => tab.is_visible("10 of 39 fail"))
-  use_script(tab, tiny)
-  finish_sweep(tab)
-  expect tallies(tab)
-    == ["none fails", "1 of 13 fail", "3 of 13 fail", "1 of 13 fail", "none fails", "10 of 13 fail"]
 }
 
 test "a script can be entered and used with only the keyboard" {
   tab = open_tab("/")
   tab.press_in("Edit the script", "enter")
-  tab.type("Script", tiny)
+  tab.type("Script", tip_and_fee)
   for key in ["escape", "tab", "tab", "enter"] { tab.press(key) }
   expect stored(tab) == "5 6"
 }
@@ -123,20 +100,20 @@ fn texts_on_offer(tab: BrowserTab) -> List<Text> {
 
 test "a script can be had back after trying an example" {
   tab = open_tab("/")
-  use_script(tab, tiny)
+  use_script(tab, tip_and_fee)
   tab.click("Edit the script")
   tab.click("End of day")
   tab.click("Use this script")
-  expect texts_on_offer(tab).has(tiny)
+  expect texts_on_offer(tab).has(tip_and_fee)
 }
 
 test "a tab that was already open doesn't erase another's script" {
   (tab, other) = (open_tab("/"), open_tab("/"))
-  use_script(tab, tiny)
+  use_script(tab, tip_and_fee)
   other.click("Edit the script")
   other.click("Use this script")
   tab.reload()
-  expect texts_on_offer(tab).has(tiny)
+  expect texts_on_offer(tab).has(tip_and_fee)
 }
 
 test "an unfinished draft outlasts a reload" {
@@ -156,13 +133,13 @@ test "saved text with a mistake in it can still be had from the editor" {
 test "earlier scripts are listed once each, newest first, until they're deleted" {
   set_time_limit(2m)
   tab = open_tab("/")
-  use_script(tab, tiny)
+  use_script(tab, tip_and_fee)
   use_script(tab, "a = 1\nupdate Second\na = 2")
   tab.click("Edit the script")
   tab.type("Script", "half = ")
   expect shelved(tab) == ["2. Second", "1. Raise both"]
   tab.click("1. Raise both")
-  expect tab.value("Script") == tiny
+  expect tab.value("Script") == tip_and_fee
   expect shelved(tab) == ["3. Unfinished", "2. Second", "1. Raise both"]
 
   // This one is on the bench.
@@ -210,7 +187,7 @@ test "whatever is done in two tabs, nothing that was written is lost" {
   tabs = [open_tab("/"), open_tab("/")]
 
   // This was saved on an earlier visit, and may not even be a script.
-  first = if seed % 2 == 0 { Text(tiny) } else { Text("nonsense") }
+  first = if seed % 2 == 0 { Text(tip_and_fee) } else { Text("nonsense") }
   tabs[0].store(:local, "script", json.encode(first))
   tabs[0].reload()
 

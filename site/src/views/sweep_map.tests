@@ -1,7 +1,126 @@
-import test_tabs
-import ../helpers { notes, open_with, run_sweep, tallies }
+import test_tabs { css, open_tab }
+import ../helpers {
+  fates, finish, finish_sweep, headline, largest_script, notes, open_with, run_sweep, set_and_clear,
+  square, stored, tallies,
+}
 
 with test_tabs
+
+// The updates have 2, 3 and 2 changes. ../sweep.tests has the failing points for one update.
+test "the map counts and marks the failures of each skipped flush" {
+  set_time_limit(2m)
+  tab = open_tab("/")
+  run_sweep(tab)
+  expect tallies(tab) == [
+    "none fails", "3 of 39 fail", "10 of 39 fail", "3 of 39 fail", "none fails", "32 of 39 fail",
+  ]
+
+  for steps in [5, 18, 31] {
+    expect tab.count(square("Skip flushing the records", steps, ".half-applied")) == 1
+  }
+
+  expect tab.count(square("Skip flushing the commit mark", 7, ".lost")) == 1
+  expect tab.count(css(".map .twice")) == 32 and tab.count(css(".map .safe")) == 6 * 39 - 48
+  expect tab.attribute(square("Skip flushing the settings", 11), "aria-label")
+    == "Step 11, Write the close mark: An update is half applied"
+}
+
+test "a square's label gives its step and its result, and says if that takes a second cut" {
+  tab = open_with("a = 1\nupdate Go\na = 2")
+  run_sweep(tab)
+  expect tab.attribute(square("Skip flushing the restored settings", 0), "aria-label")
+    == "Step 0, The start: Always recovers"
+  expect tab.attribute(square("Skip flushing the restored settings", 3), "aria-label")
+    == "Step 3, Flush the records: An update is half applied, after a second cut"
+}
+
+test "a failure that could be of either kind has a square of its own" {
+  set_time_limit(2m)
+  tab = open_with(set_and_clear)
+  run_sweep(tab)
+  expect tab.attribute(
+    square("Skip flushing the records", 25, ".lost-or-half-applied"),
+    "aria-label",
+  ) == "Step 25, Write the commit mark: An update is lost or half applied"
+  expect tab.count(square("Skip flushing the commit mark", 6, ".lost")) == 1
+}
+
+test "a square, its line in the table and their replays all give the worst failure" {
+  set_time_limit(2m)
+  tab = open_tab("/")
+  run_sweep(tab)
+  expect tab.texts(css(".intro .note"))[0].contains("A square shows the worst failure that one cut")
+  tab.click(square("Skip flushing the settings", 11, ".half-applied"))
+  finish(tab)
+  expect headline(tab) == "An update is half applied"
+
+  tab.click("Next page")
+  expect tab.texts(css(".failures tbody tr:has([aria-label$='the settings']) td:nth-child(5)"))
+    == ["An update is half applied", "An update is half applied", "An update is half applied"]
+  tab.click("Start over")
+  tab.click("Replay step 11, Skip flushing the settings")
+  finish(tab)
+  expect headline(tab) == "An update is half applied"
+}
+
+test "a square replays its cut on the bench, under its own procedure" {
+  set_time_limit(2m)
+  tab = open_tab("/")
+  run_sweep(tab)
+  tab.click(square("Skip flushing the commit mark", 7))
+  expect tab.is_visible("Cut after step 7") and fates(tab) == ["lost"]
+  expect not tab.is_checked("the commit mark")
+  expect tab.texts(css(".current .name")) == ["Skip flushing the commit mark"]
+  finish(tab)
+  expect headline(tab) == "An acknowledged update is lost"
+
+  tab.click(square("Skip flushing the restored settings", 9))
+  expect tab.count(css(".cut-card")) == 2
+  finish(tab)
+  expect headline(tab) == "An update is half applied"
+
+  tab.click(square("Full procedure", 22))
+  finish(tab)
+  expect stored(tab) == "2 7733 392 9000 15000"
+}
+
+test "with one page, every flush is needed, and the erased records have a row" {
+  set_time_limit(2m)
+  tab = open_tab("/")
+  tab.click("One page")
+  run_sweep(tab)
+  expect tallies(tab) == [
+    "none fails", "3 of 52 fail", "10 of 52 fail", "3 of 52 fail", "2 of 52 fail", "32 of 52 fail",
+    "2 of 52 fail",
+  ]
+
+  expect notes(tab).is_empty()
+  expect tab.attribute(square("Skip flushing the close mark", 37), "aria-label")
+    == "Step 37, Erase the commit mark: An update is half applied"
+  tab.click(square("Skip flushing the erased records", 18, ".half-applied"))
+  expect tab.is_visible("Cut after step 18") and not tab.is_checked("the erased records")
+  finish(tab)
+  expect headline(tab) == "An update is half applied"
+
+  tab.click("Next page")
+  expect tab.texts(
+    css(".failures tbody tr:has([aria-label$='16, Skip flushing the close mark']) td")
+  )[3]
+    == "Lose close mark, erase of key_slot record. Tear erase of key_check record, erase of commit mark."
+
+  tab.click("Store, then mark")
+  tab.click("the records")
+  finish_sweep(tab)
+  expect tallies(tab)[..7] == [
+    "none fails", "7 of 52 fail", "6 of 52 fail", "none fails", "2 of 52 fail", "32 of 52 fail",
+    "2 of 52 fail",
+  ]
+
+  expect tab.texts(css(".map .name"))[6..]
+    == ["Skip flushing the erased records", "Your 2 skips together"]
+}
+
+// The notes under the map.
 
 const credit = "Recovery makes up for it."
 
@@ -70,4 +189,46 @@ test "a note names the first listed setting that an update changes, and a tear b
   tab = open_with("serial = 0xFFFFFFFF\na = 1\nb = 1\nupdate Go\nb = {b}\na = {a}")
   run_sweep(tab)
   expect notes(tab).has(note("close mark", ending))
+}
+
+// The map on a phone.
+
+test "the largest script is swept, and fits a phone" {
+  set_time_limit(4m)
+  tab = open_with(largest_script())
+  tab.resize(360, 740)
+  run_sweep(tab)
+  expect tallies(tab) == [
+    "none fails", "5 of 81 fail", "25 of 81 fail", "5 of 81 fail", "none fails", "70 of 81 fail",
+  ]
+
+  tab.click("Replay step 7, Skip flushing the records")
+  finish(tab)
+  expect not tab.overflows_horizontally(css("html"))
+}
+
+test "with one page, the largest script's timeline and map are still usable on a phone" {
+  set_time_limit(4m)
+  tab = open_with(largest_script())
+  tab.resize(360, 740)
+  tab.click("One page")
+  run_sweep(tab)
+  expect tallies(tab) == [
+    "none fails", "5 of 113 fail", "25 of 113 fail", "5 of 113 fail", "4 of 113 fail",
+    "70 of 113 fail", "4 of 113 fail",
+  ]
+
+  // The ticks are no thinner than with a page for each update, and the squares are far wider.
+  for steps in [1, 17, 64, 65, 112] {
+    expect tab.bounding_box("Go to step {steps}").width >= 4.0
+    expect tab.bounding_box(square("Full procedure", steps)).width >= 10.0
+  }
+
+  tops = [0, 16, 17, 40, 41].map(steps => tab.bounding_box(square("Full procedure", steps)).y)
+  expect tops[0] == tops[1] < tops[2] and tops[2] == tops[3] < tops[4]
+
+  tab.click(square("Skip flushing the erased records", 96, ".half-applied"))
+  finish(tab)
+  expect headline(tab) == "An update is half applied"
+  expect not tab.overflows_horizontally(css("html"))
 }

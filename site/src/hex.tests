@@ -1,7 +1,8 @@
+// A hex setting's values are in hex wherever the page shows them.
 import test_tabs { BrowserTab, css, open_tab }
 import ./helpers {
-  cache, choose_fate, cut_after, finish, headline, key_and_image, open_with, step, stored,
-  story_text, working_memory,
+  cache, choose_fate, cut_after, finish, headline, key_and_image, open_with, run_sweep, square,
+  step, stored, story_text, tallies, working_memory,
 }
 
 with test_tabs
@@ -70,4 +71,51 @@ test "the fates and the outcome follow the setting, but a torn value is always i
   expect tab.texts(css(".torn dt")) == ["key_check", "key_expiry"]
   expect story_text(tab)
     == "key_check is 0xFFFFD44F, where 0x00D5D44F belongs. key_expiry is 0xFFFF2000, where 1830297600 belongs."
+}
+
+// What became of each square, without the name of its step.
+fn square_results(tab: BrowserTab) -> List<Text> {
+  List.filled_by(tab.count(css(".map-row")), row => {
+    name = tab.texts(css(".map .name"))[row]
+    List
+      .filled_by(tab.count(css(".map-row[aria-label='{name}'] .square")), steps => {
+        label = tab.attribute(square(name, steps), "aria-label") else panic("a square has no label")
+        Text(label.cut(':').1 else panic("a square has no result"))
+      })
+      .join("|")
+  })
+}
+
+test "the sweep gives a hex setting's values in hex, and finds the same in decimal" {
+  set_time_limit(2m)
+  (journal, wanted) = each(
+    (
+      "A page for each update",
+      "none fails, 1 of 23 fail, 5 of 23 fail, 2 of 23 fail, none fails, 18 of 23 fail",
+    ),
+    (
+      "One page",
+      "none fails, 1 of 29 fail, 5 of 29 fail, 2 of 29 fail, 1 of 29 fail, 18 of 29 fail, 1 of 29 fail",
+    ),
+  )
+
+  in_decimal = key_and_image
+    .replace("0xcbf43926", "3421780262")
+    .replace("0X8CA64D", "9217613")
+    .replace("0xd5d44f", "14013519")
+    .replace("0x6D182000", "1830297600")
+
+  (tab, other) = (open_with(key_and_image), open_with(in_decimal))
+  expect stored(other) == "3421780262 9217613 1798761600"
+  for swept in [tab, other] {
+    swept.click(journal)
+    run_sweep(swept)
+    expect tallies(swept).join(", ") == wanted
+  }
+
+  expect square_results(tab) == square_results(other)
+  expect tab.attribute(square("Full procedure", 8), "aria-label")
+    == "Step 8, Store key_check = 0x00D5D44F: Always recovers"
+  expect tab.texts(css(".failures tbody tr:has([aria-label^='Replay step 8,']) td"))[2..4]
+    == ["Store key_check = 0x00D5D44F", "Lose commit mark, key_check = 0x00D5D44F."]
 }
