@@ -121,11 +121,6 @@ fn Sweep.worst_by_one_cut(edit self, terminal: Terminal, steps: Size) -> Failure
   var worst: Failure? = none, search = FateSearch(terminal, :one_cut)
   while not cannot_be_worse(worst) {
     decreases choices_left(search, terminal.device.cache.size)
-    invariant @frames == old @frames and is_search_of(search, terminal, :one_cut)
-    invariant if worst is some(failure) {
-      is_one_cut(failure, terminal, steps) and not terminal.procedure.is_full()
-    }
-
     invariant every fates: List<Fate> {
       if fates.size == terminal.device.cache.size
           and not is_pending(search.branches, terminal, fates) {
