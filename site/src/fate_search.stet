@@ -26,11 +26,9 @@ pub fn FateSearch.new(terminal: Terminal, cuts: CutCount) -> FateSearch {
   claim is_search_of(result, terminal, cuts)
   claim every fates: List<Fate> { is_pending(result.branches, terminal, fates) }
 
-  FateSearch {
-    cuts,
-    simple: if cuts == :one_cut { simple_fates(terminal.device.cache).reversed() } else { [] },
-    branches: [Branch(terminal)],
-  }
+  var simple = if cuts == :one_cut { simple_fates(terminal.device.cache) } else { [] }
+  simple.reverse()
+  FateSearch { cuts, simple, branches: [Branch(terminal)] }
 }
 
 // The next fates to try, or none once no others could end worse than `shown`.
